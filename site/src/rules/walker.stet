@@ -1,0 +1,161 @@
+// The sleepwalker's rules: he keeps a steady pace, steps across only within his stride, and turns
+// around only at a wall. Lengths are in millimeters.
+import ./surface { Foothold, Spot, Surface, Wall, is_no_further, nearest_foothold }
+
+pub const ticks_per_second = 60
+
+// This is how far he goes in each tick, which makes 1.2 meters a second.
+pub const pace = 20
+pub const stride = 700
+
+// He walks with his arms out, so he meets a wall this far ahead, at about this height.
+const arm_length = 600
+const arm_height = 1200
+
+// No site is as wide as this, so he can fall short of anything on it.
+const horizon = 100_000
+
+pub table Facing | sign: Int {
+  left           | -1
+  right          | 1
+}
+
+pub fn is_within_stride(from: Spot, to: Spot) -> Bool {
+  from.distance_squared(to) <= stride * stride
+}
+
+// A step from one surface to another. There's no way to write down one that's too long.
+pub type Crossing { pub readonly from: Foothold, pub readonly to: Foothold }
+  claim is_within_stride(@from.spot, @to.spot)
+
+// The step that found nothing. `nearest` is the closest thing ahead that he could have stood on.
+pub type Misstep {
+  pub readonly from: Foothold,
+  pub readonly nearest: Foothold?,
+  pub readonly has_slipped: Bool,
+}
+  claim if @nearest is some(nearest) { not is_within_stride(@from.spot, nearest.spot) }
+
+pub type Footing = on(surface: Size) | crossing(Crossing) | fallen(Misstep)
+
+pub type Walker { pub readonly x: Int, pub readonly facing: Facing, pub readonly footing: Footing }
+
+pub fn Walker.new(x: Int, facing: Facing, surface: Size) -> Walker {
+  Walker { x, facing, footing: :on(surface) }
+}
+
+// Where his feet are, now that the surfaces have moved.
+pub fn Walker.foot(self, surfaces: [Surface]) -> Spot {
+  match @footing {
+    :on(surface) => surfaces[surface].spot_at(@x)
+    :crossing(step) => {
+      behind = surfaces[step.from.surface].height_at(@x)
+      ahead = surfaces[step.to.surface].height_at(@x)
+      Spot { x: @x, y: behind + (ahead - behind) * step.percent_done(@x) / 100 }
+    }
+    :fallen(misstep) => misstep.from.spot
+  }
+}
+
+pub fn Crossing.percent_done(self, x: Int) -> Int {
+  length = @to.spot.x - @from.spot.x
+  if length == 0 { 100 } else { (100 * (x - @from.spot.x) / length).clamp(0, 100) }
+}
+
+pub fn is_at_wall(foot: Spot, facing: Facing, walls: [Wall]) -> Bool {
+  walls.any(wall => {
+    distance = if facing == :right { wall.left - foot.x } else { foot.x - wall.right }
+    0 <= distance <= arm_length and wall.bottom <= foot.y + arm_height <= wall.top
+  })
+}
+
+// Moves him on by one tick.
+pub fn Walker.advance(edit self, surfaces: [Surface], walls: [Wall]) {
+  spec foot_before = (old self).foot(surfaces)
+  claim @x == old @x + @facing.sign * pace
+  claim (@facing != old @facing) == is_at_wall(foot_before, old @facing, walls)
+
+  // He leaves a surface only for a real foothold that's within his stride.
+  claim if old @footing is :on(surface) and @surface_sought() is some(next) and next != surface {
+    any x in surfaces[next].left.x..=surfaces[next].right.x {
+      surfaces[next].bears(x) and is_within_stride(foot_before, surfaces[next].spot_at(x))
+    }
+  }
+
+  // He falls only if there was nowhere ahead that he could have reached.
+  claim if old @footing is not :fallen(_) and @footing is :fallen(misstep) {
+    misstep.from.spot == foot_before and every surface in surfaces {
+      every x in surface.left.x..=surface.right.x {
+        if surface.bears(x) and 0 <= (x - @x) * @facing.sign <= horizon {
+          is_no_further(misstep.nearest, foot_before, surface.spot_at(x))
+            and not is_within_stride(foot_before, surface.spot_at(x))
+        }
+      }
+    }
+  }
+
+  foot = @foot(surfaces)
+  if is_at_wall(foot, @facing, walls) { @turn_around() }
+  @x += @facing.sign * pace
+
+  if @footing is :on(surface) {
+    @footing = next_footing(surfaces, Foothold { surface, spot: foot }, @x, @facing)
+  }
+
+  if @footing is :crossing(step) and (@x - step.to.spot.x) * @facing.sign >= 0 {
+    @footing = :on(step.to.surface)
+  }
+}
+
+// The surface that he's on, or is stepping onto.
+pub fn Walker.surface_sought(self) -> Size? {
+  match @footing {
+    :on(surface) => surface
+    :crossing(step) => step.to.surface
+    :fallen(_) => none
+  }
+}
+
+fn Walker.turn_around(edit self) {
+  @facing = if @facing == :right { :left } else { :right }
+  if @footing is :crossing(step) {
+    @footing = :crossing(Crossing { from: step.to, to: step.from })
+  }
+}
+
+// Decides what will be under him at `next_x`.
+fn next_footing(surfaces: [Surface], from: Foothold, next_x: Int, facing: Facing) -> Footing {
+  underfoot = surfaces[from.surface]
+  if underfoot.bears(next_x) {
+    to = step_up(surfaces, from, next_x) else return :on(from.surface)
+    return :crossing(Crossing { from, to })
+  }
+
+  (low, high) = if facing == :right {
+    (next_x, next_x + horizon)
+  } else {
+    (next_x - horizon, next_x)
+  }
+
+  nearest = nearest_foothold(surfaces, from.spot, low, high)
+  if nearest is some(to) and is_within_stride(from.spot, to.spot) {
+    return :crossing(Crossing { from, to })
+  }
+
+  :fallen(Misstep { from, nearest, has_slipped: not underfoot.is_walkable() })
+}
+
+// Where one surface lies over another, he takes the upper one if he can reach it.
+fn step_up(surfaces: [Surface], from: Foothold, next_x: Int) -> Foothold? {
+  claim if result is some(to) { to.is_on(surfaces) and is_within_stride(from.spot, to.spot) }
+
+  height = surfaces[from.surface].height_at(next_x)
+  for index, surface in surfaces {
+    spot = surface.spot_at(next_x)
+    if surface.bears(next_x) and spot.y > height and is_within_stride(from.spot, spot) {
+      return Foothold { surface: index, spot }
+    }
+  }
+
+  none
+}
