@@ -1,0 +1,67 @@
+// A change to a plan, as a value, so that one can be previewed, saved or given as a hint.
+import json { Json }
+import ./building { Site }
+import ./plan { Hook, Mount, Plan, Tie }
+
+pub type Change =
+  | hang(girder: Size, mount: Mount)
+  | take_down(girder: Size)
+  | add_bucket(Hook)
+  | move_bucket(index: Size, hook: Hook)
+  | remove_bucket(index: Size)
+  | fill(index: Size, bricks: Int)
+  | add_tie(Tie)
+  | move_tie(index: Size, tie: Tie)
+  | remove_tie(index: Size)
+
+pub Change is Json
+
+// Makes the change, or fails with a Refusal.
+fn apply(edit built: Plan, change: Change) {
+  claim if fails { identical(built, old built) }
+
+  match change {
+    :hang(girder, mount) => built.hang(girder, mount)
+    :take_down(girder) => built.take_down(girder)
+    :add_bucket(hook) => built.add_bucket(hook)
+    :move_bucket(index, hook) => built.move_bucket(index, hook)
+    :remove_bucket(index) => built.remove_bucket(index)
+    :fill(index, bricks) => built.fill(index, bricks)
+    :add_tie(tie) => built.add_tie(tie)
+    :move_tie(index, tie) => built.move_tie(index, tie)
+    :remove_tie(index) => built.remove_tie(index)
+  }
+}
+
+pub fn changed(take before: Plan, change: Change) -> Plan {
+  var after = before
+  apply(edit after, change)
+  after
+}
+
+// Makes each change in turn on a bare site, and skips any that's refused. A saved plan is read this
+// way, so one that's been tampered with can't break a rule.
+pub fn build(site: Site, changes: [Change]) -> Plan {
+  var built = Plan(site)
+  for change in changes {
+    apply(edit built, change) catch _ { continue }
+  }
+
+  built
+}
+
+// The changes that build this plan from a bare site.
+pub fn recipe(built: Plan) -> List<Change> {
+  var changes = List<Change>()
+  for girder, mount in built.mounts {
+    if mount is some(it) { changes.push(:hang(girder, it)) }
+  }
+
+  for index, bucket in built.buckets {
+    changes.push(:add_bucket(bucket.hook))
+    changes.push(:fill(index, bucket.bricks))
+  }
+
+  for tie in built.ties { changes.push(:add_tie(tie)) }
+  changes
+}

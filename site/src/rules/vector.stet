@@ -1,0 +1,48 @@
+// A point or a direction, in meters, with y pointing up.
+pub data Vector { x: F64 = 0.0, y: F64 = 0.0 }
+pub Vector is vector
+
+pub fn xy(x: F64, y: F64) -> Vector { Vector { x, y } }
+
+// The direction at this angle, which is in radians and counterclockwise.
+pub fn heading(angle: F64) -> Vector { xy(angle.cos(), angle.sin()) }
+
+pub fn Vector.length(self) -> F64 { (@x * @x + @y * @y).sqrt() }
+pub fn Vector.distance(self, other: Vector) -> F64 { (other - self).length() }
+pub fn Vector.dot(self, other: Vector) -> F64 { @x * other.x + @y * other.y }
+pub fn Vector.cross(self, other: Vector) -> F64 { @x * other.y - @y * other.x }
+
+// A vector of zero has no direction, and stays zero.
+pub fn Vector.unit(self) -> Vector {
+  if @length() == 0.0 { self } else { self / @length() }
+}
+
+pub fn Vector.toward(self, other: Vector, fraction: F64) -> Vector {
+  self + (other - self) * fraction
+}
+
+pub data Segment { from: Vector, to: Vector }
+
+pub fn Segment.nearest_to(self, point: Vector) -> Vector {
+  span = @to - @from
+  @from + span * ((point - @from).dot(span) / span.dot(span)).clamp(0.0, 1.0)
+}
+
+pub data Rectangle { left: F64, right: F64, bottom: F64, top: F64 }
+
+pub fn Rectangle.nearest_to(self, point: Vector) -> Vector {
+  xy(point.x.clamp(@left, @right), point.y.clamp(@bottom, @top))
+}
+
+pub fn Rectangle.has(self, point: Vector) -> Bool { @nearest_to(point) == point }
+
+pub fn Rectangle.corners(self) -> List<Vector> {
+  [xy(@left, @bottom), xy(@right, @bottom), xy(@right, @top), xy(@left, @top)]
+}
+
+// Two that only touch don't overlap, whichever way their edges were rounded.
+pub fn Rectangle.overlaps(self, other: Rectangle) -> Bool {
+  width = min(@right, other.right) - max(@left, other.left)
+  height = min(@top, other.top) - max(@bottom, other.bottom)
+  width > 0.001 and height > 0.001
+}
