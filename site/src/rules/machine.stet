@@ -1,0 +1,136 @@
+// A rig in motion. Only `Machine.step` can move a body, and all that it's told is where the
+// sleepwalker's weight rests. So there's nowhere for a motor to go.
+import ./limits { Limit, find_limits }
+import ./rig { Rig, Weight }
+import ./vector { xy }
+import ./walker { ticks_per_second }
+
+pub const gravity = 9.81
+const tick = 1.0 / F64(ticks_per_second)
+
+// The limits are solved in turn, over and over, until a pass changes no impulse by this much.
+const settled_impulse = 0.00001
+const most_passes = 80
+
+// What drives a body each way, apart from the fixed things that it rests on. For one that turns,
+// it's in kilogram-meters, and `forward` tips its left end down. For one that slides, it's in
+// kilograms, and `forward` lifts it.
+pub data Balance { forward: F64 = 0.0, backward: F64 = 0.0 }
+
+pub fn Balance.net(self) -> F64 { @forward - @backward }
+
+fn Balance.add(edit self, drive: F64) {
+  if drive > 0.0 { @forward += drive } else { @backward -= drive }
+}
+
+pub type Machine {
+  pub readonly rig: Rig,
+  pub readonly pose: List<F64>,
+  pub readonly speeds: List<F64>,
+  pub readonly balances: List<Balance>,
+
+  // Each rope's tension, in kilograms.
+  pub readonly tensions: List<F64>,
+}
+
+pub fn Machine.new(take rig: Rig) -> Machine {
+  Machine {
+    pose: rig.level_pose(),
+    speeds: rig.level_pose(),
+    balances: List.filled(rig.bodies.size, Balance {}),
+    tensions: List.filled(rig.ropes.size, 0.0),
+    rig,
+  }
+}
+
+pub fn Machine.is_still(self) -> Bool { @speeds.all(speed => speed.abs() < 0.0001) }
+
+// Moves everything on by one tick, with these loads on it as well as its own weights.
+pub fn Machine.step(edit self, loads: [Weight]) {
+  inertias = @pull_down(@rig.weights + loads)
+  limits = find_limits(@rig, @pose)
+  impulses = enforce(limits, inertias, edit @speeds)
+  @note_pulls(limits, impulses)
+  @move(copy @speeds)
+  @undo_overruns(inertias)
+}
+
+fn Machine.move(edit self, speeds: [F64]) {
+  for body, speed in speeds { @pose[body] += speed * tick }
+}
+
+// A girder's end moves along a curve, so a tick can stretch a rope by a hair. That's put right at
+// once and with no change of speed, or it would build up and act as a spring.
+fn Machine.undo_overruns(edit self, inertias: [F64]) {
+  var nudges = List.filled(@pose.size, 0.0)
+  _ = enforce(find_limits(@rig, @pose), inertias, edit nudges)
+  @move(nudges)
+}
+
+// Applies gravity and friction, and returns how hard each body is to speed up. Friction is taken at
+// the new speed, which keeps it stable however light the body is.
+fn Machine.pull_down(edit self, weights: [Weight]) -> List<F64> {
+  var inertias = @rig.bodies.map(body => body.spin_inertia)
+  @balances.fill(Balance {})
+  for weight in weights {
+    (index, offset) = (weight.point.body, weight.point.offset)
+    body = @rig.bodies[index]
+    inertias[index] += weight.kg * if body.turns { offset * offset } else { 1.0 }
+    @balances[index].add(body.leverage(@rig.place(@pose, weight.point), xy(0.0, -weight.kg)))
+  }
+
+  for index, body in @rig.bodies {
+    momentum = inertias[index] * @speeds[index] + @balances[index].net() * gravity * tick
+    inertias[index] += body.friction * tick
+    @speeds[index] = momentum / inertias[index]
+  }
+
+  inertias
+}
+
+// A rope can't push, and a contact can't pull.
+type Impulse = F64 where it >= 0.0
+
+// Slows the bodies just enough that no gap closes past zero, and returns the impulse of each limit.
+fn enforce(limits: [Limit], inertias: [F64], edit speeds: List<F64>) -> List<Impulse> {
+  var impulses = List<Impulse>.filled(limits.size, 0.0)
+  for _ in 0..most_passes {
+    var largest_change = 0.0
+    for index, limit in limits {
+      impulse = needed_impulse(limit, impulses[index], inertias, speeds)
+      change = impulse - impulses[index]
+      for grip in limit.grips {
+        speeds[grip.body] += change * grip.leverage / inertias[grip.body]
+      }
+
+      impulses[index] = impulse
+      largest_change = max(largest_change, change.abs())
+    }
+
+    if largest_change < settled_impulse { break }
+  }
+
+  impulses
+}
+
+fn needed_impulse(limit: Limit, so_far: F64, inertias: [F64], speeds: [F64]) -> Impulse {
+  claim result >= 0.0
+
+  // A rope that's tied at a pivot has no leverage, and can do nothing.
+  give = limit.grips.sum(grip => grip.leverage * grip.leverage / inertias[grip.body])
+  if give < 1e-9 { return 0.0 }
+
+  opening = limit.grips.sum(grip => grip.leverage * speeds[grip.body])
+  impulse = so_far - (opening + limit.gap / tick) / give
+  if impulse > 0.0 { impulse } else { 0.0 }
+}
+
+// Adds what the bodies do to each other to their balances.
+fn Machine.note_pulls(edit self, limits: [Limit], impulses: [Impulse]) {
+  for index, limit in limits {
+    kg = impulses[index] / tick / gravity
+    if index < @tensions.size { @tensions[index] = kg }
+    if limit.grips.size < 2 { continue }
+    for grip in limit.grips { @balances[grip.body].add(kg * grip.leverage) }
+  }
+}
