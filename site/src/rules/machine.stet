@@ -113,7 +113,7 @@ fn enforce(limits: [Limit], inertias: [F64], edit speeds: List<F64>) -> List<Imp
   impulses
 }
 
-fn needed_impulse(limit: Limit, so_far: F64, inertias: [F64], speeds: [F64]) -> Impulse {
+fn needed_impulse(limit: Limit, so_far: F64, inertias: [F64], speeds: [F64]) -> F64 {
   claim result >= 0.0
 
   // A rope that's tied at a pivot has no leverage, and can do nothing.

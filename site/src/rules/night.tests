@@ -1,0 +1,57 @@
+import ./building { Block, Landmark, Supplies, deck, pivot, prop, wall }
+import ./change { Change, build }
+import ./plan { Hole, Hook, Mount }
+
+// A 4 m girder on this pivot makes a level bridge, if something holds its left end on the prop.
+fn site(more: List<Block> = []) -> Site {
+  Site {
+    blocks: [deck(0.0, 5.0, 5.0), deck(9.5, 14.0, 5.0), prop(4.8, 5.5, 4.8)] + more,
+    hangers: [pivot(7.25, 4.9)],
+    supplies: Supplies { girders: [4], buckets: 1, bricks: 10 },
+    door: Landmark { deck: 0, x: 2.0 },
+    bed: Landmark { deck: 1, x: 12.0 },
+  }
+}
+
+fn bridge(bricks: Int) -> Night {
+  play_night(build(site(), [
+    :hang(0, Mount { hanger: 0, notch: 4 }),
+    :add_bucket(Hook { hole: Hole { girder: 0, notch: 0 } }),
+    :fill(0, bricks),
+  ]))
+}
+
+test "on a bare site, he walks off the edge and the gap is the whole width" {
+  night = play_night(Plan(site()))
+  :in_net(misstep) = night.ending else panic("he didn't fall")
+  expect gap_in_centimeters(misstep) == 450
+  expect night.last_tick() == 150 and night.frames[150].foot == xy(5.0, 5.0)
+}
+
+test "a bridge that outweighs him never stirs, and he reaches his bed on time" {
+  night = bridge(7)
+  expect night.ending == :in_bed and night.last_tick() == 499
+  expect night.frames.all(frame => frame.pose[0].abs() < 1e-6)
+}
+
+test "the balance follows his weight along the girder" {
+  // The bucket's 75 kg is 2 m to the left. At tick 300 he's at 8 m, which is 0.75 m to the right.
+  balance = bridge(7).frames[300].balances[0]
+  expect balance.forward.is_near(150.0, 0.01) and balance.backward.is_near(52.5, 0.01)
+
+  // At tick 156 he's 0.12 m into a step of 0.25 m, so 48% of him is on the left end.
+  expect bridge(7).frames[156].balances[0].forward.is_near(150.0 + 0.48 * 140.0, 0.01)
+}
+
+test "without enough bricks, his own weight tips the bridge away from the far deck" {
+  night = bridge(0)
+  :in_net(misstep) = night.ending else panic("he didn't fall")
+  last = night.frames[night.last_tick()]
+  expect last.pose[0] < -0.2 and last.foot == place_of(misstep.from.spot)
+  expect misstep.nearest?.spot == Spot { x: 9500, y: 5000 }
+}
+
+test "between two walls he paces until the alarm clock rings" {
+  night = play_night(Plan(site(more: [wall(0.0, 5.0, 7.0), wall(4.0, 5.0, 7.0)])))
+  expect night.ending == :alarm_clock and night.last_tick() == 5400
+}
