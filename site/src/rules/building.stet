@@ -5,7 +5,7 @@ pub const site_width = 20.0
 
 // Every rope goes up to a pulley on the crane's jib, which is at this height.
 pub const jib_height = 10.0
-pub const net_height = 1.0
+pub const net_height = 0.9
 
 // A girder has a hole every half meter, and its top is this far above its holes.
 pub const hole_spacing = 0.5
