@@ -1,0 +1,161 @@
+// What the pointer picks up at a point, and what it means to let go of that somewhere else.
+import ./building { Hanger, hole_spacing, last_notch }
+import ./change { Change }
+import ./layout {
+  bucket_drop, bucket_middle, button_offset, girder_axis, hole_place, is_in_yard, yard_bricks,
+  yard_buckets, yard_ropes,
+}
+import ./plan { Column, Hole, Hook, Mount, Plan, Tie }
+import ./vector { Segment, Vector, xy }
+
+// A girder is held `grip` meters from its left end. An index is none for a part from the yard.
+pub type Held =
+  | girder(number: Size, grip: F64)
+  | bucket(index: Size?)
+  | brick
+  | coil
+  | rope_end(from: Hole, tie: Size?)
+  | counterweight_knot(bucket: Size)
+
+pub type Target = part(Held) | button(Change)
+
+// What's under the pointer. Small things come first, since they lie over the girders.
+pub fn target_at(built: Plan, point: Vector) -> Target? {
+  nearest = small_targets(built).min_by(it => it.place.distance(point) - it.radius)
+  if nearest is some(it) and it.place.distance(point) <= it.radius { return it.target }
+
+  number = try List
+    .filled_by(built.mounts.size, i => i)
+    .min_by(i => { girder_axis(built, i).nearest_to(point).distance(point) })
+  axis = girder_axis(built, number)
+  if axis.nearest_to(point).distance(point) > 0.45 { return none }
+  :part(:girder(number, axis.nearest_to(point).x - axis.from.x))
+}
+
+data Handle { place: Vector, radius: F64, target: Target }
+
+fn small_targets(built: Plan) -> List<Handle> {
+  var handles = List<Handle>()
+  if built.spare_buckets() > 0 { handles.push(part_at(yard_buckets, 1.0, :bucket(none))) }
+  if built.spare_ropes() > 0 { handles.push(part_at(yard_ropes, 1.0, :coil)) }
+  if built.pile > 0 { handles.push(part_at(yard_bricks, 1.2, :brick)) }
+
+  for index, tie in built.ties {
+    handles.push(part_at(hole_place(built, tie.from), 0.22, :rope_end(tie.to, index)))
+    handles.push(part_at(hole_place(built, tie.to), 0.22, :rope_end(tie.from, index)))
+  }
+
+  for index, bucket in built.buckets {
+    middle = bucket_middle(built, bucket.hook)
+    handles.push(part_at(middle, 0.42, :bucket(index)))
+    handles.push(button_at(middle - button_offset, :fill(index, bucket.bricks - 1)))
+    handles.push(button_at(middle + button_offset, :fill(index, bucket.bricks + 1)))
+    if bucket.hook.column is not none {
+      handles.push(part_at(hole_place(built, bucket.hook.hole), 0.22, :counterweight_knot(index)))
+    }
+  }
+
+  handles
+}
+
+fn part_at(place: Vector, radius: F64, held: Held) -> Handle {
+  Handle { place, radius, target: :part(held) }
+}
+
+fn button_at(place: Vector, change: Change) -> Handle {
+  Handle { place, radius: 0.3, target: :button(change) }
+}
+
+// A rope has two ends, so tying the first leaves the other in the hand.
+pub type Drop = make(Change) | keep_holding(Held) | put_back
+
+pub fn drop_at(built: Plan, held: Held, point: Vector) -> Drop {
+  if is_in_yard(point) { return :make(removal(built, held) else return :put_back) }
+  if held is :coil {
+    return :keep_holding(:rope_end(hole_near(built, point) else return :put_back, none))
+  }
+
+  :make(placement(built, held, point) else return :put_back)
+}
+
+fn removal(built: Plan, held: Held) -> Change? {
+  match held {
+    :girder(number, _) if built.mounts[number] is not none => :take_down(number)
+    :bucket(some(index)) | :counterweight_knot(index) => :remove_bucket(index)
+    :rope_end(_, some(index)) => :remove_tie(index)
+    else => none
+  }
+}
+
+fn placement(built: Plan, held: Held, point: Vector) -> Change? {
+  match held {
+    :girder(number, grip) => :hang(number, try mount_near(built, number, point - xy(grip, 0.0)))
+    :bucket(none) => :add_bucket(Hook { hole: try hole_for_bucket(built, point) })
+    :bucket(some(index)) =>
+      :move_bucket(index, try moved_hook(built, built.buckets[index].hook, point))
+    :brick => {
+      index =
+        try built.buckets.find_where(it => bucket_middle(built, it.hook).distance(point) < 0.7)
+      :fill(index, built.buckets[index].bricks + 1)
+    }
+    :coil => none
+    :rope_end(from, some(index)) => :move_tie(index, Tie { from, to: try hole_near(built, point) })
+    :rope_end(from, none) => match hole_near(built, point) {
+      some(to) => :add_tie(Tie { from, to })
+      none => :add_bucket(Hook { hole: from, column: column_at(point) })
+    }
+    :counterweight_knot(index) => {
+      :move_bucket(index, Hook { ..built.buckets[index].hook, hole: try hole_near(built, point) })
+    }
+  }
+}
+
+// A counterweight that's dropped in the open stays on its rope.
+fn moved_hook(built: Plan, hook: Hook, point: Vector) -> Hook? {
+  if hole_for_bucket(built, point) is some(hole) { return Hook { hole } }
+  if hook.column is none { none } else { Hook { ..hook, column: column_at(point) } }
+}
+
+fn column_at(point: Vector) -> Column { (point.x / hole_spacing).round().to_int_clamped(1, 39) }
+
+fn hole_near(built: Plan, point: Vector, reach: F64 = 0.6) -> Hole? {
+  hole = try built.holes().min_by(it => hole_place(built, it).distance(point))
+  if hole_place(built, hole).distance(point) <= reach { hole } else { none }
+}
+
+// People aim either at the hole or at where the bucket will hang, so this looks between the two.
+fn hole_for_bucket(built: Plan, point: Vector) -> Hole? {
+  hole_near(built, point - bucket_drop / 2.0, reach: 0.8)
+}
+
+// Finds how to hang a girder whose left end is being held at `left`. It slides by up to a meter and
+// a half to a hole that fits, and otherwise gives the nearest hole, for the plan to refuse.
+fn mount_near(built: Plan, number: Size, left: Vector) -> Mount? {
+  length = built.site.supplies.girders[number]
+  axis = Segment { from: left, to: left + xy(F64(length), 0.0) }
+  hangers = built.site.hangers
+  hanger = try List.filled_by(hangers.size, i => i).min_by(i => {
+    // Of two hangers that the girder is over, the one nearer its middle wins.
+    distance_to(hangers[i], axis) + 0.1 * (hangers[i].at.x - left.x - F64(length) / 2.0).abs()
+  })
+
+  if distance_to(hangers[hanger], axis) > 1.2 { return none }
+
+  aimed = (hangers[hanger].at.x - left.x) / hole_spacing
+  var mounts = List.filled_by(last_notch(length) + 1, notch => Mount { hanger, notch })
+  mounts.sort_by(it => (F64(it.notch) - aimed).abs())
+  fitting = mounts.first_where(
+    it => (F64(it.notch) - aimed).abs() <= 3.5 and built.obstacle(number, it) is none
+  )
+  fitting else mounts[0]
+}
+
+// A girder can be dropped anywhere along a hoist's track.
+fn distance_to(hanger: Hanger, axis: Segment) -> F64 {
+  place = match hanger.travel {
+    :pivot => hanger.at
+    :hoist(low, high) => xy(hanger.at.x, axis.from.y.clamp(low, high))
+  }
+
+  axis.nearest_to(place).distance(place)
+}

@@ -1,0 +1,61 @@
+import ./change { changed }
+import ./levels { levels }
+
+// On this site, a 5 m girder runs from 3.75 to 8.75 at a height of 7.3, and a 3 m one from 11.75 to
+// 14.75 at 3.3. They're tied at 7.25 and 12.25, and a bucket with two bricks hangs at 14.25.
+fn rigged() -> Plan { levels[3].foremans_plan() }
+fn bare() -> Plan { Plan(levels[3].site) }
+fn hole(girder: Size, notch: Size) -> Hole { Hole { girder, notch } }
+
+test "the yard offers only what's left in it" {
+  expect target_at(bare(), yard_buckets) == :part(:bucket(none))
+  expect target_at(bare(), yard_ropes) == :part(:coil)
+  expect target_at(bare(), xy(1.2, -1.0)) == :part(:girder(1, 0.0))
+  expect [yard_buckets, yard_ropes, xy(1.2, -1.0)].all(it => target_at(rigged(), it) is none)
+}
+
+test "a knot, a bucket and its buttons are picked before the girder that they're on" {
+  expect target_at(rigged(), xy(7.25, 7.3)) == :part(:rope_end(hole(1, 1), 0))
+  expect target_at(rigged(), xy(6.75, 7.3)) == :part(:girder(0, 3.0))
+  expect target_at(rigged(), xy(14.25, 2.9)) == :part(:bucket(0))
+  expect target_at(rigged(), xy(13.6, 2.7)) == :button(:fill(0, 1))
+  expect target_at(rigged(), xy(14.9, 2.7)) == :button(:fill(0, 3))
+}
+
+test "a girder slides to the nearest hole that fits, anywhere along a hoist" {
+  centered = Drop.make(:hang(0, Mount { hanger: 0, notch: 5 }))
+  expect drop_at(bare(), :girder(0, 2.5), xy(5.2, 7.5)) == centered
+  expect drop_at(bare(), :girder(0, 2.5), xy(6.3, 5.0)) == centered
+  expect drop_at(bare(), :girder(0, 2.5), xy(6.3, 2.0)) == :put_back
+}
+
+test "a rope goes to a hole, and then to another girder or to a counterweight" {
+  hung = changed(changed(rigged(), :remove_tie(0)), :remove_bucket(0))
+  loose = Held.rope_end(hole(0, 0), none)
+  expect drop_at(hung, :coil, xy(3.8, 7.2)) == :keep_holding(loose)
+  expect drop_at(hung, :coil, xy(10.0, 9.0)) == :put_back
+  expect drop_at(hung, loose, xy(14.7, 3.3))
+    == :make(:add_tie(Tie { from: hole(0, 0), to: hole(1, 6) }))
+  expect drop_at(hung, loose, xy(10.0, 9.0))
+    == :make(:add_bucket(Hook { hole: hole(0, 0), column: 20 }))
+}
+
+test "whatever is dropped in the yard comes off the site" {
+  expect drop_at(rigged(), :girder(1, 0.0), xy(5.0, -1.0)) == :make(:take_down(1))
+  expect drop_at(rigged(), :bucket(0), xy(5.0, -1.0)) == :make(:remove_bucket(0))
+  expect drop_at(rigged(), :rope_end(hole(1, 1), 0), xy(5.0, -1.0)) == :make(:remove_tie(0))
+  expect drop_at(rigged(), :brick, xy(5.0, -1.0)) == :put_back
+}
+
+test "picking a part up and putting it straight down leaves it where it was" {
+  built = levels[each(0..levels.size)].foremans_plan()
+  for handle in small_targets(built) {
+    :part(held) = handle.target else continue
+    :make(change) = drop_at(built, held, handle.place) else continue
+    after = changed(built, change)
+    expect after.buckets == built.buckets
+    expect after.ties.all(
+      it => built.ties.has(it) or built.ties.has(Tie { from: it.to, to: it.from })
+    )
+  }
+}
