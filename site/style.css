@@ -60,6 +60,10 @@ canvas {
   user-select: none;
 }
 
+canvas.over-part { cursor: grab }
+canvas.over-button { cursor: pointer }
+canvas.holding { cursor: grabbing }
+
 aside {
   display: flex;
   flex-direction: column;

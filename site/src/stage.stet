@@ -1,10 +1,19 @@
-// The canvas.
+// The canvas, and the pointer on it.
 import browser
-import ./paint/scene { paint, pixels_high }
+import ./paint/scene { Draft, paint_draft, pixels_high, point_at }
+import ./rules/vector { Vector, xy }
 import ./workshop
 
 var canvas: HTMLCanvasElement? = none
 var pixels_wide = 0.0
+
+live draft = Draft {
+  plan: workshop.plan,
+  shown: workshop.shown,
+  resting: workshop.resting,
+  held: workshop.held,
+  carried_at: if workshop.held is none { none } else { workshop.carried_at },
+}
 
 fn follow_size(element: HTMLCanvasElement) {
   @canvas = element
@@ -14,7 +23,7 @@ fn follow_size(element: HTMLCanvasElement) {
 }
 
 task repaint {
-  restart on @pixels_wide, workshop.level_number
+  restart on @pixels_wide, @draft
 
   element = @canvas else return
   pen = element.get_context("2d") else return
@@ -24,9 +33,25 @@ task repaint {
     element.height = pixels_high(@pixels_wide).to_int_clamped(1, 8000)
   }
 
-  paint(pen, @pixels_wide, workshop.level.site)
+  paint_draft(pen, @pixels_wide, @draft)
 }
 
+fn point_of(event: PointerEvent) -> Vector { point_at(xy(event.x, event.y), event.width) }
+
 pub view Stage() {
-  <canvas role="img" aria-label="The building site" on.mount={follow_size(element)}></canvas>
+  <canvas
+    role="img"
+    aria-label="The building site"
+    class.holding={workshop.held is not none}
+    class.over-part={workshop.hovered is some(:part(_))}
+    class.over-button={workshop.hovered is some(:button(_))}
+    on.mount={follow_size(element)}
+    on.pointerdown={
+      if event.button == 0 { workshop.press_at(point_of(event)) } else { workshop.let_go() }
+    }
+    on.pointermove={workshop.move_pointer(point_of(event))}
+    on.pointerup={workshop.release_at(point_of(event))}
+    on.pointerleave={workshop.move_pointer(none)}
+    on.pointercancel={workshop.let_go()}
+  ></canvas>
 }

@@ -1,11 +1,17 @@
 // Puts the whole picture together.
 import browser
 import ./backdrop { draw_backdrop }
-import ./brush { Pen, box }
-import ./scenery { draw_hanger_numbers, draw_net, draw_pin, draw_site }
+import ./brush { Pen }
+import ./drafting { draw_brick_buttons, draw_carried, draw_ghosts, draw_openings }
+import ./rigging { draw_rigging }
+import ./scenery { draw_hanger_numbers, draw_net, draw_site }
 import ./sleeper { draw_bed, draw_sleeper }
-import ../rules/building { Site, site_width }
+import ./yard { draw_yard }
+import ../rules/building { site_width }
 import ../rules/figure { waiting_figure }
+import ../rules/hand { Held }
+import ../rules/machine { Machine }
+import ../rules/plan { Plan }
 import ../rules/vector { Vector, xy }
 
 // The picture shows the whole site, from the crane down to the yard in front of it.
@@ -14,18 +20,36 @@ const picture_height = 12.5
 
 pub fn pixels_high(pixels_wide: F64) -> F64 { pixels_wide * picture_height / site_width }
 
-pub fn paint(pen: Pen, pixels_wide: F64, site: Site) {
+// The point of the site that's at this pixel.
+pub fn point_at(pixel: Vector, pixels_wide: F64) -> Vector {
+  xy(0.0, picture_top) + xy(pixel.x, -pixel.y) * (site_width / pixels_wide)
+}
+
+// `shown` is the plan as it would be if the part in the hand were let go. `carried_at` is where
+// that part is, if it hasn't found a place.
+pub data Draft { plan: Plan, shown: Plan, resting: Machine, held: Held?, carried_at: Vector? }
+
+fn start_picture(pen: Pen, pixels_wide: F64) {
   scale = pixels_wide / site_width
   pen.set_transform(scale, 0.0, 0.0, -scale, 0.0, picture_top * scale)
   pen.line_cap = :round
   pen.line_join = :round
+}
 
+pub fn paint_draft(pen: Pen, pixels_wide: F64, draft: Draft) {
+  (site, rig) = (draft.plan.site, draft.resting.rig)
+  start_picture(pen, pixels_wide)
   draw_backdrop(pen)
   draw_site(pen, site)
   draw_bed(pen, site)
-  for hanger in site.hangers { draw_pin(pen, hanger, hanger.at) }
   draw_hanger_numbers(pen, site)
   draw_sleeper(pen, waiting_figure(site))
   draw_net(pen, Vector {})
-  box(pen, xy(0.0, -2.0), xy(site_width, 2.0), "#191a38")
+  draw_ghosts(pen, draft.resting)
+  draw_yard(pen, draft.shown)
+  draw_rigging(pen, draft.shown, rig, rig.level_pose())
+
+  held = draft.held else return draw_brick_buttons(pen, draft.shown)
+  draw_openings(pen, draft.shown, held)
+  if draft.carried_at is some(pointer) { draw_carried(pen, draft.plan, held, pointer) }
 }

@@ -1,0 +1,42 @@
+// Steps on the canvas, given in the site's meters.
+import test_tabs { BrowserTab, css, open_tab, wait }
+
+pub const canvas = css("canvas")
+
+pub fn open_game() -> BrowserTab {
+  tab = open_tab("/")
+  tab.set_frame_rate(10)
+  wait(200ms)
+  tab
+}
+
+fn pixel(tab: BrowserTab, x: F64, y: F64) -> (F64, F64) {
+  scale = tab.bounding_box(canvas).width / 20.0
+  (x * scale, (10.9 - y) * scale)
+}
+
+pub fn point(tab: BrowserTab, x: F64, y: F64) {
+  (across, down) = pixel(tab, x, y)
+  tab.point_at(canvas, across, down)
+}
+
+pub fn click_at(tab: BrowserTab, x: F64, y: F64) {
+  point(tab, x, y)
+  tab.pointer_down()
+  tab.pointer_up()
+}
+
+pub fn drag(tab: BrowserTab, from: (F64, F64), to: (F64, F64)) {
+  point(tab, from.0, from.1)
+  tab.pointer_down()
+  point(tab, to.0, to.1)
+  tab.pointer_up()
+}
+
+pub fn color(tab: BrowserTab, x: F64, y: F64) -> Text {
+  (across, down) = pixel(tab, x, y)
+  found = tab.color_at(canvas, across, down)
+  "#{found.r.hex(2)}{found.g.hex(2)}{found.b.hex(2)}"
+}
+
+pub const girder_a = "#ff8a4c"
