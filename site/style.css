@@ -64,7 +64,15 @@ canvas.over-part { cursor: grab }
 canvas.over-button { cursor: pointer }
 canvas.holding { cursor: grabbing }
 
+.bar { grid-column: 1; display: flex; align-items: center; gap: 0.5rem; min-height: 3rem }
+.bar > p { flex: 1; margin: 0; line-height: 1.3 }
+.bar > .refused { color: var(--alarm) }
+
+/* The panel takes the height of the site and its bar, and scrolls if it needs more. */
 aside {
+  grid-area: 2 / 2 / 4;
+  contain: size;
+  overflow-y: auto;
   display: flex;
   flex-direction: column;
   gap: 0.75rem;
@@ -78,7 +86,42 @@ aside p, aside h2, aside h3 { margin: 0 }
 aside h2 { font-size: 1.4rem; color: var(--chalk) }
 aside hgroup p { color: var(--lamp); font-size: 0.75rem; letter-spacing: 0.1em; text-transform: uppercase }
 
+.parts { display: grid; gap: 0.35rem; margin: 0; padding: 0; list-style: none; outline: none }
+
+.parts li {
+  display: flex;
+  flex-wrap: wrap;
+  align-items: center;
+  gap: 0.3rem;
+  margin: 0;
+  padding: 0.35rem 0.4rem 0.35rem 0.6rem;
+  border-radius: 8px;
+  background: var(--night);
+}
+
+.parts li > span { flex: 1; white-space: nowrap }
+.parts select { width: auto; min-height: 1.9rem; padding-block: 0; padding-inline: 0.4rem 1.4rem; background-position: right 0.3rem center; font-size: 0.8rem }
+.bricks { flex-basis: 100%; display: flex; align-items: center; justify-content: space-between }
+.adders { display: flex; flex-wrap: wrap; gap: 0.3rem }
+
+.girder-badge {
+  display: inline-grid;
+  place-items: center;
+  width: 1.35rem;
+  height: 1.35rem;
+  margin-right: 0.4rem;
+  border-radius: 50%;
+  color: var(--night);
+}
+
+aside summary { color: var(--lamp) }
+aside details p { margin: 0.4rem 0 }
+aside .facts { margin-top: auto; color: var(--dim); font-size: 0.8rem }
+
 @media (width < 58rem) {
+  aside { grid-area: auto; contain: none }
+  .bar { flex-wrap: wrap; justify-content: end }
+  .bar > p { flex-basis: 100%; min-height: 2.6em }
   .game { grid-template-columns: minmax(0, 1fr); padding: 0.6rem }
   h1 { font-size: 1.3rem }
 }

@@ -40,3 +40,14 @@ pub fn color(tab: BrowserTab, x: F64, y: F64) -> Text {
 }
 
 pub const girder_a = "#ff8a4c"
+
+pub fn advice(tab: BrowserTab) -> Text { tab.texts(css(".bar [role=status]")).join("") }
+pub fn tally(tab: BrowserTab) -> Text { tab.texts(css(".tally")).join("") }
+
+// What each of the list's selects says.
+pub fn choices(tab: BrowserTab) -> List<Text> { tab.texts(css(".parts option:checked")) }
+
+pub fn use_foremans_plan(tab: BrowserTab) {
+  tab.click(css("summary"))
+  tab.click("Use the foreman's plan")
+}

@@ -1,4 +1,5 @@
 // The level that's open, the plan for it, and the part that's in the player's hand.
+import extra/undo
 import ./rules/change { Change, changed }
 import ./rules/hand { Drop, Held, drop_at, target_at }
 import ./rules/layout { is_in_yard }
@@ -14,21 +15,45 @@ pub var level_number = 0
 pub live level = levels[@level_number]
 pub var plan = Plan(levels[0].site)
 
+var history = undo.History<Plan>.new(max_steps: 200)
+pub live can_undo = @history.can_undo()
+pub live can_redo = @history.can_redo()
+
 // This is why the last change was refused, if it was.
 pub var refusal: Refusal? = none
 
 pub fn open_level(number: Int) {
+  if number == @level_number { return }
+  let_go()
   @level_number = number
   @plan = Plan(levels[number].site)
-  let_go()
+  @history.clear()
 }
 
 pub fn make(change: Change) {
   let_go()
-  @plan = changed(@plan, change) catch e {
+  adopt(changed(@plan, change) catch e {
     @refusal = e
     return
-  }
+  })
+}
+
+// Replaces the plan, as one step that can be undone.
+pub fn adopt(take next: Plan) {
+  let_go()
+  if next != @plan { @history.record(replace(edit @plan, next)) }
+}
+
+pub fn clear() { adopt(Plan(@level.site)) }
+
+pub fn undo_change() {
+  let_go()
+  @history.undo(edit @plan)
+}
+
+pub fn redo_change() {
+  let_go()
+  @history.redo(edit @plan)
 }
 
 // A part can be dragged, or picked up by one click and put down by another.

@@ -116,7 +116,7 @@ fn moved_hook(built: Plan, hook: Hook, point: Vector) -> Hook? {
   if hook.column is none { none } else { Hook { ..hook, column: column_at(point) } }
 }
 
-fn column_at(point: Vector) -> Column { (point.x / hole_spacing).round().to_int_clamped(1, 39) }
+pub fn column_at(point: Vector) -> Column { (point.x / hole_spacing).round().to_int_clamped(1, 39) }
 
 fn hole_near(built: Plan, point: Vector, reach: F64 = 0.6) -> Hole? {
   hole = try built.holes().min_by(it => hole_place(built, it).distance(point))

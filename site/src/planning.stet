@@ -1,0 +1,56 @@
+// What's around the canvas while a plan is being made.
+import icons { Icon }
+import ./parts_list { PartsList }
+import ./rules/night { walker_kg }
+import ./rules/rig { brick_kg }
+import ./words { holding_advice, planning_advice }
+import ./workshop
+
+pub view PlanningBar() {
+  <p role="status" class.refused={workshop.refusal is not none}>
+    if workshop.refusal is some(refusal) {
+      {refusal.reason}
+    } else if workshop.held is some(held) {
+      {holding_advice(held)}
+    } else {
+      {planning_advice(workshop.plan)}
+    }
+  </p>
+  <button
+    class="icon"
+    aria-label="Undo"
+    title="Undo"
+    disabled={not workshop.can_undo}
+    on.click={workshop.undo_change()}
+  >
+    <Icon name={icons.undo_2}/>
+  </button>
+  <button
+    class="icon"
+    aria-label="Redo"
+    title="Redo"
+    disabled={not workshop.can_redo}
+    on.click={workshop.redo_change()}
+  >
+    <Icon name={icons.redo_2}/>
+  </button>
+  <button disabled={workshop.plan.holes().is_empty()} on.click={workshop.clear()}>"Clear"</button>
+}
+
+pub view PlanningPanel() {
+  <p>{workshop.level.brief}</p>
+  <PartsList/>
+  <p class="tally">
+    "Bricks: {workshop.plan.bricks_used()} in buckets, {workshop.plan.pile} in the pile"
+  </p>
+  <details key={workshop.level.id}>
+    <summary>"Ask the foreman"</summary>
+    <p>{workshop.level.hint}</p>
+    <button class="small" on.click={workshop.adopt(workshop.level.foremans_plan())}>
+      "Use the foreman's plan"
+    </button>
+  </details>
+  <p class="facts">
+    "He weighs {walker_kg} kg, and a brick weighs {brick_kg} kg. His stride is 0.70 m. Holes are measured from a girder's left end."
+  </p>
+}

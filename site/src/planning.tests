@@ -1,0 +1,94 @@
+import test_tabs { css }
+import ./helpers { advice, choices, click_at, drag, open_game, point, tally, use_foremans_plan }
+
+with test_tabs
+
+test "bricks go into a bucket by its button or from the pile, and back when it's taken down" {
+  tab = open_game()
+  drag(tab, (4.2, -0.8), (9.0, 6.2))
+  drag(tab, (11.3, -0.7), (6.3, 5.9))
+  click_at(tab, 6.93, 5.82)
+  click_at(tab, 6.93, 5.82)
+  drag(tab, (17.6, -0.7), (6.25, 5.8))
+  expect choices(tab) == ["Pivot at 2.0 m", "A at 0.0 m"]
+  expect tab.texts(css("output")) == ["3 bricks, 35 kg in all"]
+  expect tally(tab) == "Bricks: 3 in buckets, 11 in the pile"
+  drag(tab, (6.25, 5.8), (6.25, -0.8))
+  expect tally(tab) == "Bricks: 0 in buckets, 14 in the pile"
+}
+
+test "a rope ties two girders with two clicks, and a knot can be dragged along" {
+  tab = open_game()
+  tab.click("Night 4: Give and Take")
+  drag(tab, (3.7, -0.56), (6.2, 7.3))
+  drag(tab, (2.7, -1.04), (13.2, 3.3))
+  click_at(tab, 14.3, -0.65)
+  click_at(tab, 8.75, 7.3)
+  expect advice(tab).starts_with("Now tie it")
+  click_at(tab, 11.75, 3.3)
+  expect choices(tab)[2..] == ["A at 5.0 m", "B at 0.0 m"]
+  drag(tab, (11.75, 3.3), (14.75, 3.3))
+  expect choices(tab)[2..] == ["A at 5.0 m", "B at 3.0 m"]
+}
+
+test "a rope that's dragged from a hole into the open gets a counterweight" {
+  tab = open_game()
+  tab.click("Night 2: Going Down")
+  drag(tab, (3.7, -0.8), (9.7, 5.0))
+  click_at(tab, 14.3, -0.65)
+  drag(tab, (12.25, 7.1), (15.0, 8.0))
+  expect tab.is_visible("Counterweight") and choices(tab) == ["Hoist at 2.5 m", "A at 5.0 m"]
+}
+
+test "a whole plan can be made from the list" {
+  tab = open_game()
+  tab.click("Night 4: Give and Take")
+  expect tab.is_disabled("Add a bucket") and tab.is_disabled("Add a rope")
+  tab.type("Where girder A hangs", "Hoist 1 at 2.5 m")
+  tab.type("Where girder B hangs", "Hoist 2 at 1.5 m")
+  tab.click("Add a rope")
+  tab.click("Add a bucket")
+  tab.type("Hole for bucket 1", "B at 2.5 m")
+  tab.click("Add a brick to bucket 1")
+  expect choices(tab)
+    == ["Hoist 1 at 2.5 m", "Hoist 2 at 1.5 m", "A at 0.0 m", "B at 0.0 m", "B at 2.5 m"]
+  tab.type("Where girder B hangs", "In the yard")
+  expect choices(tab) == ["Hoist 1 at 2.5 m", "In the yard"]
+  expect tally(tab) == "Bricks: 0 in buckets, 6 in the pile"
+}
+
+test "a refused change says why, and leaves the list as it was" {
+  tab = open_game()
+  tab.click("Night 4: Give and Take")
+  use_foremans_plan(tab)
+  tab.type("End of rope 1", "A at 0.0 m")
+  expect advice(tab) == "A rope has to lead to another girder, or to a bucket."
+  expect choices(tab)[3] == "B at 0.5 m"
+  for _ in 0..5 { tab.click("Add a brick to bucket 1") }
+  expect advice(tab) == "There are no bricks left in the pile."
+  expect tally(tab) == "Bricks: 6 in buckets, 0 in the pile"
+}
+
+test "clearing the site can be undone, and done again" {
+  tab = open_game()
+  use_foremans_plan(tab)
+  tab.click("Clear")
+  expect choices(tab) == ["In the yard"]
+  tab.click("Undo")
+  expect tally(tab) == "Bricks: 3 in buckets, 11 in the pile"
+  tab.click("Redo")
+  expect choices(tab) == ["In the yard"] and tab.is_disabled("Redo")
+}
+
+test "Escape or Undo in the middle of a drag empties the hand" {
+  tab = open_game()
+  use_foremans_plan(tab)
+  point(tab, 6.25, 5.8)
+  tab.pointer_down()
+  point(tab, 10.25, 5.8)
+  key = each("escape", "ctrl+z")
+  tab.press(key)
+  tab.pointer_up()
+  expect choices(tab).join("; ")
+    == if key == "escape" { "Pivot at 2.0 m; A at 0.0 m" } else { "In the yard" }
+}
