@@ -16,7 +16,7 @@
   --radius: 8px;
 }
 
-body { background: var(--night) }
+html, body { background: var(--night) }
 
 /* The site is as large as the window's height allows, and the panel stands beside it. */
 .game {
@@ -25,6 +25,8 @@ body { background: var(--night) }
   grid-template-columns: var(--site-width) 20rem;
   gap: 0.6rem 1rem;
   justify-content: center;
+  align-content: start;
+  min-height: 100dvh;
   padding: 0.7rem 0;
   background: var(--night);
   color: var(--chalk);
@@ -56,16 +58,17 @@ canvas {
   width: 100%;
   aspect-ratio: 1.6;
   border-radius: 12px;
-  touch-action: none;
   user-select: none;
 }
 
-canvas.over-part { cursor: grab }
-canvas.over-button { cursor: pointer }
-canvas.holding { cursor: grabbing }
+canvas.planning { touch-action: none }
+canvas.planning.over-part { cursor: grab }
+canvas.planning.over-button { cursor: pointer }
+canvas.planning.holding { cursor: grabbing }
 
 .bar { grid-column: 1; display: flex; align-items: center; gap: 0.5rem; min-height: 3rem }
 .bar > p { flex: 1; margin: 0; line-height: 1.3 }
+.bar > .primary { min-width: 9rem }
 .bar > .refused { color: var(--alarm) }
 
 /* The panel takes the height of the site and its bar, and scrolls if it needs more. */
@@ -100,7 +103,7 @@ aside hgroup p { color: var(--lamp); font-size: 0.75rem; letter-spacing: 0.1em; 
 }
 
 .parts li > span { flex: 1; white-space: nowrap }
-.parts select { width: auto; min-height: 1.9rem; padding-block: 0; padding-inline: 0.4rem 1.4rem; background-position: right 0.3rem center; font-size: 0.8rem }
+.parts select { width: auto; min-height: 1.9rem; padding-block: 0; padding-inline: 0.4rem 1.6rem; font-size: 0.8rem }
 .bricks { flex-basis: 100%; display: flex; align-items: center; justify-content: space-between }
 .adders { display: flex; flex-wrap: wrap; gap: 0.3rem }
 

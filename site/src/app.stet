@@ -1,24 +1,36 @@
 // Girders for a Sleepwalker: a puzzle in which a man's own weight swings his path into place.
 import widgets/shortcuts { Command }
 import ./planning { PlanningBar, PlanningPanel }
+import ./projector
 import ./rules/levels { levels }
 import ./stage { Stage }
+import ./watching { WatchingBar }
 import ./workshop
 
-type Shortcut = undo | redo | escape
+type Shortcut = undo | redo | put_down | back
 
-live commands = [
-  Command { id: Shortcut.undo, label: "Undo", keys: "mod+z" },
-  Command { id: Shortcut.redo, label: "Redo", keys: "mod+shift+z" },
-  Command { id: Shortcut.escape, label: "Put down what's in your hand", keys: "escape" },
-]
+live commands: List<Command<Shortcut>> = if projector.is_planning {
+  [
+    Command { id: :undo, label: "Undo", keys: "mod+z" },
+    Command { id: :redo, label: "Redo", keys: "mod+shift+z" },
+    Command { id: :put_down, label: "Put down what's in your hand", keys: "escape" },
+  ]
+} else {
+  [Command { id: :back, label: "Back to the plan", keys: "escape" }]
+}
 
 fn run(shortcut: Shortcut) {
   match shortcut {
     :undo => workshop.undo_change()
     :redo => workshop.redo_change()
-    :escape => workshop.let_go()
+    :put_down => workshop.let_go()
+    :back => projector.stop()
   }
+}
+
+fn open_night(number: Int) {
+  projector.stop()
+  workshop.open_level(number)
 }
 
 view Page() {
@@ -30,13 +42,21 @@ view Page() {
       <Nights/>
     </header>
     <div class="site"><Stage/></div>
-    <div class="bar"><PlanningBar/></div>
+    <div class="bar">
+      if projector.night is some(night) { <WatchingBar night={night}/> } else { <PlanningBar/> }
+      <button
+        class="primary"
+        on.click={if projector.is_planning { projector.start() } else { projector.stop() }}
+      >
+        if projector.is_planning { "Let him walk" } else { "Back to the plan" }
+      </button>
+    </div>
     <aside>
       <hgroup>
         <p>"Night {workshop.level_number + 1}"</p>
         <h2>{workshop.level.title}</h2>
       </hgroup>
-      <PlanningPanel/>
+      if projector.is_planning { <PlanningPanel/> }
     </aside>
   </main>
 }
@@ -47,7 +67,7 @@ view Nights() {
       <button
         aria-label="Night {number + 1}: {level.title}"
         aria-pressed={number == workshop.level_number}
-        on.click={workshop.open_level(number)}
+        on.click={open_night(number)}
       >
         "{number + 1}"
       </button>

@@ -1,6 +1,7 @@
 // The canvas, and the pointer on it.
 import browser
-import ./paint/scene { Draft, paint_draft, pixels_high, point_at }
+import ./paint/scene { Draft, paint_draft, paint_night, pixels_high, point_at }
+import ./projector
 import ./rules/vector { Vector, xy }
 import ./workshop
 
@@ -23,7 +24,7 @@ fn follow_size(element: HTMLCanvasElement) {
 }
 
 task repaint {
-  restart on @pixels_wide, @draft
+  restart on @pixels_wide, @draft, projector.is_planning, projector.time
 
   element = @canvas else return
   pen = element.get_context("2d") else return
@@ -33,22 +34,29 @@ task repaint {
     element.height = pixels_high(@pixels_wide).to_int_clamped(1, 8000)
   }
 
-  paint_draft(pen, @pixels_wide, @draft)
+  match projector.night {
+    some(night) => paint_night(pen, @pixels_wide, workshop.plan, night, projector.time)
+    none => paint_draft(pen, @pixels_wide, @draft)
+  }
 }
 
 fn point_of(event: PointerEvent) -> Vector { point_at(xy(event.x, event.y), event.width) }
+
+fn press(event: PointerEvent) {
+  if not projector.is_planning { return }
+  if event.button == 0 { workshop.press_at(point_of(event)) } else { workshop.let_go() }
+}
 
 pub view Stage() {
   <canvas
     role="img"
     aria-label="The building site"
+    class.planning={projector.is_planning}
     class.holding={workshop.held is not none}
     class.over-part={workshop.hovered is some(:part(_))}
     class.over-button={workshop.hovered is some(:button(_))}
     on.mount={follow_size(element)}
-    on.pointerdown={
-      if event.button == 0 { workshop.press_at(point_of(event)) } else { workshop.let_go() }
-    }
+    on.pointerdown={press(event)}
     on.pointermove={workshop.move_pointer(point_of(event))}
     on.pointerup={workshop.release_at(point_of(event))}
     on.pointerleave={workshop.move_pointer(none)}

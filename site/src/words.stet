@@ -1,6 +1,7 @@
 // The names, figures and advice that the page shows.
 import ./rules/building { Site, hole_spacing }
 import ./rules/hand { Held }
+import ./rules/night { Ending }
 import ./rules/plan { Hole, Mount, Plan }
 
 pub fn girder_letter(number: Size) -> Text { "{Char(u8('A' + number))}" }
@@ -45,4 +46,10 @@ pub fn planning_advice(built: Plan) -> Str {
   }
 
   "When you're ready, let him walk. There's a net."
+}
+
+pub table headline(ending: Ending) -> Str {
+  :in_bed      => "Safe in bed"
+  :in_net(_)   => "Into the net"
+  :alarm_clock => "The alarm clock rang"
 }

@@ -5,12 +5,14 @@ import ./brush { Pen }
 import ./drafting { draw_brick_buttons, draw_carried, draw_ghosts, draw_openings }
 import ./rigging { draw_rigging }
 import ./scenery { draw_hanger_numbers, draw_net, draw_site }
-import ./sleeper { draw_bed, draw_sleeper }
+import ./sleeper { draw_bed, draw_blanket, draw_sleeper }
 import ./yard { draw_yard }
 import ../rules/building { site_width }
 import ../rules/figure { waiting_figure }
+import ../rules/film { shot_at }
 import ../rules/hand { Held }
 import ../rules/machine { Machine }
+import ../rules/night { Night }
 import ../rules/plan { Plan }
 import ../rules/vector { Vector, xy }
 
@@ -52,4 +54,17 @@ pub fn paint_draft(pen: Pen, pixels_wide: F64, draft: Draft) {
   held = draft.held else return draw_brick_buttons(pen, draft.shown)
   draw_openings(pen, draft.shown, held)
   if draft.carried_at is some(pointer) { draw_carried(pen, draft.plan, held, pointer) }
+}
+
+pub fn paint_night(pen: Pen, pixels_wide: F64, built: Plan, night: Night, time: F64) {
+  shot = shot_at(night, time)
+  start_picture(pen, pixels_wide)
+  draw_backdrop(pen)
+  draw_site(pen, built.site)
+  draw_bed(pen, built.site)
+  draw_yard(pen, built)
+  draw_rigging(pen, built, night.rig, shot.pose)
+  draw_sleeper(pen, shot.figure)
+  if shot.is_tucked_in { draw_blanket(pen, built.site) }
+  draw_net(pen, shot.net_dip)
 }

@@ -16,19 +16,28 @@ const longest_settling = 60 * ticks_per_second
 // He could pace between two walls forever, so the alarm clock goes off.
 pub const longest_night = 90 * ticks_per_second
 
+const aftermath_ticks = 150
+
 pub data Frame {
   pose: List<F64>,
   balances: List<Balance>,
   tensions: List<F64>,
   foot: Vector,
   facing: Facing,
+  slope: F64,
 }
 
 pub type Ending = in_bed | in_net(Misstep) | alarm_clock
 
 // `settling` has the poses from when the girders are let go until they're still. Then he sets out,
-// and `frames` has one frame for each tick.
-pub data Night { rig: Rig, settling: List<List<F64>>, frames: List<Frame>, ending: Ending }
+// and `frames` has one frame for each tick. `aftermath` has the poses after the ending.
+pub data Night {
+  rig: Rig,
+  settling: List<List<F64>>,
+  frames: List<Frame>,
+  ending: Ending,
+  aftermath: List<List<F64>>,
+}
 
 pub fn Night.last_tick(self) -> Int { @frames.size - 1 }
 
@@ -49,15 +58,23 @@ pub fn play_night(built: Plan) -> Night {
   (settled, settling) = settle(built)
   var walk = Walk(built.site, settled)
   var frames: List<Frame> = [walk.frame()]
+  var ending = Ending.alarm_clock
   for _ in 0..longest_night {
-    if walk.advance() is some(ending) {
-      return Night { rig: walk.machine.rig, settling, frames, ending }
+    if walk.advance() is some(reached) {
+      ending = reached
+      break
     }
 
     frames.push(walk.frame())
   }
 
-  Night { rig: walk.machine.rig, settling, frames, ending: :alarm_clock }
+  var aftermath: List<List<F64>> = [walk.machine.pose]
+  for _ in 0..aftermath_ticks {
+    walk.machine.step(walk.loads())
+    aftermath.push(walk.machine.pose)
+  }
+
+  Night { rig: walk.machine.rig, settling, frames, ending, aftermath }
 }
 
 // The decks are the first surfaces, and the girders follow them.
@@ -144,7 +161,14 @@ fn Walk.frame(self) -> Frame {
     tensions: @machine.tensions,
     foot: place_of(@walker.foot(@surfaces)),
     facing: @walker.facing,
+    slope: @slope(),
   }
+}
+
+fn Walk.slope(self) -> F64 {
+  :on(surface) = @walker.footing else return 0.0
+  (left, right) = (@surfaces[surface].left, @surfaces[surface].right)
+  F64(right.y - left.y) / F64(right.x - left.x)
 }
 
 fn surface_along(top: Segment) -> Surface {
