@@ -121,7 +121,30 @@ aside summary { color: var(--lamp) }
 aside details p { margin: 0.4rem 0 }
 aside .facts { margin-top: auto; color: var(--dim); font-size: 0.8rem }
 
+.transport { flex: 1; display: flex; align-items: center; gap: 0.7rem; white-space: nowrap }
+.transport input { flex: 1; min-width: 4rem }
+.clock { min-width: 3rem; font-variant-numeric: tabular-nums }
+
+.verdict { --tone: var(--alarm); display: grid; gap: 0.4rem; padding: 0.7rem; border-radius: 8px; border: 1px solid var(--tone) }
+.verdict.won { --tone: var(--net) }
+.verdict h3 { color: var(--tone); font-size: 1.1rem }
+.verdict dl { display: flex; gap: 1.6rem; margin: 0 }
+.verdict dt { color: var(--dim); font-size: 0.8rem }
+.verdict dd { margin: 0; font-size: 1.5rem; font-weight: 700; line-height: 1.1; color: var(--lamp) }
+.verdict dl > :first-child dd { color: var(--alarm) }
+
+.balances { display: grid; gap: 0.35rem; margin: 0; padding: 0; list-style: none }
+.balances li { margin: 0; padding: 0.4rem 0.6rem; border-radius: 8px; background: var(--night) }
+.balances p { display: flex; align-items: center; font-variant-numeric: tabular-nums }
+.balances .forward { flex: 1; color: var(--net) }
+.balances .backward { color: var(--alarm) }
+.balances svg { display: block; width: 100%; fill: none; stroke-linejoin: round }
+.balances path { stroke: currentColor; stroke-width: 0.6 }
+.balances path.forward { stroke-width: 1.2 }
+.balances line { stroke: var(--chalk); stroke-width: 0.4 }
+
 @media (width < 58rem) {
+  .transport { flex-basis: 100% }
   aside { grid-area: auto; contain: none }
   .bar { flex-wrap: wrap; justify-content: end }
   .bar > p { flex-basis: 100%; min-height: 2.6em }

@@ -4,7 +4,7 @@ import ./planning { PlanningBar, PlanningPanel }
 import ./projector
 import ./rules/levels { levels }
 import ./stage { Stage }
-import ./watching { WatchingBar }
+import ./watching { WatchingBar, WatchingPanel }
 import ./workshop
 
 type Shortcut = undo | redo | put_down | back
@@ -56,7 +56,7 @@ view Page() {
         <p>"Night {workshop.level_number + 1}"</p>
         <h2>{workshop.level.title}</h2>
       </hgroup>
-      if projector.is_planning { <PlanningPanel/> }
+      if projector.night is some(night) { <WatchingPanel night={night}/> } else { <PlanningPanel/> }
     </aside>
   </main>
 }

@@ -3,7 +3,7 @@ import icons { Icon }
 import ./parts_list { PartsList }
 import ./rules/night { walker_kg }
 import ./rules/rig { brick_kg }
-import ./words { holding_advice, planning_advice }
+import ./words { holding_advice, planning_advice, stride_length }
 import ./workshop
 
 pub view PlanningBar() {
@@ -51,6 +51,6 @@ pub view PlanningPanel() {
     </button>
   </details>
   <p class="facts">
-    "He weighs {walker_kg} kg, and a brick weighs {brick_kg} kg. His stride is 0.70 m. Holes are measured from a girder's left end."
+    "He weighs {walker_kg} kg, and a brick weighs {brick_kg} kg. His stride is {stride_length()}. Holes are measured from a girder's left end."
   </p>
 }

@@ -1,6 +1,7 @@
 // The night that's being shown, and how far it has got.
 import ./rules/film { end_time, prelude }
 import ./rules/night { Night, play_night }
+import ./rules/replay { replay_speed, replay_start }
 import ./rules/walker { ticks_per_second }
 import ./workshop
 
@@ -9,8 +10,17 @@ pub var night: Frozen<Night>? = none
 pub var time = 0.0
 pub var is_playing = false
 
+// A night is first shown at its true speed. Its slow replay stops at his last step.
+pub var is_replay = false
+
 pub live is_planning = @night is none
-pub live is_over = @night is some(it) and @time >= end_time(it)
+
+live stop_time = match @night {
+  some(it) => if @is_replay { F64(it.last_tick()) } else { end_time(it) }
+  none => F64.infinity()
+}
+
+pub live is_over = @time >= @stop_time
 
 pub fn start() {
   workshop.let_go()
@@ -22,16 +32,33 @@ pub fn start() {
 pub fn stop() {
   @night = none
   @is_playing = false
+  @is_replay = false
 }
 
-// Moves the film on, as far as its end.
-pub fn advance(ticks: F64) {
+pub fn replay() {
   showing = @night else return
-  @time = min(@time + ticks, end_time(showing))
-  if @time == end_time(showing) { @is_playing = false }
+  @time = F64(replay_start(showing))
+  @is_replay = true
+  @is_playing = true
+}
+
+pub fn play_or_pause() {
+  if @is_over { replay() } else { @is_playing = not @is_playing }
+}
+
+pub fn seek(tick: Int) {
+  @time = F64(tick)
+  @is_playing = false
 }
 
 pub fn skip_to_end() { advance(F64.infinity()) }
+
+// Moves the film on, as far as its end. A fall goes straight into its replay.
+fn advance(ticks: F64) {
+  @time = min(@time + ticks * if @is_replay { replay_speed } else { 1.0 }, @stop_time)
+  if not @is_over { return }
+  if not @is_replay and @night?.ending is some(:in_net(_)) { replay() } else { @is_playing = false }
+}
 
 task roll {
   run while @is_playing

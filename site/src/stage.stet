@@ -1,6 +1,6 @@
 // The canvas, and the pointer on it.
 import browser
-import ./paint/scene { Draft, paint_draft, paint_night, pixels_high, point_at }
+import ./paint/scene { Draft, paint_draft, paint_night, paint_replay, pixels_high, point_at }
 import ./projector
 import ./rules/vector { Vector, xy }
 import ./workshop
@@ -24,7 +24,7 @@ fn follow_size(element: HTMLCanvasElement) {
 }
 
 task repaint {
-  restart on @pixels_wide, @draft, projector.is_planning, projector.time
+  restart on @pixels_wide, @draft, projector.is_planning, projector.is_replay, projector.time
 
   element = @canvas else return
   pen = element.get_context("2d") else return
@@ -35,6 +35,8 @@ task repaint {
   }
 
   match projector.night {
+    some(night) if projector.is_replay =>
+      paint_replay(pen, @pixels_wide, workshop.plan, night, projector.time)
     some(night) => paint_night(pen, @pixels_wide, workshop.plan, night, projector.time)
     none => paint_draft(pen, @pixels_wide, @draft)
   }

@@ -1,13 +1,66 @@
 // What's around the canvas while a night is being shown.
+import icons { Icon }
+import ./balances { Balances }
 import ./projector
-import ./rules/night { Night }
-import ./words { headline }
+import ./rules/night { Night, gap_in_centimeters }
+import ./words { clock, explanation, headline, in_meters, stride_length }
+import ./workshop
 
 pub view WatchingBar(night: Frozen<Night>) {
-  <p role="status">
-    if projector.is_over { {headline(night.ending)} } else { "Shh. He's walking." }
-  </p>
-  if not projector.is_over {
+  if projector.is_replay {
+    <ReplayControls night={night}/>
+  } else if projector.is_over {
+    <p role="status">{headline(night.ending)}</p>
+    <button on.click={projector.replay()}>"Slow replay"</button>
+  } else {
+    <p role="status">
+      if projector.time > F64(night.last_tick()) { {headline(night.ending)} } else { "Shh. He's walking." }
+    </p>
     <button on.click={projector.skip_to_end()}>"Skip to the end"</button>
   }
+}
+
+view ReplayControls(night: Frozen<Night>) {
+  live tick = projector.time.floor().to_int_clamped(0, night.last_tick())
+
+  <div class="transport">
+    <button
+      class="icon"
+      aria-label={if projector.is_playing { "Pause" } else { "Play" }}
+      on.click={projector.play_or_pause()}
+    >
+      <Icon name={if projector.is_playing { icons.pause } else { icons.play }}/>
+    </button>
+    <span>"Slow replay"</span>
+    <input
+      type="range"
+      aria-label="Time"
+      aria-valuetext={clock(@tick)}
+      min="0"
+      max={night.last_tick()}
+      value={@tick}
+      on.input={projector.seek(value)}
+    />
+    <span class="clock">{clock(@tick)}</span>
+  </div>
+}
+
+pub view WatchingPanel(night: Frozen<Night>) {
+  <div role="status">
+    if projector.is_replay or projector.is_over { <Verdict night={night}/> }
+  </div>
+  <Balances night={night}/>
+}
+
+view Verdict(night: Frozen<Night>) {
+  <section class="verdict" class.won={night.ending == :in_bed}>
+    <h3>{headline(night.ending)}</h3>
+    if night.ending is :in_net(misstep) and gap_in_centimeters(misstep) is some(gap) {
+      <dl>
+        <div><dt>"The gap"</dt><dd>{in_meters(gap)}</dd></div>
+        <div><dt>"His stride"</dt><dd>{stride_length()}</dd></div>
+      </dl>
+    }
+    <p>{explanation(workshop.plan.site, night)}</p>
+  </section>
 }

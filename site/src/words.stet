@@ -1,10 +1,26 @@
 // The names, figures and advice that the page shows.
 import ./rules/building { Site, hole_spacing }
+import ./rules/film { seconds }
 import ./rules/hand { Held }
-import ./rules/night { Ending }
+import ./rules/machine { Balance }
+import ./rules/night { Ending, Night }
 import ./rules/plan { Hole, Mount, Plan }
+import ./rules/walker { Misstep, stride }
 
 pub fn girder_letter(number: Size) -> Text { "{Char(u8('A' + number))}" }
+
+pub fn in_meters(centimeters: Int) -> Text {
+  "{centimeters / 100}.{(centimeters % 100).zero_pad(2)} m"
+}
+
+pub fn stride_length() -> Text { in_meters(stride / 10) }
+pub fn clock(tick: Int) -> Text { "{seconds(F64(tick)).to_fixed(1)} s" }
+
+pub fn balance_words(balance: Balance, turns: Bool) -> (Text, Text) {
+  (forward, backward) = (balance.forward.to_fixed(0), balance.backward.to_fixed(0))
+  if turns { return ("left {forward} kg·m", "right {backward} kg·m") }
+  ("up {forward} kg", "down {backward} kg")
+}
 
 fn along(notch: Size) -> Text { "{(F64(notch) * hole_spacing).to_fixed(1)} m" }
 
@@ -52,4 +68,41 @@ pub table headline(ending: Ending) -> Str {
   :in_bed      => "Safe in bed"
   :in_net(_)   => "Into the net"
   :alarm_clock => "The alarm clock rang"
+}
+
+pub fn explanation(site: Site, night: Night) -> Text {
+  time = clock(night.last_tick())
+  match night.ending {
+    :in_bed => "He crossed in {time}, and will never know."
+    :alarm_clock => "After {time} he was still pacing between the walls."
+    :in_net(misstep) => {
+      verb = if misstep.has_slipped { "slipped on the steep slope of" } else { "walked off" }
+      left = surface_name(site, night, misstep.from.surface)
+      "At {time} he {verb} {left}. {nearest_footing(site, night, misstep)}"
+    }
+  }
+}
+
+fn nearest_footing(site: Site, night: Night, misstep: Misstep) -> Text {
+  nearest = misstep.nearest else return "There was nothing ahead of him to stand on."
+  ahead = ((nearest.spot.x - misstep.from.spot.x).abs() + 5) / 10
+  rise = nearest.spot.y - misstep.from.spot.y
+  height = (rise.abs() + 5) / 10
+  level = if height == 0 {
+    ""
+  } else {
+    " and {in_meters(height)} {if rise > 0 { "up" } else { "down" }}"
+  }
+
+  "The nearest footing was {surface_name(site, night, nearest.surface)}, {in_meters(ahead)} ahead{level}."
+}
+
+// The decks are the first surfaces, and the girders follow them.
+fn surface_name(site: Site, night: Night, surface: Size) -> Text {
+  decks = site.blocks_of(:deck).size
+  if surface < decks {
+    "a floor"
+  } else {
+    "girder {girder_letter(night.rig.girders[surface - decks].number)}"
+  }
 }

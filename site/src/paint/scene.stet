@@ -3,17 +3,19 @@ import browser
 import ./backdrop { draw_backdrop }
 import ./brush { Pen }
 import ./drafting { draw_brick_buttons, draw_carried, draw_ghosts, draw_openings }
+import ./measures { draw_gap, draw_gauges, draw_stride }
 import ./rigging { draw_rigging }
 import ./scenery { draw_hanger_numbers, draw_net, draw_site }
 import ./sleeper { draw_bed, draw_blanket, draw_sleeper }
 import ./yard { draw_yard }
 import ../rules/building { site_width }
 import ../rules/figure { waiting_figure }
-import ../rules/film { shot_at }
+import ../rules/film { Shot, frame_at, shot_at }
 import ../rules/hand { Held }
 import ../rules/machine { Machine }
 import ../rules/night { Night }
 import ../rules/plan { Plan }
+import ../rules/replay { Camera, replay_camera }
 import ../rules/vector { Vector, xy }
 
 // The picture shows the whole site, from the crane down to the yard in front of it.
@@ -57,8 +59,37 @@ pub fn paint_draft(pen: Pen, pixels_wide: F64, draft: Draft) {
 }
 
 pub fn paint_night(pen: Pen, pixels_wide: F64, built: Plan, night: Night, time: F64) {
+  start_picture(pen, pixels_wide)
+  draw_shot(pen, built, night, shot_at(night, time))
+}
+
+pub fn paint_replay(pen: Pen, pixels_wide: F64, built: Plan, night: Night, time: F64) {
   shot = shot_at(night, time)
   start_picture(pen, pixels_wide)
+  aim(pen, replay_camera(night, time))
+  draw_shot(pen, built, night, shot)
+  draw_gauges(pen, night.rig, shot.pose, frame_at(night, time))
+  draw_stride(pen, shot)
+  if night.ending is :in_net(misstep) and time >= F64(night.last_tick()) {
+    draw_gap(pen, misstep, shot.figure.facing)
+  }
+}
+
+// Zooms in on the camera's center, or as near to it as the picture's edges allow.
+fn aim(pen: Pen, camera: Camera) {
+  half = xy(site_width, picture_height) / 2.0
+  middle = xy(half.x, picture_top - half.y)
+  leeway = half * (1.0 - 1.0 / camera.zoom)
+  wanted = camera.center - middle
+  pen.translate(middle.x, middle.y)
+  pen.scale(camera.zoom, camera.zoom)
+  pen.translate(
+    -middle.x - wanted.x.clamp(-leeway.x, leeway.x),
+    -middle.y - wanted.y.clamp(-leeway.y, leeway.y),
+  )
+}
+
+fn draw_shot(pen: Pen, built: Plan, night: Night, shot: Shot) {
   draw_backdrop(pen)
   draw_site(pen, built.site)
   draw_bed(pen, built.site)

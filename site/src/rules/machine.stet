@@ -19,6 +19,9 @@ pub data Balance { forward: F64 = 0.0, backward: F64 = 0.0 }
 
 pub fn Balance.net(self) -> F64 { @forward - @backward }
 
+// This is a half when the two are equal, even if both are nothing.
+pub fn Balance.forward_share(self) -> F64 { (@forward + 0.001) / (@forward + @backward + 0.002) }
+
 fn Balance.add(edit self, drive: F64) {
   if drive > 0.0 { @forward += drive } else { @backward -= drive }
 }

@@ -1,0 +1,90 @@
+import test_tabs { BrowserTab, becomes_true, css, wait }
+import ./helpers { color, open_game, use_foremans_plan }
+
+with test_tabs
+
+fn verdict(tab: BrowserTab) -> List<Text> { tab.texts(css(".verdict :is(h3, dd, p)")) }
+fn figures(tab: BrowserTab) -> List<Text> { tab.texts(css(".balances span")) }
+fn clock(tab: BrowserTab) -> Text { tab.texts(css(".clock")).join("") }
+
+// With 14 bricks, the first night's girder barely stirs under him.
+fn overweight_walk() -> BrowserTab {
+  tab = open_game()
+  use_foremans_plan(tab)
+  for _ in 0..11 { tab.click("Add a brick to bucket 1") }
+  tab.click("Let him walk")
+  tab.click("Skip to the end")
+  tab
+}
+
+test "a fall is replayed at a third of its speed, and the replay stops at the gap" {
+  tab = open_game()
+  tab.click("Let him walk")
+  wait(4s)
+  expect verdict(tab).is_empty()
+  expect becomes_true(4s, () => tab.is_visible("Pause"))
+
+  // The floors end at (6, 6.5) and begin at (11.5, 4.7), and he starts 3.5 m from the edge.
+  expect verdict(tab) == [
+    "Into the net",
+    "5.79 m",
+    "0.70 m",
+    "At 2.9 s he walked off a floor. The nearest footing was a floor, 5.50 m ahead and 1.80 m down.",
+  ]
+  expect clock(tab) == "0.4 s"
+  wait(3s)
+  expect clock(tab) == "1.4 s" and color(tab, 10.0, 5.19) != "#ff8c9c"
+  wait(5s)
+  expect clock(tab) == "2.9 s" and tab.is_visible("Play")
+
+  // The line passes through (10, 5.19), which the camera's zoom of 1.037 has moved to here.
+  expect color(tab, 10.37, 4.98) == "#ff8c9c"
+}
+
+test "the balance can be read at any moment of the replay" {
+  tab = overweight_walk()
+
+  // The bucket's 145 kg is 2 m left of the pivot, and the girder's 60 kg is 1 m right of it.
+  tab.type("Time", "0")
+  expect figures(tab) == ["left 290 kg·m", "right 60 kg·m"]
+
+  // He's 1.25 m left of the pivot at tick 225, and 2.25 m right of it at tick 400.
+  tab.type("Time", "225")
+  expect figures(tab) == ["left 378 kg·m", "right 60 kg·m"]
+  tab.type("Time", "400")
+  expect figures(tab) == ["left 290 kg·m", "right 218 kg·m"]
+  wait(2s)
+  expect clock(tab) == "6.7 s"
+
+  // On the canvas, the left side has 57% of the gauge's bar, which runs from 7.3 to 9.2.
+  expect color(tab, 8.33, 5.06) == "#6edcbe" and color(tab, 8.45, 5.06) == "#ff8c9c"
+}
+
+test "the chart draws each side from its own figures" {
+  tab = overweight_walk()
+
+  // The peak is about 425, and the chart is 16 high, so 290 is at 5.1 and 60 is at 13.7.
+  expect (tab.attribute(css("path.forward"), "d") else "").starts_with("M0,5.1 L1,5.1 ")
+  expect (tab.attribute(css("path.backward"), "d") else "").starts_with("M0,13.7 L1,13.7 ")
+}
+
+test "a hoist is weighed in kilograms, and a night that went well can be replayed too" {
+  tab = open_game()
+  tab.click("Night 2: Going Down")
+  use_foremans_plan(tab)
+  tab.click("Let him walk")
+  tab.click("Skip to the end")
+  expect verdict(tab)[..2] == ["Safe in bed", "He crossed in 10.8 s, and will never know."]
+  tab.click("Slow replay")
+  tab.type("Time", "0")
+  expect figures(tab) == ["up 85 kg", "down 50 kg"]
+  tab.type("Time", "300")
+  expect figures(tab)[1] == "down 120 kg"
+}
+
+test "leaving a replay and walking again starts at the true speed" {
+  tab = overweight_walk()
+  tab.click("Back to the plan")
+  tab.click("Let him walk")
+  expect tab.is_visible("Skip to the end") and verdict(tab).is_empty()
+}

@@ -1,0 +1,84 @@
+// The slow replay's instruments: a gauge on each girder, his stride, and the gap that he met.
+import browser
+import math { pi }
+import ./brush { Pen, box, chalk, disc, label, lamplight, line, polygon, stroke, tag }
+import ./parts { rope_color }
+import ../rules/film { Shot }
+import ../rules/machine { Balance }
+import ../rules/night { Frame, gap_in_centimeters, meters }
+import ../rules/replay { gap_ends }
+import ../rules/rig { Point, Rig }
+import ../rules/vector { Vector, xy }
+import ../rules/walker { Misstep, stride }
+import ../words { in_meters, stride_length }
+
+const forward_color = "#6edcbe"
+const backward_color = "#ff8c9c"
+
+pub fn draw_gauges(pen: Pen, rig: Rig, pose: [F64], frame: Frame) {
+  for index, rope in rig.ropes {
+    place = rope.ends[0].pulley.toward(rope.ends[1].pulley, 0.5) - xy(0.0, 0.6 + 0.45 * F64(index))
+    tag(pen, "{frame.tensions[index].to_fixed(0)} kg", place, 0.24, rope_color)
+  }
+
+  for body in 0..rig.girders.size {
+    hanger = rig.place(pose, Point { body, offset: 0.0 })
+    draw_gauge(pen, hanger - xy(0.0, 1.15), frame.balances[body], rig.bodies[body].turns)
+  }
+}
+
+// The two sides share one bar, so the girder is balanced when they meet at the middle mark.
+fn draw_gauge(pen: Pen, center: Vector, balance: Balance, turns: Bool) {
+  (left, width) = (center + xy(-0.95, -0.26), 1.9)
+  box(pen, center - xy(1.1, 0.4), xy(2.2, 0.8), "rgb(12 14 38 / 0.85)", rounding: 0.14)
+  box(pen, left, xy(width, 0.14), backward_color)
+  box(pen, left, xy(width * balance.forward_share(), 0.14), forward_color)
+  line(pen, [center - xy(0.0, 0.33), center - xy(0.0, 0.05)], chalk, 0.03)
+
+  label(pen, balance.forward.to_fixed(0), center + xy(-0.42, 0.14), 0.27, forward_color)
+  label(pen, balance.backward.to_fixed(0), center + xy(0.42, 0.14), 0.27, backward_color)
+  draw_arrowhead(pen, center + xy(-0.86, 0.14), if turns { -1.0 } else { 1.0 }, forward_color)
+  draw_arrowhead(pen, center + xy(0.86, 0.14), -1.0, backward_color)
+}
+
+fn draw_arrowhead(pen: Pen, center: Vector, up: F64, color: Str) {
+  corners = [xy(-0.09, -0.08 * up), xy(0.09, -0.08 * up), xy(0.0, 0.08 * up)]
+  polygon(pen, corners.map(corner => center + corner), color)
+}
+
+// Half a disc, which covers everywhere that his next step could reach.
+pub fn draw_stride(pen: Pen, shot: Shot) {
+  (foot, facing) = (shot.figure.foot, shot.figure.facing)
+  pen.begin_path()
+  pen.arc(
+    foot.x,
+    foot.y,
+    meters(stride),
+    -facing * pi / 2.0,
+    facing * pi / 2.0,
+    counterclockwise: facing < 0.0,
+  )
+  pen.close_path()
+  pen.fill_style = "rgb(255 209 102 / 0.2)"
+  pen.fill()
+  stroke(pen, lamplight, 0.025)
+}
+
+pub fn draw_gap(pen: Pen, misstep: Misstep, facing: F64) {
+  (from, to) = gap_ends(misstep)
+  tag(pen, "stride {stride_length()}", from + xy(-facing * 1.4, 0.85), 0.22, lamplight)
+  gap = gap_in_centimeters(misstep) else return
+
+  line(pen, [from, to], backward_color, 0.06)
+  for end in [from, to] { disc(pen, end, 0.075, chalk) }
+
+  // The figure goes past his reach and ahead of the line, where it hides neither end.
+  middle = from.toward(to, 0.5)
+  place = if (to.x - from.x).abs() > 3.0 {
+    middle + xy(0.0, 0.5)
+  } else {
+    xy(to.x + facing * 1.5, max(middle.y, to.y + 0.5))
+  }
+
+  tag(pen, "gap {in_meters(gap)}", place, 0.3, backward_color)
+}

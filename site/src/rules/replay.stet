@@ -1,0 +1,54 @@
+// What the slow replay shows: where it starts, where its camera points, and each girder's history.
+import ./film { ease }
+import ./machine { Balance }
+import ./night { Night, place_of }
+import ./vector { Vector }
+import ./walker { Misstep }
+
+pub const replay_speed = 1.0 / 3.0
+
+// A replay starts a little before the misstep, or else a little before he first weighs on a girder.
+pub fn replay_start(night: Night) -> Int {
+  if night.ending is :in_net(_) { return max(night.last_tick() - 150, 0) }
+  first = night.frames[0].balances
+  stirred = night.frames.find_where(frame => differs(frame.balances, first)) else 0
+  max(stirred - 20, 0)
+}
+
+fn differs(balances: [Balance], others: [Balance]) -> Bool {
+  for body, balance in balances {
+    if (balance.net() - others[body].net()).abs() > 5.0 { return true }
+  }
+
+  false
+}
+
+pub data Camera { center: Vector = Vector {}, zoom: F64 = 1.0 }
+
+// The camera closes in on the misstep as it comes, but not so far as to lose either side of the
+// gap.
+pub fn replay_camera(night: Night, time: F64) -> Camera {
+  :in_net(misstep) = night.ending else return Camera {}
+  (from, to) = gap_ends(misstep)
+  closest = (6.0 / max(from.distance(to), 1.0)).clamp(1.0, 1.7)
+  nearness = ease(1.0 - (F64(night.last_tick()) - time) / 40.0)
+  Camera { center: from.toward(to, 0.5), zoom: 1.0 + (closest - 1.0) * nearness }
+}
+
+// If there was nothing ahead of him, both ends are at his foot.
+pub fn gap_ends(misstep: Misstep) -> (Vector, Vector) {
+  (place_of(misstep.from.spot), place_of(misstep.nearest?.spot else misstep.from.spot))
+}
+
+// A body's balance at evenly spaced moments from the first tick to the last. Each is the median of
+// the ticks around it, so that one jerk on a rope doesn't dwarf the rest.
+pub fn balance_history(night: Night, body: Size, intervals: Int) -> List<Balance> {
+  require intervals > 0
+
+  List.filled_by(intervals + 1, sample => {
+    tick = sample * night.last_tick() / intervals
+    nearby = night.frames[max(tick - 3, 0)..min(tick + 4, night.frames.size)]
+    balances = nearby.map(frame => frame.balances[body]).sorted_by(it => it.forward + it.backward)
+    balances[balances.size / 2]
+  })
+}
