@@ -51,6 +51,10 @@ nav { display: flex; gap: 0.3rem }
 nav button { position: relative; width: 2.2rem; min-width: 0; padding: 0; border-radius: 50% }
 nav button[aria-pressed="true"] { background: var(--chalk); color: var(--night) }
 
+.award { position: absolute; top: -0.3rem; right: -0.25rem; width: 1.05rem; border-radius: 50%; font-size: 0.7rem; font-style: normal; line-height: 1.05rem; color: var(--night) }
+.award.solved { background: var(--net) }
+.award.star { background: var(--lamp) }
+
 .site { position: relative }
 
 canvas {

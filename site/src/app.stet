@@ -1,6 +1,7 @@
 // Girders for a Sleepwalker: a puzzle in which a man's own weight swings his path into place.
 import widgets/shortcuts { Command }
 import ./planning { PlanningBar, PlanningPanel }
+import ./progress
 import ./projector
 import ./rules/levels { levels }
 import ./stage { Stage }
@@ -26,11 +27,6 @@ fn run(shortcut: Shortcut) {
     :put_down => workshop.let_go()
     :back => projector.stop()
   }
-}
-
-fn open_night(number: Int) {
-  projector.stop()
-  workshop.open_level(number)
 }
 
 view Page() {
@@ -64,12 +60,15 @@ view Page() {
 view Nights() {
   <nav aria-label="Nights">
     for number, level in levels key level.id {
+      award = progress.award(level)
       <button
-        aria-label="Night {number + 1}: {level.title}"
+        title={level.title}
+        aria-label="Night {number + 1}: {level.title}{award.words}"
         aria-pressed={number == workshop.level_number}
-        on.click={open_night(number)}
+        on.click={projector.open_night(number)}
       >
         "{number + 1}"
+        if award != :unsolved { <i class="award {award.name}">{award.mark}</i> }
       </button>
     }
   </nav>

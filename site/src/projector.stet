@@ -1,4 +1,5 @@
 // The night that's being shown, and how far it has got.
+import ./progress
 import ./rules/film { end_time, prelude }
 import ./rules/night { Night, play_night }
 import ./rules/replay { replay_speed, replay_start }
@@ -35,6 +36,11 @@ pub fn stop() {
   @is_replay = false
 }
 
+pub fn open_night(number: Int) {
+  stop()
+  workshop.open_level(number)
+}
+
 pub fn replay() {
   showing = @night else return
   @time = F64(replay_start(showing))
@@ -57,7 +63,13 @@ pub fn skip_to_end() { advance(F64.infinity()) }
 fn advance(ticks: F64) {
   @time = min(@time + ticks * if @is_replay { replay_speed } else { 1.0 }, @stop_time)
   if not @is_over { return }
-  if not @is_replay and @night?.ending is some(:in_net(_)) { replay() } else { @is_playing = false }
+  @is_playing = false
+  if @is_replay { return }
+  match @night?.ending {
+    some(:in_bed) => progress.note_win(workshop.level, workshop.plan.bricks_used())
+    some(:in_net(_)) => replay()
+    else => {}
+  }
 }
 
 task roll {

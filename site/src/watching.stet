@@ -2,8 +2,9 @@
 import icons { Icon }
 import ./balances { Balances }
 import ./projector
+import ./rules/levels { levels }
 import ./rules/night { Night, gap_in_centimeters }
-import ./words { clock, explanation, headline, in_meters, stride_length }
+import ./words { against_par, clock, explanation, headline, in_meters, stride_length }
 import ./workshop
 
 pub view WatchingBar(night: Frozen<Night>) {
@@ -62,5 +63,17 @@ view Verdict(night: Frozen<Night>) {
       </dl>
     }
     <p>{explanation(workshop.plan.site, night)}</p>
+    if night.ending == :in_bed { <Reward/> }
   </section>
+}
+
+view Reward() {
+  live next = workshop.level_number + 1
+
+  <p>{against_par(workshop.plan.bricks_used(), workshop.level.par())}</p>
+  if @next < levels.size {
+    <button class="primary" autofocus on.click={projector.open_night(@next)}>"Next night"</button>
+  } else {
+    <p>"That was the last night. Sleep well."</p>
+  }
 }

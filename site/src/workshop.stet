@@ -1,5 +1,6 @@
 // The level that's open, the plan for it, and the part that's in the player's hand.
 import extra/undo
+import ./progress
 import ./rules/change { Change, changed }
 import ./rules/hand { Drop, Held, drop_at, target_at }
 import ./rules/layout { is_in_yard }
@@ -11,9 +12,9 @@ import ./rules/vector { Vector }
 // A pointer that moves less than this between press and release has clicked, and not dragged.
 const click_distance = 0.3
 
-pub var level_number = 0
+pub var level_number = progress.last_opened()
 pub live level = levels[@level_number]
-pub var plan = Plan(levels[0].site)
+pub var plan = progress.plan_for(levels[@level_number])
 
 var history = undo.History<Plan>.new(max_steps: 200)
 pub live can_undo = @history.can_undo()
@@ -26,8 +27,9 @@ pub fn open_level(number: Int) {
   if number == @level_number { return }
   let_go()
   @level_number = number
-  @plan = Plan(levels[number].site)
+  @plan = progress.plan_for(@level)
   @history.clear()
+  progress.note_opened(@level)
 }
 
 pub fn make(change: Change) {
@@ -41,19 +43,21 @@ pub fn make(change: Change) {
 // Replaces the plan, as one step that can be undone.
 pub fn adopt(take next: Plan) {
   let_go()
-  if next != @plan { @history.record(replace(edit @plan, next)) }
+  if next == @plan { return }
+  @history.record(replace(edit @plan, next))
+  progress.save_plan(@level, @plan)
 }
 
 pub fn clear() { adopt(Plan(@level.site)) }
 
 pub fn undo_change() {
   let_go()
-  @history.undo(edit @plan)
+  if @history.undo(edit @plan) { progress.save_plan(@level, @plan) }
 }
 
 pub fn redo_change() {
   let_go()
-  @history.redo(edit @plan)
+  if @history.redo(edit @plan) { progress.save_plan(@level, @plan) }
 }
 
 // A part can be dragged, or picked up by one click and put down by another.

@@ -1,0 +1,57 @@
+import test_tabs { BrowserTab, css }
+import ./helpers { choices, open_game, tally, use_foremans_plan }
+
+with test_tabs
+
+fn walk(tab: BrowserTab) {
+  tab.click("Let him walk")
+  tab.click("Skip to the end")
+}
+
+test "each night keeps its own plan, even after a reload" {
+  tab = open_game()
+  use_foremans_plan(tab)
+  tab.click("Add a brick to bucket 1")
+  tab.click("Undo")
+  tab.click("Night 2: Going Down")
+  expect choices(tab) == ["In the yard"] and tab.is_disabled("Undo")
+  tab.reload()
+  expect tab.texts(css("h2")) == ["Going Down"]
+  tab.click("Night 1: Tipping Point")
+  expect tally(tab) == "Bricks: 3 in buckets, 11 in the pile"
+}
+
+test "a win earns a tick, and matching the foreman earns a star that a worse win doesn't take away" {
+  tab = open_game()
+  use_foremans_plan(tab)
+  tab.click("Add a brick to bucket 1")
+  walk(tab)
+  expect tab.is_visible("You used 4 bricks. For a star, match the foreman's 3.")
+  expect tab.texts(css(".award")) == ["✓"]
+
+  for step in ["Undo", "Redo"] {
+    tab.click("Back to the plan")
+    tab.click(step)
+    walk(tab)
+    expect tab.texts(css(".award")) == ["★"]
+  }
+
+  tab.click("Next night")
+  expect tab.texts(css("h2")) == ["Going Down"] and tab.is_visible("Let him walk")
+}
+
+test "a fall earns nothing" {
+  tab = open_game()
+  walk(tab)
+  expect tab.count(css(".award")) == 0 and not tab.is_visible("Next night")
+}
+
+test "a saved plan can't bring in bricks that were never delivered" {
+  tab = open_game()
+  use_foremans_plan(tab)
+  text = tab.stored(:local, "progress") else panic("nothing was saved")
+  tab.store(:local, "progress", text.replace(`"fill":[0,3]`, `"fill":[0,99]`))
+  tab.reload()
+  expect choices(tab) == ["Pivot at 2.0 m", "A at 0.0 m"]
+  expect tally(tab) == "Bricks: 0 in buckets, 14 in the pile"
+}
