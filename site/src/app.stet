@@ -1,9 +1,11 @@
 // Girders for a Sleepwalker: a puzzle in which a man's own weight swings his path into place.
+import icons { Icon }
 import widgets/shortcuts { Command }
 import ./planning { PlanningBar, PlanningPanel }
 import ./progress
 import ./projector
 import ./rules/levels { levels }
+import ./sound
 import ./stage { Stage }
 import ./watching { WatchingBar, WatchingPanel }
 import ./workshop
@@ -36,6 +38,13 @@ view Page() {
     <header>
       <h1>"Girders " <em>"for a"</em> " Sleepwalker"</h1>
       <Nights/>
+      <button
+        class="icon"
+        aria-label={if sound.is_muted { "Turn sound on" } else { "Turn sound off" }}
+        on.click={sound.toggle()}
+      >
+        <Icon name={if sound.is_muted { icons.volume_x } else { icons.volume_2 }}/>
+      </button>
     </header>
     <div class="site"><Stage/></div>
     <div class="bar">

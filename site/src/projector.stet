@@ -1,9 +1,11 @@
 // The night that's being shown, and how far it has got.
 import ./progress
+import ./rules/cues { cues_between }
 import ./rules/film { end_time, prelude }
 import ./rules/night { Night, play_night }
 import ./rules/replay { replay_speed, replay_start }
 import ./rules/walker { ticks_per_second }
+import ./sound
 import ./workshop
 
 // This is none while the player is planning.
@@ -25,6 +27,7 @@ pub live is_over = @time >= @stop_time
 
 pub fn start() {
   workshop.let_go()
+  sound.wake()
   @night = Frozen.of(play_night(workshop.plan))
   @time = -prelude
   @is_playing = true
@@ -72,6 +75,11 @@ fn advance(ticks: F64) {
   }
 }
 
+fn play_sounds(ticks: F64) {
+  showing = @night else return
+  for cue in cues_between(showing, @time, @time + ticks) { sound.play(cue) }
+}
+
 task roll {
   run while @is_playing
 
@@ -80,7 +88,9 @@ task roll {
     now = await Window.next_frame()
 
     // A hidden tab gets no frames, so a long gap counts as a short one.
-    advance(min(now - last_frame, 250.0) / 1000.0 * F64(ticks_per_second))
+    ticks = min(now - last_frame, 250.0) / 1000.0 * F64(ticks_per_second)
+    if not @is_replay { play_sounds(ticks) }
+    advance(ticks)
     last_frame = now
   }
 }

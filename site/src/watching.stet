@@ -15,7 +15,11 @@ pub view WatchingBar(night: Frozen<Night>) {
     <button on.click={projector.replay()}>"Slow replay"</button>
   } else {
     <p role="status">
-      if projector.time > F64(night.last_tick()) { {headline(night.ending)} } else { "Shh. He's walking." }
+      if projector.time > F64(night.last_tick()) {
+        {headline(night.ending)}
+      } else {
+        "Shh. He's walking."
+      }
     </p>
     <button on.click={projector.skip_to_end()}>"Skip to the end"</button>
   }

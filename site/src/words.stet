@@ -109,6 +109,13 @@ fn surface_name(site: Site, night: Night, surface: Size) -> Text {
 
 pub fn against_par(bricks: Int, par: Int) -> Text {
   used = "You used {bricks.with_noun("brick", "bricks")}"
-  if bricks < par { return "★ {used}, and the foreman needs {par}. Don't tell him." }
-  if bricks == par { "★ {used}, just as the foreman does." } else { "{used}. For a star, match the foreman's {par}." }
+  if bricks < par {
+    return "★ {used}, and the foreman needs {par}. Don't tell him."
+  }
+
+  if bricks == par {
+    "★ {used}, just as the foreman does."
+  } else {
+    "{used}. For a star, match the foreman's {par}."
+  }
 }

@@ -107,10 +107,17 @@ fn lying_down(walking: Figure, elapsed: F64) -> Figure {
 // His feet are at this height when he's lying on the net and it's flat.
 const resting_height = net_height + 0.2
 
+fn fall_seconds(height: F64) -> F64 { (2.0 * max(height - resting_height, 0.05) / gravity).sqrt() }
+
+// How long he's in the air, on a night that ends in the net.
+pub fn fall_ticks(night: Night) -> Int {
+  height = night.frames[night.last_tick()].foot.y
+  (fall_seconds(height) * F64(ticks_per_second)).ceil().to_int_clamped()
+}
+
 // He keeps his pace on the way down, lands on his back and sleeps on.
 fn falling(walking: Figure, elapsed: F64) -> Figure {
-  drop = max(walking.foot.y - resting_height, 0.05)
-  fall_time = (2.0 * drop / gravity).sqrt()
+  fall_time = fall_seconds(walking.foot.y)
   airborne = min(elapsed, fall_time)
   landed = elapsed - airborne
   sag = 0.3 * (1.0 - (-8.0 * landed).exp()) + 0.55 * (-3.0 * landed).exp() * (10.0 * landed).sin()
