@@ -48,7 +48,7 @@ button:hover:enabled { border-color: var(--lamp) }
 button.primary { background: var(--lamp); border-color: var(--lamp); color: var(--night) }
 
 nav { display: flex; gap: 0.3rem }
-nav button { position: relative; width: 2.2rem; min-width: 0; padding: 0; border-radius: 50% }
+nav button { position: relative; flex: 0 1 auto; width: 2.2rem; min-width: 0; padding: 0; border-radius: 50% }
 nav button[aria-pressed="true"] { background: var(--chalk); color: var(--night) }
 
 .award { position: absolute; top: -0.3rem; right: -0.25rem; width: 1.05rem; border-radius: 50%; font-size: 0.7rem; font-style: normal; line-height: 1.05rem; color: var(--night) }
@@ -148,6 +148,7 @@ aside .facts { margin-top: auto; color: var(--dim); font-size: 0.8rem }
 .balances line { stroke: var(--chalk); stroke-width: 0.4 }
 
 @media (width < 58rem) {
+  nav { order: 1; flex-basis: 100%; min-width: 0; justify-content: space-between; gap: 0.15rem }
   .transport { flex-basis: 100% }
   aside { grid-area: auto; contain: none }
   .bar { flex-wrap: wrap; justify-content: end }

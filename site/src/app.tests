@@ -1,4 +1,5 @@
 import test_tabs { css, open_tab }
+import ./helpers { canvas, open_game, use_foremans_plan }
 
 with test_tabs
 
@@ -14,4 +15,23 @@ test "turning the sound off is remembered" {
   tab.click("Turn sound off")
   tab.reload()
   expect tab.is_visible("Turn sound on")
+}
+
+test "every screen fits a phone" {
+  tab = open_game()
+  tab.resize(340, 700)
+  tab.click("Night 8: The Long Way Round")
+  use_foremans_plan(tab)
+  for button in ["Let him walk", "Skip to the end", "Slow replay", "Back to the plan"] {
+    tab.click(button)
+    expect not tab.overflows_horizontally(css("html"))
+  }
+}
+
+test "nothing that's clicked at random breaks the page" {
+  set_time_limit(120s)
+  tab = open_game()
+  tab.set_frame_rate(2)
+  tab.run_random_steps(80)
+  expect tab.is_visible(canvas)
 }

@@ -26,10 +26,13 @@ fn along(notch: Size) -> Text { "{(F64(notch) * hole_spacing).to_fixed(1)} m" }
 
 pub fn hole_name(hole: Hole) -> Text { "{girder_letter(hole.girder)} at {along(hole.notch)}" }
 
+pub fn hanger_name(site: Site, hanger: Size) -> Text {
+  kind = if site.hangers[hanger].travel == :pivot { "Pivot" } else { "Hoist" }
+  if site.hangers.size > 1 { "{kind} {hanger + 1}" } else { "{kind}" }
+}
+
 pub fn mount_name(site: Site, mount: Mount) -> Text {
-  kind = if site.hangers[mount.hanger].travel == :pivot { "Pivot" } else { "Hoist" }
-  number = if site.hangers.size > 1 { " {mount.hanger + 1}" } else { "" }
-  "{kind}{number} at {along(mount.notch)}"
+  "{hanger_name(site, mount.hanger)} at {along(mount.notch)}"
 }
 
 pub table holding_advice(held: Held) -> Str {

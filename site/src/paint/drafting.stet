@@ -4,7 +4,7 @@ import ./brush { Pen, chalk, dashed_line, disc, ink, lamplight, line, ring, stro
 import ./parts { draw_brick, draw_bucket, draw_coil, draw_girder, girder_color, rope_color }
 import ../rules/building { jib_height }
 import ../rules/hand { Held }
-import ../rules/layout { bucket_drop, bucket_middle, button_offset, hole_place }
+import ../rules/layout { bucket_drop, bucket_middle, button_offset, girder_axis, hole_place }
 import ../rules/machine { Machine }
 import ../rules/plan { Plan }
 import ../rules/vector { Segment, Vector, xy }
@@ -36,6 +36,24 @@ fn draw_minus(pen: Pen, center: Vector, is_enabled: Bool) {
   disc(pen, center, 0.23, if is_enabled { lamplight } else { "#565b91" })
   stroke(pen, ink, 0.03)
   line(pen, [center - xy(0.11, 0.0), center + xy(0.11, 0.0)], ink, 0.055)
+}
+
+// Where there's only one girder to hang, an arrow leads from it to its hanger.
+pub fn draw_first_move(pen: Pen, built: Plan) {
+  [hanger] = built.site.hangers else return
+  axis = girder_axis(built, 0)
+  (from, to) = (axis.from.toward(axis.to, 0.6) + xy(0.0, 0.3), hanger.at + xy(0.55, -0.35))
+  bend = xy(to.x + 3.0, from.y + 2.0)
+  curve = List.filled_by(25, i => {
+    part = F64(i) / 24.0
+    from.toward(bend, part).toward(bend.toward(to, part), part)
+  })
+
+  dashed_line(pen, curve, lamplight, 0.06)
+  back = (bend - to).unit() * 0.3
+  aside = xy(-back.y, back.x) * 0.6
+  line(pen, [to + back + aside, to, to + back - aside], lamplight, 0.07)
+  ring(pen, hanger.at, 0.36, lamplight, 0.05)
 }
 
 // Rings the places where this part could go.

@@ -2,10 +2,10 @@
 import browser
 import ./backdrop { draw_backdrop }
 import ./brush { Pen }
-import ./drafting { draw_brick_buttons, draw_carried, draw_ghosts, draw_openings }
+import ./drafting { draw_brick_buttons, draw_carried, draw_first_move, draw_ghosts, draw_openings }
 import ./measures { draw_gap, draw_gauges, draw_stride }
 import ./rigging { draw_rigging }
-import ./scenery { draw_hanger_numbers, draw_net, draw_site }
+import ./scenery { draw_hanger_names, draw_net, draw_site }
 import ./sleeper { draw_bed, draw_blanket, draw_sleeper }
 import ./yard { draw_yard }
 import ../rules/building { site_width }
@@ -46,13 +46,14 @@ pub fn paint_draft(pen: Pen, pixels_wide: F64, draft: Draft) {
   draw_backdrop(pen)
   draw_site(pen, site)
   draw_bed(pen, site)
-  draw_hanger_numbers(pen, site)
+  draw_hanger_names(pen, site)
   draw_sleeper(pen, waiting_figure(site))
   draw_net(pen, Vector {})
   draw_ghosts(pen, draft.resting)
   draw_yard(pen, draft.shown)
   draw_rigging(pen, draft.shown, rig, rig.level_pose())
 
+  if draft.held is none and draft.plan.holes().is_empty() { draw_first_move(pen, draft.plan) }
   held = draft.held else return draw_brick_buttons(pen, draft.shown)
   draw_openings(pen, draft.shown, held)
   if draft.carried_at is some(pointer) { draw_carried(pen, draft.plan, held, pointer) }

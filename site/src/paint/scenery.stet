@@ -5,6 +5,7 @@ import ./brush {
 }
 import ../rules/building { Hanger, Site, net_height, site_width }
 import ../rules/vector { Rectangle, Vector, xy }
+import ../words { hanger_name }
 
 const scaffold_color = "#464b80"
 const steel = "#9aa3cf"
@@ -106,10 +107,11 @@ pub fn draw_pin(pen: Pen, hanger: Hanger, at: Vector) {
   disc(pen, at, 0.055, ink)
 }
 
-// The plan's controls name the hangers by these numbers.
-pub fn draw_hanger_numbers(pen: Pen, site: Site) {
-  if site.hangers.size < 2 { return }
-  for index, hanger in site.hangers { tag(pen, "{index + 1}", xy(hanger.at.x, 1.65), 0.28, steel) }
+pub fn draw_hanger_names(pen: Pen, site: Site) {
+  for index, hanger in site.hangers {
+    foot = if hanger.travel is :hoist(low, _) { low - 0.7 } else { hanger.at.y - 1.3 }
+    tag(pen, hanger_name(site, index), xy(hanger.at.x, foot), 0.23, steel)
+  }
 }
 
 fn draw_door(pen: Pen, sill: Vector) {

@@ -34,7 +34,7 @@ fn tipping_point() -> Level {
   Level {
     id: "tipping-point",
     title: "Tipping Point",
-    brief: "The girder must be level when he steps on, and tipped down by the time he steps off.",
+    brief: "He's about to stroll across the site, fast asleep, and he won't stop for anything. Get him to his bed. You have no motors, so his own weight must tip the girder down to the lower floor.",
     hint: "Hang a bucket on the near end. It needs enough bricks to hold up the girder's long side, but not enough to hold up him as well.",
     site: Site {
       blocks: [deck(0.0, 6.0, 6.5), deck(11.5, 20.0, 4.7), prop(5.7, 6.6, 6.3)],
