@@ -10,7 +10,7 @@ pub fn open_game() -> BrowserTab {
   tab
 }
 
-fn pixel(tab: BrowserTab, x: F64, y: F64) -> (F64, F64) {
+pub fn pixel(tab: BrowserTab, x: F64, y: F64) -> (F64, F64) {
   scale = tab.bounding_box(canvas).width / 20.0
   (x * scale, (10.9 - y) * scale)
 }

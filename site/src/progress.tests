@@ -1,5 +1,5 @@
-import test_tabs { BrowserTab, css }
-import ./helpers { choices, open_game, tally, use_foremans_plan }
+import test_tabs { BrowserTab, css, wait }
+import ./helpers { advice, choices, open_game, tally, use_foremans_plan }
 
 with test_tabs
 
@@ -54,4 +54,16 @@ test "a saved plan can't bring in bricks that were never delivered" {
   tab.reload()
   expect choices(tab) == ["Pivot at 2.0 m", "A at 0.0 m"]
   expect tally(tab) == "Bricks: 0 in buckets, 14 in the pile"
+}
+
+test "a win counts even if the player leaves while he's still lying down" {
+  set_time_limit(120s)
+  tab = open_game()
+  tab.set_frame_rate(5)
+  use_foremans_plan(tab)
+  tab.click("Let him walk")
+  wait(13s)
+  expect advice(tab) == "Safe in bed" and tab.is_visible("Skip to the end")
+  tab.click("Back to the plan")
+  expect tab.texts(css(".award")) == ["★"]
 }

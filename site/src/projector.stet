@@ -62,17 +62,18 @@ pub fn seek(tick: Int) {
 
 pub fn skip_to_end() { advance(F64.infinity()) }
 
-// Moves the film on, as far as its end. A fall goes straight into its replay.
+// Moves the film on, as far as its end. A win counts once he's at the bed, and a fall goes straight
+// into its replay.
 fn advance(ticks: F64) {
+  showing = copy @night else return
+  (before, last_step) = (@time, F64(showing.last_tick()))
   @time = min(@time + ticks * if @is_replay { replay_speed } else { 1.0 }, @stop_time)
-  if not @is_over { return }
-  @is_playing = false
-  if @is_replay { return }
-  match @night?.ending {
-    some(:in_bed) => progress.note_win(workshop.level, workshop.plan.bricks_used())
-    some(:in_net(_)) => replay()
-    else => {}
+  if showing.ending == :in_bed and before <= last_step < @time {
+    progress.note_win(workshop.level, workshop.plan.bricks_used())
   }
+
+  if not @is_over { return }
+  if showing.ending is :in_net(_) and not @is_replay { replay() } else { @is_playing = false }
 }
 
 fn play_sounds(ticks: F64) {

@@ -1,5 +1,7 @@
 import test_tabs
-import ./helpers { click_at, color, drag, girder_a, open_game, point }
+import ./helpers {
+  canvas, choices, click_at, color, drag, girder_a, open_game, pixel, point, use_foremans_plan,
+}
 
 with test_tabs
 
@@ -26,4 +28,34 @@ test "a girder that's dropped in the sky goes back, and one that's dropped in th
   expect color(tab, 12.0, 6.4) == girder_a
   drag(tab, (10.0, 6.4), (10.0, -0.8))
   expect color(tab, 12.0, 6.4) != girder_a and color(tab, 4.45, -0.8) == girder_a
+}
+
+test "a finger can drag a girder too" {
+  tab = open_game()
+  (from, to) = (pixel(tab, 4.2, -0.8), pixel(tab, 9.0, 6.2))
+  tab.finger_down(canvas, from.0, from.1)
+  tab.finger_move(canvas, to.0, to.1)
+  tab.finger_up()
+  expect choices(tab) == ["Pivot at 2.0 m"]
+}
+
+test "a ghost shows where the girder will come to rest" {
+  tab = open_game()
+  use_foremans_plan(tab)
+
+  // With too few bricks, the girder lies 0.41 radians down, and passes through this point.
+  sky = color(tab, 10.31, 5.5)
+  tab.click("Take a brick from bucket 1")
+  expect color(tab, 10.31, 5.5) != sky
+  tab.click("Add a brick to bucket 1")
+  expect color(tab, 10.31, 5.5) == sky
+}
+
+test "the pile is drawn with one brick for each that's left" {
+  tab = open_game()
+
+  // The fourteenth brick is the third in the third row.
+  expect color(tab, 17.81, -0.57) == "#cf5f45" and color(tab, 18.23, -0.57) != "#cf5f45"
+  use_foremans_plan(tab)
+  expect color(tab, 16.97, -0.57) != "#cf5f45" and color(tab, 18.44, -0.76) == "#cf5f45"
 }

@@ -1,7 +1,7 @@
 // Turns a recorded night into a picture for any moment. Time is in ticks since he set out, and may
 // fall between two of them.
 import math { pi }
-import ./building { net_height }
+import ./building { net_height, site_width }
 import ./figure { Figure }
 import ./machine { gravity }
 import ./night { Frame, Night, meters }
@@ -122,7 +122,8 @@ fn falling(walking: Figure, elapsed: F64) -> Figure {
   landed = elapsed - airborne
   sag = 0.3 * (1.0 - (-8.0 * landed).exp()) + 0.55 * (-3.0 * landed).exp() * (10.0 * landed).sin()
   ahead = walking.facing * meters(pace * ticks_per_second) * airborne
-  foot = walking.foot + xy(ahead, -gravity * airborne * airborne / 2.0 - sag)
+  height = walking.foot.y - gravity * airborne * airborne / 2.0 - sag
+  foot = xy((walking.foot.x + ahead).clamp(0.0, site_width), height)
   done = ease(airborne / fall_time)
   Figure { ..walking, foot, lean: done * pi / 2.0, swing: 1.0 - done }
 }

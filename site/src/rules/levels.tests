@@ -1,5 +1,9 @@
 import ./change { recipe }
-import ./night { play_night }
+import ./choices { mounts_for }
+import ./limits { find_limits }
+import ./night { Night, play_night }
+import ./replay { gap_ends }
+import ./vector { Segment, Vector, xy }
 
 test "the foreman's plan gets him to bed, and none of its steps was refused" {
   level = levels[each(0..levels.size)]
@@ -31,4 +35,74 @@ test "he covers 2 cm in every tick of every night, and his height never jumps" {
 
 test "no two levels share a saved game" {
   expect Set.of(levels.map(level => level.id)).size == levels.size
+}
+
+test "the balances that a night opens with are at rest, and have no jolt from settling in them" {
+  // The drawbridge hangs on its rope alone, so its two sides have to be equal.
+  drawbridge = play_night(levels[7].foremans_plan()).frames[0].balances[2]
+  expect drawbridge.net().abs() < 0.01
+}
+
+type Pick = Int where 0 <= it <= 999
+
+// Rigs a level with all of its supplies, in a way that the picks decide.
+fn any_plan(level: Level, picks: [Pick; 16]) -> Plan {
+  var changes = List<Change>()
+  for girder in 0..level.site.supplies.girders.size {
+    mounts = mounts_for(build(level.site, changes), girder)
+    if not mounts.is_empty() {
+      changes.push(:hang(girder, mounts[picks[girder] % mounts.size]))
+    }
+  }
+
+  holes = build(level.site, changes).holes()
+  for rope in 0..2 {
+    (from, to) = (holes[picks[3 + rope] % holes.size], holes[picks[5 + rope] % holes.size])
+    changes.push(:add_tie(Tie { from, to }))
+  }
+
+  for index in 0..3 {
+    column: Column? = if picks[7 + index] % 2 == 0 { none } else { 20 }
+    changes.push(:add_bucket(Hook { hole: holes[picks[10 + index] % holes.size], column }))
+    changes.push(:fill(index, picks[13 + index] % (level.site.supplies.bricks + 1)))
+  }
+
+  build(level.site, changes)
+}
+
+// How far a point is from the nearest deck or girder, as they're drawn.
+fn distance_to_footing(site: Site, night: Night, tick: Int, point: Vector) -> F64 {
+  var tops =
+    site.blocks_of(:deck).map(it => Segment { from: xy(it.left, it.top), to: xy(it.right, it.top) })
+  for body in 0..night.rig.girders.size { tops.push(night.rig.top(night.frames[tick].pose, body)) }
+  tops.map(top => top.nearest_to(point).distance(point)).min_by(it => it) else panic("no decks")
+}
+
+fn expect_fair_night(built: Plan) {
+  night = play_night(built)
+  for tick, frame in night.frames {
+    expect distance_to_footing(built.site, night, tick, frame.foot) <= 0.7
+    expect find_limits(night.rig, frame.pose).all(limit => limit.gap > -0.005)
+    for body in 0..night.rig.girders.size {
+      axis = night.rig.axis(frame.pose, body)
+      expect min(axis.from.y, axis.to.y) > 0.0
+    }
+  }
+
+  :in_net(misstep) = night.ending else return
+  (from, to) = gap_ends(misstep)
+  for end in [from, to] {
+    expect distance_to_footing(built.site, night, night.last_tick(), end) < 0.03
+  }
+}
+
+test "however a night is rigged, he stays by the steel, nothing sinks, and the gap's ends are real" (
+  level: Pick,
+  picks: [Pick; 16],
+) {
+  expect_fair_night(any_plan(levels[level % levels.size], picks))
+}
+
+test "a long girder on a low pivot stops at the ground" {
+  expect_fair_night(build(levels[7].site, [hang(0, 2, 0)]))
 }

@@ -45,10 +45,14 @@ pub fn Night.last_tick(self) -> Int { @frames.size - 1 }
 pub fn settle(built: Plan) -> (Machine, List<List<F64>>) {
   var machine = Machine(Rig(built))
   var poses: List<List<F64>> = [machine.pose]
+  var still_ticks = 0
   for _ in 0..longest_settling {
     machine.step([])
     poses.push(machine.pose)
-    if machine.is_still() { break }
+
+    // A girder is also still for an instant as it lands, or at the top of a swing.
+    still_ticks = if machine.is_still() { still_ticks + 1 } else { 0 }
+    if still_ticks == 5 { break }
   }
 
   (machine, poses)

@@ -21,6 +21,8 @@ const pivot_friction = 1500.0
 const hoist_friction = 350.0
 const pulley_friction = 20.0
 
+const ground = Rectangle { left: -10.0, right: 30.0, bottom: -1.0, top: 0.0 }
+
 pub data Body { origin: Vector, turns: Bool, low: F64, high: F64, friction: F64, spin_inertia: F64 }
 
 // A point on a body, `offset` meters to the right of its origin when it's level.
@@ -46,7 +48,7 @@ pub type Rig {
 }
 
 pub fn Rig.new(built: Plan) -> Rig {
-  var rig = Rig { blocks: built.site.blocks.map(block => block.bounds) }
+  var rig = Rig { blocks: built.site.blocks.map(block => block.bounds) + [ground] }
   for number, mount in built.mounts {
     if mount is some(it) { rig.add_girder(built, number, it) }
   }

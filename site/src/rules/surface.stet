@@ -22,6 +22,7 @@ pub fn Surface.bears(self, x: Int) -> Bool { @is_walkable() and @left.x <= x <= 
 pub fn Surface.height_at(self, x: Int) -> Int {
   claim if x <= @left.x { result == @left.y }
   claim if x >= @right.x { result == @right.y }
+  claim min(@left.y, @right.y) <= result <= max(@left.y, @right.y)
 
   if x <= @left.x { return @left.y }
   if x >= @right.x { return @right.y }

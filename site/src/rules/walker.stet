@@ -82,6 +82,12 @@ pub fn Walker.advance(edit self, surfaces: [Surface], walls: [Wall]) {
     }
   }
 
+  // He never stands on thin air, and a step that he has begun ends on one of its two surfaces.
+  claim if old @footing is :on(_) and @footing is :on(surface) { surfaces[surface].bears(@x) }
+  claim if old @footing is :crossing(step) {
+    @surface_sought() == if @facing == old @facing { step.to.surface } else { step.from.surface }
+  }
+
   // He falls only if there was nowhere ahead that he could have reached.
   claim if old @footing is not :fallen(_) and @footing is :fallen(misstep) {
     misstep.from.spot == foot_before and every surface in surfaces {

@@ -1,0 +1,46 @@
+import ./rules/change { build, changed }
+import ./rules/levels { levels }
+import ./rules/night { play_night }
+import ./rules/plan { Hook }
+
+fn explain(built: Plan) -> Text { explanation(built.site, play_night(built)) }
+
+test "a length keeps both of its decimals" {
+  expect [in_meters(5), in_meters(70), in_meters(1206)] == ["0.05 m", "0.70 m", "12.06 m"]
+}
+
+test "a girder whose near end is in the air is named as the nearest footing" {
+  // The girder lies 0.41 radians down, which lifts the top of its left end to (6.46, 7.29).
+  expect explain(changed(levels[0].foremans_plan(), :fill(0, 0)))
+    == "At 2.9 s he walked off a floor. The nearest footing was girder A, 0.46 m ahead and 0.79 m up."
+}
+
+test "a girder is named by its letter, even if those before it are in the yard" {
+  built = changed(levels[4].foremans_plan(), :take_down(0))
+  expect explain(built).contains("girder B. The nearest footing was a floor")
+}
+
+test "a slip is told apart from a step off the end" {
+  // The short girder has only just got steep when he reaches its end.
+  short = changed(Plan(levels[8].site), :hang(0, Mount { hanger: 0, notch: 4 }))
+  expect explain(short).contains("walked off girder A")
+
+  held_level = Hook { hole: Hole { girder: 1, notch: 0 } }
+  long = build(levels[8].site, [
+    :hang(1, Mount { hanger: 0, notch: 4 }),
+    :add_bucket(held_level),
+    :fill(0, 1),
+  ])
+  expect explain(long).contains("slipped on the steep slope of girder B")
+}
+
+test "a girder that never sinks leaves him pacing until morning" {
+  built = changed(
+    changed(
+      levels[2].foremans_plan(),
+      :move_bucket(0, Hook { hole: Hole { girder: 0, notch: 16 } }),
+    ),
+    :fill(0, 16),
+  )
+  expect explain(built) == "After 90.0 s he was still pacing between the walls."
+}
