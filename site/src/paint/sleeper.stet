@@ -1,7 +1,7 @@
 // The man in pajamas, and his bed.
 import browser
 import math { pi }
-import ./brush { Pen, box, chalk, disc, glow, ink, label, line, polygon, stroke }
+import ./brush { Pen, box, chalk, disc, glow, ink, line, polygon, stroke }
 import ../rules/building { Site, site_width }
 import ../rules/figure { Figure }
 import ../rules/vector { Vector, xy }
@@ -69,12 +69,16 @@ fn draw_head(pen: Pen, figure: Figure) {
   disc(pen, tip, 0.065, chalk)
 }
 
+// A snore is drawn as a line, since text that changes size in every frame is slow to draw.
+const z_shape = [xy(-1.0, 1.0), xy(1.0, 1.0), xy(-1.0, -1.0), xy(1.0, -1.0)]
+
 fn draw_snores(pen: Pen, figure: Figure) {
   head = figure.foot + xy(-figure.facing * figure.lean.sin(), figure.lean.cos()) * 1.5
   for snore in 0..3 {
     age = (figure.seconds * 0.3 + (F64(snore) + 0.4) / 3.0).floor_mod(1.0)
     place = head + xy(0.25 + age * 0.5, 0.3 + age * 0.7)
-    label(pen, "z", place, 0.18 + age * 0.24, "rgb(244 241 228 / {(age * pi).sin()})")
+    letter = z_shape.map(corner => place + corner * (0.05 + age * 0.07))
+    line(pen, letter, "rgb(244 241 228 / {(age * pi).sin()})", 0.03 + age * 0.02)
   }
 }
 
