@@ -88,3 +88,37 @@ test "leaving a replay and walking again starts at the true speed" {
   tab.click("Let him walk")
   expect tab.is_visible("Skip to the end") and verdict(tab).is_empty()
 }
+
+test "each girder's row has its own balance" {
+  tab = open_game()
+  tab.click("Night 4: Give and Take")
+  use_foremans_plan(tab)
+  tab.click("Let him walk")
+
+  // B and its bucket weigh 55 kg and rest on their stop, having hauled A's 50 kg up to its own.
+  expect figures(tab)[1] == "down 50 kg" and figures(tab)[3] == "down 55 kg"
+  expect tab.texts(css(".balances b")) == ["A", "B"]
+}
+
+test "the stride that's drawn reaches 0.70 m from his foot" {
+  tab = overweight_walk()
+  tab.type("Time", "0")
+  (near, far) = (color(tab, 5.12, 6.62), color(tab, 5.3, 6.62))
+
+  // At tick 100 his foot is at (4.5, 6.5).
+  tab.type("Time", "100")
+  expect color(tab, 5.12, 6.62) != near and color(tab, 5.3, 6.62) == far
+}
+
+test "a win's replay starts just before the first girder, and Play at its end starts it again" {
+  tab = open_game()
+  use_foremans_plan(tab)
+  for button in ["Let him walk", "Skip to the end", "Slow replay", "Pause"] { tab.click(button) }
+
+  // He reaches the edge at 2.9 s.
+  wait(1s)
+  expect clock(tab) == "2.6 s"
+  tab.type("Time", tab.attribute("Time", "max") else "")
+  tab.click("Play")
+  expect clock(tab) == "2.6 s" and tab.is_visible("Pause")
+}

@@ -59,3 +59,24 @@ test "the pile is drawn with one brick for each that's left" {
   use_foremans_plan(tab)
   expect color(tab, 16.97, -0.57) != "#cf5f45" and color(tab, 18.44, -0.76) == "#cf5f45"
 }
+
+test "each bucket is drawn with its own bricks" {
+  tab = open_game()
+  tab.click("Night 8: The Long Way Round")
+  use_foremans_plan(tab)
+
+  // These are where a third brick shows. The upper bucket has three, and the lower one has two.
+  expect color(tab, 6.45, 7.035) == "#cf5f45" and color(tab, 11.95, 3.035) != "#cf5f45"
+  tab.click("Add a brick to bucket 2")
+  expect color(tab, 11.95, 3.035) == "#cf5f45"
+}
+
+test "a touch that the browser takes away drops nothing" {
+  tab = open_game()
+  (from, to) = (pixel(tab, 4.2, -0.8), pixel(tab, 9.0, 6.2))
+  tab.finger_down(canvas, from.0, from.1)
+  tab.finger_move(canvas, to.0, to.1)
+  tab.cancel_touch()
+  click_at(tab, 9.0, 6.2)
+  expect choices(tab) == ["In the yard"]
+}

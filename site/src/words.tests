@@ -44,3 +44,9 @@ test "a girder that never sinks leaves him pacing until morning" {
   )
   expect explain(built) == "After 90.0 s he was still pacing between the walls."
 }
+
+test "a star is for matching the foreman or beating him" {
+  expect against_par(4, 5) == "★ You used 4 bricks, and the foreman needs 5. Don't tell him."
+  expect against_par(1, 1) == "★ You used 1 brick, just as the foreman does."
+  expect against_par(1, 0) == "You used 1 brick. For a star, match the foreman's 0."
+}
