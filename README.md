@@ -19,11 +19,11 @@ It's written in Stet, whose pages are experimental. It has been tried only in Ch
 
 **He keeps a steady pace, and turns around only at a wall.** It's proved that he moves exactly 2 cm across the site in every tick, and that he turns if and only if a wall is at arm's length. What counts as arm's length is only tested.
 
-**He steps across only when the next surface is within his stride.** It's proved that he leaves a surface only for a point on another that's within 0.70 m of his foot, and that he falls only if there's no such point ahead. It's also proved that the gap at a fall is to the nearest point ahead that he could have stood on, rounded up to a centimeter. These proofs take the surfaces as they're given. Working those out from the girders is only tested, as are the heights along a slope and how steep is too steep.
+**He steps across only when the next surface is within his stride.** It's proved that he leaves a surface only for another that comes within 0.70 m of his foot, and that he falls only if there's no such point ahead. It's also proved that the gap at a fall is to the nearest point ahead that he could have stood on, rounded up to a centimeter. These proofs take the surfaces as they're given. Working those out from the girders is only tested, as are the heights along a slope and how steep is too steep.
 
 **Each brick is in one bucket or the pile.** It's proved that the buckets and the pile always add up to what was delivered, that filling one bucket leaves the others alone, and that a refused change leaves the plan as it was. Nor can a plan use more girders, buckets or ropes than it was given. That holds for a saved plan too, which is rebuilt by the same functions.
 
-**Girders move solely by gravity, ropes and contact.** One function moves them, and all that it's told is where his weight rests. It's proved that no rope pushes and no contact pulls. The rest is only tested: against balances worked out by hand, and on generated rigs, which mustn't gain a joule of energy by themselves, or stretch a rope or sink into anything by 5 mm.
+**Girders move solely by gravity, ropes and contact.** One function moves them, and all that it's told is where his weight rests. It's proved that the force of a rope or a contact is never negative. The rest, including which way each force points, is only tested: against balances worked out by hand, and on generated rigs, which mustn't gain a joule of energy by themselves, or stretch a rope or sink into anything by 5 mm.
 
 Everything on the screen is only tested, by page tests that drag the parts and read back figures and pixels. A test wins every night with the foreman's plan. Nobody has listened to the sound, and only its timing is tested.
 

@@ -23,6 +23,7 @@ html, body { background: var(--night) }
   --site-width: min(100vw - 23rem, max(34rem, (100dvh - 9rem) * 1.6));
   display: grid;
   grid-template-columns: var(--site-width) 20rem;
+  grid-template-rows: auto auto 1fr;
   gap: 0.6rem 1rem;
   justify-content: center;
   align-content: start;
@@ -70,12 +71,12 @@ canvas.planning.over-part { cursor: grab }
 canvas.planning.over-button { cursor: pointer }
 canvas.planning.holding { cursor: grabbing }
 
-.bar { grid-column: 1; display: flex; align-items: center; gap: 0.5rem; min-height: 3rem }
+.bar { grid-column: 1; align-self: start; display: flex; align-items: center; gap: 0.5rem; min-height: 3rem }
 .bar > p { flex: 1; margin: 0; line-height: 1.3 }
 .bar > .primary { min-width: 9rem }
 .bar > .refused { color: var(--alarm) }
 
-/* The panel takes the height of the site and its bar, and scrolls if it needs more. */
+/* The panel takes the height of the window, and scrolls if it needs more. */
 aside {
   grid-area: 2 / 2 / 4;
   contain: size;
@@ -153,6 +154,6 @@ aside .facts { margin-top: auto; color: var(--dim); font-size: 0.8rem }
   aside { grid-area: auto; contain: none }
   .bar { flex-wrap: wrap; justify-content: end }
   .bar > p { flex-basis: 100%; min-height: 2.6em }
-  .game { grid-template-columns: minmax(0, 1fr); padding: 0.6rem }
+  .game { grid-template-columns: minmax(0, 1fr); grid-template-rows: none; padding: 0.6rem }
   h1 { font-size: 1.3rem }
 }
