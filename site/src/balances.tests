@@ -18,6 +18,7 @@ fn overweight_walk() -> BrowserTab {
 }
 
 test "a fall is replayed at a third of its speed, and the replay stops at the gap" {
+  set_time_limit(120s)
   tab = open_game()
   tab.click("Let him walk")
   wait(4s)

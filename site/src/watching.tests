@@ -4,6 +4,7 @@ import ./helpers { advice, choices, color, drag, girder_a, open_game, use_forema
 with test_tabs
 
 test "his weight tips the girder down to the far deck, and he reaches his bed" {
+  set_time_limit(120s)
   tab = open_game()
   use_foremans_plan(tab)
   tab.click("Let him walk")

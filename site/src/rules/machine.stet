@@ -9,8 +9,9 @@ pub const gravity = 9.81
 const tick = 1.0 / F64(ticks_per_second)
 
 // The limits are solved in turn, over and over, until a pass changes no impulse by this much.
+// That takes a few passes, or hundreds where ropes and contacts are wedged against each other.
 const settled_impulse = 0.00001
-const most_passes = 80
+const most_passes = 600
 
 // What drives a body each way, apart from the fixed things that it rests on. For one that turns,
 // it's in kilogram-meters, and `forward` tips its left end down. For one that slides, it's in
@@ -51,11 +52,15 @@ pub fn Machine.is_still(self) -> Bool { @speeds.all(speed => speed.abs() < 0.000
 // Moves everything on by one tick, with these loads on it as well as its own weights.
 pub fn Machine.step(edit self, loads: [Weight]) {
   inertias = @pull_down(@rig.weights + loads)
-  limits = find_limits(@rig, @pose)
+  weighed = copy @balances
+
+  // What's left of an overrun is never paid back as speed, which would be energy from nowhere.
+  var limits = find_limits(@rig, @pose)
+  for edit limit in limits { limit.gap = max(limit.gap, 0.0) }
   impulses = enforce(limits, inertias, edit @speeds)
   @note_pulls(limits, impulses)
   @move(copy @speeds)
-  @undo_overruns(inertias)
+  @undo_overruns(inertias, weighed)
 }
 
 fn Machine.move(edit self, speeds: [F64]) {
@@ -63,11 +68,28 @@ fn Machine.move(edit self, speeds: [F64]) {
 }
 
 // A girder's end moves along a curve, so a tick can stretch a rope by a hair. That's put right at
-// once and with no change of speed, or it would build up and act as a spring.
-fn Machine.undo_overruns(edit self, inertias: [F64]) {
+// once, or it would build up. So that this adds no energy, it never speeds a body up, and it lifts
+// the weights no further than they fell in this tick.
+fn Machine.undo_overruns(edit self, inertias: [F64], weighed: [Balance]) {
   var nudges = List.filled(@pose.size, 0.0)
   _ = enforce(find_limits(@rig, @pose), inertias, edit nudges)
+  (fall, lift) = (max(power(weighed, @speeds), 0.0), -power(weighed, nudges))
+  if lift > fall {
+    for edit nudge in nudges { nudge *= fall / lift }
+  }
+
   @move(nudges)
+  for body, nudge in nudges {
+    speed = @speeds[body]
+    @speeds[body] = (speed + nudge).clamp(min(speed, 0.0), max(speed, 0.0))
+  }
+}
+
+// How fast the weights would fall at these speeds, in kilogram-meters a second.
+fn power(weighed: [Balance], speeds: [F64]) -> F64 {
+  var total = 0.0
+  for body, speed in speeds { total += weighed[body].net() * speed }
+  total
 }
 
 // Applies gravity and friction, and returns how hard each body is to speed up. Friction is taken at

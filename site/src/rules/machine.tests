@@ -166,3 +166,16 @@ test "a rope that swings a girder fast doesn't spring back when the girder stops
 test "two ropes that pull against each other hold" {
   expect_no_cheating(fitted((3, 0), false, [:tie(2, 0, 7), :tie(2, 7, 0)]))
 }
+
+test "a rig that wedges itself doesn't climb back out" {
+  expect_no_cheating(fitted((0, 5), true, [
+    :bucket(0, 6, 10), :counterweight(2, 7, 7), :tie(0, 1, 7),
+  ]))
+  expect_no_cheating(fitted((2, 3), false, [
+    :bucket(1, 8, 14), :tie(0, 3, 2), :bucket(1, 8, 15), :tie(0, 1, 4),
+  ]))
+  expect_no_cheating(fitted((1, 1), false, [
+    :bucket(2, 7, 1), :tie(2, 4, 7), :tie(2, 4, 1), :bucket(0, 3, 5), :counterweight(1, 7, 13),
+    :bucket(1, 8, 12),
+  ]))
+}
