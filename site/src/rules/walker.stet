@@ -1,5 +1,6 @@
 // The sleepwalker's rules: he keeps a steady pace, steps across only within his stride, and turns
 // around only at a wall. Lengths are in millimeters.
+import ./conduct { keeps_pace, turns_just_at_walls }
 import ./surface { Foothold, Spot, Surface, Wall, is_no_further, nearest_foothold }
 
 pub const ticks_per_second = 60
@@ -72,8 +73,8 @@ pub fn is_at_wall(foot: Spot, facing: Facing, walls: [Wall]) -> Bool {
 // Moves him on by one tick.
 pub fn Walker.advance(edit self, surfaces: [Surface], walls: [Wall]) {
   spec foot_before = (old self).foot(surfaces)
-  claim @x == old @x + @facing.sign * pace
-  claim (@facing != old @facing) == is_at_wall(foot_before, old @facing, walls)
+  claim keeps_pace(old self, self)
+  claim turns_just_at_walls(old self, self, foot_before, walls)
 
   // He leaves a surface only for a real foothold that's within his stride.
   claim if old @footing is :on(surface) and @surface_sought() is some(next) and next != surface {

@@ -68,3 +68,33 @@ test "a wall that he meets in mid-step sends him back to where he came from" {
   walker = walk(90, [flat(0, 1000), flat(1600, 5000)], [wall])
   expect walker.x == 800 and walker.footing == :on(0)
 }
+
+test "he turns 0.6 m from a wall's near face, whichever way he's walking" {
+  walls = [
+    Wall { left: -2500, right: -2000, bottom: 0, top: 2000 },
+    Wall { left: 1000, right: 1500, bottom: 0, top: 2000 },
+  ]
+
+  // He's at 0.4 m after 20 ticks, and at -1.4 m after 90 more.
+  for (ticks, x, facing) in [
+    (20, 400, Facing.right),
+    (21, 380, :left),
+    (110, -1400, :left),
+    (111, -1380, :right),
+  ] {
+    walker = walk(ticks, [flat(-5000, 5000)], walls)
+    expect (walker.x, walker.facing) == (x, facing)
+  }
+}
+
+test "he feels a wall only if it's there at 1.2 m above his foot" {
+  for (bottom, top, facing) in [
+    (0, 4200, Facing.left),
+    (0, 4199, :right),
+    (4200, 9000, :left),
+    (4201, 9000, :right),
+  ] {
+    wall = Wall { left: 1000, right: 1500, bottom, top }
+    expect walk(100, [flat(-5000, 5000, y: 3000)], [wall]).facing == facing
+  }
+}
