@@ -1,5 +1,6 @@
 // What the sleepwalker can feel of the site. Everything here is in whole millimeters, with y
 // pointing up, so that his rules are exact and can be proved.
+import ./conduct { can_stand, gap_squared, height, is_no_further, is_real }
 
 pub data Spot { x: Int, y: Int }
 
@@ -23,6 +24,13 @@ pub fn Surface.height_at(self, x: Int) -> Int {
   claim if x <= @left.x { result == @left.y }
   claim if x >= @right.x { result == @right.y }
   claim min(@left.y, @right.y) <= result <= max(@left.y, @right.y)
+  claim result == height(self, x)
+
+  // In between, it's less than a millimeter from the straight line that joins them.
+  spec run = @right.x - @left.x
+  claim if @left.x <= x <= @right.x {
+    -run < (result - @left.y) * run - (@right.y - @left.y) * (x - @left.x) < run
+  }
 
   if x <= @left.x { return @left.y }
   if x >= @right.x { return @right.y }
@@ -36,42 +44,37 @@ pub data Wall { left: Int, right: Int, bottom: Int, top: Int }
 // A place to put a foot. `surface` is an index into the site's list of surfaces.
 pub data Foothold { surface: Size, spot: Spot }
 
-pub fn Foothold.is_on(self, surfaces: [Surface]) -> Bool {
-  surface = surfaces.get(@surface) else return false
-  surface.bears(@spot.x) and @spot == surface.spot_at(@spot.x)
-}
-
 // Finds the foothold nearest to `foot` whose x is from `low` to `high`. It tries every millimeter,
 // which is cheap enough because he comes to an edge only a few times in a night.
 pub fn nearest_foothold(surfaces: [Surface], foot: Spot, low: Int, high: Int) -> Foothold? {
-  claim if result is some(found) { found.is_on(surfaces) and low <= found.spot.x <= high }
+  claim if result is some(found) { is_real(found, surfaces) and low <= found.spot.x <= high }
   claim every surface in surfaces {
     every x in low..=high {
-      if surface.bears(x) { is_no_further(result, foot, surface.spot_at(x)) }
+      if can_stand(surface, x) { is_no_further(result, foot, x, height(surface, x)) }
     }
   }
 
   var best: Foothold? = none
   for index, surface in surfaces {
     spot = surface.nearest_spot(foot, low, high) else continue
-    if not is_no_further(best, foot, spot) { best = Foothold { surface: index, spot } }
+    if not is_as_near(best, foot, spot) { best = Foothold { surface: index, spot } }
   }
 
   best
 }
 
-pub fn is_no_further(foothold: Foothold?, foot: Spot, other: Spot) -> Bool {
+fn is_as_near(foothold: Foothold?, foot: Spot, other: Spot) -> Bool {
   foothold is some(it) and foot.distance_squared(it.spot) <= foot.distance_squared(other)
 }
 
 fn Surface.nearest_spot(self, foot: Spot, low: Int, high: Int) -> Spot? {
   claim if result is some(spot) {
-    @bears(spot.x) and low <= spot.x <= high and spot == @spot_at(spot.x)
+    can_stand(self, spot.x) and low <= spot.x <= high and spot.y == height(self, spot.x)
   }
 
   claim every x in low..=high {
-    if @bears(x) {
-      result is some(spot) and foot.distance_squared(spot) <= foot.distance_squared(@spot_at(x))
+    if can_stand(self, x) {
+      result is some(spot) and gap_squared(foot, spot.x, spot.y) <= gap_squared(foot, x, height(self, x))
     }
   }
 

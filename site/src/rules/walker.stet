@@ -1,7 +1,10 @@
 // The sleepwalker's rules: he keeps a steady pace, steps across only within his stride, and turns
 // around only at a wall. Lengths are in millimeters.
-import ./conduct { keeps_pace, turns_just_at_walls }
-import ./surface { Foothold, Spot, Surface, Wall, is_no_further, nearest_foothold }
+import ./conduct {
+  can_reach, can_stand, height, is_fair_fall, is_fair_step, is_real, keeps_pace, lead, steps_fairly,
+  turns_just_at_walls,
+}
+import ./surface { Foothold, Spot, Surface, Wall, nearest_foothold }
 
 pub const ticks_per_second = 60
 
@@ -27,7 +30,7 @@ pub fn is_within_stride(from: Spot, to: Spot) -> Bool {
 
 // A step from one surface to another. There's no way to write down one that's too long.
 pub type Crossing { pub readonly from: Foothold, pub readonly to: Foothold }
-  claim is_within_stride(@from.spot, @to.spot)
+  claim can_reach(@from.spot, @to.spot.x, @to.spot.y)
 
 // The step that found nothing. `nearest` is the closest thing ahead that he could have stood on.
 pub type Misstep {
@@ -35,11 +38,16 @@ pub type Misstep {
   pub readonly nearest: Foothold?,
   pub readonly has_slipped: Bool,
 }
-  claim if @nearest is some(nearest) { not is_within_stride(@from.spot, nearest.spot) }
+  claim if @nearest is some(nearest) { not can_reach(@from.spot, nearest.spot.x, nearest.spot.y) }
 
 pub type Footing = on(surface: Size) | crossing(Crossing) | fallen(Misstep)
 
 pub type Walker { pub readonly x: Int, pub readonly facing: Facing, pub readonly footing: Footing }
+  // In mid-step he's between the step's two ends, so he never goes further than that through the
+  // air.
+  claim if @footing is :crossing(step) {
+    lead(step.from.spot.x, @x, @facing) >= 0 and lead(@x, step.to.spot.x, @facing) >= 0
+  }
 
 pub fn Walker.new(x: Int, facing: Facing, surface: Size) -> Walker {
   Walker { x, facing, footing: :on(surface) }
@@ -47,6 +55,14 @@ pub fn Walker.new(x: Int, facing: Facing, surface: Size) -> Walker {
 
 // Where his feet are, now that the surfaces have moved.
 pub fn Walker.foot(self, surfaces: [Surface]) -> Spot {
+  claim if @footing is not :fallen(_) { result.x == @x }
+  claim if @footing is :on(surface) { result.y == height(surfaces[surface], @x) }
+  claim if @footing is :crossing(step) {
+    spec behind = height(surfaces[step.from.surface], @x)
+    spec ahead = height(surfaces[step.to.surface], @x)
+    min(behind, ahead) <= result.y <= max(behind, ahead)
+  }
+
   match @footing {
     :on(surface) => surfaces[surface].spot_at(@x)
     :crossing(step) => {
@@ -75,31 +91,7 @@ pub fn Walker.advance(edit self, surfaces: [Surface], walls: [Wall]) {
   spec foot_before = (old self).foot(surfaces)
   claim keeps_pace(old self, self)
   claim turns_just_at_walls(old self, self, foot_before, walls)
-
-  // He leaves a surface only for a real foothold that's within his stride.
-  claim if old @footing is :on(surface) and @surface_sought() is some(next) and next != surface {
-    any x in surfaces[next].left.x..=surfaces[next].right.x {
-      surfaces[next].bears(x) and is_within_stride(foot_before, surfaces[next].spot_at(x))
-    }
-  }
-
-  // He never stands on thin air, and a step that he has begun ends on one of its two surfaces.
-  claim if old @footing is :on(_) and @footing is :on(surface) { surfaces[surface].bears(@x) }
-  claim if old @footing is :crossing(step) {
-    @surface_sought() == if @facing == old @facing { step.to.surface } else { step.from.surface }
-  }
-
-  // He falls only if there was nowhere ahead that he could have reached.
-  claim if old @footing is not :fallen(_) and @footing is :fallen(misstep) {
-    misstep.from.spot == foot_before and every surface in surfaces {
-      every x in surface.left.x..=surface.right.x {
-        if surface.bears(x) and 0 <= (x - @x) * @facing.sign <= horizon {
-          is_no_further(misstep.nearest, foot_before, surface.spot_at(x))
-            and not is_within_stride(foot_before, surface.spot_at(x))
-        }
-      }
-    }
-  }
+  claim steps_fairly(old self, self, foot_before, surfaces)
 
   foot = @foot(surfaces)
   if is_at_wall(foot, @facing, walls) { @turn_around() }
@@ -114,15 +106,6 @@ pub fn Walker.advance(edit self, surfaces: [Surface], walls: [Wall]) {
   }
 }
 
-// The surface that he's on, or is stepping onto.
-pub fn Walker.surface_sought(self) -> Size? {
-  match @footing {
-    :on(surface) => surface
-    :crossing(step) => step.to.surface
-    :fallen(_) => none
-  }
-}
-
 fn Walker.turn_around(edit self) {
   @facing = if @facing == :right { :left } else { :right }
   if @footing is :crossing(step) {
@@ -132,6 +115,13 @@ fn Walker.turn_around(edit self) {
 
 // Decides what will be under him at `next_x`.
 fn next_footing(surfaces: [Surface], from: Foothold, next_x: Int, facing: Facing) -> Footing {
+  claim match result {
+    :on(surface) => surface == from.surface and can_stand(surfaces[surface], next_x)
+    :crossing(step) => is_fair_step(step, from, next_x, facing, surfaces)
+      and (step.to.spot.x == next_x or not can_stand(surfaces[from.surface], next_x))
+    :fallen(misstep) => is_fair_fall(misstep, from, next_x, facing, surfaces)
+  }
+
   underfoot = surfaces[from.surface]
   if underfoot.bears(next_x) {
     to = step_up(surfaces, from, next_x) else return :on(from.surface)
@@ -154,12 +144,14 @@ fn next_footing(surfaces: [Surface], from: Foothold, next_x: Int, facing: Facing
 
 // Where one surface lies over another, he takes the upper one if he can reach it.
 fn step_up(surfaces: [Surface], from: Foothold, next_x: Int) -> Foothold? {
-  claim if result is some(to) { to.is_on(surfaces) and is_within_stride(from.spot, to.spot) }
+  claim if result is some(to) {
+    is_real(to, surfaces) and to.spot.x == next_x and can_reach(from.spot, next_x, to.spot.y)
+  }
 
-  height = surfaces[from.surface].height_at(next_x)
+  own_height = surfaces[from.surface].height_at(next_x)
   for index, surface in surfaces {
     spot = surface.spot_at(next_x)
-    if surface.bears(next_x) and spot.y > height and is_within_stride(from.spot, spot) {
+    if surface.bears(next_x) and spot.y > own_height and is_within_stride(from.spot, spot) {
       return Foothold { surface: index, spot }
     }
   }
