@@ -57,6 +57,24 @@ pub spec fn is_no_further(foothold: Foothold?, foot: Spot, x: Int, y: Int) -> Bo
   foothold is some(it) and gap_squared(foot, it.spot.x, it.spot.y) <= gap_squared(foot, x, y)
 }
 
+// His foot is on the surface that he's on, or in mid-step, between the heights of the two.
+pub spec fn is_underfoot(walker: Walker, foot: Spot, surfaces: [Surface]) -> Bool {
+  match walker.footing {
+    :on(surface) => surface < surfaces.size
+      and foot.x == walker.x
+      and foot.y == height(surfaces[surface], walker.x)
+    :crossing(step) => step.from.surface < surfaces.size
+      and step.to.surface < surfaces.size
+      and foot.x == walker.x
+      and {
+        behind = height(surfaces[step.from.surface], walker.x)
+        ahead = height(surfaces[step.to.surface], walker.x)
+        min(behind, ahead) <= foot.y <= max(behind, ahead)
+      }
+    :fallen(misstep) => foot == misstep.from.spot
+  }
+}
+
 // `foot` is where his foot was before the tick.
 pub spec fn steps_fairly(before: Walker, after: Walker, foot: Spot, surfaces: [Surface]) -> Bool {
   match before.footing {
@@ -90,7 +108,13 @@ pub spec fn steps_fairly(before: Walker, after: Walker, foot: Spot, surfaces: [S
 }
 
 // A step goes from his foot to a real foothold that's within his stride, and at `x` or beyond.
-pub spec fn is_fair_step(step: Crossing, from: Foothold, x: Int, facing: Facing, surfaces: [Surface]) -> Bool {
+pub spec fn is_fair_step(
+  step: Crossing,
+  from: Foothold,
+  x: Int,
+  facing: Facing,
+  surfaces: [Surface],
+) -> Bool {
   step.from == from
     and is_real(step.to, surfaces)
     and lead(x, step.to.spot.x, facing) >= 0
@@ -99,7 +123,13 @@ pub spec fn is_fair_step(step: Crossing, from: Foothold, x: Int, facing: Facing,
 
 // He falls only from a surface that won't bear him at `x`, with nothing in reach from there on. The
 // misstep names his foot, and the nearest real foothold in the next 100 m, if there's any.
-pub spec fn is_fair_fall(misstep: Misstep, from: Foothold, x: Int, facing: Facing, surfaces: [Surface]) -> Bool {
+pub spec fn is_fair_fall(
+  misstep: Misstep,
+  from: Foothold,
+  x: Int,
+  facing: Facing,
+  surfaces: [Surface],
+) -> Bool {
   misstep.from == from
     and not can_stand(surfaces[from.surface], x)
     and misstep.has_slipped == is_too_steep(surfaces[from.surface])

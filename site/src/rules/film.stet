@@ -77,7 +77,7 @@ fn walking_figure(night: Night, time: F64) -> Figure {
   next = min(tick + 1, night.last_tick())
   Figure {
     foot: eased_foot(night, tick).toward(eased_foot(night, next), walked - walked.floor()),
-    facing: F64(night.frames[tick].facing.sign),
+    facing: F64(night.frames[tick].walker.facing.sign),
     slope: night.frames[tick].slope,
     gait: 2.0 * pi * walked / ticks_per_gait,
     swing: min(walked / 10.0, 1.0),
@@ -89,7 +89,10 @@ fn walking_figure(night: Night, time: F64) -> Figure {
 fn eased_foot(night: Night, tick: Int) -> Vector {
   reach = min(5, min(tick, night.last_tick() - tick))
   nearby = night.frames[tick - reach..tick + reach + 1]
-  xy(night.frames[tick].foot.x, nearby.sum(frame => frame.foot.y) / F64(nearby.size))
+  xy(
+    meters(night.frames[tick].foot.x),
+    nearby.sum(frame => meters(frame.foot.y)) / F64(nearby.size),
+  )
 }
 
 // Goes smoothly from 0 to 1, as `progress` does.
@@ -111,7 +114,7 @@ fn fall_seconds(height: F64) -> F64 { (2.0 * max(height - resting_height, 0.05) 
 
 // How long he's in the air, on a night that ends in the net.
 pub fn fall_ticks(night: Night) -> Int {
-  height = night.frames[night.last_tick()].foot.y
+  height = meters(night.frames[night.last_tick()].foot.y)
   (fall_seconds(height) * F64(ticks_per_second)).ceil().to_int_clamped()
 }
 

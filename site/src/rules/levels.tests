@@ -1,7 +1,7 @@
 import ./change { recipe }
 import ./choices { mounts_for }
 import ./limits { find_limits }
-import ./night { Night, play_night }
+import ./night { Night, place_of, play_night }
 import ./replay { gap_ends }
 import ./vector { Segment, Vector, xy }
 
@@ -28,7 +28,7 @@ test "his own weight swings every girder, on all nights but the last" {
 test "he covers 2 cm in every tick of every night, and his height never jumps" {
   frames = play_night(levels[each(0..levels.size)].foremans_plan()).frames
   for tick in 1..frames.size {
-    moved = frames[tick].foot - frames[tick - 1].foot
+    moved = place_of(frames[tick].foot) - place_of(frames[tick - 1].foot)
     expect moved.x.abs().is_near(0.02, 1e-9) and moved.y.abs() <= 0.7
   }
 }
@@ -81,7 +81,7 @@ fn distance_to_footing(site: Site, night: Night, tick: Int, point: Vector) -> F6
 fn expect_fair_night(built: Plan) {
   night = play_night(built)
   for tick, frame in night.frames {
-    expect distance_to_footing(built.site, night, tick, frame.foot) <= 0.7
+    expect distance_to_footing(built.site, night, tick, place_of(frame.foot)) <= 0.7
     expect find_limits(night.rig, frame.pose).all(limit => limit.gap > -0.005)
     for body in 0..night.rig.girders.size {
       axis = night.rig.axis(frame.pose, body)

@@ -36,6 +36,8 @@ pub type Machine {
   // Each rope's tension, in kilograms.
   pub readonly tensions: List<F64>,
 }
+  // No weight, rope or hanger is ever changed once the girders have been let go.
+  claim every method { identical(@rig, old @rig) }
 
 pub fn Machine.new(take rig: Rig) -> Machine {
   Machine {

@@ -1,12 +1,13 @@
 // Plays out one night from start to finish, and records it. The page only ever shows a recording,
 // so a replay is exactly what happened.
 import ./building { Site }
+import ./conduct { is_underfoot, keeps_pace, steps_fairly, turns_just_at_walls }
 import ./machine { Balance, Machine }
 import ./plan { Plan }
 import ./rig { Point, Rig, Weight }
 import ./surface { Spot, Surface, Wall }
 import ./vector { Segment, Vector, xy }
-import ./walker { Facing, Misstep, Walker, pace, stride, ticks_per_second }
+import ./walker { Misstep, Walker, pace, stride, ticks_per_second }
 
 pub const walker_kg = 70
 
@@ -22,8 +23,8 @@ pub data Frame {
   pose: List<F64>,
   balances: List<Balance>,
   tensions: List<F64>,
-  foot: Vector,
-  facing: Facing,
+  walker: Walker,
+  foot: Spot,
   slope: F64,
 }
 
@@ -58,12 +59,65 @@ pub fn settle(built: Plan) -> (Machine, List<List<F64>>) {
   (machine, poses)
 }
 
+// To a proof, this is none if `surfaces_of` would panic. So a claim can say that it doesn't.
+fn shown_surfaces(site: Site, rig: Rig, pose: [F64]) -> List<Surface>? {
+  surfaces_of(site, rig, pose)
+}
+
+// The frame has him on his feet, on the site's decks and the girders as it shows them.
+spec fn is_standing(site: Site, rig: Rig, frame: Frame) -> Bool {
+  opaque
+  frame.walker.footing is not :fallen(_)
+    and shown_surfaces(site, rig, frame.pose) is some(surfaces)
+    and is_underfoot(frame.walker, frame.foot, surfaces)
+}
+
+// He goes on from the frame by his rules, among those surfaces and the site's own walls.
+spec fn follows(site: Site, rig: Rig, frame: Frame, next: Walker) -> Bool {
+  opaque
+  keeps_pace(frame.walker, next)
+    and turns_just_at_walls(frame.walker, next, frame.foot, walls_of(site))
+    and shown_surfaces(site, rig, frame.pose) is some(surfaces)
+    and steps_fairly(frame.walker, next, frame.foot, surfaces)
+}
+
+spec fn is_at_bed(site: Site, walker: Walker) -> Bool {
+  walker.footing == :on(site.bed.deck) and -20 <= walker.x - millimeters(site.bed.x) <= 20
+}
+
+// He sets out from his door, keeps his rules in every tick, and never passes his bed.
+spec fn is_fair_walk(site: Site, rig: Rig, frames: [Frame]) -> Bool {
+  frames.size > 0
+    and frames[0].walker == Walker(millimeters(site.door.x), :right, site.door.deck)
+    and (every frame in frames { is_standing(site, rig, frame) })
+    and every tick in 1..frames.size {
+      follows(site, rig, frames[tick - 1], frames[tick].walker)
+        and not is_at_bed(site, frames[tick - 1].walker)
+    }
+}
+
 pub fn play_night(built: Plan) -> Night {
+  claim is_fair_walk(built.site, result.rig, result.frames)
+
+  // The ending is what really came after the last frame.
+  spec last = result.frames[result.frames.size - 1]
+  claim match result.ending {
+    :in_bed => is_at_bed(built.site, last.walker)
+    :in_net(misstep) => any next: Walker {
+      next.footing == :fallen(misstep) and follows(built.site, result.rig, last, next)
+    }
+    :alarm_clock => result.frames.size == 1 + 90 * 60
+  }
+
   (settled, settling) = settle(built)
   var walk = Walk(built.site, settled)
   var frames: List<Frame> = [walk.frame()]
   var ending = Ending.alarm_clock
-  for _ in 0..longest_night {
+  for tick in 0..longest_night {
+    invariant identical(walk.site, built.site) and ending == :alarm_clock
+    invariant frames.size == tick + 1 and is_fair_walk(walk.site, walk.machine.rig, frames)
+    invariant identical(frames[tick], walk.frame()) and frames[tick].walker == walk.walker
+
     if walk.advance() is some(reached) {
       ending = reached
       break
@@ -74,64 +128,83 @@ pub fn play_night(built: Plan) -> Night {
 
   var aftermath: List<List<F64>> = [walk.machine.pose]
   for _ in 0..aftermath_ticks {
-    walk.machine.step(walk.loads())
+    walk.move_girders()
     aftermath.push(walk.machine.pose)
   }
 
   Night { rig: walk.machine.rig, settling, frames, ending, aftermath }
 }
 
-// The decks are the first surfaces, and the girders follow them.
-type Walk {
-  machine: Machine,
-  walker: Walker,
-  surfaces: List<Surface>,
-  deck_count: Size,
-  walls: List<Wall>,
-  bed_deck: Size,
-  bed_x: Int,
-}
-
-fn Walk.new(site: Site, take machine: Machine) -> Walk {
-  decks = site.blocks_of(:deck)
-    .map(it => surface_along(Segment { from: xy(it.left, it.top), to: xy(it.right, it.top) }))
-  walls = site.blocks_of(:wall).map(it => Wall {
+pub fn walls_of(site: Site) -> List<Wall> {
+  site.blocks_of(:wall).map(it => Wall {
     left: millimeters(it.left),
     right: millimeters(it.right),
     bottom: millimeters(it.bottom),
     top: millimeters(it.top),
   })
-
-  var walk = Walk {
-    machine,
-    walker: Walker(millimeters(site.door.x), :right, site.door.deck),
-    deck_count: decks.size,
-    surfaces: decks,
-    walls,
-    bed_deck: site.bed.deck,
-    bed_x: millimeters(site.bed.x),
-  }
-
-  walk.find_girders()
-  walk
 }
 
-fn Walk.find_girders(edit self) {
-  @surfaces.truncate(@deck_count)
-  for body in 0..@machine.rig.girders.size {
-    @surfaces.push(surface_along(@machine.rig.top(@machine.pose, body)))
+// The decks are the first surfaces, and the girders follow them.
+pub fn surfaces_of(site: Site, rig: Rig, pose: [F64]) -> List<Surface> {
+  var surfaces = site.blocks_of(:deck)
+    .map(it => surface_along(Segment { from: xy(it.left, it.top), to: xy(it.right, it.top) }))
+  for body in 0..rig.girders.size { surfaces.push(surface_along(rig.top(pose, body))) }
+  surfaces
+}
+
+type Walk {
+  site: Site,
+  machine: Machine,
+  walker: Walker,
+  surfaces: List<Surface>,
+  walls: List<Wall>,
+}
+  claim @walls == walls_of(@site)
+  claim shown_surfaces(@site, @machine.rig, @machine.pose) == some(@surfaces)
+  claim every method {
+    identical(@site, old @site) and identical(@machine.rig, old @machine.rig)
+  }
+
+fn Walk.new(take site: Site, take machine: Machine) -> Walk {
+  claim identical(result.site, site) and identical(result.machine, machine)
+  claim result.walker == Walker(millimeters(site.door.x), :right, site.door.deck)
+
+  Walk {
+    walker: Walker(millimeters(site.door.x), :right, site.door.deck),
+    surfaces: surfaces_of(site, machine.rig, machine.pose),
+    walls: walls_of(site),
+    site,
+    machine,
   }
 }
 
 // He takes his step, and then the girders answer to it. A misstep ends the night before they do, so
 // the last frame shows the very gap that he met.
 fn Walk.advance(edit self) -> Ending? {
-  if @walker.footing == :on(@bed_deck) and (@walker.x - @bed_x).abs() <= pace { return :in_bed }
+  claim (result == :in_bed) == is_at_bed(@site, old @walker)
+  claim if result != :in_bed {
+    follows(@site, @machine.rig, (old self).frame(), @walker) and match @walker.footing {
+      :fallen(misstep) => result == :in_net(misstep)
+      else => result is none
+    }
+  }
+
+  if @walker.footing == :on(@site.bed.deck)
+      and (@walker.x - millimeters(@site.bed.x)).abs() <= pace {
+    return :in_bed
+  }
+
   @walker.advance(@surfaces, @walls)
   if @walker.footing is :fallen(misstep) { return :in_net(misstep) }
-  @machine.step(@loads())
-  @find_girders()
+  @move_girders()
   none
+}
+
+fn Walk.move_girders(edit self) {
+  claim @walker == old @walker
+
+  @machine.step(@loads())
+  @surfaces = surfaces_of(@site, @machine.rig, @machine.pose)
 }
 
 // While he steps across, his weight passes from one foot to the other.
@@ -150,8 +223,8 @@ fn Walk.loads(self) -> List<Weight> {
 
 // His weight acts on the point of the girder's axis that's straight under his foot.
 fn Walk.load_on(self, surface: Size, kg: F64) -> Weight? {
-  if surface < @deck_count { return none }
-  body = surface - @deck_count
+  body = surface - (@surfaces.size - @machine.rig.girders.size)
+  if body < 0 { return none }
   x = meters(@walker.x.clamp(@surfaces[surface].left.x, @surfaces[surface].right.x))
   hung = @machine.rig.bodies[body]
   slant = if hung.turns { @machine.pose[body].cos() } else { 1.0 }
@@ -159,12 +232,15 @@ fn Walk.load_on(self, surface: Size, kg: F64) -> Weight? {
 }
 
 fn Walk.frame(self) -> Frame {
+  claim result.walker == @walker
+  claim if @walker.footing is not :fallen(_) { is_standing(@site, @machine.rig, result) }
+
   Frame {
     pose: @machine.pose,
     balances: @machine.balances,
     tensions: @machine.tensions,
-    foot: place_of(@walker.foot(@surfaces)),
-    facing: @walker.facing,
+    walker: @walker,
+    foot: @walker.foot(@surfaces),
     slope: @slope(),
   }
 }

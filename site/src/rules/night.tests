@@ -25,7 +25,7 @@ test "on a bare site, he walks off the edge and the gap is the whole width" {
   night = play_night(Plan(site()))
   :in_net(misstep) = night.ending else panic("he didn't fall")
   expect gap_in_centimeters(misstep) == 450
-  expect night.last_tick() == 150 and night.frames[150].foot == xy(5.0, 5.0)
+  expect night.last_tick() == 150 and night.frames[150].foot == Spot { x: 5000, y: 5000 }
 }
 
 test "a bridge that outweighs him never stirs, and he reaches his bed on time" {
@@ -47,7 +47,7 @@ test "without enough bricks, his own weight tips the bridge away from the far de
   night = bridge(0)
   :in_net(misstep) = night.ending else panic("he didn't fall")
   last = night.frames[night.last_tick()]
-  expect last.pose[0] < -0.2 and last.foot == place_of(misstep.from.spot)
+  expect last.pose[0] < -0.2 and last.foot == misstep.from.spot
   expect misstep.nearest?.spot == Spot { x: 9500, y: 5000 }
 }
 

@@ -74,7 +74,8 @@ fn Surface.nearest_spot(self, foot: Spot, low: Int, high: Int) -> Spot? {
 
   claim every x in low..=high {
     if can_stand(self, x) {
-      result is some(spot) and gap_squared(foot, spot.x, spot.y) <= gap_squared(foot, x, height(self, x))
+      result is some(spot)
+        and gap_squared(foot, spot.x, spot.y) <= gap_squared(foot, x, height(self, x))
     }
   }
 

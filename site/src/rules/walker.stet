@@ -1,8 +1,8 @@
 // The sleepwalker's rules: he keeps a steady pace, steps across only within his stride, and turns
 // around only at a wall. Lengths are in millimeters.
 import ./conduct {
-  can_reach, can_stand, height, is_fair_fall, is_fair_step, is_real, keeps_pace, lead, steps_fairly,
-  turns_just_at_walls,
+  can_reach, can_stand, is_fair_fall, is_fair_step, is_real, is_underfoot, keeps_pace, lead,
+  steps_fairly, turns_just_at_walls,
 }
 import ./surface { Foothold, Spot, Surface, Wall, nearest_foothold }
 
@@ -55,13 +55,7 @@ pub fn Walker.new(x: Int, facing: Facing, surface: Size) -> Walker {
 
 // Where his feet are, now that the surfaces have moved.
 pub fn Walker.foot(self, surfaces: [Surface]) -> Spot {
-  claim if @footing is not :fallen(_) { result.x == @x }
-  claim if @footing is :on(surface) { result.y == height(surfaces[surface], @x) }
-  claim if @footing is :crossing(step) {
-    spec behind = height(surfaces[step.from.surface], @x)
-    spec ahead = height(surfaces[step.to.surface], @x)
-    min(behind, ahead) <= result.y <= max(behind, ahead)
-  }
+  claim is_underfoot(self, result, surfaces)
 
   match @footing {
     :on(surface) => surfaces[surface].spot_at(@x)
