@@ -1,8 +1,8 @@
 import ./change { recipe }
-import ./choices { mounts_for }
 import ./limits { find_limits }
 import ./night { Night, place_of, play_night }
 import ./replay { gap_ends }
+import ./samples { Pick, any_plan }
 import ./vector { Segment, Vector, xy }
 
 test "the foreman's plan gets him to bed, and none of its steps was refused" {
@@ -41,33 +41,6 @@ test "the balances that a night opens with are at rest, and have no jolt from se
   // The drawbridge hangs on its rope alone, so its two sides have to be equal.
   drawbridge = play_night(levels[7].foremans_plan()).frames[0].balances[2]
   expect drawbridge.net().abs() < 0.01
-}
-
-type Pick = Int where 0 <= it <= 999
-
-// Rigs a level with all of its supplies, in a way that the picks decide.
-fn any_plan(level: Level, picks: [Pick; 16]) -> Plan {
-  var changes = List<Change>()
-  for girder in 0..level.site.supplies.girders.size {
-    mounts = mounts_for(build(level.site, changes), girder)
-    if not mounts.is_empty() {
-      changes.push(:hang(girder, mounts[picks[girder] % mounts.size]))
-    }
-  }
-
-  holes = build(level.site, changes).holes()
-  for rope in 0..2 {
-    (from, to) = (holes[picks[3 + rope] % holes.size], holes[picks[5 + rope] % holes.size])
-    changes.push(:add_tie(Tie { from, to }))
-  }
-
-  for index in 0..3 {
-    column: Column? = if picks[7 + index] % 2 == 0 { none } else { 20 }
-    changes.push(:add_bucket(Hook { hole: holes[picks[10 + index] % holes.size], column }))
-    changes.push(:fill(index, picks[13 + index] % (level.site.supplies.bricks + 1)))
-  }
-
-  build(level.site, changes)
 }
 
 // How far a point is from the nearest deck or girder, as they're drawn.

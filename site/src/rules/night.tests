@@ -1,6 +1,8 @@
 import ./building { Block, Landmark, Supplies, deck, pivot, prop, wall }
 import ./change { Change, build }
+import ./geometry { tops }
 import ./plan { Hole, Hook, Mount }
+import ./samples { drawn_plan }
 
 // A 4 m girder on this pivot makes a level bridge, if something holds its left end on the prop.
 fn site(more: List<Block> = []) -> Site {
@@ -54,4 +56,60 @@ test "without enough bricks, his own weight tips the bridge away from the far de
 test "between two walls he paces until the alarm clock rings" {
   night = play_night(Plan(site(more: [wall(0.0, 5.0, 7.0), wall(4.0, 5.0, 7.0)])))
   expect night.ending == :alarm_clock and night.last_tick() == 5400
+}
+
+test "he walks past a prop or a deck that's at the height of his hands" {
+  block = each(prop(3.5, 4.0, 6.3), deck(3.5, 4.0, 6.3))
+  expect play_night(Plan(site(more: [block]))).last_tick() == 150
+}
+
+// Goes by the site's own blocks, in meters. The hair allows for their rounding.
+fn is_touching_wall(built: Plan, frame: Frame) -> Bool {
+  (x, hands, hair) = (F64(frame.foot.x) / 1000.0, F64(frame.foot.y) / 1000.0 + 1.2, 1e-9)
+  built.site.blocks.any(block => {
+    it = block.bounds
+    ahead = if frame.walker.facing == :right { it.left - x } else { x - it.right }
+    block.material == :wall
+      and -hair < ahead < 0.6 + hair
+      and it.bottom - hair < hands < it.top + hair
+  })
+}
+
+// Returns how many times he turned to the left, and to the right.
+fn expect_steady_walk(built: Plan) -> (Int, Int) {
+  night = play_night(built)
+  expect place_of(night.frames[0].foot).distance(built.site.place_of(built.site.door)) < 1e-9
+
+  var lefts = 0, rights = 0
+  for tick in 1..night.frames.size {
+    (before, after) = (night.frames[tick - 1], night.frames[tick])
+    expect after.foot.x - before.foot.x == if after.walker.facing == :right { 20 } else { -20 }
+
+    has_turned = after.walker.facing != before.walker.facing
+    expect has_turned == is_touching_wall(built, before)
+    if has_turned and after.walker.facing == :left { lefts += 1 }
+    if has_turned and after.walker.facing == :right { rights += 1 }
+  }
+
+  (lefts, rights)
+}
+
+test "on any plan, he keeps his pace and turns just at the site's own walls" (seed: u32) {
+  _ = expect_steady_walk(drawn_plan(seed))
+}
+
+test "the drawn plans do have him turn, each way" {
+  turns = List.filled_by(40, seed => expect_steady_walk(drawn_plan(u32(seed))))
+  expect turns.count(it => it.0 > 0) >= 4 and turns.count(it => it.1 > 0) >= 2
+}
+
+test "what he can stand on is just the tops of the decks and girders" (seed: u32, tilts: [i8; 3]) {
+  built = drawn_plan(seed)
+  pose = tilts.map(tilt => F64(tilt) / 200.0)
+  surfaces = surfaces_of(built.site, Rig(built), pose)
+  expect surfaces.size == tops(built, pose).size
+  for index, top in tops(built, pose) {
+    expect place_of(surfaces[index].left).distance(top.from) < 0.001
+    expect place_of(surfaces[index].right).distance(top.to) < 0.001
+  }
 }
