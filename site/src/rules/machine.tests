@@ -1,6 +1,7 @@
+import ./audit { Audit }
 import ./building { Landmark, Site, Supplies, deck, hoist, pivot, prop }
 import ./change { Change, build }
-import ./plan { Hole, Hook, Mount, Tie }
+import ./plan { Hole, Hook, Mount, Plan, Tie }
 import ./rig { Point, widest_swing }
 
 // The first pivot has a prop 2 m to its left and 1 m down. The next two are close enough for their
@@ -110,7 +111,7 @@ type Fitting =
   | counterweight(Third, Notch, Bricks)
   | tie(Third, Notch, Notch)
 
-fn fitted(notches: (Notch, Notch), has_hoist: Bool, fittings: [Fitting]) -> Machine {
+fn fitted(notches: (Notch, Notch), has_hoist: Bool, fittings: [Fitting]) -> Plan {
   var changes: List<Change> = [
     hang(0, 1, notches.0),
     hang(1, 2, notches.1),
@@ -133,14 +134,16 @@ fn fitted(notches: (Notch, Notch), has_hoist: Bool, fittings: [Fitting]) -> Mach
     }
   }
 
-  Machine(Rig(build(site, changes)))
+  build(site, changes)
 }
 
-fn expect_no_cheating(take rigged: Machine) {
-  var machine = rigged
+fn expect_no_cheating(built: Plan) {
+  var machine = Machine(Rig(built))
+  var audit = Audit(built, machine)
   var lowest = energy(machine)
   for _ in 0..240 {
     machine.step([])
+    audit.expect_lawful(machine, [])
 
     // A joule is a brick lifted by a centimeter, which leaves room for the error in a tick.
     expect energy(machine) < lowest + 1.0
@@ -178,4 +181,8 @@ test "a rig that wedges itself doesn't climb back out" {
     :bucket(2, 7, 1), :tie(2, 4, 7), :tie(2, 4, 1), :bucket(0, 3, 5), :counterweight(1, 7, 13),
     :bucket(1, 8, 12),
   ]))
+}
+
+test "a girder's end that slides off another's is pushed only while they touch" {
+  expect_no_cheating(fitted((6, 4), false, [:bucket(1, 0, 0)]))
 }

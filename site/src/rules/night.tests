@@ -1,6 +1,8 @@
+import ./audit { Audit, Rider }
 import ./building { Block, Landmark, Supplies, deck, pivot, prop, wall }
 import ./change { Change, build }
 import ./geometry { tops }
+import ./levels { levels }
 import ./plan { Hole, Hook, Mount }
 import ./samples { drawn_plan }
 
@@ -112,4 +114,60 @@ test "what he can stand on is just the tops of the decks and girders" (seed: u32
     expect place_of(surfaces[index].left).distance(top.from) < 0.001
     expect place_of(surfaces[index].right).distance(top.to) < 0.001
   }
+}
+
+// His 70 kg is under his foot, and passes evenly from one surface to the next as he steps across.
+fn riders(built: Plan, pose: [F64], walker: Walker) -> List<Rider> {
+  shares: List<(Size, Int)> = match walker.footing {
+    :on(surface) => [(surface, 100)]
+    :crossing(step) => {
+      percent = 100 * (walker.x - step.from.spot.x) / (step.to.spot.x - step.from.spot.x)
+      [(step.from.surface, 100 - percent), (step.to.surface, percent)]
+    }
+    :fallen(_) => []
+  }
+
+  decks = built.site.blocks.count(block => block.material == :deck)
+  shares.filter(share => share.0 >= decks).map(((surface, percent)) => {
+    top = tops(built, pose)[surface]
+    x = (F64(walker.x) / 1000.0).clamp(top.from.x, top.to.x)
+    Rider { body: surface - decks, x, kg: 0.7 * F64(percent) }
+  })
+}
+
+// A recording has no speeds, so this plays the night again, and audits each pose that was recorded.
+fn expect_no_motor(built: Plan) {
+  night = play_night(built)
+  var machine = Machine(Rig(built))
+  var audit = Audit(built, machine)
+  expect night.settling[0].all(position => position == 0.0)
+  for pose in night.settling[1..] {
+    machine.step([])
+    expect machine.pose == pose
+    audit.expect_lawful(machine, [])
+  }
+
+  var walk = Walk(built.site, machine)
+  expect night.frames[0].pose == machine.pose
+  for tick in 1..night.frames.size {
+    expect walk.advance() is none
+    expect walk.machine.pose == night.frames[tick].pose
+    audit.expect_lawful(walk.machine, riders(built, night.frames[tick - 1].pose, walk.walker))
+  }
+
+  if night.ending != :alarm_clock { expect walk.advance() == night.ending }
+  expect night.aftermath[0] == night.frames[night.last_tick()].pose
+  for tick in 1..night.aftermath.size {
+    walk.move_girders()
+    expect walk.machine.pose == night.aftermath[tick]
+    audit.expect_lawful(walk.machine, riders(built, night.aftermath[tick - 1], walk.walker))
+  }
+}
+
+test "nothing but gravity, ropes and contact moves the foreman's girders, all night" {
+  expect_no_motor(levels[each(0..levels.size)].foremans_plan())
+}
+
+test "nothing but gravity, ropes and contact moves any plan's girders, all night" (seed: u32) {
+  expect_no_motor(drawn_plan(seed))
 }

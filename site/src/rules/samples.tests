@@ -43,11 +43,13 @@ pub fn drawn_plan(seed: u32) -> Plan {
   if dice.below(2) == 0 {
     for left in [door.x - 1.0, 4.0 + F64(dice.below(60)) / 4.0, F64(dice.below(76)) / 4.0] {
       bottom = door.y + F64(dice.below(30) - 15) / 10.0
-      level.site.blocks.push(if dice.below(4) == 0 {
-        prop(left, left + 0.5, door.y + 1.3)
-      } else {
-        wall(left, bottom, bottom + 2.0)
-      })
+      level.site.blocks.push(
+        if dice.below(4) == 0 {
+          prop(left, left + 0.5, door.y + 1.3)
+        } else {
+          wall(left, bottom, bottom + 2.0)
+        }
+      )
     }
   }
 
@@ -56,5 +58,8 @@ pub fn drawn_plan(seed: u32) -> Plan {
   if dice.below(2) == 0 { return any_plan(level, picks) }
 
   bricks = level.site.supplies.bricks
-  build(level.site, level.answer + List.filled_by(2, at => Change.fill(at, picks[at] % (bricks + 1))))
+  build(
+    level.site,
+    level.answer + List.filled_by(2, at => Change.fill(at, picks[at] % (bricks + 1))),
+  )
 }
