@@ -34,6 +34,8 @@ fn apply(edit built: Plan, change: Change) {
 }
 
 pub fn changed(take before: Plan, change: Change) -> Plan {
+  claim if succeeds { identical(result.site, before.site) }
+
   var after = before
   apply(edit after, change)
   after
@@ -42,6 +44,8 @@ pub fn changed(take before: Plan, change: Change) -> Plan {
 // Makes each change in turn on a bare site, and skips any that's refused. A saved plan is read this
 // way, so one that's been tampered with can't break a rule.
 pub fn build(site: Site, changes: [Change]) -> Plan {
+  claim identical(result.site, site)
+
   var built = Plan(site)
   for change in changes {
     apply(edit built, change) catch _ { continue }

@@ -38,6 +38,8 @@ pub type Machine {
 }
   // No weight, rope or hanger is ever changed once the girders have been let go.
   claim every method { identical(@rig, old @rig) }
+  // A rope never pushes.
+  claim every kg in @tensions { kg >= 0.0 }
 
 pub fn Machine.new(take rig: Rig) -> Machine {
   Machine {

@@ -44,8 +44,26 @@ pub type Plan {
   claim @mounts.size == @site.supplies.girders.size
   claim @buckets.size <= @site.supplies.buckets
   claim ropes_used(@buckets, @ties) <= @site.supplies.ropes
+  // No change adds to what was delivered, or alters the site, and one that's refused does nothing.
+  claim every method {
+    identical(@site, old @site) and (succeeds or identical(self, old self))
+  }
+  // Every bucket and rope is on a hole of a girder that's hung, so no brick is left in the air.
+  claim every bucket in @buckets { is_hung(@site, @mounts, bucket.hook.hole) }
+  claim every tie in @ties {
+    is_hung(@site, @mounts, tie.from) and is_hung(@site, @mounts, tie.to)
+  }
+
+spec fn is_hung(site: Site, mounts: [Mount?], hole: Hole) -> Bool {
+  hole.girder < mounts.size
+    and hole.girder < site.supplies.girders.size
+    and mounts[hole.girder] is not none
+    and hole.notch <= 2 * site.supplies.girders[hole.girder]
+}
 
 pub fn Plan.new(take site: Site) -> Plan {
+  claim identical(result.site, site) and result.buckets.is_empty()
+
   mounts = List<Mount?>.filled(site.supplies.girders.size, none)
   Plan { mounts, pile: site.supplies.bricks, site }
 }
@@ -60,7 +78,12 @@ fn Hook.ropes(self) -> Size {
 
 pub fn Plan.spare_ropes(self) -> Int { @site.supplies.ropes - ropes_used(@buckets, @ties) }
 pub fn Plan.spare_buckets(self) -> Int { @site.supplies.buckets - @buckets.size }
-pub fn Plan.bricks_used(self) -> Int { @site.supplies.bricks - @pile }
+
+pub fn Plan.bricks_used(self) -> Int {
+  claim result == @buckets.sum(bucket => bucket.bricks)
+
+  @site.supplies.bricks - @pile
+}
 
 // Where a hole is. It's none if there's no such hole, or its girder is in the yard.
 pub fn Plan.place_of(self, hole: Hole) -> Vector? {
@@ -111,7 +134,9 @@ pub fn Plan.obstacle(self, girder: Size, mount: Mount) -> Refusal? {
 
 // Hangs a girder, or moves it along with whatever is attached to it.
 pub fn Plan.hang(edit self, girder: Size, mount: Mount) {
-  claim if fails { identical(self, old self) }
+  claim succeeds == ((old self).obstacle(girder, mount) is none)
+  claim if succeeds { @mounts[girder] == mount }
+  claim @buckets == old @buckets
 
   if @obstacle(girder, mount) is some(refusal) { fail refusal }
   @mounts[girder] = mount
@@ -119,6 +144,7 @@ pub fn Plan.hang(edit self, girder: Size, mount: Mount) {
 
 // Its buckets and ropes go back to the yard with it, and their bricks go back to the pile.
 pub fn Plan.take_down(edit self, girder: Size) {
+  claim succeeds == (girder < @mounts.size)
   claim if succeeds {
     @buckets == (old @buckets).filter(it => it.hook.hole.girder != girder)
   }
@@ -131,7 +157,6 @@ pub fn Plan.take_down(edit self, girder: Size) {
 }
 
 pub fn Plan.add_bucket(edit self, hook: Hook) {
-  claim if fails { identical(self, old self) }
   claim if succeeds { @buckets == old @buckets + [Bucket { hook, bricks: 0 }] }
 
   if @spare_buckets() == 0 { fail Refusal.no_buckets }
@@ -141,7 +166,10 @@ pub fn Plan.add_bucket(edit self, hook: Hook) {
 
 // The bricks stay in it.
 pub fn Plan.move_bucket(edit self, index: Size, hook: Hook) {
-  claim @pile == old @pile
+  claim @pile == old @pile and @buckets.size == old @buckets.size
+  claim every at, bucket in old @buckets {
+    @buckets[at] == if succeeds and at == index { Bucket { ..bucket, hook } } else { bucket }
+  }
 
   from = (@buckets.get(index) else fail Refusal.missing).hook
   if hook != from {
@@ -158,7 +186,11 @@ fn Plan.check_hook(self, hook: Hook, spare_ropes: Int = 0) {
 }
 
 pub fn Plan.remove_bucket(edit self, index: Size) {
+  claim succeeds == (index < old @buckets.size)
   claim if succeeds { @pile == old @pile + (old @buckets)[index].bricks }
+  claim if succeeds {
+    @buckets == (old @buckets)[..index] + (old @buckets)[index + 1..]
+  }
 
   if index >= @buckets.size { fail Refusal.missing }
   @pile += @buckets.remove(index).bricks
@@ -168,7 +200,11 @@ pub fn Plan.remove_bucket(edit self, index: Size) {
 pub fn Plan.fill(edit self, index: Size, bricks: Int) {
   claim succeeds
     == (index < old @buckets.size and 0 <= bricks <= old @pile + (old @buckets)[index].bricks)
-  claim if fails { identical(self, old self) } else { @buckets[index].bricks == bricks }
+  claim if succeeds {
+    @buckets[index] == Bucket { ..(old @buckets)[index], bricks }
+  }
+
+  claim @buckets.size == old @buckets.size
   claim every other, bucket in old @buckets { other == index or @buckets[other] == bucket }
 
   held = (@buckets.get(index) else fail Refusal.missing).bricks
@@ -179,12 +215,16 @@ pub fn Plan.fill(edit self, index: Size, bricks: Int) {
 }
 
 pub fn Plan.add_tie(edit self, tie: Tie) {
+  claim @buckets == old @buckets
+
   if @spare_ropes() == 0 { fail Refusal.no_ropes }
   @check_tie(tie)
   @ties.push(tie)
 }
 
 pub fn Plan.move_tie(edit self, index: Size, tie: Tie) {
+  claim @buckets == old @buckets
+
   if index >= @ties.size { fail Refusal.missing }
   @check_tie(tie)
   @ties[index] = tie
@@ -196,6 +236,8 @@ fn Plan.check_tie(self, tie: Tie) {
 }
 
 pub fn Plan.remove_tie(edit self, index: Size) {
+  claim @buckets == old @buckets
+
   if index >= @ties.size { fail Refusal.missing }
   _ = @ties.remove(index)
 }
