@@ -67,7 +67,7 @@ pub fn slacks(built: Plan, pose: [F64]) -> List<F64> {
 }
 
 // The room between each pair of solid things, in meters, or in radians at a pivot's stop. It's
-// negative where one has sunk into the other.
+// negative where one has sunk into the other. Each of a block's corners also counts as a thing.
 pub fn clearances(built: Plan, pose: [F64]) -> List<F64> {
   girders = hung_girders(built)
   var room = List<F64>()
@@ -80,7 +80,11 @@ pub fn clearances(built: Plan, pose: [F64]) -> List<F64> {
 
     axis = girder_line(built, pose, girder)
     room.push(min(axis.from.y, axis.to.y) - 0.1)
-    for block in built.site.blocks { room.push(distance_to_block(axis, block.bounds) - 0.1) }
+    for block in built.site.blocks {
+      room.push(distance_to_block(axis, block.bounds) - 0.1)
+      for corner in block.bounds.corners() { room.push(axis.nearest_to(corner).distance(corner) - 0.1) }
+    }
+
     for other in girders[..body] {
       room.push(distance_between(axis, girder_line(built, pose, other)) - 0.2)
     }

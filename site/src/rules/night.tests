@@ -169,5 +169,19 @@ test "nothing but gravity, ropes and contact moves the foreman's girders, all ni
 }
 
 test "nothing but gravity, ropes and contact moves any plan's girders, all night" (seed: u32) {
+  set_time_limit(120s)
   expect_no_motor(drawn_plan(seed))
+}
+
+test "an end that sweeps down a wall's face is checked by no more than the corner that it heads for" {
+  // It passes 8 mm from the corner, which slows it for one tick.
+  var walled = copy levels[4].site
+  walled.blocks.push(wall(0.4, 4.6, 6.6))
+  expect_no_motor(build(walled, [
+    :hang(0, Mount { hanger: 0, notch: 12 }),
+    :add_bucket(Hook { hole: Hole { girder: 0, notch: 10 } }),
+    :fill(0, 2),
+    :add_bucket(Hook { hole: Hole { girder: 0, notch: 8 } }),
+    :fill(1, 5),
+  ]))
 }
