@@ -21,6 +21,21 @@ test "each night keeps its own plan, even after a reload" {
   expect tally(tab) == "Bricks: 3 in buckets, 11 in the pile"
 }
 
+test "of two tabs' changes to a night the later is kept, and other nights aren't lost" {
+  set_time_limit(120s)
+  (first, second, third) = (open_game(), open_game(), open_game())
+  third.click("Night 2: Going Down")
+  for tab in [first, third, second] { use_foremans_plan(tab) }
+  for _ in 0..2 { second.click("Add a brick to bucket 1") }
+  first.click("Add a brick to bucket 1")
+  third.click("Add a brick to bucket 1")
+
+  second.reload()
+  expect tally(second) == "Bricks: 9 in buckets, 5 in the pile"
+  second.click("Night 1: Tipping Point")
+  expect tally(second) == "Bricks: 4 in buckets, 10 in the pile"
+}
+
 test "a win earns a tick, and matching the foreman earns a star that a worse win doesn't take away" {
   tab = open_game()
   use_foremans_plan(tab)

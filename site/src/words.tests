@@ -1,3 +1,4 @@
+import ./rules/building { deck, wall }
 import ./rules/change { build, changed }
 import ./rules/levels { levels }
 import ./rules/night { play_night }
@@ -18,6 +19,16 @@ test "a girder whose near end is in the air is named as the nearest footing" {
 test "a girder is named by its letter, even if those before it are in the yard" {
   built = changed(levels[4].foremans_plan(), :take_down(0))
   expect explain(built).contains("girder B. The nearest footing was a floor")
+}
+
+test "a gap that he meets on his way back from a wall is still said to be ahead of him" {
+  site = Site {
+    ..levels[0].site,
+    blocks: [deck(2.0, 6.0, 6.5), deck(0.0, 1.0, 6.0), wall(4.0, 6.5, 8.5)],
+  }
+
+  expect explain(Plan(site))
+    == "At 1.9 s he walked off a floor. The nearest footing was a floor, 1.00 m ahead and 0.50 m down."
 }
 
 test "a slip is told apart from a step off the end" {

@@ -38,6 +38,13 @@ test "a girder can't go through a deck or a girder, or share a pivot" {
   expect changed(rigged(), hang(0, 0, 5)).buckets == rigged().buckets
 }
 
+test "a girder can't stick out past either side of the site" {
+  edges = Plan(Site { ..site, hangers: [pivot(2.25, 8.0), pivot(17.75, 8.0)] })
+  for hanger in 0..2 { expect changed(edges, hang(0, hanger, 4)) succeeds }
+  expect changed(edges, hang(0, 0, 5)) fails Refusal.no_room
+  expect changed(edges, hang(0, 1, 3)) fails Refusal.no_room
+}
+
 test "taking a girder down returns its buckets, bricks and ropes, and no others" {
   after = changed(rigged(), :take_down(0))
   expect (after.pile, after.spare_buckets(), after.spare_ropes()) == (5, 1, 1)

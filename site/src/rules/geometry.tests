@@ -82,7 +82,9 @@ pub fn clearances(built: Plan, pose: [F64]) -> List<F64> {
     room.push(min(axis.from.y, axis.to.y) - 0.1)
     for block in built.site.blocks {
       room.push(distance_to_block(axis, block.bounds) - 0.1)
-      for corner in block.bounds.corners() { room.push(axis.nearest_to(corner).distance(corner) - 0.1) }
+      for corner in block.bounds.corners() {
+        room.push(axis.nearest_to(corner).distance(corner) - 0.1)
+      }
     }
 
     for other in girders[..body] {

@@ -66,6 +66,31 @@ test "a counterweight holds up a hoist until the load outweighs it" {
   expect sunk.balances[0].net().is_near(-5.0, 0.01)
 }
 
+test "a counterweight stops at the ground, and at its pulley" {
+  // The girder's end is 4 m from its pivot, so it could go further than the counterweight.
+  hooked: List<Change> = [hang(0, 1, 0), :add_bucket(Hook { hole: hole(0, 8), column: 2 })]
+  grounded = after(20, hooked + [Change.fill(0, 30)])
+  expect grounded.pose[1].is_near(0.85 - 3.0, 0.001) and grounded.tensions[0] < 25.0
+
+  deep = Site { ..site, hangers: [hoist(10.0, 9.0, 1.0, 9.0)] }
+  var hauled = Machine(Rig(build(deep, [hang(0, 0, 4), hooked[1]])))
+  for _ in 0..1200 { hauled.step([]) }
+  expect hauled.pose[1].is_near(9.5 - 3.0, 0.001) and hauled.tensions[0].is_near(40.0, 0.01)
+}
+
+test "a girder that rests on another has that in both of their balances" {
+  // Nothing else holds either of them, so each one's two sides have to be equal.
+  machine = after(60, [
+    hang(0, 1, 4),
+    hang(1, 2, 4),
+    :add_bucket(Hook { hole: hole(0, 0) }),
+    :add_bucket(Hook { hole: hole(1, 0) }),
+    :fill(0, 10),
+    :fill(1, 10),
+  ])
+  expect machine.balances.all(it => it.forward > 100.0 and it.net().abs() < 0.1)
+}
+
 test "a rope lifts one girder as another goes down, and goes slack when it's pushed" {
   changes: List<Change> = [
     hang(0, 1, 4),

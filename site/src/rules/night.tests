@@ -55,6 +55,17 @@ test "without enough bricks, his own weight tips the bridge away from the far de
   expect misstep.nearest?.spot == Spot { x: 9500, y: 5000 }
 }
 
+test "he doesn't set out until even a slow girder has come to rest" {
+  // An empty bucket beside the pivot takes most of a minute to tip the girder to its stop.
+  night = play_night(
+    build(Site { ..site(), blocks: [deck(0.0, 3.0, 5.0), deck(11.0, 14.0, 5.0)] }, [
+      :hang(0, Mount { hanger: 0, notch: 4 }),
+      :add_bucket(Hook { hole: Hole { girder: 0, notch: 3 } }),
+    ])
+  )
+  expect night.frames[0].pose[0].is_near(0.66, 1e-6)
+}
+
 test "between two walls he paces until the alarm clock rings" {
   night = play_night(Plan(site(more: [wall(0.0, 5.0, 7.0), wall(4.0, 5.0, 7.0)])))
   expect night.ending == :alarm_clock and night.last_tick() == 5400

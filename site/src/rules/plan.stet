@@ -147,6 +147,7 @@ pub fn Plan.take_down(edit self, girder: Size) {
   claim succeeds == (girder < @mounts.size)
   claim if succeeds {
     @buckets == (old @buckets).filter(it => it.hook.hole.girder != girder)
+      and @ties == (old @ties).filter(it => it.from.girder != girder and it.to.girder != girder)
   }
 
   if girder >= @mounts.size { fail Refusal.missing }
