@@ -1,7 +1,7 @@
 // Plays out one night from start to finish, and records it. The page only ever shows a recording,
 // so a replay is exactly what happened.
 import ./building { Site }
-import ./conduct { is_underfoot, keeps_pace, steps_fairly, turns_just_at_walls }
+import ./conduct { gap_squared, is_underfoot, keeps_pace, steps_fairly, turns_just_at_walls }
 import ./machine { Balance, Machine }
 import ./plan { Plan }
 import ./rig { Point, Rig, Weight }
@@ -67,6 +67,7 @@ fn shown_surfaces(site: Site, rig: Rig, pose: [F64]) -> List<Surface>? {
 // The frame has him on his feet, on the site's decks and the girders as it shows them.
 spec fn is_standing(site: Site, rig: Rig, frame: Frame) -> Bool {
   opaque
+
   frame.walker.footing is not :fallen(_)
     and shown_surfaces(site, rig, frame.pose) is some(surfaces)
     and is_underfoot(frame.walker, frame.foot, surfaces)
@@ -75,10 +76,17 @@ spec fn is_standing(site: Site, rig: Rig, frame: Frame) -> Bool {
 // He goes on from the frame by his rules, among those surfaces and the site's own walls.
 spec fn follows(site: Site, rig: Rig, frame: Frame, next: Walker) -> Bool {
   opaque
+
   keeps_pace(frame.walker, next)
     and turns_just_at_walls(frame.walker, next, frame.foot, walls_of(site))
     and shown_surfaces(site, rig, frame.pose) is some(surfaces)
     and steps_fairly(frame.walker, next, frame.foot, surfaces)
+}
+
+spec fn is_at_door(site: Site, walker: Walker) -> Bool {
+  walker.footing == :on(site.door.deck)
+    and walker.x == millimeters(site.door.x)
+    and walker.facing == :right
 }
 
 spec fn is_at_bed(site: Site, walker: Walker) -> Bool {
@@ -88,7 +96,7 @@ spec fn is_at_bed(site: Site, walker: Walker) -> Bool {
 // He sets out from his door, keeps his rules in every tick, and never passes his bed.
 spec fn is_fair_walk(site: Site, rig: Rig, frames: [Frame]) -> Bool {
   frames.size > 0
-    and frames[0].walker == Walker(millimeters(site.door.x), :right, site.door.deck)
+    and is_at_door(site, frames[0].walker)
     and (every frame in frames { is_standing(site, rig, frame) })
     and every tick in 1..frames.size {
       follows(site, rig, frames[tick - 1], frames[tick].walker)
@@ -167,7 +175,7 @@ type Walk {
 
 fn Walk.new(take site: Site, take machine: Machine) -> Walk {
   claim identical(result.site, site) and identical(result.machine, machine)
-  claim result.walker == Walker(millimeters(site.door.x), :right, site.door.deck)
+  claim is_at_door(site, result.walker)
 
   Walk {
     walker: Walker(millimeters(site.door.x), :right, site.door.deck),
@@ -269,8 +277,8 @@ pub fn place_of(spot: Spot) -> Vector { xy(meters(spot.x), meters(spot.y)) }
 pub fn gap_in_centimeters(misstep: Misstep) -> Int? {
   claim (result is none) == (misstep.nearest is none)
   claim if result is some(gap) and misstep.nearest is some(nearest) {
-    spec squared = misstep.from.spot.distance_squared(nearest.spot)
-    gap * 10 > stride and (gap - 1) * (gap - 1) * 100 < squared <= gap * gap * 100
+    spec squared = gap_squared(misstep.from.spot, nearest.spot.x, nearest.spot.y)
+    gap > 70 and (gap - 1) * (gap - 1) * 100 < squared <= gap * gap * 100
   }
 
   squared = misstep.from.spot.distance_squared((try misstep.nearest).spot)
