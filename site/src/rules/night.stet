@@ -127,6 +127,8 @@ pub fn play_night(built: Plan) -> Night {
     invariant identical(frames[tick], walk.frame()) and frames[tick].walker == walk.walker
 
     if walk.advance() is some(reached) {
+      // If he has fallen, this is the `next` that the ending's claim asks for.
+      prove reached == :in_bed or follows(built.site, walk.machine.rig, frames[tick], walk.walker)
       ending = reached
       break
     }
