@@ -55,6 +55,7 @@ pub fn Machine.is_still(self) -> Bool { @speeds.all(speed => speed.abs() < 0.000
 
 // Moves everything on by one tick, with these loads on it as well as its own weights.
 pub fn Machine.step(edit self, loads: [Weight]) {
+  old_speeds = copy @speeds
   inertias = @pull_down(@rig.weights + loads)
   weighed = copy @balances
 
@@ -64,7 +65,7 @@ pub fn Machine.step(edit self, loads: [Weight]) {
   impulses = enforce(limits, inertias, edit @speeds)
   @note_pulls(limits, impulses)
   @move(copy @speeds)
-  @undo_overruns(inertias, weighed)
+  @undo_overruns(inertias, weighed, old_speeds)
 }
 
 fn Machine.move(edit self, speeds: [F64]) {
@@ -73,13 +74,14 @@ fn Machine.move(edit self, speeds: [F64]) {
 
 // A girder's end moves along a curve, so a tick can stretch a rope by a hair. That's put right at
 // once, or it would build up. So that this adds no energy, it never speeds a body up, and it lifts
-// the weights no further than they fell in this tick.
-fn Machine.undo_overruns(edit self, inertias: [F64], weighed: [Balance]) {
+// the weights by no more than this tick's fall and loss of speed can pay for.
+fn Machine.undo_overruns(edit self, inertias: [F64], weighed: [Balance], old_speeds: [F64]) {
   var nudges = List.filled(@pose.size, 0.0)
   _ = enforce(find_limits(@rig, @pose), inertias, edit nudges)
-  (fall, lift) = (max(power(weighed, @speeds), 0.0), -power(weighed, nudges))
-  if lift > fall {
-    for edit nudge in nudges { nudge *= fall / lift }
+  spare = max(power(weighed, @speeds) + @slowing(inertias, old_speeds), 0.0)
+  lift = -power(weighed, nudges)
+  if lift > spare {
+    for edit nudge in nudges { nudge *= spare / lift }
   }
 
   @move(nudges)
@@ -94,6 +96,18 @@ fn power(weighed: [Balance], speeds: [F64]) -> F64 {
   var total = 0.0
   for body, speed in speeds { total += weighed[body].net() * speed }
   total
+}
+
+// How fast the bodies lost the energy of their motion in this tick, in kilogram-meters a second.
+// It's 0 if they gained any.
+fn Machine.slowing(self, inertias: [F64], old_speeds: [F64]) -> F64 {
+  var joules = 0.0
+  for body, speed in @speeds {
+    frictionless = inertias[body] - @rig.bodies[body].friction * tick
+    joules += frictionless * (old_speeds[body] * old_speeds[body] - speed * speed) / 2.0
+  }
+
+  max(joules, 0.0) / gravity / tick
 }
 
 // Applies gravity and friction, and returns how hard each body is to speed up. Friction is taken at

@@ -3,7 +3,7 @@ import ./building { Block, Landmark, Supplies, deck, pivot, prop, wall }
 import ./change { Change, build }
 import ./geometry { tops }
 import ./levels { levels }
-import ./plan { Hole, Hook, Mount }
+import ./plan { Hole, Hook, Mount, Tie }
 import ./samples { drawn_plan }
 
 // A 4 m girder on this pivot makes a level bridge, if something holds its left end on the prop.
@@ -194,5 +194,16 @@ test "an end that sweeps down a wall's face is checked by no more than the corne
     :fill(0, 2),
     :add_bucket(Hook { hole: Hole { girder: 0, notch: 8 } }),
     :fill(1, 5),
+  ]))
+}
+
+test "a rope doesn't stretch while the girders coast uphill" {
+  expect_no_motor(build(levels[7].site, [
+    :hang(0, Mount { hanger: 0, notch: 2 }),
+    :hang(2, Mount { hanger: 2, notch: 0 }),
+    :add_bucket(Hook { hole: Hole { girder: 2, notch: 9 } }),
+    :fill(0, 7),
+    :add_bucket(Hook { hole: Hole { girder: 0, notch: 2 } }),
+    :add_tie(Tie { from: Hole { girder: 2, notch: 7 }, to: Hole { girder: 0, notch: 11 } }),
   ]))
 }
