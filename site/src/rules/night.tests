@@ -66,6 +66,16 @@ test "he doesn't set out until even a slow girder has come to rest" {
   expect night.frames[0].pose[0].is_near(0.66, 1e-6)
 }
 
+test "once the girders have settled, they stay where they are until he comes" (seed: u32) {
+  (settled, poses) = settle(drawn_plan(seed))
+
+  // A rig that's still creeping after a minute is taken as it is.
+  if poses.size == 1 + 60 * 60 { return }
+  var machine = copy settled
+  for _ in 0..60 { machine.step([]) }
+  for body, position in machine.pose { expect position.is_near(settled.pose[body], 0.002) }
+}
+
 test "between two walls he paces until the alarm clock rings" {
   night = play_night(Plan(site(more: [wall(0.0, 5.0, 7.0), wall(4.0, 5.0, 7.0)])))
   expect night.ending == :alarm_clock and night.last_tick() == 5400
