@@ -17,21 +17,36 @@ It's written in Stet, whose pages are experimental. It has been tried only in Ch
 
 ## The rules
 
-**He keeps a steady pace, and turns around only at a wall.** It's proved that he moves exactly 2 cm across the site in every tick, and that he turns if and only if a wall is at arm's length. What counts as arm's length is only tested.
+The proofs about him cover the whole recording of a night, for any site and plan, provided that it's played out without a panic. It's proved that he sets out from his door, that a night is won only at his bed, and that the alarm clock rings only after 90 seconds.
 
-**He steps across only when the next surface is within his stride.** It's proved that he leaves a surface only for another that comes within 0.70 m of his foot, and that he falls only if there's no such point ahead. It's also proved that the gap at a fall is to the nearest point ahead that he could have stood on, rounded up to a centimeter. These proofs take the surfaces as they're given. Working those out from the girders is only tested, as are the heights along a slope and how steep is too steep.
+**He keeps a steady pace, and turns around only at a wall.** It's proved that he moves exactly 2 cm the way he faces in every tick, and that he turns if and only if a wall's near face is up to 0.60 m ahead of him, at 1.20 m above his foot. Picking the walls out of the site's blocks and rounding them to millimeters is only tested, on drawn plans and sites.
 
-**Each brick is in one bucket or the pile.** It's proved that the buckets and the pile always add up to what was delivered, that filling one bucket leaves the others alone, and that a refused change leaves the plan as it was. Nor can a plan use more girders, buckets or ropes than it was given. That holds for a saved plan too, which is rebuilt by the same functions.
+**He steps across only when the next surface is within his stride.** It's proved that:
 
-**Girders move solely by gravity, ropes and contact.** One function moves them, and all that it's told is where his weight rests. It's proved that the force of a rope or a contact is never negative. The rest, including which way each force points, is only tested: against balances worked out by hand, and on generated rigs, which mustn't gain a joule of energy by themselves, or stretch a rope or sink into anything by 5 mm.
+- A step goes from where his foot was to a point that he could stand on, which is ahead of him and within 0.70 m. He finishes it, or retraces it if a wall turns him. The point is real as he begins the step, and nothing is proved about where its girder is when he lands.
+- He falls only if the surface that he's on won't bear him 2 cm further on, and there's no such point from there on.
+- The gap at a fall goes from his foot to a point that he could have stood on, and none is nearer from 2 cm to 100 m ahead of him. It's rounded up to a centimeter.
+- He can stand on any slope of up to 3 in 5, at a height that's within a millimeter of the line between its ends.
 
-Everything on the screen is only tested, by page tests that drag the parts and read back figures and pixels. A test wins every night with the foreman's plan. Nobody has listened to the sound, and only its timing is tested.
+Each tick is judged by the girders as its own frame has them. Working out their tops from that is only tested, against geometry that's written separately. So is his stepping up onto a girder that lies over his path.
+
+**Each brick is in one bucket or the pile.** It's proved that the buckets and the pile always add up to what was delivered, that no change alters the delivery, and that every bucket and rope is on a girder that's hung. A change moves no bricks but those of the buckets that it fills or takes down, and a refused change leaves the plan as it was. Nor can a plan use more girders, buckets or ropes than it was given. That holds for a saved plan too, which is rebuilt by the same functions. It's proved that a bucket can be filled whenever the pile has the bricks, but where a part may go is only tested.
+
+**Girders move solely by gravity, ropes and contact.** This is only tested, apart from proofs that the force that's worked out for a rope or a contact is never negative, and that no weight, rope or hanger changes in the night. An audit follows every tick of the foreman's nine nights and of drawn ones, from letting go to the aftermath, and works out the weights and clearances for itself:
+
+- Any force or movement that gravity and friction don't explain needs a taut rope or a contact that acts that way.
+- The rig mustn't gain a joule of energy, apart from what he brings by walking on it.
+- No rope stretches, and nothing sinks into anything, by 5 mm.
+
+The audit doesn't check how hard a rope or a contact acts, beyond that limit on energy. That's tested against balances worked out by hand. The gate draws only a few hundred plans, so after a change to machine.stet or limits.stet, run `stet test site/src/rules --for 10m`.
+
+Everything on the screen is only tested, by page tests that drag the parts and read back figures and pixels, and by tests that hold the film to the recording. A test wins every night with the foreman's plan. Nobody has listened to the sound, and only its timing is tested.
 
 ## What was decided here
 
-- A gap is measured in a straight line from his foot, so a drop or a rise counts. It's measured as he begins a step, which he then finishes even if the girder moves.
+- A gap is measured in a straight line from his foot, so a drop or a rise counts. It's measured as he begins a step, which he then finishes even if the girder moves. On the nine sites, he has been seen to land at most 3 cm off it. Keep a new site's walls away from its gaps, since a step that a wall turns back can end well clear of the girder that he left.
 - He slips on a slope of more than 3 in 5. He walks in front of anything that isn't a wall, and a fall always ends in the net.
-- Girders hit floors, walls, props, the ground and each other. Buckets and ropes hang clear of all those, except that a counterweight stops at the ground and at its pulley.
+- Girders hit floors, walls, props, the ground and each other. Buckets and ropes hang clear of all those, except that a counterweight stops at the ground and at its pulley. A contact is foreseen by one tick, so a fast end can be slowed by a corner that it then misses by about a centimeter.
 - Pivots and hoists have friction, and a pivot has a stop at 38 degrees. A rope is tied so that it's just taut while the girders are as the plan shows them.
 - The girders settle before he sets out, which is shown in one second. If he's still walking after 90 seconds, the alarm clock rings.
 - If two tabs change the same night's plan, the later change is the one that's kept.
@@ -39,6 +54,7 @@ Everything on the screen is only tested, by page tests that drag the parts and r
 ## The code
 
 - site/src/rules has no vars or views. walker.stet, plan.stet and machine.stet keep the rules above, night.stet records a night, and levels.stet has the puzzles.
+- conduct.stet there states his rules for the proofs, and audit.tests and geometry.tests are the tests' own physics. They repeat the code's numbers on purpose, so don't merge them with it.
 - site/src/paint draws on the canvas.
 - workshop.stet, projector.stet and progress.stet in site/src hold the state, and the files beside them have the views, the words and the sound.
 
