@@ -36,6 +36,17 @@ test "of two tabs' changes to a night the later is kept, and other nights aren't
   expect tally(second) == "Bricks: 4 in buckets, 10 in the pile"
 }
 
+test "a tab that was left open doesn't wipe out the plan that was made in another" {
+  set_time_limit(120s)
+  (idle, busy) = (open_game(), open_game())
+  use_foremans_plan(busy)
+  wait(200ms)
+  idle.type("Where girder A hangs", "Pivot at 1.0 m")
+  busy.reload()
+  expect choices(busy) == ["Pivot at 1.0 m", "A at 0.0 m"]
+  expect tally(busy) == "Bricks: 3 in buckets, 11 in the pile"
+}
+
 test "a win earns a tick, and matching the foreman earns a star that a worse win doesn't take away" {
   tab = open_game()
   use_foremans_plan(tab)
