@@ -49,7 +49,7 @@ Everything on the screen is only tested, by page tests that drag the parts and r
 - Girders hit floors, walls, props, the ground and each other. Buckets and ropes hang clear of all those, except that a counterweight stops at the ground and at its pulley. A contact is foreseen by one tick, so a fast end can be slowed by a corner that it then misses by about a centimeter.
 - Pivots and hoists have friction, and a pivot has a stop at 38 degrees. A rope is tied so that it's just taut while the girders are as the plan shows them.
 - The girders settle before he sets out, which is shown in one second. If he's still walking after 90 seconds, the alarm clock rings.
-- If two tabs change the same night's plan, the later change is the one that's kept.
+- Every tab shows the same plan for a night, and Undo can take back another tab's change. A tab that's showing a walk catches up afterward.
 
 ## The code
 

@@ -21,7 +21,7 @@ test "each night keeps its own plan, even after a reload" {
   expect tally(tab) == "Bricks: 3 in buckets, 11 in the pile"
 }
 
-test "of two tabs' changes to a night the later is kept, and other nights aren't lost" {
+test "two tabs' changes to a night add up, and other nights aren't lost" {
   set_time_limit(120s)
   (first, second, third) = (open_game(), open_game(), open_game())
   third.click("Night 2: Going Down")
@@ -33,7 +33,7 @@ test "of two tabs' changes to a night the later is kept, and other nights aren't
   second.reload()
   expect tally(second) == "Bricks: 9 in buckets, 5 in the pile"
   second.click("Night 1: Tipping Point")
-  expect tally(second) == "Bricks: 4 in buckets, 10 in the pile"
+  expect tally(second) == "Bricks: 6 in buckets, 8 in the pile"
 }
 
 test "a tab that was left open doesn't wipe out the plan that was made in another" {
@@ -106,6 +106,15 @@ test "a part in the hand is put down when another tab changes the plan" {
   wait(200ms)
   click_at(holder, 8.25, 5.5)
   expect choices(holder) == ["Pivot at 2.0 m"]
+}
+
+test "a tab that can't save keeps its plan through a walk" {
+  tab = open_game()
+  tab.set_storage_full(true)
+  use_foremans_plan(tab)
+  walk(tab)
+  tab.click("Back to the plan")
+  expect tally(tab) == "Bricks: 3 in buckets, 11 in the pile"
 }
 
 test "a win earns a tick, and matching the foreman earns a star that a worse win doesn't take away" {

@@ -44,6 +44,14 @@ pub fn open_night(number: Int) {
   workshop.open_level(number)
 }
 
+// A night is drawn and scored from the plan, so another tab's change has to wait for it.
+task follow_other_tabs {
+  run while @is_planning
+  restart on workshop.saved_plan
+
+  workshop.catch_up()
+}
+
 pub fn replay() {
   showing = @night else return
   @time = F64(replay_start(showing))

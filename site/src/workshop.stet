@@ -48,6 +48,17 @@ pub fn adopt(take next: Plan) {
   progress.save_plan(@level, @plan)
 }
 
+// This differs from the plan only once another tab has changed it.
+pub live saved_plan = progress.plan_for(@level)
+
+// Takes in another tab's change, as a step that can be undone. It isn't saved again, since that
+// could overwrite the other tab's next change.
+pub fn catch_up() {
+  if @saved_plan == @plan { return }
+  let_go()
+  @history.record(replace(edit @plan, @saved_plan))
+}
+
 pub fn clear() { adopt(Plan(@level.site)) }
 
 pub fn undo_change() {
