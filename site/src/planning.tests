@@ -17,6 +17,17 @@ test "bricks go into a bucket by its button or from the pile, and back when it's
   expect tally(tab) == "Bricks: 0 in buckets, 14 in the pile"
 }
 
+test "a brick that's dropped in a bucket doesn't land in the one beside it" {
+  tab = open_game()
+  tab.click("Night 5: Upstairs")
+  use_foremans_plan(tab)
+
+  // These hang from girder A's first two holes, at 9.25 and 9.75.
+  for _ in 0..2 { tab.click("Add a bucket") }
+  drag(tab, (17.6, -0.7), (9.75, 5.92))
+  expect tab.texts(css("output")) == ["0 bricks, 5 kg in all", "1 brick, 15 kg in all"]
+}
+
 test "a rope ties two girders with two clicks, and a knot can be dragged along" {
   tab = open_game()
   tab.click("Night 4: Give and Take")
