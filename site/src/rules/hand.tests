@@ -1,5 +1,6 @@
-import ./change { changed }
+import ./change { build, changed, recipe }
 import ./levels { levels }
+import ./samples { Pick, any_plan }
 
 // On this site, a 5 m girder runs from 3.75 to 8.75 at a height of 7.3, and a 3 m one from 11.75 to
 // 14.75 at 3.3. They're tied at 7.25 and 12.25, and a bucket with two bricks hangs at 14.25.
@@ -57,5 +58,22 @@ test "picking a part up and putting it straight down leaves it where it was" {
     expect after.ties.all(
       it => built.ties.has(it) or built.ties.has(Tie { from: it.to, to: it.from })
     )
+  }
+}
+
+// Points up to 0.42 m each way from a place, which is about as far as a hand misses by.
+fn around(place: Vector) -> List<Vector> {
+  List.filled_by(15 * 15, at => place + xy(F64(at % 15 - 7), F64(at / 15 - 7)) * 0.06)
+}
+
+// Night 9 has the most parts, so its plans are the most crowded.
+fn crowded(picks: [Pick; 16]) -> Plan { any_plan(levels[8], picks) }
+
+test "a brick goes into the bucket that it's dropped nearest to" (picks: [Pick; 16]) {
+  built = build(levels[8].site, recipe(crowded(picks)).filter(change => change is not :fill(_, _)))
+  middles = built.buckets.map(bucket => bucket_middle(built, bucket.hook))
+  for point in middles.flat_map(middle => around(middle)) {
+    :make(:fill(index, 1)) = drop_at(built, :brick, point) else panic("it missed every bucket")
+    expect middles.all(other => middles[index].distance(point) <= other.distance(point))
   }
 }
