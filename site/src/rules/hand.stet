@@ -94,8 +94,7 @@ fn placement(built: Plan, held: Held, point: Vector) -> Change? {
     :bucket(some(index)) =>
       :move_bucket(index, try moved_hook(built, built.buckets[index].hook, point))
     :brick => {
-      index =
-        try built.buckets.find_where(it => bucket_middle(built, it.hook).distance(point) < 0.7)
+      index = try bucket_near(built, point)
       :fill(index, built.buckets[index].bricks + 1)
     }
     :coil => none
@@ -121,6 +120,12 @@ pub fn column_at(point: Vector) -> Column { (point.x / hole_spacing).round().to_
 fn hole_near(built: Plan, point: Vector, reach: F64 = 0.6) -> Hole? {
   hole = try built.holes().min_by(it => hole_place(built, it).distance(point))
   if hole_place(built, hole).distance(point) <= reach { hole } else { none }
+}
+
+fn bucket_near(built: Plan, point: Vector) -> Size? {
+  distances = built.buckets.map(it => bucket_middle(built, it.hook).distance(point))
+  index = try List.filled_by(distances.size, i => i).min_by(i => distances[i])
+  if distances[index] < 0.7 { index } else { none }
 }
 
 // People aim either at the hole or at where the bucket will hang, so this looks between the two.
