@@ -28,6 +28,31 @@ test "a brick that's dropped in a bucket doesn't land in the one beside it" {
   expect tab.texts(css("output")) == ["0 bricks, 5 kg in all", "1 brick, 15 kg in all"]
 }
 
+test "a + that lies over the next bucket adds a brick, and doesn't pick that bucket up" {
+  tab = open_game()
+  tab.click("Night 5: Upstairs")
+  use_foremans_plan(tab)
+  for _ in 0..2 { tab.click("Add a bucket") }
+
+  // The first bucket's + is drawn from 9.70 to 10.16.
+  click_at(tab, 9.85, 5.92)
+  expect tab.texts(css("output")) == ["1 brick, 15 kg in all", "0 bricks, 5 kg in all"]
+}
+
+test "of two counterweights in one place, the one that shows gets the bricks" {
+  tab = open_game()
+  tab.click("Night 9: Overtime")
+  tab.type("Where girder A hangs", "Pivot 1 at 2.0 m")
+  tab.click("Add a counterweight")
+  tab.type("Hole for bucket 1", "A at 0.0 m")
+  tab.click("Add a counterweight")
+
+  // Both hang at 9 m, and the second is drawn over the first.
+  click_at(tab, 9.68, 2.42)
+  drag(tab, (17.6, -0.7), (9.0, 2.42))
+  expect tab.texts(css("output")) == ["0 bricks, 5 kg in all", "2 bricks, 25 kg in all"]
+}
+
 test "a rope ties two girders with two clicks, and a knot can be dragged along" {
   tab = open_game()
   tab.click("Night 4: Give and Take")
