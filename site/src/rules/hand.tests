@@ -77,3 +77,39 @@ test "a brick goes into the bucket that it's dropped nearest to" (picks: [Pick; 
     expect middles.all(other => middles[index].distance(point) <= other.distance(point))
   }
 }
+
+// The buttons are discs of 0.23 m, drawn over everything else, and in the order of their buckets.
+fn button_drawn_at(built: Plan, point: Vector) -> Change? {
+  var topmost: Change? = none
+  for index, bucket in built.buckets {
+    for step in [-1, 1] {
+      center = bucket_middle(built, bucket.hook) + xy(0.68 * F64(step), 0.0)
+      if center.distance(point) <= 0.23 { topmost = :fill(index, bucket.bricks + step) }
+    }
+  }
+
+  topmost
+}
+
+test "a press on a button goes to the button that shows there" (picks: [Pick; 16]) {
+  built = crowded(picks)
+  for bucket in built.buckets {
+    for side in [-0.68, 0.68] {
+      for point in around(bucket_middle(built, bucket.hook) + xy(side, 0.0)) {
+        drawn = button_drawn_at(built, point) else continue
+        expect target_at(built, point) == :button(drawn)
+      }
+    }
+  }
+}
+
+test "a bucket can be picked up and filled just if no other hides it" (picks: [Pick; 16]) {
+  built = crowded(picks)
+  middles = built.buckets.map(bucket => bucket_middle(built, bucket.hook))
+  for index, middle in middles {
+    shows = not middles[index + 1..].has(middle)
+    fill = Change.fill(index, built.buckets[index].bricks + 1)
+    expect around(middle).any(point => target_at(built, point) == :part(:bucket(index))) == shows
+    expect (drop_at(built, :brick, middle) == :make(fill)) == shows
+  }
+}
