@@ -4,7 +4,7 @@ import ./brush { Pen, chalk, dashed_line, disc, ink, lamplight, line, ring, stro
 import ./parts { draw_brick, draw_bucket, draw_coil, draw_girder, girder_color, rope_color }
 import ../rules/building { jib_height }
 import ../rules/hand { Held }
-import ../rules/layout { bucket_drop, bucket_middle, button_offset, girder_axis, hole_place }
+import ../rules/layout { bucket_drop, bucket_middle, button_offset, button_radius, girder_axis, hole_place }
 import ../rules/machine { Machine }
 import ../rules/plan { Plan }
 import ../rules/vector { Segment, Vector, xy }
@@ -33,7 +33,7 @@ pub fn draw_brick_buttons(pen: Pen, built: Plan) {
 }
 
 fn draw_minus(pen: Pen, center: Vector, is_enabled: Bool) {
-  disc(pen, center, 0.23, if is_enabled { lamplight } else { "#565b91" })
+  disc(pen, center, button_radius, if is_enabled { lamplight } else { "#565b91" })
   stroke(pen, ink, 0.03)
   line(pen, [center - xy(0.11, 0.0), center + xy(0.11, 0.0)], ink, 0.055)
 }

@@ -2,8 +2,8 @@
 import ./building { Hanger, hole_spacing, last_notch }
 import ./change { Change }
 import ./layout {
-  bucket_drop, bucket_middle, button_offset, girder_axis, hole_place, is_in_yard, yard_bricks,
-  yard_buckets, yard_ropes,
+  bucket_drop, bucket_middle, button_offset, button_radius, girder_axis, hole_place, is_in_yard,
+  yard_bricks, yard_buckets, yard_ropes,
 }
 import ./plan { Column, Hole, Hook, Mount, Plan, Tie }
 import ./vector { Segment, Vector, xy }
@@ -19,9 +19,15 @@ pub type Held =
 
 pub type Target = part(Held) | button(Change)
 
-// What's under the pointer. Small things come first, since they lie over the girders.
+// What's under the pointer. Buttons lie over everything, and other small things over the girders.
+// Of two in one place, the later is drawn on top.
 pub fn target_at(built: Plan, point: Vector) -> Target? {
-  nearest = small_targets(built).min_by(it => it.place.distance(point) - it.radius)
+  handles = small_targets(built).reversed()
+  for it in handles {
+    if it.target is :button(_) and it.place.distance(point) <= button_radius { return it.target }
+  }
+
+  nearest = handles.min_by(it => it.place.distance(point) - it.radius)
   if nearest is some(it) and it.place.distance(point) <= it.radius { return it.target }
 
   number = try List
@@ -122,9 +128,10 @@ fn hole_near(built: Plan, point: Vector, reach: F64 = 0.6) -> Hole? {
   if hole_place(built, hole).distance(point) <= reach { hole } else { none }
 }
 
+// Of two that are as near, the later is drawn on top.
 fn bucket_near(built: Plan, point: Vector) -> Size? {
   distances = built.buckets.map(it => bucket_middle(built, it.hook).distance(point))
-  index = try List.filled_by(distances.size, i => i).min_by(i => distances[i])
+  index = try List.filled_by(distances.size, i => i).reversed().min_by(i => distances[i])
   if distances[index] < 0.7 { index } else { none }
 }
 

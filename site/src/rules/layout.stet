@@ -13,6 +13,7 @@ pub fn is_in_yard(point: Vector) -> Bool { point.y < 0.0 }
 // A bucket's middle is this far from where it hangs, and its buttons are this far from its middle.
 pub const bucket_drop = Vector { x: 0.0, y: -0.58 }
 pub const button_offset = Vector { x: 0.68, y: 0.0 }
+pub const button_radius = 0.23
 
 pub fn girder_axis(built: Plan, girder: Size) -> Segment {
   supplied = built.site.supplies.girders
