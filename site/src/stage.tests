@@ -21,6 +21,27 @@ test "one click picks a girder up, and another puts it down" {
   expect color(tab, 12.0, 6.4) == girder_a
 }
 
+test "a girder that's picked up and put straight down stays on its own hanger" {
+  tab = open_game()
+  tab.click("Night 9: Overtime")
+  tab.type("Where girder B hangs", "Pivot 1 at 0.0 m")
+  for _ in 0..2 { click_at(tab, 8.0, 5.9) }
+  expect choices(tab)[1] == "Pivot 1 at 0.0 m"
+}
+
+test "a counterweight that's picked up and put straight down stays on its rope" {
+  tab = open_game()
+  tab.click("Night 4: Give and Take")
+  tab.type("Where girder A hangs", "Hoist 1 at 2.5 m")
+  tab.type("Where girder B hangs", "Hoist 2 at 1.5 m")
+  click_at(tab, 14.3, -0.65)
+  drag(tab, (8.75, 7.3), (13.0, 8.0))
+
+  // It hangs just under girder B.
+  for _ in 0..2 { click_at(tab, 13.0, 2.42) }
+  expect choices(tab)[2] == "A at 5.0 m" and tab.is_visible("Counterweight")
+}
+
 test "a girder that's dropped in the sky goes back, and one that's dropped in the yard comes down" {
   tab = open_game()
   drag(tab, (4.2, -0.8), (9.0, 6.2))
