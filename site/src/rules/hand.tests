@@ -1,4 +1,5 @@
 import ./change { build, changed, recipe }
+import ./choices { mounts_for }
 import ./levels { levels }
 import ./samples { Pick, any_plan }
 
@@ -46,19 +47,6 @@ test "whatever is dropped in the yard comes off the site" {
   expect drop_at(rigged(), :bucket(0), xy(5.0, -1.0)) == :make(:remove_bucket(0))
   expect drop_at(rigged(), :rope_end(hole(1, 1), 0), xy(5.0, -1.0)) == :make(:remove_tie(0))
   expect drop_at(rigged(), :brick, xy(5.0, -1.0)) == :put_back
-}
-
-test "picking a part up and putting it straight down leaves it where it was" {
-  built = levels[each(0..levels.size)].foremans_plan()
-  for handle in small_targets(built) {
-    :part(held) = handle.target else continue
-    :make(change) = drop_at(built, held, handle.place) else continue
-    after = changed(built, change)
-    expect after.buckets == built.buckets
-    expect after.ties.all(
-      it => built.ties.has(it) or built.ties.has(Tie { from: it.to, to: it.from })
-    )
-  }
 }
 
 // Points up to 0.42 m each way from a place, which is about as far as a hand misses by.
@@ -111,5 +99,41 @@ test "a bucket can be picked up and filled just if no other hides it" (picks: [P
     fill = Change.fill(index, built.buckets[index].bricks + 1)
     expect around(middle).any(point => target_at(built, point) == :part(:bucket(index))) == shows
     expect (drop_at(built, :brick, middle) == :make(fill)) == shows
+  }
+}
+
+// Takes hold of every part on the site from all around it, and lets go without moving.
+fn expect_parts_stay(built: Plan) {
+  places = built.holes().map(it => hole_place(built, it))
+    + built.buckets.map(it => bucket_middle(built, it.hook))
+  for point in places.flat_map(place => around(place)) {
+    some(:part(held)) = target_at(built, point) else continue
+    match drop_at(built, held, point) {
+      :make(change) => expect changed(built, change) == built
+      other => expect other == :put_back
+    }
+  }
+}
+
+test "picking a part up and putting it straight down leaves it where it was" {
+  expect_parts_stay(levels[each(0..levels.size)].foremans_plan())
+}
+
+test "on any plan, a part that's put straight down stays where it was" (
+  level: Pick,
+  picks: [Pick; 16],
+) {
+  set_time_limit(120s)
+  expect_parts_stay(any_plan(levels[level % levels.size], picks))
+}
+
+test "a girder from the yard hangs just where it's held, for every way that it could hang" {
+  empty = Plan(levels[each(0..levels.size)].site)
+  for number in 0..empty.mounts.size {
+    some(:part(held)) = target_at(empty, girder_axis(empty, number).from) else panic("it's hidden")
+    for mount in mounts_for(empty, number) {
+      left_end = girder_axis(changed(empty, :hang(number, mount)), number).from
+      expect drop_at(empty, held, left_end) == :make(:hang(number, mount))
+    }
   }
 }
