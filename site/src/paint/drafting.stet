@@ -4,7 +4,9 @@ import ./brush { Pen, chalk, dashed_line, disc, ink, lamplight, line, ring, stro
 import ./parts { draw_brick, draw_bucket, draw_coil, draw_girder, girder_color, rope_color }
 import ../rules/building { jib_height }
 import ../rules/hand { Held }
-import ../rules/layout { bucket_drop, bucket_middle, button_offset, button_radius, girder_axis, hole_place }
+import ../rules/layout {
+  bucket_drop, bucket_middle, button_offset, button_radius, girder_axis, hole_place,
+}
 import ../rules/machine { Machine }
 import ../rules/plan { Plan }
 import ../rules/vector { Segment, Vector, xy }
@@ -77,7 +79,7 @@ pub fn draw_carried(pen: Pen, built: Plan, held: Held, pointer: Vector) {
   pen.global_alpha = 0.85
   match held {
     :girder(number, grip) => {
-      from = pointer - xy(grip, 0.0)
+      from = pointer - grip
       draw_girder(pen, number, Segment {
         from,
         to: from + xy(F64(built.site.supplies.girders[number]), 0.0),

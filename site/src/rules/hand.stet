@@ -8,9 +8,9 @@ import ./layout {
 import ./plan { Column, Hole, Hook, Mount, Plan, Tie }
 import ./vector { Segment, Vector, xy }
 
-// A girder is held `grip` meters from its left end. An index is none for a part from the yard.
+// `grip` goes from a girder's left end to the pointer. An index is none for a part from the yard.
 pub type Held =
-  | girder(number: Size, grip: F64)
+  | girder(number: Size, grip: Vector)
   | bucket(index: Size?)
   | brick
   | coil
@@ -28,14 +28,14 @@ pub fn target_at(built: Plan, point: Vector) -> Target? {
   }
 
   nearest = handles.min_by(it => it.place.distance(point) - it.radius)
-  if nearest is some(it) and it.place.distance(point) <= it.radius { return it.target }
+  if nearest is some(it) and it.covers(point) { return it.target }
 
   number = try List
     .filled_by(built.mounts.size, i => i)
     .min_by(i => { girder_axis(built, i).nearest_to(point).distance(point) })
   axis = girder_axis(built, number)
   if axis.nearest_to(point).distance(point) > 0.45 { return none }
-  :part(:girder(number, axis.nearest_to(point).x - axis.from.x))
+  :part(:girder(number, point - axis.from))
 }
 
 data Handle { place: Vector, radius: F64, target: Target }
@@ -64,6 +64,8 @@ fn small_targets(built: Plan) -> List<Handle> {
   handles
 }
 
+fn Handle.covers(self, point: Vector) -> Bool { @place.distance(point) <= @radius }
+
 fn part_at(place: Vector, radius: F64, held: Held) -> Handle {
   Handle { place, radius, target: :part(held) }
 }
@@ -76,6 +78,11 @@ fn button_at(place: Vector, change: Change) -> Handle {
 pub type Drop = make(Change) | keep_holding(Held) | put_back
 
 pub fn drop_at(built: Plan, held: Held, point: Vector) -> Drop {
+  // A part that hasn't left its place stays there, even if it's as near to another.
+  if small_targets(built).any(it => it.target == :part(held) and it.covers(point)) {
+    return :put_back
+  }
+
   if is_in_yard(point) { return :make(removal(built, held) else return :put_back) }
   if held is :coil {
     return :keep_holding(:rope_end(hole_near(built, point) else return :put_back, none))
@@ -95,7 +102,7 @@ fn removal(built: Plan, held: Held) -> Change? {
 
 fn placement(built: Plan, held: Held, point: Vector) -> Change? {
   match held {
-    :girder(number, grip) => :hang(number, try mount_near(built, number, point - xy(grip, 0.0)))
+    :girder(number, grip) => :hang(number, try mount_near(built, number, point - grip))
     :bucket(none) => :add_bucket(Hook { hole: try hole_for_bucket(built, point) })
     :bucket(some(index)) =>
       :move_bucket(index, try moved_hook(built, built.buckets[index].hook, point))
@@ -144,14 +151,10 @@ fn hole_for_bucket(built: Plan, point: Vector) -> Hole? {
 // a half to a hole that fits, and otherwise gives the nearest hole, for the plan to refuse.
 fn mount_near(built: Plan, number: Size, left: Vector) -> Mount? {
   length = built.site.supplies.girders[number]
-  axis = Segment { from: left, to: left + xy(F64(length), 0.0) }
+  holes = List.filled_by(last_notch(length) + 1, notch => left + xy(F64(notch) * hole_spacing, 0.0))
   hangers = built.site.hangers
-  hanger = try List.filled_by(hangers.size, i => i).min_by(i => {
-    // Of two hangers that the girder is over, the one nearer its middle wins.
-    distance_to(hangers[i], axis) + 0.1 * (hangers[i].at.x - left.x - F64(length) / 2.0).abs()
-  })
-
-  if distance_to(hangers[hanger], axis) > 1.2 { return none }
+  hanger = try List.filled_by(hangers.size, i => i).min_by(i => distance_to(hangers[i], holes))
+  if distance_to(hangers[hanger], holes) > 1.2 { return none }
 
   aimed = (hangers[hanger].at.x - left.x) / hole_spacing
   var mounts = List.filled_by(last_notch(length) + 1, notch => Mount { hanger, notch })
@@ -162,12 +165,12 @@ fn mount_near(built: Plan, number: Size, left: Vector) -> Mount? {
   fitting else mounts[0]
 }
 
-// A girder can be dropped anywhere along a hoist's track.
-fn distance_to(hanger: Hanger, axis: Segment) -> F64 {
+// How far a hanger is from the nearest of a girder's holes. Anywhere along a hoist's track will do.
+fn distance_to(hanger: Hanger, holes: [Vector]) -> F64 {
   place = match hanger.travel {
     :pivot => hanger.at
-    :hoist(low, high) => xy(hanger.at.x, axis.from.y.clamp(low, high))
+    :hoist(low, high) => xy(hanger.at.x, holes[0].y.clamp(low, high))
   }
 
-  axis.nearest_to(place).distance(place)
+  holes.map(hole => hole.distance(place)).min_by(it => it) else panic("a girder has holes")
 }

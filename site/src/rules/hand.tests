@@ -12,13 +12,14 @@ fn hole(girder: Size, notch: Size) -> Hole { Hole { girder, notch } }
 test "the yard offers only what's left in it" {
   expect target_at(bare(), yard_buckets) == :part(:bucket(none))
   expect target_at(bare(), yard_ropes) == :part(:coil)
-  expect target_at(bare(), xy(1.2, -1.0)) == :part(:girder(1, 0.0))
+  expect target_at(bare(), xy(1.2, -1.0)) is some(:part(:girder(1, grip)))
+    and grip.distance(xy(0.0, 0.04)) < 1e-9
   expect [yard_buckets, yard_ropes, xy(1.2, -1.0)].all(it => target_at(rigged(), it) is none)
 }
 
 test "a knot, a bucket and its buttons are picked before the girder that they're on" {
   expect target_at(rigged(), xy(7.25, 7.3)) == :part(:rope_end(hole(1, 1), 0))
-  expect target_at(rigged(), xy(6.75, 7.3)) == :part(:girder(0, 3.0))
+  expect target_at(rigged(), xy(6.75, 7.3)) == :part(:girder(0, xy(3.0, 0.0)))
   expect target_at(rigged(), xy(14.25, 2.9)) == :part(:bucket(0))
   expect target_at(rigged(), xy(13.6, 2.7)) == :button(:fill(0, 1))
   expect target_at(rigged(), xy(14.9, 2.7)) == :button(:fill(0, 3))
@@ -26,9 +27,9 @@ test "a knot, a bucket and its buttons are picked before the girder that they're
 
 test "a girder slides to the nearest hole that fits, anywhere along a hoist" {
   centered = Drop.make(:hang(0, Mount { hanger: 0, notch: 5 }))
-  expect drop_at(bare(), :girder(0, 2.5), xy(5.2, 7.5)) == centered
-  expect drop_at(bare(), :girder(0, 2.5), xy(6.3, 5.0)) == centered
-  expect drop_at(bare(), :girder(0, 2.5), xy(6.3, 2.0)) == :put_back
+  expect drop_at(bare(), :girder(0, xy(2.5, 0.0)), xy(5.2, 7.5)) == centered
+  expect drop_at(bare(), :girder(0, xy(2.5, 0.0)), xy(6.3, 5.0)) == centered
+  expect drop_at(bare(), :girder(0, xy(2.5, 0.0)), xy(6.3, 2.0)) == :put_back
 }
 
 test "a rope goes to a hole, and then to another girder or to a counterweight" {
@@ -43,7 +44,7 @@ test "a rope goes to a hole, and then to another girder or to a counterweight" {
 }
 
 test "whatever is dropped in the yard comes off the site" {
-  expect drop_at(rigged(), :girder(1, 0.0), xy(5.0, -1.0)) == :make(:take_down(1))
+  expect drop_at(rigged(), :girder(1, xy(0.0, 0.0)), xy(5.0, -1.0)) == :make(:take_down(1))
   expect drop_at(rigged(), :bucket(0), xy(5.0, -1.0)) == :make(:remove_bucket(0))
   expect drop_at(rigged(), :rope_end(hole(1, 1), 0), xy(5.0, -1.0)) == :make(:remove_tie(0))
   expect drop_at(rigged(), :brick, xy(5.0, -1.0)) == :put_back
