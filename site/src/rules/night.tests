@@ -1,5 +1,5 @@
 import ./audit { Audit, Rider }
-import ./building { Block, Landmark, Supplies, deck, pivot, prop, wall }
+import ./building { Block, Landmark, Supplies, deck, hoist, pivot, prop, wall }
 import ./change { Change, build }
 import ./geometry { tops }
 import ./levels { levels }
@@ -216,4 +216,35 @@ test "a rope doesn't stretch while the girders coast uphill" {
     :add_bucket(Hook { hole: Hole { girder: 0, notch: 2 } }),
     :add_tie(Tie { from: Hole { girder: 2, notch: 7 }, to: Hole { girder: 0, notch: 11 } }),
   ]))
+}
+
+// The audit lets a taut rope excuse a force of any size, so this works out the size by hand.
+test "two tied hoists move just as his weight drives them, even as he steps between them" {
+  lifts = Site {
+    ..site(),
+    blocks: [deck(0.0, 5.0, 8.0), deck(18.0, 20.0, 1.0)],
+    hangers: [hoist(7.25, 7.9, 1.0, 8.5), hoist(11.5, 1.7, 1.0, 8.5)],
+    supplies: Supplies { girders: [4, 4], ropes: 1 },
+  }
+
+  built = build(lifts, [
+    :hang(0, Mount { hanger: 0, notch: 4 }),
+    :hang(1, Mount { hanger: 1, notch: 4 }),
+    :add_tie(Tie { from: Hole { girder: 0, notch: 4 }, to: Hole { girder: 1, notch: 4 } }),
+  ])
+
+  // The girders' 40 kg each cancel, and each hoist resists with 350 N at a meter a second.
+  frames = play_night(built).frames
+  var speed = 0.0, ticks_on_both = 0
+  for tick in 1..frames.size {
+    on_board = riders(built, frames[tick - 1].pose, frames[tick].walker)
+    kg = 80.0 + on_board.sum(it => it.kg)
+    lift = 9.81 * on_board.sum(it => if it.body == 0 { -it.kg } else { it.kg })
+    speed = (kg * speed + lift / 60.0) / (kg + 700.0 / 60.0)
+    expect (frames[tick].pose[0] - frames[tick - 1].pose[0]).is_near(speed / 60.0, 1e-7)
+    expect frames[tick].pose[1].is_near(-frames[tick].pose[0], 1e-7)
+    if on_board.size == 2 and speed.abs() > 0.5 { ticks_on_both += 1 }
+  }
+
+  expect ticks_on_both > 5
 }
