@@ -1,7 +1,7 @@
 // A change to a plan, as a value, so that one can be previewed, saved or given as a hint.
 import json { Json }
 import ./building { Site }
-import ./plan { Hook, Mount, Plan, Tie }
+import ./plan { Bucket, Hook, Mount, Plan, Tie }
 
 pub type Change =
   | hang(girder: Size, mount: Mount)
@@ -16,8 +16,27 @@ pub type Change =
 
 pub Change is Json
 
+// Every bucket keeps its bricks, but for those that the change fills or takes down.
+spec fn spares_other_bricks(before: [Bucket], after: [Bucket], change: Change) -> Bool {
+  match change {
+    :take_down(girder) => after == before.filter(it => it.hook.hole.girder != girder)
+    :remove_bucket(index) => index < before.size and after == before[..index] + before[index + 1..]
+    :add_bucket(hook) => after == before + [Bucket { hook, bricks: 0 }]
+    :move_bucket(_, _) => after.size == before.size
+      and every at, bucket in before { after[at].bricks == bucket.bricks }
+    :fill(index, bricks) => after.size == before.size and every at, bucket in before {
+      after[at].bricks == if at == index { bricks } else { bucket.bricks }
+    }
+    else => after == before
+  }
+}
+
 // Makes the change, or fails with a Refusal.
 fn apply(edit built: Plan, change: Change) {
+  claim if succeeds {
+    spares_other_bricks(old built.buckets, built.buckets, change)
+  }
+
   claim if fails { identical(built, old built) }
 
   match change {
@@ -35,6 +54,7 @@ fn apply(edit built: Plan, change: Change) {
 
 pub fn changed(take before: Plan, change: Change) -> Plan {
   claim if succeeds { identical(result.site, before.site) }
+  claim if succeeds { spares_other_bricks(before.buckets, result.buckets, change) }
 
   var after = before
   apply(edit after, change)

@@ -44,6 +44,8 @@ pub fn Night.last_tick(self) -> Int { @frames.size - 1 }
 
 // Lets the girders go, and returns the machine once it's still, with the poses on the way there.
 pub fn settle(built: Plan) -> (Machine, List<List<F64>>) {
+  claim identical(result.0.rig, Rig(built))
+
   var machine = Machine(Rig(built))
   var poses: List<List<F64>> = [machine.pose]
   var still_ticks = 0
@@ -105,6 +107,7 @@ spec fn is_fair_walk(site: Site, rig: Rig, frames: [Frame]) -> Bool {
 }
 
 pub fn play_night(built: Plan) -> Night {
+  claim identical(result.rig, Rig(built))
   claim is_fair_walk(built.site, result.rig, result.frames)
 
   // The ending is what really came after the last frame.
