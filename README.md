@@ -7,6 +7,13 @@ A puzzle in nine nights. A man in pajamas strolls across a building site, and yo
 
 It's written in Stet, whose pages are experimental. It has been tried only in Chromium.
 
+## Questions for the owner
+
+- **Should a step be called off if its girder moves away?** He finishes any step that was within his 0.70 m stride as he began it. Some winning plans for nights 6 and 7 have him land up to 0.87 m from where he took off. The alternative is a fall in mid-step, which those plans wouldn't survive.
+- **Should he wait longer for a rig that's still creeping?** He waits a minute. About one random plan in 300 is still moving then, by up to 26 cm in the next 15 seconds, so its ghost shows where it is as he sets out and not where it would rest. A longer wait would slow the ghost during a drag.
+- **Should Undo outlast a reload or a visit to another night?** It doesn't, so a plan that was replaced by Clear or by the foreman's is then gone for good.
+- **Should the foreman's own plan earn a star?** It does.
+
 ## How to play
 
 - Drag a **girder** from the yard to a pivot, where it turns, or to a hoist, where it slides up and down. A dashed ghost shows where it will come to rest.
@@ -17,7 +24,7 @@ It's written in Stet, whose pages are experimental. It has been tried only in Ch
 
 ## The rules
 
-The proofs about him cover the whole recording of a night, for any site and plan, provided that it's played out without a panic. It's proved that he sets out from his door, that a night is won only at his bed, and that the alarm clock rings only after 90 seconds.
+The proofs about him cover the whole recording of a night, for any site and plan, provided that it's played out without a panic. It's proved that the night is played on the plan's own rig, that he sets out from his door, that a night is won only at his bed, and that the alarm clock rings only after 90 seconds.
 
 **He keeps a steady pace, and turns around only at a wall.** It's proved that he moves exactly 2 cm the way he faces in every tick, and that he turns if and only if a wall's near face is up to 0.60 m ahead of him, at 1.20 m above his foot. Picking the walls out of the site's blocks and rounding them to millimeters is only tested, on drawn plans and sites.
 
@@ -30,7 +37,7 @@ The proofs about him cover the whole recording of a night, for any site and plan
 
 Each tick is judged by the girders as its own frame has them. Working out their tops from that is only tested, against geometry that's written separately. So is his stepping up onto a girder that lies over his path.
 
-**Each brick is in one bucket or the pile.** It's proved that the buckets and the pile always add up to what was delivered, that no change alters the delivery, and that every bucket and rope is on a girder that's hung. A change moves no bricks but those of the buckets that it fills or takes down, and a refused change leaves the plan as it was. Nor can a plan use more girders, buckets or ropes than it was given. That holds for a saved plan too, which is rebuilt by the same functions. It's proved that a bucket can be filled whenever the pile has the bricks, but where a part may go is only tested.
+**Each brick is in one bucket or the pile.** It's proved that the buckets and the pile always add up to what was delivered, that no change alters the delivery, and that every bucket and rope is on a girder that's hung. A change moves no bricks but those of the buckets that it fills or takes down, and a refused change leaves the plan as it was. Nor can a plan use more girders, buckets or ropes than it was given. That holds for a saved plan too, though it's only tested that it comes back as it was saved. It's proved that a bucket can be filled whenever the pile has the bricks, but where a part may go is only tested.
 
 **Girders move solely by gravity, ropes and contact.** This is only tested, apart from proofs that the force that's worked out for a rope or a contact is never negative, and that no weight, rope or hanger changes in the night. An audit follows every tick of the foreman's nine nights and of drawn ones, from letting go to the aftermath, and works out the weights and clearances for itself:
 
@@ -38,17 +45,18 @@ Each tick is judged by the girders as its own frame has them. Working out their 
 - The rig mustn't gain a joule of energy, apart from what he brings by walking on it.
 - No rope stretches, and nothing sinks into anything, by 5 mm.
 
-The audit doesn't check how hard a rope or a contact acts, beyond that limit on energy. That's tested against balances worked out by hand. The gate draws only a few hundred plans, so after a change to machine.stet or limits.stet, run `stet test site/src/rules --for 10m`.
+The audit doesn't check how hard a rope or a contact acts, beyond that limit on energy. That's tested against a few balances and speeds worked out by hand, so a small error in a rope's pull on a swinging girder could go unseen. The gate draws only a few hundred plans, so after a change to machine.stet or limits.stet, run `stet test site/src/rules --for 10m`.
 
 Everything on the screen is only tested, by page tests that drag the parts and read back figures and pixels, and by tests that hold the film to the recording. A test wins every night with the foreman's plan. Nobody has listened to the sound, and only its timing is tested.
 
 ## What was decided here
 
-- A gap is measured in a straight line from his foot, so a drop or a rise counts. It's measured as he begins a step, which he then finishes even if the girder moves. On the nine sites, he has been seen to land at most 3 cm off it. Keep a new site's walls away from its gaps, since a step that a wall turns back can end well clear of the girder that he left.
+- A gap is measured in a straight line from his foot, so a drop or a rise counts. It's measured as he begins a step, which he then finishes even if the girder moves. On the nine sites, he has been seen to land up to 4 cm off it. Keep a new site's walls away from its gaps, since a step that a wall turns back can end well clear of the girder that he left.
 - He slips on a slope of more than 3 in 5. He walks in front of anything that isn't a wall, and a fall always ends in the net.
 - Girders hit floors, walls, props, the ground and each other. Buckets and ropes hang clear of all those, except that a counterweight stops at the ground and at its pulley. A contact is foreseen by one tick, so a fast end can be slowed by a corner that it then misses by about a centimeter.
 - Pivots and hoists have friction, and a pivot has a stop at 38 degrees. A rope is tied so that it's just taut while the girders are as the plan shows them.
-- The girders settle before he sets out, which is shown in one second. If he's still walking after 90 seconds, the alarm clock rings.
+- The girders have up to a minute to settle before he sets out, which is shown in one second. If he's still walking after 90 seconds, the alarm clock rings.
+- Where parts overlap, a press goes to the button that shows there, and otherwise to the nearest part. Two counterweights may hang in one place, and then the one in front is picked.
 - Every tab shows the same plan for a night, and Undo can take back another tab's change. A tab that's showing a walk catches up afterward.
 
 ## The code
