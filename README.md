@@ -7,20 +7,13 @@ A puzzle in nine nights. A man in pajamas strolls across a building site, and yo
 
 It's written in Stet, whose pages are experimental. It has been tried only in Chromium.
 
-## Questions for the owner
-
-- **Should a step be called off if its girder moves away?** He finishes any step that was within his 0.70 m stride as he began it. Some winning plans for nights 6 and 7 have him land up to 0.87 m from where he took off. The alternative is a fall in mid-step, which those plans wouldn't survive.
-- **Should he wait longer for a rig that's still creeping?** He waits a minute. About one random plan in 300 is still moving then, by up to 26 cm in the next 15 seconds, so its ghost shows where it is as he sets out and not where it would rest. A longer wait would slow the ghost during a drag.
-- **Should Undo outlast a reload or a visit to another night?** It doesn't, so a plan that was replaced by Clear or by the foreman's is then gone for good.
-- **Should the foreman's own plan earn a star?** It does.
-
 ## How to play
 
 - Drag a **girder** from the yard to a pivot, where it turns, or to a hoist, where it slides up and down. A dashed ghost shows where it will come to rest.
 - Hang a **bucket** from any hole, and press + and − to fill it.
 - Tie a **rope** to a hole. It runs over the crane's pulleys to a hole in another girder, or to a counterweight if you put its other end in the open.
 - Drop a part in the yard to take it down. Two clicks do the same as a drag, Escape empties your hand, and Ctrl+Z undoes. The list beside the site does all of this from the keyboard.
-- Press **Let him walk**. You earn a star by using no more bricks than the foreman, who also has a hint and a plan that works. Plans and stars are kept in the browser.
+- Press **Let him walk**. A win earns a tick, or a star if the plan is your own and uses no more bricks than the foreman's. He also has a hint, and a plan that you can borrow. Plans, ticks and stars are kept in the browser.
 
 ## The rules
 
@@ -47,17 +40,20 @@ Each tick is judged by the girders as its own frame has them. Working out their 
 
 The audit doesn't check how hard a rope or a contact acts, beyond that limit on energy. That's tested against a few balances and speeds worked out by hand, so a small error in a rope's pull on a swinging girder could go unseen. The gate draws only a few hundred plans, so after a change to machine.stet or limits.stet, run `stet test site/src/rules --for 10m`.
 
+**A borrowed plan never earns a star, and a star is never taken away.** After "Use the foreman's plan", the plan is borrowed until no girder is hung, whether by Clear or by hand. It stays so through changes, reloads and other tabs, and Undo and Redo bring a plan back as borrowed or not, just as it was. The same plan built by hand is your own, and so is any that was saved before there was such a rule.
+
 Everything on the screen is only tested, by page tests that drag the parts and read back figures and pixels, and by tests that hold the film to the recording. A test wins every night with the foreman's plan. Nobody has listened to the sound, and only its timing is tested.
 
 ## What was decided here
 
-- A gap is measured in a straight line from his foot, so a drop or a rise counts. It's measured as he begins a step, which he then finishes even if the girder moves. On the nine sites, he has been seen to land up to 4 cm off it. Keep a new site's walls away from its gaps, since a step that a wall turns back can end well clear of the girder that he left.
+- A gap is measured in a straight line from his foot, so a drop or a rise counts. It's measured as he begins a step, which he then finishes even if the girder moves. So some wins on nights 6 and 7 have him land up to 0.87 m from where he took off, and on the nine sites he has been seen to land up to 4 cm off a girder. Keep a new site's walls away from its gaps, since a step that a wall turns back can end well clear of the girder that he left.
 - He slips on a slope of more than 3 in 5. He walks in front of anything that isn't a wall, and a fall always ends in the net.
 - Girders hit floors, walls, props, the ground and each other. Buckets and ropes hang clear of all those, except that a counterweight stops at the ground and at its pulley. A contact is foreseen by one tick, so a fast end can be slowed by a corner that it then misses by about a centimeter.
 - Pivots and hoists have friction, and a pivot has a stop at 38 degrees. A rope is tied so that it's just taut while the girders are as the plan shows them.
-- The girders have up to a minute to settle before he sets out, which is shown in one second. If he's still walking after 90 seconds, the alarm clock rings.
+- The girders have up to a minute to settle before he sets out, which is shown in one second. He waits no longer, though about one random plan in 300 is still creeping then, and its ghost shows where it is as he sets out. If he's still walking after 90 seconds, the alarm clock rings.
 - Where parts overlap, a press goes to the button that shows there, and otherwise to the nearest part. Two counterweights may hang in one place, and then the one in front is picked.
 - Every tab shows the same plan for a night, and Undo can take back another tab's change. A tab that's showing a walk catches up afterward.
+- Undo is forgotten on a reload or on another night, so a plan that was replaced by Clear or by the foreman's is then gone.
 
 ## The code
 
