@@ -1,14 +1,36 @@
 import ./change { recipe }
 import ./limits { find_limits }
-import ./night { Night, place_of, play_night }
+import ./night { Night, gap_in_centimeters, place_of, play_night }
 import ./replay { gap_ends }
-import ./samples { Pick, any_plan }
+import ./samples { Pick, any_plan, drawn_plan }
 import ./vector { Segment, Vector, xy }
 
 test "the foreman's plan gets him to bed, and none of its steps was refused" {
   level = levels[each(0..levels.size)]
   expect recipe(level.foremans_plan()).size == level.answer.size
   expect play_night(level.foremans_plan()).ending == :in_bed
+}
+
+// The last tick, and the gap in centimeters if there was one.
+fn outcome(built: Plan) -> (Int, Int?) {
+  night = play_night(built)
+  :in_net(misstep) = night.ending else return (night.last_tick(), none)
+  (night.last_tick(), gap_in_centimeters(misstep))
+}
+
+// These figures were recorded from the game, since people have saved plans that rely on them.
+test "plans end as they always have, at the same moment and with the same gap" {
+  expect levels.map(level => outcome(level.foremans_plan()).0)
+    == [674, 649, 1164, 814, 829, 804, 814, 1344, 874]
+
+  recorded: List<(Int, Int?)> = [
+    (804, none), (115, 191), (175, 103), (814, none), (175, 220), (175, 220), (415, 164),
+    (115, 191), (175, 81), (5400, none), (50, none), (5400, none), (175, 220), (942, 84),
+    (327, 182), (106, none), (100, 875), (804, none), (327, 192), (292, 192), (115, 143),
+    (175, 181), (116, none), (280, none), (1344, none), (100, 203), (175, 220), (175, 220),
+    (175, 471), (277, 126),
+  ]
+  for seed, ending in recorded { expect outcome(drawn_plan(u32(seed))) == ending }
 }
 
 test "nobody gets across a bare site" {
