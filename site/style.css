@@ -122,6 +122,7 @@ aside hgroup p { color: var(--lamp); font-size: 0.75rem; letter-spacing: 0.1em; 
   color: var(--night);
 }
 
+.terms { color: var(--dim) }
 aside summary { color: var(--lamp) }
 aside details p { margin: 0.4rem 0 }
 aside .facts { margin-top: auto; color: var(--dim); font-size: 0.8rem }

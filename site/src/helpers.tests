@@ -44,6 +44,8 @@ pub const girder_a = "#ff8a4c"
 pub fn advice(tab: BrowserTab) -> Text { tab.texts(css(".bar [role=status]")).join("") }
 pub fn tally(tab: BrowserTab) -> Text { tab.texts(css(".tally")).join("") }
 
+pub fn terms(tab: BrowserTab) -> Text { tab.texts(css(".terms")).join("") }
+
 // What each of the list's selects says.
 pub fn choices(tab: BrowserTab) -> List<Text> { tab.texts(css(".parts option:checked")) }
 

@@ -3,7 +3,7 @@ import icons { Icon }
 import ./parts_list { PartsList }
 import ./rules/night { walker_kg }
 import ./rules/rig { brick_kg }
-import ./words { holding_advice, planning_advice, stride_length }
+import ./words { holding_advice, planning_advice, star_terms, stride_length }
 import ./workshop
 
 pub view PlanningBar() {
@@ -43,10 +43,11 @@ pub view PlanningPanel() {
   <p class="tally">
     "Bricks: {workshop.plan.bricks_used()} in buckets, {workshop.plan.pile} in the pile"
   </p>
+  <p class="terms">{star_terms(workshop.design.is_borrowed, workshop.level.par())}</p>
   <details key={workshop.level.id}>
     <summary>"Ask the foreman"</summary>
     <p>{workshop.level.hint}</p>
-    <button class="small" on.click={workshop.adopt(workshop.level.foremans_plan())}>
+    <button class="small" on.click={workshop.borrow()}>
       "Use the foreman's plan"
     </button>
   </details>

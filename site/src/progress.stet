@@ -2,13 +2,14 @@
 import json { Json }
 import storage
 import ./rules/change { Change, build, recipe }
+import ./rules/design { Design }
 import ./rules/levels { Level, levels }
-import ./rules/plan { Plan }
 
-// Each key is a level's id.
+// Each key is a level's id. `borrowed` has the nights whose plans are borrowed.
 data Progress is Json {
   open: Text = "",
   plans: Map<Text, List<Change>> = Map(),
+  borrowed: Set<Text> = Set(),
   fewest_bricks: Map<Text, Size> = Map(),
 }
 
@@ -20,12 +21,17 @@ pub fn last_opened() -> Int {
 
 pub fn note_opened(level: Level) { @saved.change(it => it.open = copy level.id) }
 
-pub fn plan_for(level: Level) -> Plan {
-  build(level.site, @saved.value.plans.get(level.id) else [])
+pub fn design_for(level: Level) -> Design {
+  built = build(level.site, @saved.value.plans.get(level.id) else [])
+  Design(built, was_borrowed: @saved.value.borrowed.has(level.id))
 }
 
-pub fn save_plan(level: Level, built: Plan) {
-  @saved.change(it => it.plans[level.id] = recipe(built))
+pub fn save_design(level: Level, design: Design) {
+  @saved.change(it => {
+    it.plans[level.id] = recipe(design.plan)
+    it.borrowed.swap_remove(level.id)
+    if design.is_borrowed { it.borrowed.add(level.id) }
+  })
 }
 
 pub fn fewest_bricks(level: Level) -> Size? { @saved.value.fewest_bricks.get(level.id) }

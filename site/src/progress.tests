@@ -1,11 +1,18 @@
 import test_tabs { BrowserTab, css, wait }
-import ./helpers { advice, choices, click_at, open_game, tally, use_foremans_plan }
+import ./helpers { advice, choices, click_at, open_game, tally, terms, use_foremans_plan }
 
 with test_tabs
 
 fn walk(tab: BrowserTab) {
   tab.click("Let him walk")
   tab.click("Skip to the end")
+}
+
+// With three bricks, this is just what the foreman builds.
+fn build_first_night(tab: BrowserTab, bricks: Int) {
+  tab.type("Where girder A hangs", "Pivot at 2.0 m")
+  tab.click("Add a bucket")
+  for _ in 0..bricks { tab.click("Add a brick to bucket 1") }
 }
 
 test "each night keeps its own plan, even after a reload" {
@@ -162,4 +169,58 @@ test "a win counts even if the player leaves while he's still lying down" {
   expect advice(tab) == "Safe in bed" and tab.is_visible("Skip to the end")
   tab.click("Back to the plan")
   expect tab.texts(css(".award")) == ["★"]
+}
+
+const own = "A star allows 3 bricks."
+const borrowed = "This plan is borrowed, so it can't earn a star. To start afresh, press Clear or take down every girder."
+
+test "each night says what its star allows, unless its own plan is borrowed" {
+  tab = open_game()
+  expect terms(tab) == own
+  use_foremans_plan(tab)
+  expect terms(tab) == borrowed
+  tab.click("Night 7: The Drawbridge")
+  expect terms(tab) == "A star allows 1 brick."
+  tab.type("Where girder A hangs", "Hoist 1 at 2.0 m")
+  tab.click("Night 1: Tipping Point")
+  expect terms(tab) == borrowed
+}
+
+test "a plan stays borrowed until its last girder is down, and Undo and Redo bring that back" {
+  tab = open_game()
+  tab.click("Night 7: The Drawbridge")
+  use_foremans_plan(tab)
+  tab.type("Where girder B hangs", "In the yard")
+  tab.reload()
+  expect terms(tab) == borrowed
+  tab.type("Where girder A hangs", "In the yard")
+  tab.type("Where girder A hangs", "Hoist 1 at 2.0 m")
+  for (button, is_borrowed) in [("Undo", false), ("Undo", true), ("Redo", false), ("Undo", true)] {
+    tab.click(button)
+    expect (terms(tab) == borrowed) == is_borrowed
+  }
+
+  tab.reload()
+  expect terms(tab) == borrowed
+}
+
+test "every tab knows that a plan is borrowed, even if it's the very plan that it had built" {
+  set_time_limit(120s)
+  (first, second) = (open_game(), open_game())
+  build_first_night(first, 3)
+  wait(200ms)
+  use_foremans_plan(second)
+  wait(200ms)
+  expect terms(first) == borrowed
+  for (tab, other, button, expected) in [
+    (first, second, "Add a brick to bucket 1", borrowed),
+    (second, first, "Clear", own),
+    (first, second, "Undo", borrowed),
+    (first, second, "Undo", borrowed),
+    (first, second, "Undo", own),
+  ] {
+    tab.click(button)
+    wait(200ms)
+    expect terms(tab) == expected and terms(other) == expected
+  }
 }

@@ -47,7 +47,7 @@ pub fn open_night(number: Int) {
 // A night is drawn and scored from the plan, so another tab's change has to wait for it.
 task follow_other_tabs {
   run while @is_planning
-  restart on workshop.saved_plan
+  restart on workshop.saved_design
 
   workshop.catch_up()
 }

@@ -110,6 +110,11 @@ fn surface_name(site: Site, night: Night, surface: Size) -> Text {
   }
 }
 
+pub fn star_terms(is_borrowed: Bool, par: Int) -> Text {
+  if not is_borrowed { return "A star allows {par.with_noun("brick", "bricks")}." }
+  "This plan is borrowed, so it can't earn a star. To start afresh, press Clear or take down every girder."
+}
+
 pub fn against_par(bricks: Int, par: Int) -> Text {
   used = "You used {bricks.with_noun("brick", "bricks")}"
   if bricks < par {

@@ -2,6 +2,7 @@
 import extra/undo
 import ./progress
 import ./rules/change { Change, changed }
+import ./rules/design { Design, borrowed_from_foreman }
 import ./rules/hand { Drop, Held, drop_at, target_at }
 import ./rules/layout { is_in_yard }
 import ./rules/levels { levels }
@@ -14,9 +15,10 @@ const click_distance = 0.3
 
 pub var level_number = progress.last_opened()
 pub live level = levels[@level_number]
-pub var plan = progress.plan_for(levels[@level_number])
+pub var design = progress.design_for(levels[@level_number])
+pub live plan = @design.plan
 
-var history = undo.History<Plan>.new(max_steps: 200)
+var history = undo.History<Design>.new(max_steps: 200)
 pub live can_undo = @history.can_undo()
 pub live can_redo = @history.can_redo()
 
@@ -27,48 +29,49 @@ pub fn open_level(number: Int) {
   if number == @level_number { return }
   let_go()
   @level_number = number
-  @plan = progress.plan_for(@level)
+  @design = progress.design_for(@level)
   @history.clear()
   progress.note_opened(@level)
 }
 
 pub fn make(change: Change) {
   let_go()
-  adopt(changed(@plan, change) catch e {
+  adopt(@design.after(change) catch e {
     @refusal = e
     return
   })
 }
 
 // Replaces the plan, as one step that can be undone.
-pub fn adopt(take next: Plan) {
+fn adopt(take next: Design) {
   let_go()
-  if next == @plan { return }
-  @history.record(replace(edit @plan, next))
-  progress.save_plan(@level, @plan)
+  if next == @design { return }
+  @history.record(replace(edit @design, next))
+  progress.save_design(@level, @design)
 }
 
 // This differs from the plan only once another tab has changed it.
-pub live saved_plan = progress.plan_for(@level)
+pub live saved_design = progress.design_for(@level)
 
 // Takes in another tab's change, as a step that can be undone. It isn't saved again, since that
 // could overwrite the other tab's next change.
 pub fn catch_up() {
-  if @saved_plan == @plan { return }
+  if @saved_design == @design { return }
   let_go()
-  @history.record(replace(edit @plan, @saved_plan))
+  @history.record(replace(edit @design, @saved_design))
 }
 
-pub fn clear() { adopt(Plan(@level.site)) }
+pub fn clear() { adopt(Design(Plan(@level.site))) }
+pub fn borrow() { adopt(borrowed_from_foreman(@level)) }
 
 pub fn undo_change() {
   let_go()
-  if @history.undo(edit @plan) { progress.save_plan(@level, @plan) }
+  if @history.undo(edit @design) { progress.save_design(@level, @design) }
 }
 
 pub fn redo_change() {
   let_go()
-  if @history.redo(edit @plan) { progress.save_plan(@level, @plan) }
+  if @history.redo(edit @design) { progress.save_design(@level, @design) }
 }
 
 // A part can be dragged, or picked up by one click and put down by another.
