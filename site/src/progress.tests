@@ -1,5 +1,5 @@
 import test_tabs { BrowserTab, css, wait }
-import ./helpers { advice, choices, click_at, open_game, tally, terms, use_foremans_plan }
+import ./helpers { advice, choices, click_at, drag, open_game, tally, terms, use_foremans_plan }
 
 with test_tabs
 
@@ -57,7 +57,7 @@ test "a tab that was left open doesn't wipe out the plan that was made in anothe
 test "whatever a tab was doing while another changed the plan, it goes on from that change" {
   set_time_limit(120s)
   (idle, busy) = (open_game(), open_game())
-  use_foremans_plan(idle)
+  build_first_night(idle, 3)
   busy.reload()
 
   (leave, come_back): (List<Text>, List<Text>) = each(
@@ -92,8 +92,7 @@ test "whatever a tab was doing while another changed the plan, it goes on from t
 test "a night that's being shown keeps its own plan, whatever another tab does" {
   set_time_limit(120s)
   (watcher, busy) = (open_game(), open_game())
-  use_foremans_plan(watcher)
-  watcher.click("Add a brick to bucket 1")
+  build_first_night(watcher, 4)
   busy.reload()
   watcher.click("Let him walk")
   busy.click("Clear")
@@ -126,8 +125,7 @@ test "a tab that can't save keeps its plan through a walk" {
 
 test "a win earns a tick, and matching the foreman earns a star that a worse win doesn't take away" {
   tab = open_game()
-  use_foremans_plan(tab)
-  tab.click("Add a brick to bucket 1")
+  build_first_night(tab, 4)
   walk(tab)
   expect tab.is_visible("You used 4 bricks. For a star, match the foreman's 3.")
   expect tab.texts(css(".award")) == ["✓"]
@@ -163,7 +161,7 @@ test "a win counts even if the player leaves while he's still lying down" {
   set_time_limit(120s)
   tab = open_game()
   tab.set_frame_rate(5)
-  use_foremans_plan(tab)
+  build_first_night(tab, 3)
   tab.click("Let him walk")
   wait(13s)
   expect advice(tab) == "Safe in bed" and tab.is_visible("Skip to the end")
@@ -223,4 +221,89 @@ test "every tab knows that a plan is borrowed, even if it's the very plan that i
     wait(200ms)
     expect terms(tab) == expected and terms(other) == expected
   }
+}
+
+fn awards(tab: BrowserTab) -> List<Text> { tab.texts(css(".award")) }
+fn reward(tab: BrowserTab) -> Text { tab.texts(css(".verdict p"))[1] }
+
+const no_star = "This plan was borrowed from the foreman, so it earns no star. For that, clear the site and build your own."
+
+test "a borrowed plan earns only a tick, and the same plan built by hand earns the star" {
+  set_time_limit(120s)
+  tab = open_game()
+  expect terms(tab) == own
+  use_foremans_plan(tab)
+  tab.click("Add a brick to bucket 1")
+  tab.click("Take a brick from bucket 1")
+  tab.reload()
+  walk(tab)
+  expect advice(tab) == "Safe in bed" and awards(tab) == ["✓"] and reward(tab) == no_star
+
+  tab.click("Back to the plan")
+  tab.click("Clear")
+  expect terms(tab) == own
+  tab.click("Undo")
+  expect terms(tab) == borrowed
+  drag(tab, (10.0, 6.4), (10.0, -0.8))
+  build_first_night(tab, 3)
+  expect choices(tab) == ["Pivot at 2.0 m", "A at 0.0 m"]
+  walk(tab)
+  expect awards(tab) == ["★"] and reward(tab) == "★ You used 3 bricks, just as the foreman does."
+}
+
+test "a look at the foreman's plan can be undone, and a borrowed win doesn't take a star away" {
+  set_time_limit(120s)
+  tab = open_game()
+  build_first_night(tab, 4)
+  use_foremans_plan(tab)
+  tab.click("Undo")
+  tab.click("Take a brick from bucket 1")
+  walk(tab)
+  expect awards(tab) == ["★"]
+
+  tab.click("Back to the plan")
+  use_foremans_plan(tab)
+  walk(tab)
+  expect reward(tab) == no_star
+  tab.reload()
+  expect awards(tab) == ["★"]
+}
+
+test "a borrowed win doesn't lend its count of bricks to a later win of the player's own" {
+  tab = open_game()
+  use_foremans_plan(tab)
+  walk(tab)
+  tab.click("Back to the plan")
+  tab.click("Clear")
+  build_first_night(tab, 4)
+  walk(tab)
+  expect advice(tab) == "Safe in bed" and awards(tab) == ["✓"]
+}
+
+test "a win is judged by the plan that he walked on, whatever another tab does meanwhile" {
+  set_time_limit(120s)
+  (watcher, busy) = (open_game(), open_game())
+  use_foremans_plan(watcher)
+  watcher.click("Let him walk")
+  busy.reload()
+  busy.click("Clear")
+  build_first_night(busy, 3)
+  wait(200ms)
+  watcher.click("Skip to the end")
+  expect awards(watcher) == ["✓"] and reward(watcher) == no_star
+}
+
+test "a game that was saved before plans could be borrowed keeps its stars, and its plans are its own" {
+  tab = open_game()
+  plan = `[{"hang":[0,{"hanger":0,"notch":4}]},{"add_bucket":{"hole":{"girder":0,"notch":0}}},{"fill":[0,3]}]`
+  wins = `{"going-down":8,"about-face":4}`
+  tab.store(
+    :local,
+    "progress",
+    `{"open":"","plans":{"tipping-point":` + plan + `},"fewest_bricks":` + wins + `}`,
+  )
+  tab.reload()
+  expect awards(tab) == ["★", "✓"] and terms(tab) == own
+  walk(tab)
+  expect awards(tab) == ["★", "★", "✓"]
 }

@@ -77,7 +77,7 @@ fn advance(ticks: F64) {
   (before, last_step) = (@time, F64(showing.last_tick()))
   @time = min(@time + ticks * if @is_replay { replay_speed } else { 1.0 }, @stop_time)
   if showing.ending == :in_bed and before <= last_step < @time {
-    progress.note_win(workshop.level, workshop.plan.bricks_used())
+    progress.note_win(workshop.level, workshop.design)
   }
 
   if not @is_over { return }

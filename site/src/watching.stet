@@ -74,7 +74,13 @@ view Verdict(night: Frozen<Night>) {
 view Reward() {
   live next = workshop.level_number + 1
 
-  <p>{against_par(workshop.plan.bricks_used(), workshop.level.par())}</p>
+  <p>
+    if workshop.design.is_borrowed {
+      "This plan was borrowed from the foreman, so it earns no star. For that, clear the site and build your own."
+    } else {
+      {against_par(workshop.plan.bricks_used(), workshop.level.par())}
+    }
+  </p>
   if @next < levels.size {
     <button class="primary" autofocus on.click={projector.open_night(@next)}>"Next night"</button>
   } else {
