@@ -38,7 +38,13 @@ Each tick is judged by the girders as its own frame has them. Working out their 
 - The rig mustn't gain a joule of energy, apart from what he brings by walking on it.
 - No rope stretches, and nothing sinks into anything, by 5 mm.
 
-The audit doesn't check how hard a rope or a contact acts, beyond that limit on energy. That's tested against a few balances and speeds worked out by hand, so a small error in a rope's pull on a swinging girder could go unseen. The gate draws only a few hundred plans, so after a change to machine.stet or limits.stet, run `stet test site/src/rules --for 10m`.
+**The replay's figures are the forces that really move the girders.** This is only tested, by the same audit and by figures worked out by hand:
+
+- Each side of a balance is that girder's weights and the pulls that its ropes show, and is more only where another girder bears on it.
+- A girder that's clear of fixed things moves just as its balance drives it, apart from taking up a hair of stretch.
+- Each rope pulls just hard enough to stay taut. That isn't checked in a tick when something is on the move within 5 mm of a fixed thing, or while two girders are joined twice and could jam.
+
+The push of a floor, a prop or a stop isn't shown, and only its direction and the limit on energy are checked. Thirty-nine plans are held to the moment and the gap that they've always ended with. The gate draws only a few hundred plans, so after a change to machine.stet or limits.stet, run `stet test site/src/rules --for 10m`.
 
 **A borrowed plan never earns a star, and a star is never taken away.** After "Use the foreman's plan", the plan is borrowed until no girder is hung, whether by Clear or by hand. It stays so through changes, reloads and other tabs, and Undo and Redo bring a plan back as borrowed or not, just as it was. The same plan built by hand is your own, and so is any that was saved before there was such a rule.
 

@@ -123,3 +123,26 @@ test "a win's replay starts just before the first girder, and Play at its end st
   tab.click("Play")
   expect clock(tab) == "2.6 s" and tab.is_visible("Pause")
 }
+
+test "the replay's figures include a rope's pull, at rest and on the move" {
+  tab = open_game()
+  (night, tick, time, expected): (Text, Text, Text, List<Text>) = each(
+    (
+      "Night 7: The Drawbridge",
+      "300",
+      "5.0 s",
+      ["up 44 kg", "down 110 kg", "left 200 kg·m", "right 200 kg·m"],
+    ),
+    (
+      "Night 4: Give and Take",
+      "180",
+      "3.0 s",
+      ["up 87 kg", "down 120 kg", "up 87 kg", "down 55 kg"],
+    ),
+  )
+  tab.click(night)
+  use_foremans_plan(tab)
+  for button in ["Let him walk", "Skip to the end", "Slow replay"] { tab.click(button) }
+  tab.type("Time", tick)
+  expect clock(tab) == time and figures(tab) == expected
+}

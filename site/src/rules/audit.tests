@@ -1,6 +1,6 @@
 // Looks for a motor, by holding each tick of a machine to Newton's laws. The weights come from the
 // plan, and the numbers are written out, so nothing here is shared with the code that it checks.
-import ./geometry { clearances, counterweights, hung_girders, slacks }
+import ./geometry { Clearance, clearances, counterweights, hung_girders, slacks }
 import ./machine { Machine }
 import ./plan { Plan }
 
@@ -10,11 +10,13 @@ const tick = 1.0 / 60.0
 pub data Rider { body: Size, x: F64, kg: F64 }
 
 // `moment` is in kilogram-meters to the right of the pivot if it turns, and otherwise in kilograms.
-data Mass { turns: Bool, friction: F64, inertia: F64, moment: F64 }
+// `left_moment` is how much hangs to the left of the pivot.
+data Mass { turns: Bool, friction: F64, inertia: F64, moment: F64, left_moment: F64 = 0.0 }
 
 fn Mass.add(edit self, kg: F64, out: F64) {
   @inertia += if @turns { kg * out * out } else { kg }
   @moment += if @turns { kg * out } else { kg }
+  if @turns and out < 0.0 { @left_moment -= kg * out }
 }
 
 fn Mass.energy(self, position: F64, speed: F64) -> F64 {
@@ -55,17 +57,22 @@ fn masses(built: Plan, pose: [F64], riders: [Rider]) -> List<Mass> {
   found
 }
 
-fn room(built: Plan, pose: [F64]) -> List<F64> { slacks(built, pose) + clearances(built, pose) }
+fn room(built: Plan, pose: [F64]) -> List<F64> {
+  slacks(built, pose) + clearances(built, pose).map(it => it.room)
+}
+
+// The room that would be left after a move, if everything kept on straight the way that it set out.
+fn headed_room(built: Plan, before: [F64], after: [F64]) -> List<F64> {
+  begun = List.filled_by(before.size, body => before[body] + (after[body] - before[body]) / 1e5)
+  (first, early) = (room(built, before), room(built, begun))
+  List.filled_by(first.size, at => first[at] + (early[at] - first[at]) * 1e5)
+}
 
 // Which things met in a tick. Two round ends that brush past each other at speed can be apart again
 // by the end of it, so this also counts those that were heading straight for each other.
 fn have_met(built: Plan, before: [F64], after: [F64]) -> List<Bool> {
-  begun = List.filled_by(before.size, body => before[body] + (after[body] - before[body]) / 1000.0)
-  (first, early, last) = (room(built, before), room(built, begun), room(built, after))
-  List.filled_by(
-    first.size,
-    at => min(last[at], first[at] + (early[at] - first[at]) * 1000.0) < 0.005,
-  )
+  (headed, last) = (headed_room(built, before, after), room(built, after))
+  List.filled_by(last.size, at => min(last[at], headed[at]) < 0.005)
 }
 
 // Whether a taut rope or something that the body has come to touch could be driving it this way,
@@ -74,10 +81,9 @@ fn have_met(built: Plan, before: [F64], after: [F64]) -> List<Bool> {
 fn is_pressed(built: Plan, before: [F64], after: [F64], body: Size, direction: F64) -> Bool {
   met = have_met(built, before, after)
   for (pose, distance) in [(after, 0.002), (after, 1e-7), (before, 1e-7)] {
-    var moved: List<F64> = copy pose
-    moved[body] += if direction > 0.0 { -distance } else { distance }
+    back = moved(pose, body, if direction > 0.0 { -distance } else { distance })
     unmoved = room(built, pose)
-    for index, left in room(built, moved) {
+    for index, left in room(built, back) {
       if met[index] and left < unmoved[index] - 1e-12 { return true }
     }
   }
@@ -116,6 +122,108 @@ pub fn Audit.expect_lawful(edit self, next: Machine, riders: [Rider]) {
     expect slack > -0.005 and (next.tensions[rope] == 0.0 or slack < 0.005)
   }
 
-  expect clearances(@built, next.pose).all(room => room > -0.005)
+  expect clearances(@built, next.pose).all(it => it.room > -0.005)
+  @expect_true_figures(next, riders)
   @machine = next
+}
+
+// How fast each rope slackens as a body moves forward, which is also its leverage on that body.
+fn leverages(built: Plan, pose: [F64], body: Size) -> List<F64> {
+  (ahead, behind) =
+    (slacks(built, moved(pose, body, 1e-5)), slacks(built, moved(pose, body, -1e-5)))
+  List.filled_by(ahead.size, rope => (ahead[rope] - behind[rope]) / 2e-5)
+}
+
+fn moved(pose: [F64], body: Size, distance: F64) -> List<F64> {
+  List.filled_by(pose.size, at => pose[at] + if at == body { distance } else { 0.0 })
+}
+
+// The two sides of a body's balance, from its weights and from ropes that pull this hard.
+fn sides(mass: Mass, position: F64, leverages: [F64], tensions: [F64]) -> (F64, F64) {
+  slant = if mass.turns { position.cos() } else { 1.0 }
+  var forward = mass.left_moment * slant, backward = (mass.moment + mass.left_moment) * slant
+  for rope, kg in tensions {
+    forward += kg * max(leverages[rope], 0.0)
+    backward += kg * max(-leverages[rope], 0.0)
+  }
+
+  (forward, backward)
+}
+
+// Checks that the balances and tensions that a tick shows are the forces that moved the bodies.
+fn Audit.expect_true_figures(self, next: Machine, riders: [Rider]) {
+  (before, met) = (@machine.pose, have_met(@built, @machine.pose, next.pose))
+  var touching = List<Clearance>()
+  for index, it in clearances(@built, before) {
+    if met[next.tensions.size + index] { touching.push(it) }
+  }
+
+  // `driven` is where the figures alone would take each body.
+  var driven: List<F64> = copy next.pose
+  var is_stopping = false
+  for body, mass in masses(@built, before, riders) {
+    // A balance is the body's weights and ropes, and is more only if another girder bears on it.
+    // The game places him to the millimeter, which can be 0.035 kg·m out.
+    (shown, pulls) = (next.balances[body], leverages(@built, before, body))
+    (forward, backward) = sides(mass, before[body], pulls, next.tensions)
+    is_leaning = touching.any(it => it.other is some(other) and (it.body == body or other == body))
+    for extra in [shown.forward - forward, shown.backward - backward] {
+      expect extra > -0.05 and (extra < 0.05 or is_leaning)
+    }
+
+    // A fixed thing pushes back with a force that isn't shown.
+    if touching.any(it => it.body == body and it.other is none) {
+      is_stopping = is_stopping or not next.pose[body].is_near(before[body], 1e-8)
+      continue
+    }
+
+    momentum = mass.inertia * @machine.speeds[body] + 9.81 * (shown.forward - shown.backward) * tick
+    speed = momentum / (mass.inertia + mass.friction * tick)
+    driven[body] = before[body] + speed * tick
+
+    // An end moves along a curve, so a hair of stretch may be taken up afterward, and no more.
+    taken_up = next.pose[body] - driven[body]
+    expect taken_up.abs() < 1e-6
+      or is_leaning
+      or is_taking_up(@built, before, next.pose, body, taken_up)
+    expect (next.speeds[body] - speed).abs() * tick < taken_up.abs() + 1e-6
+  }
+
+  // Each rope pulls just hard enough to stay taut, and each girder bears hard enough to stay clear.
+  if is_stopping or could_jam(@built, next.tensions, touching) { return }
+  (first, headed) = (room(@built, before), headed_room(@built, before, driven))
+
+  // The game works the forces out by trial, and under a very hard pull it stops a little short.
+  hair = 1e-6 + 1e-7 * next.tensions.sum()
+  for index, left in headed {
+    spare = left - min(first[index], 0.0)
+    expect spare > -hair
+    if next.tensions.get(index) is some(kg) and kg > 0.0 { expect spare < hair }
+  }
+}
+
+// Two girders that are joined twice, by ropes or by touching, can jam. The game then stops short of
+// the exact forces, which may be tons, and a rope gives by under a millimeter.
+fn could_jam(built: Plan, tensions: [F64], touching: [Clearance]) -> Bool {
+  girders = hung_girders(built)
+  var joins = touching.filter_map(it => it.other.map(other => (girders[other], girders[it.body])))
+  for rope, tie in built.ties {
+    (from, to) = (tie.from.girder, tie.to.girder)
+    if tensions[rope] > 0.0 { joins.push((min(from, to), max(from, to))) }
+  }
+
+  Set.of(joins).size < joins.size
+}
+
+// Whether a rope that ends up taut pulls the body this way. One that's tied right by its pulley can
+// change sides within a tick, so this tries both poses.
+fn is_taking_up(built: Plan, before: [F64], after: [F64], body: Size, distance: F64) -> Bool {
+  for rope, slack in slacks(built, after) {
+    if slack > 1e-5 { continue }
+    if [before, after].any(pose => leverages(built, pose, body)[rope] * distance > 0.0) {
+      return true
+    }
+  }
+
+  false
 }

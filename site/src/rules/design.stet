@@ -6,7 +6,9 @@ import ./plan { Plan }
 // A plan that began as the foreman's is borrowed, however it's changed, until no girder is hung.
 pub type Design { pub readonly plan: Plan, pub readonly is_borrowed: Bool }
   // A bare site is always a fresh start.
-  claim if @is_borrowed { any mount in @plan.mounts { mount is not none } }
+  claim if @is_borrowed {
+    any mount in @plan.mounts { mount is not none }
+  }
 
 pub fn Design.new(take plan: Plan, was_borrowed: Bool = false) -> Design {
   claim identical(result.plan, plan)

@@ -66,35 +66,45 @@ pub fn slacks(built: Plan, pose: [F64]) -> List<F64> {
   spare
 }
 
-// The room between each pair of solid things, in meters, or in radians at a pivot's stop. It's
-// negative where one has sunk into the other. Each of a block's corners also counts as a thing.
-pub fn clearances(built: Plan, pose: [F64]) -> List<F64> {
+// The room between a body and a solid thing, which is a girder if `other` is given and is otherwise
+// fixed. It's in meters, or in radians at a pivot's stop, and negative where one has sunk in.
+pub data Clearance { body: Size, other: Size? = none, room: F64 }
+
+// There's one for each pair of solid things. Each of a block's corners also counts as a thing.
+pub fn clearances(built: Plan, pose: [F64]) -> List<Clearance> {
   girders = hung_girders(built)
-  var room = List<F64>()
+  var found = List<Clearance>()
   for body, girder in girders {
     hanger = built.site.hangers[(built.mounts[girder] else panic("it's in the yard")).hanger]
-    room.extend(match hanger.travel {
+    var rooms: List<F64> = match hanger.travel {
       :pivot => [0.66 + pose[body], 0.66 - pose[body]]
       :hoist(low, high) => [hanger.at.y + pose[body] - low, high - hanger.at.y - pose[body]]
-    })
+    }
 
     axis = girder_line(built, pose, girder)
-    room.push(min(axis.from.y, axis.to.y) - 0.1)
+    rooms.push(min(axis.from.y, axis.to.y) - 0.1)
     for block in built.site.blocks {
-      room.push(distance_to_block(axis, block.bounds) - 0.1)
+      rooms.push(distance_to_block(axis, block.bounds) - 0.1)
       for corner in block.bounds.corners() {
-        room.push(axis.nearest_to(corner).distance(corner) - 0.1)
+        rooms.push(axis.nearest_to(corner).distance(corner) - 0.1)
       }
     }
 
-    for other in girders[..body] {
-      room.push(distance_between(axis, girder_line(built, pose, other)) - 0.2)
+    for room in rooms { found.push(Clearance { body, room }) }
+    for other, number in girders[..body] {
+      room = distance_between(axis, girder_line(built, pose, number)) - 0.2
+      found.push(Clearance { body, other, room })
     }
   }
 
   // A counterweight's handle starts 3 m up, and goes from 0.85 m to 9.5 m.
-  for risen in pose[girders.size..] { room.extend([3.0 + risen - 0.85, 9.5 - 3.0 - risen]) }
-  room
+  for body in girders.size..pose.size {
+    for room in [3.0 + pose[body] - 0.85, 9.5 - 3.0 - pose[body]] {
+      found.push(Clearance { body, room })
+    }
+  }
+
+  found
 }
 
 fn distance_to_block(axis: Segment, block: Rectangle) -> F64 {

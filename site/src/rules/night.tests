@@ -156,7 +156,12 @@ fn riders(built: Plan, pose: [F64], walker: Walker) -> List<Rider> {
   })
 }
 
-// A recording has no speeds, so this plays the night again, and audits each pose that was recorded.
+fn expect_recorded(machine: Machine, frame: Frame) {
+  expect frame.pose == machine.pose
+  expect frame.balances == machine.balances and frame.tensions == machine.tensions
+}
+
+// A recording has no speeds, so this plays the night again, and audits all that was recorded.
 fn expect_no_motor(built: Plan) {
   night = play_night(built)
   var machine = Machine(Rig(built))
@@ -169,10 +174,10 @@ fn expect_no_motor(built: Plan) {
   }
 
   var walk = Walk(built.site, machine)
-  expect night.frames[0].pose == machine.pose
+  expect_recorded(machine, night.frames[0])
   for tick in 1..night.frames.size {
     expect walk.advance() is none
-    expect walk.machine.pose == night.frames[tick].pose
+    expect_recorded(walk.machine, night.frames[tick])
     audit.expect_lawful(walk.machine, riders(built, night.frames[tick - 1].pose, walk.walker))
   }
 
@@ -247,4 +252,26 @@ test "two tied hoists move just as his weight drives them, even as he steps betw
   }
 
   expect ticks_on_both > 5
+}
+
+test "a rope hauls a drawbridge up just as fast as its leverage allows" {
+  expect play_night(levels[6].foremans_plan()).frames[210].foot.y is 5650..=5670
+}
+
+test "a drawbridge that's held level shows what its rope really pulls" {
+  // B's 50 kg at 2.5 m and its bucket's 15 kg at 5 m make 200 kg·m, and the rope is at 4.5 m.
+  frames = play_night(levels[6].foremans_plan()).frames
+  expect frames[300].pose[1].abs() < 0.01
+  for body, position in frames[300].pose { expect position.is_near(frames[299].pose[body], 1e-6) }
+  expect frames[300].tensions[0].is_near(200.0 / 4.5, 0.05)
+  bridge = frames[300].balances[1]
+  expect bridge.forward.is_near(200.0, 0.05) and bridge.backward.is_near(200.0, 0.05)
+}
+
+test "two hoists on the move both show the whole pull of their rope" {
+  // At full speed their equal frictions share the 65 kg between them, so the rope pulls 87.5 kg.
+  frame = play_night(levels[3].foremans_plan()).frames[180]
+  expect frame.tensions[0].round() == 87.0
+  expect frame.balances.map(it => (it.forward.round(), it.backward.round()))
+    == [(87.0, 120.0), (87.0, 55.0)]
 }
