@@ -103,6 +103,24 @@ test "a bucket can be picked up and filled just if no other hides it" (picks: [P
   }
 }
 
+// Points all over a bucket's number, which is up to 0.5 m wide and 0.3 m high.
+fn on_number(middle: Vector) -> List<Vector> {
+  List.filled_by(11 * 7, at => middle + xy(F64(at % 11 - 5), F64(at / 11 - 3)) * 0.05)
+}
+
+test "buckets on neighboring holes have nothing over their numbers" {
+  built = build(
+    levels[4].site,
+    levels[4].answer
+      + [Change.add_bucket(Hook { hole: hole(0, 0) }), :add_bucket(Hook { hole: hole(0, 1) })],
+  )
+  for index, bucket in built.buckets {
+    for point in on_number(bucket_middle(built, bucket.hook)) {
+      expect target_at(built, point) == :part(:bucket(index))
+    }
+  }
+}
+
 // Takes hold of every part on the site from all around it, and lets go without moving.
 fn expect_parts_stay(built: Plan) {
   places = built.holes().map(it => hole_place(built, it))
