@@ -121,6 +121,57 @@ test "buckets on neighboring holes have nothing over their numbers" {
   }
 }
 
+// The buckets that any level allows, all near one spot, so that they're sure to crowd each other.
+fn huddled(level: Pick, picks: [Pick; 16]) -> Plan {
+  bare_girders =
+    recipe(any_plan(levels[level % levels.size], picks)).filter(it => it is :hang(_, _))
+  var built = build(levels[level % levels.size].site, bare_girders)
+  spot = xy(F64(picks[3] % 20), 0.0)
+  holes = built.holes().sorted_by(it => (hole_place(built, it).x - spot.x).abs())
+  for index in 0..3 {
+    column: Column? = if picks[7 + index] % 2 == 0 {
+      none
+    } else {
+      column_at(spot + xy(F64(picks[4 + index] % 3) / 2.0, 0.0))
+    }
+
+    hook = Hook { hole: holes[picks[10 + index] % 5], column }
+    built = changed(built, :add_bucket(hook)) catch _ { continue }
+  }
+
+  built
+}
+
+test "however buckets crowd, each shows its number and has two buttons that are plainly its own" (
+  level: Pick,
+  picks: [Pick; 16],
+) {
+  built = huddled(if level % 2 == 0 { 8 } else { level / 2 }, picks)
+  middles = built.buckets.map(bucket => bucket_middle(built, bucket.hook))
+  for index, middle in middles {
+    others = middles[..index] + middles[index + 1..]
+
+    // A bucket is 0.7 m wide and 0.85 m high with its handle, and it stays above the ground.
+    expect middle.y > 0.27
+    expect others.all(
+      other => (other.x - middle.x).abs() > 0.7 or (other.y - middle.y).abs() > 0.85
+    )
+    for point in on_number(middle) { expect target_at(built, point) is not some(:button(_)) }
+
+    for step in [-1, 1] {
+      button = middle + xy(0.68 * F64(step), 0.0)
+      expect others.all(other => other.distance(button) > 0.89)
+
+      // A finger is less exact than a mouse, so even a near miss mustn't fill another bucket.
+      for point in around(button).filter(it => it.distance(button) < 0.31) {
+        pressed = target_at(built, point)
+        is_its_own = pressed == :button(:fill(index, step))
+        expect is_its_own or (point.distance(button) > 0.23 and pressed is not some(:button(_)))
+      }
+    }
+  }
+}
+
 // Takes hold of every part on the site from all around it, and lets go without moving.
 fn expect_parts_stay(built: Plan) {
   places = built.holes().map(it => hole_place(built, it))
