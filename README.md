@@ -57,7 +57,8 @@ Everything on the screen is only tested, by page tests that drag the parts and r
 - Girders hit floors, walls, props, the ground and each other. Buckets and ropes hang clear of all those, except that a counterweight stops at the ground and at its pulley. A contact is foreseen by one tick, so a fast end can be slowed by a corner that it then misses by about a centimeter.
 - Pivots and hoists have friction, and a pivot has a stop at 38 degrees. A rope is tied so that it's just taut while the girders are as the plan shows them.
 - The girders have up to a minute to settle before he sets out, which is shown in one second. He waits no longer, though about one random plan in 300 is still creeping then, and its ghost shows where it is as he sets out. If he's still walking after 90 seconds, the alarm clock rings.
-- Where parts overlap, a press goes to the button that shows there, and otherwise to the nearest part. Two counterweights may hang in one place, and then the one in front is picked.
+- Where parts overlap, a press goes to the button that shows there, and otherwise to the nearest part.
+- A bucket that would crowd one that was hung before it, or lie right on top of it, hangs below it on a line, with its own − and + at its sides. That doesn't change how it pulls. Once things move, one bucket may still pass in front of another.
 - Every tab shows the same plan for a night, and Undo can take back another tab's change. A tab that's showing a walk catches up afterward.
 - Undo is forgotten on a reload or on another night, so a plan that was replaced by Clear or by the foreman's is then gone.
 

@@ -26,6 +26,12 @@ pub fn click_at(tab: BrowserTab, x: F64, y: F64) {
   tab.pointer_up()
 }
 
+pub fn tap_at(tab: BrowserTab, x: F64, y: F64) {
+  (across, down) = pixel(tab, x, y)
+  tab.finger_down(canvas, across, down)
+  tab.finger_up()
+}
+
 pub fn drag(tab: BrowserTab, from: (F64, F64), to: (F64, F64)) {
   point(tab, from.0, from.1)
   tab.pointer_down()

@@ -47,9 +47,7 @@ pub view PlanningPanel() {
   <details key={workshop.level.id}>
     <summary>"Ask the foreman"</summary>
     <p>{workshop.level.hint}</p>
-    <button class="small" on.click={workshop.borrow()}>
-      "Use the foreman's plan"
-    </button>
+    <button class="small" on.click={workshop.borrow()}>"Use the foreman's plan"</button>
   </details>
   <p class="facts">
     "He weighs {walker_kg} kg, and a brick weighs {brick_kg} kg. His stride is {stride_length()}. Holes are measured from a girder's left end."

@@ -1,5 +1,7 @@
 import test_tabs { css }
-import ./helpers { advice, choices, click_at, drag, open_game, point, tally, use_foremans_plan }
+import ./helpers {
+  advice, choices, click_at, drag, open_game, point, tally, tap_at, use_foremans_plan,
+}
 
 with test_tabs
 
@@ -22,13 +24,13 @@ test "a brick that's dropped in a bucket doesn't land in the one beside it" {
   tab.click("Night 5: Upstairs")
   use_foremans_plan(tab)
 
-  // These hang from girder A's first two holes, at 9.25 and 9.75.
+  // These hang from girder A's first two holes, at 9.25 and 9.75, and the second hangs lower.
   for _ in 0..2 { tab.click("Add a bucket") }
-  drag(tab, (17.6, -0.7), (9.75, 5.92))
+  drag(tab, (17.6, -0.7), (9.6, 5.4))
   expect tab.texts(css("output")) == ["0 bricks, 5 kg in all", "1 brick, 15 kg in all"]
 }
 
-test "a + that lies over the next bucket adds a brick, and doesn't pick that bucket up" {
+test "a + that lies over the next bucket's line adds a brick, and doesn't pick that bucket up" {
   tab = open_game()
   tab.click("Night 5: Upstairs")
   use_foremans_plan(tab)
@@ -39,7 +41,27 @@ test "a + that lies over the next bucket adds a brick, and doesn't pick that buc
   expect tab.texts(css("output")) == ["1 brick, 15 kg in all", "0 bricks, 5 kg in all"]
 }
 
-test "of two counterweights in one place, the one that shows gets the bricks" {
+test "buckets on neighboring holes each have their own number and buttons, by mouse or by touch" {
+  tab = open_game()
+  is_by_touch = each(false, true)
+  if is_by_touch { tab.resize(390, 800) }
+  tab.click("Night 5: Upstairs")
+  use_foremans_plan(tab)
+  for _ in 0..2 { tab.click("Add a bucket") }
+  for bucket in [1, 2, 2] { tab.click("Add a brick to bucket {bucket}") }
+  expect choices(tab)[2..] == ["A at 0.0 m", "A at 0.5 m"]
+
+  // The buckets are at (9.25, 5.92) and (9.75, 5.02), and these are the first's + and the second's
+  // −.
+  for (x, y, expected) in [(9.93, 5.92, ["2", "2"]), (9.07, 5.02, ["2", "1"])] {
+    if is_by_touch { tap_at(tab, x, y) } else { click_at(tab, x, y) }
+    expect tab.texts(css("output")).map(it => it[..1]) == expected
+  }
+
+  expect tally(tab) == "Bricks: 3 in buckets, 5 in the pile"
+}
+
+test "of two counterweights in one place, the later hangs lower, and each can be filled" {
   tab = open_game()
   tab.click("Night 9: Overtime")
   tab.type("Where girder A hangs", "Pivot 1 at 2.0 m")
@@ -47,10 +69,22 @@ test "of two counterweights in one place, the one that shows gets the bricks" {
   tab.type("Hole for bucket 1", "A at 0.0 m")
   tab.click("Add a counterweight")
 
-  // Both hang at 9 m, and the second is drawn over the first.
-  click_at(tab, 9.68, 2.42)
-  drag(tab, (17.6, -0.7), (9.0, 2.42))
-  expect tab.texts(css("output")) == ["0 bricks, 5 kg in all", "2 bricks, 25 kg in all"]
+  // Both hang at 9 m.
+  for y in [2.42, 1.52, 1.52] {
+    click_at(tab, 9.68, y)
+    drag(tab, (17.6, -0.7), (9.0, y))
+  }
+
+  expect tab.texts(css("output")) == ["2 bricks, 25 kg in all", "4 bricks, 45 kg in all"]
+}
+
+test "a bucket that hangs lower can be slid along its girder" {
+  tab = open_game()
+  tab.click("Night 5: Upstairs")
+  use_foremans_plan(tab)
+  for _ in 0..2 { tab.click("Add a bucket") }
+  drag(tab, (9.75, 5.02), (10.75, 5.02))
+  expect choices(tab)[2..] == ["A at 0.0 m", "A at 1.5 m"]
 }
 
 test "a rope ties two girders with two clicks, and a knot can be dragged along" {

@@ -101,3 +101,15 @@ test "a touch that the browser takes away drops nothing" {
   click_at(tab, 9.0, 6.2)
   expect choices(tab) == ["In the yard"]
 }
+
+test "buckets on neighboring holes are both drawn whole, each with its number" {
+  tab = open_game()
+  tab.click("Night 5: Upstairs")
+  use_foremans_plan(tab)
+  for _ in 0..2 { tab.click("Add a bucket") }
+  for bucket in [1, 2] { tab.click("Add a brick to bucket {bucket}") }
+  for (x, y) in [(9.25, 5.92), (9.75, 5.02)] {
+    expect color(tab, x - 0.2, y) == "#c3c9e6" and color(tab, x + 0.2, y) == "#c3c9e6"
+    expect [-0.02, 0.0, 0.02].any(aside => color(tab, x + aside, y) == "#141634")
+  }
+}

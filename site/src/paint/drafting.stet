@@ -1,7 +1,7 @@
 // The marks that help while a plan is being made.
 import browser
 import ./brush { Pen, chalk, dashed_line, disc, ink, lamplight, line, ring, stroke }
-import ./parts { draw_brick, draw_bucket, draw_coil, draw_girder, girder_color, rope_color }
+import ./parts { bucket_color, draw_brick, draw_bucket, draw_coil, draw_girder, girder_color, rope_color }
 import ../rules/building { jib_height }
 import ../rules/hand { Held }
 import ../rules/layout {
@@ -24,9 +24,14 @@ pub fn draw_ghosts(pen: Pen, resting: Machine) {
   }
 }
 
+// An arm joins each button to its own bucket.
 pub fn draw_brick_buttons(pen: Pen, built: Plan) {
   for bucket in built.buckets {
     middle = bucket_middle(built, bucket.hook)
+    for side in [-button_offset, button_offset] {
+      line(pen, [middle + side * 0.52, middle + side], bucket_color, 0.18)
+    }
+
     draw_minus(pen, middle - button_offset, bucket.bricks > 0)
     plus = middle + button_offset
     draw_minus(pen, plus, built.pile > 0)

@@ -8,6 +8,7 @@ import ../rules/vector { Segment, Vector, heading, xy }
 import ../words { girder_letter }
 
 pub const rope_color = "#ecd9a8"
+pub const bucket_color = "#c3c9e6"
 
 pub table girder_color(number: Size) -> Literal {
   0    => "#ff8a4c"
@@ -37,7 +38,7 @@ pub fn draw_brick(pen: Pen, center: Vector, width: F64) {
 // `top` is where it hangs from. A few bricks show above the rim, and a number counts them all.
 pub fn draw_bucket(pen: Pen, top: Vector, bricks: Size?) {
   middle = top + bucket_drop
-  line(pen, [middle + xy(-0.34, 0.24), top, middle + xy(0.34, 0.24)], "#c3c9e6", 0.03)
+  line(pen, [middle + xy(-0.34, 0.24), top, middle + xy(0.34, 0.24)], bucket_color, 0.03)
   for brick in 0..min(bricks else 0, 6) {
     (row, place) = if brick < 3 {
       (0, F64(brick) - 1.0)
@@ -51,7 +52,7 @@ pub fn draw_bucket(pen: Pen, top: Vector, bricks: Size?) {
   }
 
   sides = [xy(-0.35, 0.26), xy(0.35, 0.26), xy(0.26, -0.27), xy(-0.26, -0.27)]
-  polygon(pen, sides.map(corner => middle + corner), "#c3c9e6")
+  polygon(pen, sides.map(corner => middle + corner), bucket_color)
   line(pen, [middle + sides[0], middle + sides[1]], chalk, 0.06)
   if bricks is some(count) { label(pen, "{count}", middle - xy(0.0, 0.02), 0.36, ink) }
 }

@@ -1,8 +1,9 @@
 // Everything that the player has hung, in a given pose.
 import browser
-import ./brush { Pen, disc, ink, stroke }
-import ./parts { draw_bucket, draw_girder, draw_rope, rope_color }
+import ./brush { Pen, disc, ink, line, stroke }
+import ./parts { bucket_color, draw_bucket, draw_girder, draw_rope, rope_color }
 import ./scenery { draw_pin }
+import ../rules/layout { bucket_tops }
 import ../rules/plan { Plan }
 import ../rules/rig { Point, Rig }
 import ../rules/vector { Segment, xy }
@@ -18,8 +19,15 @@ pub fn draw_rigging(pen: Pen, built: Plan, rig: Rig, pose: [F64]) {
     }
   }
 
-  for index, top in rig.buckets {
-    draw_bucket(pen, rig.place(pose, top), built.buckets[index].bricks)
+  draw_buckets(pen, built, rig, pose)
+}
+
+// Every line goes behind every bucket, and a lower bucket's bricks go behind a higher one's number.
+fn draw_buckets(pen: Pen, built: Plan, rig: Rig, pose: [F64]) {
+  tops = bucket_tops(built, rig, pose)
+  for index, top in tops { line(pen, [rig.place(pose, rig.buckets[index]), top], bucket_color, 0.03) }
+  for index in List.filled_by(tops.size, i => i).sorted_by(i => tops[i].y) {
+    draw_bucket(pen, tops[index], built.buckets[index].bricks)
   }
 }
 

@@ -2,8 +2,8 @@
 import ./building { Hanger, hole_spacing, last_notch }
 import ./change { Change }
 import ./layout {
-  bucket_drop, bucket_middle, button_offset, button_radius, girder_axis, hole_place, is_in_yard,
-  yard_bricks, yard_buckets, yard_ropes,
+  bucket_drop, bucket_lines, bucket_middle, button_offset, button_radius, girder_axis, hole_place,
+  is_in_yard, yard_bricks, yard_buckets, yard_ropes,
 }
 import ./plan { Column, Hole, Hook, Mount, Plan, Tie }
 import ./vector { Segment, Vector, xy }
@@ -20,7 +20,7 @@ pub type Held =
 pub type Target = part(Held) | button(Change)
 
 // What's under the pointer. Buttons lie over everything, and other small things over the girders.
-// Of two in one place, the later is drawn on top.
+// Of two knots in one place, the later is drawn on top.
 pub fn target_at(built: Plan, point: Vector) -> Target? {
   handles = small_targets(built).reversed()
   for it in handles {
@@ -104,8 +104,7 @@ fn placement(built: Plan, held: Held, point: Vector) -> Change? {
   match held {
     :girder(number, grip) => :hang(number, try mount_near(built, number, point - grip))
     :bucket(none) => :add_bucket(Hook { hole: try hole_for_bucket(built, point) })
-    :bucket(some(index)) =>
-      :move_bucket(index, try moved_hook(built, built.buckets[index].hook, point))
+    :bucket(some(index)) => :move_bucket(index, try moved_hook(built, index, point))
     :brick => {
       index = try bucket_near(built, point)
       :fill(index, built.buckets[index].bricks + 1)
@@ -122,10 +121,13 @@ fn placement(built: Plan, held: Held, point: Vector) -> Change? {
   }
 }
 
-// A counterweight that's dropped in the open stays on its rope.
-fn moved_hook(built: Plan, hook: Hook, point: Vector) -> Hook? {
+// A counterweight that's dropped in the open stays on its rope. A bucket that hangs on a line can
+// be slid along at its own height.
+fn moved_hook(built: Plan, index: Size, point: Vector) -> Hook? {
+  hook = built.buckets[index].hook
   if hole_for_bucket(built, point) is some(hole) { return Hook { hole } }
-  if hook.column is none { none } else { Hook { ..hook, column: column_at(point) } }
+  if hook.column is not none { return Hook { ..hook, column: column_at(point) } }
+  Hook { hole: try hole_for_bucket(built, point + xy(0.0, bucket_lines(built)[index])) }
 }
 
 pub fn column_at(point: Vector) -> Column { (point.x / hole_spacing).round().to_int_clamped(1, 39) }
@@ -135,10 +137,9 @@ fn hole_near(built: Plan, point: Vector, reach: F64 = 0.6) -> Hole? {
   if hole_place(built, hole).distance(point) <= reach { hole } else { none }
 }
 
-// Of two that are as near, the later is drawn on top.
 fn bucket_near(built: Plan, point: Vector) -> Size? {
   distances = built.buckets.map(it => bucket_middle(built, it.hook).distance(point))
-  index = try List.filled_by(distances.size, i => i).reversed().min_by(i => distances[i])
+  index = try List.filled_by(distances.size, i => i).min_by(i => distances[i])
   if distances[index] < 0.7 { index } else { none }
 }
 

@@ -92,14 +92,12 @@ test "a press on a button goes to the button that shows there" (picks: [Pick; 16
   }
 }
 
-test "a bucket can be picked up and filled just if no other hides it" (picks: [Pick; 16]) {
+test "every bucket can be picked up and filled" (picks: [Pick; 16]) {
   built = crowded(picks)
-  middles = built.buckets.map(bucket => bucket_middle(built, bucket.hook))
-  for index, middle in middles {
-    shows = not middles[index + 1..].has(middle)
-    fill = Change.fill(index, built.buckets[index].bricks + 1)
-    expect around(middle).any(point => target_at(built, point) == :part(:bucket(index))) == shows
-    expect (drop_at(built, :brick, middle) == :make(fill)) == shows
+  for index, bucket in built.buckets {
+    middle = bucket_middle(built, bucket.hook)
+    expect around(middle).any(point => target_at(built, point) == :part(:bucket(index)))
+    expect drop_at(built, :brick, middle) == :make(:fill(index, bucket.bricks + 1))
   }
 }
 

@@ -30,6 +30,11 @@ pub fn Segment.nearest_to(self, point: Vector) -> Vector {
 
 pub data Rectangle { left: F64, right: F64, bottom: F64, top: F64 }
 
+pub fn centered(center: Vector, size: Vector) -> Rectangle {
+  (low, high) = (center - size / 2.0, center + size / 2.0)
+  Rectangle { left: low.x, right: high.x, bottom: low.y, top: high.y }
+}
+
 pub fn Rectangle.nearest_to(self, point: Vector) -> Vector {
   xy(point.x.clamp(@left, @right), point.y.clamp(@bottom, @top))
 }
