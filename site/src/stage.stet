@@ -2,6 +2,7 @@
 import browser
 import ./paint/scene { Draft, paint_draft, paint_night, paint_replay, pixels_high, point_at }
 import ./projector
+import ./rules/framing { frame_replay }
 import ./rules/vector { Vector, xy }
 import ./workshop
 
@@ -14,6 +15,13 @@ live draft = Draft {
   resting: workshop.resting,
   held: workshop.held,
   carried_at: if workshop.held is none { none } else { workshop.carried_at },
+}
+
+// This is none but in a replay.
+live framing = if projector.is_replay and projector.night is some(night) {
+  some(frame_replay(workshop.plan, night))
+} else {
+  none
 }
 
 fn follow_size(element: HTMLCanvasElement) {
@@ -35,8 +43,8 @@ task repaint {
   }
 
   match projector.night {
-    some(night) if projector.is_replay =>
-      paint_replay(pen, @pixels_wide, workshop.plan, night, projector.time)
+    some(night) if @framing is some(framing) =>
+      paint_replay(pen, @pixels_wide, workshop.plan, night, framing, projector.time)
     some(night) => paint_night(pen, @pixels_wide, workshop.plan, night, projector.time)
     none => paint_draft(pen, @pixels_wide, @draft)
   }

@@ -88,20 +88,26 @@ fn start_text(pen: Pen, center: Vector, height: F64) {
   pen.text_baseline = :middle
 }
 
-pub fn label(pen: Pen, text: Str, center: Vector, height: F64, color: Str) {
+// Text that's wider than `widest` is squeezed to fit.
+pub fn label(pen: Pen, text: Str, center: Vector, height: F64, color: Str, widest: F64 = 20.0) {
   start_text(pen, center, height)
   pen.fill_style = color
-  pen.fill_text(text, 0, height * 6.0)
+  pen.fill_text(text, 0, height * 6.0, max_width: widest * 100.0)
   pen.restore()
 }
 
 // A label on a colored tag, which can be read against anything.
-pub fn tag(pen: Pen, text: Str, center: Vector, height: F64, color: Str) {
+pub fn tag(pen: Pen, text: Str, center: Vector, height: F64, color: Str, widest: F64 = 20.0) {
   start_text(pen, center, height)
-  size = xy(pen.measure_text(text).width / 100.0 + height, height * 1.5)
+  size = xy(min(pen.measure_text(text).width / 100.0 + height, widest), height * 1.5)
   pen.restore()
   box(pen, center - size / 2.0, size, color, rounding: height * 0.4)
-  label(pen, text, center, height, ink)
+  label(pen, text, center, height, ink, widest: widest - height)
+}
+
+// A tag that keeps within these bounds, whatever the font.
+pub fn tag_within(pen: Pen, text: Str, bounds: Rectangle, color: Str) {
+  tag(pen, text, bounds.center(), bounds.size().y / 1.5, color, widest: bounds.size().x)
 }
 
 // A number from 0 to 1 that looks random, and is the same in every frame.

@@ -1,13 +1,14 @@
 // The slow replay's instruments: a gauge on each girder, his stride, and the gap that he met.
 import browser
 import math { pi }
-import ./brush { Pen, box, chalk, disc, label, lamplight, line, polygon, stroke, tag }
+import ./brush { Pen, box, chalk, disc, label, lamplight, line, polygon, stroke, tag_within }
 import ./parts { rope_color }
 import ../rules/film { Shot }
+import ../rules/framing { Framing }
 import ../rules/machine { Balance }
 import ../rules/night { Frame, gap_in_centimeters, meters }
 import ../rules/replay { gap_ends }
-import ../rules/rig { Point, Rig }
+import ../rules/rig { Rig }
 import ../rules/vector { Vector, xy }
 import ../rules/walker { Misstep, stride }
 import ../words { in_meters, stride_length }
@@ -15,15 +16,13 @@ import ../words { in_meters, stride_length }
 const forward_color = "#6edcbe"
 const backward_color = "#ff8c9c"
 
-pub fn draw_gauges(pen: Pen, rig: Rig, pose: [F64], frame: Frame) {
-  for index, rope in rig.ropes {
-    place = rope.ends[0].pulley.toward(rope.ends[1].pulley, 0.5) - xy(0.0, 0.6 + 0.45 * F64(index))
-    tag(pen, "{frame.tensions[index].to_fixed(0)} kg", place, 0.24, rope_color)
+pub fn draw_gauges(pen: Pen, framing: Framing, rig: Rig, pose: [F64], frame: Frame) {
+  for rope, panel in framing.tensions {
+    tag_within(pen, "{frame.tensions[rope].to_fixed(0)} kg", panel.bounds, rope_color)
   }
 
-  for body in 0..rig.girders.size {
-    hanger = rig.place(pose, Point { body, offset: 0.0 })
-    draw_gauge(pen, hanger - xy(0.0, 1.15), frame.balances[body], rig.bodies[body].turns)
+  for body, panel in framing.gauges {
+    draw_gauge(pen, panel.place(rig, pose).center(), frame.balances[body], rig.bodies[body].turns)
   }
 }
 
@@ -64,21 +63,16 @@ pub fn draw_stride(pen: Pen, shot: Shot) {
   stroke(pen, lamplight, 0.025)
 }
 
-pub fn draw_gap(pen: Pen, misstep: Misstep, facing: F64) {
-  (from, to) = gap_ends(misstep)
-  tag(pen, "stride {stride_length()}", from + xy(-facing * 1.4, 0.85), 0.22, lamplight)
-  gap = gap_in_centimeters(misstep) else return
-
-  line(pen, [from, to], backward_color, 0.06)
-  for end in [from, to] { disc(pen, end, 0.075, chalk) }
-
-  // The figure goes past his reach and ahead of the line, where it hides neither end.
-  middle = from.toward(to, 0.5)
-  place = if (to.x - from.x).abs() > 3.0 {
-    middle + xy(0.0, 0.5)
-  } else {
-    xy(to.x + facing * 1.5, max(middle.y, to.y + 0.5))
+pub fn draw_gap(pen: Pen, framing: Framing, misstep: Misstep) {
+  if framing.stride is some(panel) {
+    tag_within(pen, "stride {stride_length()}", panel.bounds, lamplight)
   }
 
-  tag(pen, "gap {in_meters(gap)}", place, 0.3, backward_color)
+  gap = gap_in_centimeters(misstep) else return
+  (from, to) = gap_ends(misstep)
+  line(pen, [from, to], backward_color, 0.06)
+  for end in [from, to] { disc(pen, end, 0.075, chalk) }
+  if framing.gap is some(panel) {
+    tag_within(pen, "gap {in_meters(gap)}", panel.bounds, backward_color)
+  }
 }

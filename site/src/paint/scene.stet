@@ -11,31 +11,27 @@ import ./yard { draw_yard }
 import ../rules/building { site_width }
 import ../rules/figure { waiting_figure }
 import ../rules/film { Shot, frame_at, shot_at }
+import ../rules/framing { Framing, whole_picture }
 import ../rules/hand { Held }
 import ../rules/machine { Machine }
 import ../rules/night { Night }
 import ../rules/plan { Plan }
-import ../rules/replay { Camera, replay_camera }
-import ../rules/vector { Vector, xy }
+import ../rules/vector { Rectangle, Vector, xy }
 
-// The picture shows the whole site, from the crane down to the yard in front of it.
-const picture_top = 10.9
-const picture_height = 12.5
-
-pub fn pixels_high(pixels_wide: F64) -> F64 { pixels_wide * picture_height / site_width }
+pub fn pixels_high(pixels_wide: F64) -> F64 { pixels_wide * whole_picture.size().y / site_width }
 
 // The point of the site that's at this pixel.
 pub fn point_at(pixel: Vector, pixels_wide: F64) -> Vector {
-  xy(0.0, picture_top) + xy(pixel.x, -pixel.y) * (site_width / pixels_wide)
+  xy(0.0, whole_picture.top) + xy(pixel.x, -pixel.y) * (site_width / pixels_wide)
 }
 
 // `shown` is the plan as it would be if the part in the hand were let go. `carried_at` is where
 // that part is, if it hasn't found a place.
 pub data Draft { plan: Plan, shown: Plan, resting: Machine, held: Held?, carried_at: Vector? }
 
-fn start_picture(pen: Pen, pixels_wide: F64) {
-  scale = pixels_wide / site_width
-  pen.set_transform(scale, 0.0, 0.0, -scale, 0.0, picture_top * scale)
+fn start_picture(pen: Pen, pixels_wide: F64, camera: Rectangle = whole_picture) {
+  scale = pixels_wide / camera.size().x
+  pen.set_transform(scale, 0.0, 0.0, -scale, -camera.left * scale, camera.top * scale)
   pen.line_cap = :round
   pen.line_join = :round
 }
@@ -64,30 +60,15 @@ pub fn paint_night(pen: Pen, pixels_wide: F64, built: Plan, night: Night, time: 
   draw_shot(pen, built, night, shot_at(night, time))
 }
 
-pub fn paint_replay(pen: Pen, pixels_wide: F64, built: Plan, night: Night, time: F64) {
+pub fn paint_replay(pen: Pen, pixels_wide: F64, built: Plan, night: Night, framing: Framing, time: F64) {
   shot = shot_at(night, time)
-  start_picture(pen, pixels_wide)
-  aim(pen, replay_camera(night, time))
+  start_picture(pen, pixels_wide, camera: framing.camera(built, night, time))
   draw_shot(pen, built, night, shot)
-  draw_gauges(pen, night.rig, shot.pose, frame_at(night, time))
+  draw_gauges(pen, framing, night.rig, shot.pose, frame_at(night, time))
   draw_stride(pen, shot)
   if night.ending is :in_net(misstep) and time >= F64(night.last_tick()) {
-    draw_gap(pen, misstep, shot.figure.facing)
+    draw_gap(pen, framing, misstep)
   }
-}
-
-// Zooms in on the camera's center, or as near to it as the picture's edges allow.
-fn aim(pen: Pen, camera: Camera) {
-  half = xy(site_width, picture_height) / 2.0
-  middle = xy(half.x, picture_top - half.y)
-  leeway = half * (1.0 - 1.0 / camera.zoom)
-  wanted = camera.center - middle
-  pen.translate(middle.x, middle.y)
-  pen.scale(camera.zoom, camera.zoom)
-  pen.translate(
-    -middle.x - wanted.x.clamp(-leeway.x, leeway.x),
-    -middle.y - wanted.y.clamp(-leeway.y, leeway.y),
-  )
 }
 
 fn draw_shot(pen: Pen, built: Plan, night: Night, shot: Shot) {

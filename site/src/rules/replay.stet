@@ -1,5 +1,4 @@
-// What the slow replay shows: where it starts, where its camera points, and each girder's history.
-import ./film { ease }
+// What the slow replay shows: where it starts, the gap, and each girder's history.
 import ./machine { Balance }
 import ./night { Night, place_of }
 import ./vector { Vector }
@@ -21,18 +20,6 @@ fn differs(balances: [Balance], others: [Balance]) -> Bool {
   }
 
   false
-}
-
-pub data Camera { center: Vector = Vector {}, zoom: F64 = 1.0 }
-
-// The camera closes in on the misstep as it comes, but not so far as to lose either side of the
-// gap.
-pub fn replay_camera(night: Night, time: F64) -> Camera {
-  :in_net(misstep) = night.ending else return Camera {}
-  (from, to) = gap_ends(misstep)
-  closest = (6.0 / max(from.distance(to), 1.0)).clamp(1.0, 1.7)
-  nearness = ease(1.0 - (F64(night.last_tick()) - time) / 40.0)
-  Camera { center: from.toward(to, 0.5), zoom: 1.0 + (closest - 1.0) * nearness }
 }
 
 // If there was nothing ahead of him, both ends are at his foot.

@@ -35,6 +35,10 @@ pub fn centered(center: Vector, size: Vector) -> Rectangle {
   Rectangle { left: low.x, right: high.x, bottom: low.y, top: high.y }
 }
 
+pub fn Rectangle.center(self) -> Vector { xy(@left + @right, @bottom + @top) / 2.0 }
+pub fn Rectangle.size(self) -> Vector { xy(@right - @left, @top - @bottom) }
+pub fn Rectangle.moved(self, shift: Vector) -> Rectangle { centered(@center() + shift, @size()) }
+
 pub fn Rectangle.nearest_to(self, point: Vector) -> Vector {
   xy(point.x.clamp(@left, @right), point.y.clamp(@bottom, @top))
 }
