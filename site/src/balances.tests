@@ -146,3 +146,22 @@ test "the replay's figures include a rope's pull, at rest and on the move" {
   tab.type("Time", tick)
   expect clock(tab) == time and figures(tab) == expected
 }
+
+fn last_picture(night: Str, first: Str, second: Str) -> BrowserTab {
+  tab = open_game()
+  tab.click(night)
+  tab.type("Where girder A hangs", first)
+  tab.type("Where girder B hangs", second)
+  for button in ["Let him walk", "Skip to the end"] { tab.click(button) }
+  tab.type("Time", tab.attribute("Time", "max") else "")
+  tab
+}
+
+test "a gap that crosses a gauge doesn't cover its figures" {
+  tab = last_picture("Night 6: The Long Arm", "Pivot 1 at 2.0 m", "Hoist 2 at 2.0 m")
+  expect clock(tab) == "2.2 s" and verdict(tab)[1] == "7.04 m"
+  expect figures(tab) == ["left 0 kg·m", "right 47 kg·m", "up 0 kg", "down 40 kg"]
+
+  // The gap's line runs through these points. The second is between the figures of A's gauge.
+  expect color(tab, 5.0, 6.585) == "#ff8c9c" and color(tab, 6.35, 6.02) == "#0c0e26"
+}

@@ -66,5 +66,8 @@ pub fn Framing.camera(self, built: Plan, night: Night, time: F64) -> Rectangle {
   closest = (6.0 / max(from.distance(to), 1.0)).clamp(1.0, 1.7)
   nearness = ease(1.0 - (F64(night.last_tick()) - time) / 40.0)
   size = whole_picture.size() / (1.0 + (closest - 1.0) * nearness)
-  centered(centered(whole_picture.center(), whole_picture.size() - size).nearest_to(from.toward(to, 0.5)), size)
+  centered(
+    centered(whole_picture.center(), whole_picture.size() - size).nearest_to(from.toward(to, 0.5)),
+    size,
+  )
 }
