@@ -1,8 +1,10 @@
 import ./change { Change, build, changed }
+import ./film { shot_at }
 import ./levels { levels }
 import ./layout { bucket_tops }
 import ./night { play_night }
 import ./plan { Mount }
+import ./samples { drawn_plan }
 
 fn hung(night: Size, first: Mount, second: Mount) -> Plan {
   build(levels[night - 1].site, [:hang(0, first), :hang(1, second)])
@@ -36,4 +38,54 @@ test "the close-up keeps the whole of the bucket that caused the fall" {
   night = play_night(built)
   camera = frame_replay(built, night).camera(built, night, F64(night.last_tick()))
   expect is_inside(buckets_drawn(built, night, night.frames[night.last_tick()].pose)[0], camera)
+}
+
+// His cap trails 0.46 m behind him and is 1.8 m up, and his hands are 0.6 m ahead.
+fn sleeper_drawn(night: Night, time: F64) -> Rectangle {
+  figure = shot_at(night, time).figure
+  centered(figure.foot + xy(0.07 * figure.facing, 0.9), xy(1.06, 1.8))
+}
+
+fn gap_dots(night: Night) -> List<Rectangle> {
+  :in_net(misstep) = night.ending else return []
+  (from, to) = gap_ends(misstep)
+  [from, to].map(end => centered(end, xy(0.15, 0.15)))
+}
+
+fn expect_readable_replay(built: Plan) {
+  night = play_night(built)
+  framing = frame_replay(built, night)
+  expect framing.gauges.size == night.rig.girders.size
+  expect framing.tensions.size == night.rig.ropes.size
+
+  // The slider reaches every moment of the night, and the film falls between ticks.
+  for step in 0..=night.last_tick() / 2 {
+    time = max(F64(night.last_tick()) - F64(step) * 2.1, 0.0)
+    pose = shot_at(night, time).pose
+    showing = if step == 0 { framing.panels() } else { framing.gauges + framing.tensions }
+    panels = showing.map(panel => panel.place(night.rig, pose))
+    (buckets, sleeper) = (buckets_drawn(built, night, pose), sleeper_drawn(night, time))
+
+    camera = framing.camera(built, night, time)
+    expect camera.size().x.is_near(1.6 * camera.size().y, 1e-9)
+    for thing in panels + buckets + gap_dots(night) + [sleeper] { expect is_inside(thing, camera) }
+
+    // Nothing that has a figure on it is ever covered by a gauge or a label. Nor is the misstep.
+    misstep = if step == 0 and night.ending is :in_net(_) {
+      gap_dots(night) + [sleeper]
+    } else {
+      []
+    }
+
+    for index, panel in panels {
+      for other in panels[..index] + buckets + misstep { expect not panel.overlaps(other) }
+    }
+  }
+}
+
+test "any replay keeps him, the gap and every figure in the picture, and covers no figure" (
+  seed: u32,
+) {
+  set_time_limit(120s)
+  expect_readable_replay(drawn_plan(seed))
 }
