@@ -59,6 +59,7 @@ Everything on the screen is only tested, by page tests that drag the parts and r
 - The girders have up to a minute to settle before he sets out, which is shown in one second. He waits no longer, though about one random plan in 300 is still creeping then, and its ghost shows where it is as he sets out. If he's still walking after 90 seconds, the alarm clock rings.
 - Where parts overlap, a press goes to the button that shows there, and otherwise to the nearest part.
 - A bucket that would crowd one that was hung before it, or lie right on top of it, hangs below it on a line, with its own − and + at its sides. That doesn't change how it pulls. Once things move, one bucket may still pass in front of another.
+- A replay keeps him, both ends of the gap, and every gauge, rope's figure and bucket in the picture, and closes in only as far as that allows. A gauge or a label that would cover a bucket, another figure or the misstep moves aside, and the lines of the gap and the stride pass behind it.
 - Every tab shows the same plan for a night, and Undo can take back another tab's change. A tab that's showing a walk catches up afterward.
 - Undo is forgotten on a reload or on another night, so a plan that was replaced by Clear or by the foreman's is then gone.
 

@@ -1,5 +1,10 @@
 import test_tabs { BrowserTab, becomes_true, css, wait }
 import ./helpers { color, open_game, use_foremans_plan }
+import ./rules/change { build, changed }
+import ./rules/framing { frame_replay }
+import ./rules/levels { levels }
+import ./rules/night { play_night }
+import ./rules/plan { Plan }
 
 with test_tabs
 
@@ -164,4 +169,42 @@ test "a gap that crosses a gauge doesn't cover its figures" {
 
   // The gap's line runs through these points. The second is between the figures of A's gauge.
   expect color(tab, 5.0, 6.585) == "#ff8c9c" and color(tab, 6.35, 6.02) == "#0c0e26"
+}
+
+// The color of a point of the site, in the last picture of this plan's replay.
+fn color_in_close_up(tab: BrowserTab, built: Plan, x: F64, y: F64) -> Text {
+  night = play_night(built)
+  camera = frame_replay(built, night).camera(built, night, F64(night.last_tick()))
+  zoom = 20.0 / camera.size().x
+  color(tab, (x - camera.left) * zoom, 10.9 - (camera.top - y) * zoom)
+}
+
+test "the close-up shows both gauges, from end to end" {
+  tab = last_picture("Night 7: The Drawbridge", "Hoist 1 at 2.0 m", "Pivot 2 at 5.0 m")
+  expect clock(tab) == "1.9 s" and verdict(tab)[1] == "1.92 m"
+  expect figures(tab) == ["up 0 kg", "down 40 kg", "left 99 kg·m", "right 0 kg·m"]
+
+  built = build(levels[6].site, levels[6].answer[..2])
+  for end in [-0.9, 0.9] {
+    expect color_in_close_up(tab, built, 5.75 + end, 4.06) == "#ff8c9c"
+    expect color_in_close_up(tab, built, 14.75 + end, 4.06) == "#6edcbe"
+  }
+}
+
+fn thirteen_bricks() -> BrowserTab {
+  tab = open_game()
+  use_foremans_plan(tab)
+  for _ in 0..10 { tab.click("Add a brick to bucket 1") }
+  tab.click("Let him walk")
+  tab
+}
+
+test "the close-up shows the bucket that caused the fall, from side to side" {
+  tab = thirteen_bricks()
+  tab.click("Skip to the end")
+  tab.type("Time", tab.attribute("Time", "max") else "")
+  expect clock(tab) == "8.1 s" and verdict(tab)[1] == "1.64 m"
+
+  built = changed(levels[0].foremans_plan(), :fill(0, 13))
+  for x in [5.97, 6.53] { expect color_in_close_up(tab, built, x, 6.08) == "#c3c9e6" }
 }

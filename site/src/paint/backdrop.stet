@@ -19,7 +19,9 @@ fn draw_sky(pen: Pen) {
   sky.add_color_stop(0.55, "#252a62")
   sky.add_color_stop(1, "#54458a")
   pen.fill_style = sky
-  pen.fill_rect(0, 0, site_width, 11)
+
+  // The replay's camera can look past the site's edges.
+  pen.fill_rect(-site_width, 0, 3.0 * site_width, 30)
 
   for star in 0..70 {
     place = xy(scatter(star) * site_width, 4.5 + scatter(star + 200) * 6.5)

@@ -2,7 +2,7 @@
 import browser
 import math { pi }
 import ./brush { Pen, box, chalk, disc, label, lamplight, line, polygon, stroke, tag_within }
-import ./parts { rope_color }
+import ./parts { girder_color, rope_color }
 import ../rules/film { Shot }
 import ../rules/framing { Framing }
 import ../rules/machine { Balance }
@@ -22,20 +22,23 @@ pub fn draw_gauges(pen: Pen, framing: Framing, rig: Rig, pose: [F64], frame: Fra
   }
 
   for body, panel in framing.gauges {
-    draw_gauge(pen, panel.place(rig, pose).center(), frame.balances[body], rig.bodies[body].turns)
+    // A gauge may have had to move away from its hanger, so its rim says whose it is.
+    bounds = panel.place(rig, pose)
+    box(pen, xy(bounds.left, bounds.bottom), bounds.size(), "#0c0e26", rounding: 0.14)
+    stroke(pen, girder_color(rig.girders[body].number), 0.03)
+    draw_gauge(pen, bounds.center(), frame.balances[body], rig.bodies[body].turns)
   }
 }
 
 // The two sides share one bar, so the girder is balanced when they meet at the middle mark.
 fn draw_gauge(pen: Pen, center: Vector, balance: Balance, turns: Bool) {
   (left, width) = (center + xy(-0.95, -0.26), 1.9)
-  box(pen, center - xy(1.1, 0.4), xy(2.2, 0.8), "rgb(12 14 38 / 0.85)", rounding: 0.14)
   box(pen, left, xy(width, 0.14), backward_color)
   box(pen, left, xy(width * balance.forward_share(), 0.14), forward_color)
   line(pen, [center - xy(0.0, 0.33), center - xy(0.0, 0.05)], chalk, 0.03)
 
-  label(pen, balance.forward.to_fixed(0), center + xy(-0.42, 0.14), 0.27, forward_color)
-  label(pen, balance.backward.to_fixed(0), center + xy(0.42, 0.14), 0.27, backward_color)
+  label(pen, balance.forward.to_fixed(0), center + xy(-0.42, 0.14), 0.27, forward_color, widest: 0.66)
+  label(pen, balance.backward.to_fixed(0), center + xy(0.42, 0.14), 0.27, backward_color, widest: 0.66)
   draw_arrowhead(pen, center + xy(-0.86, 0.14), if turns { -1.0 } else { 1.0 }, forward_color)
   draw_arrowhead(pen, center + xy(0.86, 0.14), -1.0, backward_color)
 }
@@ -63,14 +66,18 @@ pub fn draw_stride(pen: Pen, shot: Shot) {
   stroke(pen, lamplight, 0.025)
 }
 
-pub fn draw_gap(pen: Pen, framing: Framing, misstep: Misstep) {
+pub fn draw_gap_line(pen: Pen, misstep: Misstep) {
+  (from, to) = gap_ends(misstep)
+  line(pen, [from, to], backward_color, 0.06)
+}
+
+pub fn draw_gap_labels(pen: Pen, framing: Framing, misstep: Misstep) {
   if framing.stride is some(panel) {
     tag_within(pen, "stride {stride_length()}", panel.bounds, lamplight)
   }
 
   gap = gap_in_centimeters(misstep) else return
   (from, to) = gap_ends(misstep)
-  line(pen, [from, to], backward_color, 0.06)
   for end in [from, to] { disc(pen, end, 0.075, chalk) }
   if framing.gap is some(panel) {
     tag_within(pen, "gap {in_meters(gap)}", panel.bounds, backward_color)

@@ -3,8 +3,8 @@ import browser
 import ./backdrop { draw_backdrop }
 import ./brush { Pen }
 import ./drafting { draw_brick_buttons, draw_carried, draw_first_move, draw_ghosts, draw_openings }
-import ./measures { draw_gap, draw_gauges, draw_stride }
-import ./rigging { draw_rigging }
+import ./measures { draw_gap_labels, draw_gap_line, draw_gauges, draw_stride }
+import ./rigging { draw_buckets, draw_rigging }
 import ./scenery { draw_hanger_names, draw_net, draw_site }
 import ./sleeper { draw_bed, draw_blanket, draw_sleeper }
 import ./yard { draw_yard }
@@ -64,11 +64,14 @@ pub fn paint_replay(pen: Pen, pixels_wide: F64, built: Plan, night: Night, frami
   shot = shot_at(night, time)
   start_picture(pen, pixels_wide, camera: framing.camera(built, night, time))
   draw_shot(pen, built, night, shot)
-  draw_gauges(pen, framing, night.rig, shot.pose, frame_at(night, time))
   draw_stride(pen, shot)
-  if night.ending is :in_net(misstep) and time >= F64(night.last_tick()) {
-    draw_gap(pen, framing, misstep)
-  }
+  is_last = time >= F64(night.last_tick())
+  if is_last and night.ending is :in_net(misstep) { draw_gap_line(pen, misstep) }
+
+  // Whatever has a figure on it goes over him and the marks.
+  draw_buckets(pen, built, night.rig, shot.pose)
+  draw_gauges(pen, framing, night.rig, shot.pose, frame_at(night, time))
+  if is_last and night.ending is :in_net(misstep) { draw_gap_labels(pen, framing, misstep) }
 }
 
 fn draw_shot(pen: Pen, built: Plan, night: Night, shot: Shot) {

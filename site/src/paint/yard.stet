@@ -10,8 +10,8 @@ import ../rules/vector { Vector, xy }
 const caption_color = "#b0b4d8"
 
 pub fn draw_yard(pen: Pen, built: Plan) {
-  box(pen, xy(0.0, -2.0), xy(site_width, 2.0), "#1b1d3f")
-  box(pen, xy(0.0, -0.06), xy(site_width, 0.06), "#3a3f73")
+  box(pen, xy(-site_width, -20.0), xy(3.0 * site_width, 20.0), "#1b1d3f")
+  box(pen, xy(-site_width, -0.06), xy(3.0 * site_width, 0.06), "#3a3f73")
 
   supplies = built.site.supplies
   for number, length in supplies.girders {

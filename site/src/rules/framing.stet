@@ -1,21 +1,31 @@
 // Where the slow replay's gauges and labels go, and how much of the site its camera takes in.
 import ./building { site_width }
-import ./film { ease }
+import ./figure { Figure }
+import ./film { ease, shot_at }
+import ./layout { bucket_tops }
 import ./night { Night }
 import ./plan { Plan }
 import ./replay { gap_ends }
 import ./rig { Point, Rig }
-import ./vector { Rectangle, Vector, centered, xy }
+import ./vector { Rectangle, Vector, centered, enclosing, xy }
 
 // The whole site, from the crane down to the yard in front of it.
 pub const whole_picture = Rectangle { left: 0.0, right: site_width, bottom: -1.6, top: 10.9 }
 
+// This much is left clear around a gauge or a label, and inside the picture's edges.
+const margin = Vector { x: 0.06, y: 0.06 }
+
+// A gauge stays out of this, which is everything that's above its place under the hanger.
+const over_gauge = Rectangle { left: -50.0, right: 50.0, bottom: -0.68, top: 50.0 }
+
 // The room for a gauge or a label. If it has a body, it's measured from that body's hanger.
 pub data Panel { body: Size? = none, bounds: Rectangle }
 
-pub fn Panel.place(self, rig: Rig, pose: [F64]) -> Rectangle {
-  @bounds.moved(rig.place(pose, Point { body: @body else return @bounds, offset: 0.0 }))
+fn Panel.anchor(self, rig: Rig, pose: [F64]) -> Vector {
+  rig.place(pose, Point { body: @body else return Vector {}, offset: 0.0 })
 }
+
+pub fn Panel.place(self, rig: Rig, pose: [F64]) -> Rectangle { @bounds.moved(@anchor(rig, pose)) }
 
 // There's a gauge for each girder, and a tension for each rope. The rest are for a fall.
 pub data Framing {
@@ -29,26 +39,88 @@ pub fn Framing.panels(self) -> List<Panel> {
   @gauges + @tensions + [@stride, @gap].filter_map(it => it)
 }
 
+// Each panel gets one place for the whole replay, so that it never jumps about.
 pub fn frame_replay(built: Plan, night: Night) -> Framing {
   var framing = Framing {}
   for body in 0..night.rig.girders.size {
-    framing.gauges.push(Panel { body, bounds: centered(xy(0.0, -1.15), xy(2.2, 0.8)) })
+    gauge = Panel { body, bounds: centered(xy(0.0, -1.15), xy(2.2, 0.8)) }
+    framing.gauges.push(gauge.clear_of(framing.in_the_way(gauge, built, night, 0) + [over_gauge]))
   }
 
   for index, rope in night.rig.ropes {
     place = rope.ends[0].pulley.toward(rope.ends[1].pulley, 0.5) - xy(0.0, 0.6 + 0.45 * F64(index))
-    framing.tensions.push(Panel { bounds: centered(place, xy(1.3, 0.36)) })
+    tension = Panel { bounds: centered(place, xy(1.3, 0.36)) }
+    framing.tensions.push(tension.clear_of(framing.in_the_way(tension, built, night, 0)))
   }
 
   :in_net(misstep) = night.ending else return framing
   (from, to) = gap_ends(misstep)
   facing = F64(night.frames[night.last_tick()].walker.facing.sign)
-  framing.stride = Panel { bounds: centered(from + xy(-facing * 1.4, 0.85), xy(1.9, 0.33)) }
+  framing.stride = framing.last_label(built, night, from + xy(-facing * 1.4, 0.85), xy(1.9, 0.33))
   if misstep.nearest is not none {
-    framing.gap = Panel { bounds: centered(gap_label_place(from, to, facing), xy(2.3, 0.45)) }
+    framing.gap = framing.last_label(built, night, gap_label_place(from, to, facing), xy(2.3, 0.45))
   }
 
   framing
+}
+
+// A label that shows only in the last picture.
+fn Framing.last_label(self, built: Plan, night: Night, wanted: Vector, size: Vector) -> Panel {
+  label = Panel { bounds: centered(wanted, size) }
+  label.clear_of(@in_the_way(label, built, night, night.last_tick()))
+}
+
+// What a new panel mustn't cover, measured as its own bounds are. That's the misstep, and all the
+// room that each bucket and each other panel passes through from `first_tick` on.
+fn Framing.in_the_way(
+  self,
+  panel: Panel,
+  built: Plan,
+  night: Night,
+  first_tick: Int,
+) -> List<Rectangle> {
+  passed = night.frames[first_tick..].map(frame => {
+    anchor = panel.anchor(night.rig, frame.pose)
+    @figures(built, night.rig, frame.pose).map(it => it.moved(-anchor))
+  })
+
+  last_anchor = panel.anchor(night.rig, night.frames[night.last_tick()].pose)
+  List.filled_by(passed[0].size, thing => enclosing(passed.map(it => it[thing])))
+    + misstep_bounds(night).map(it => it.moved(-last_anchor))
+}
+
+// Moves a panel as little as it can, to where it covers none of these.
+fn Panel.clear_of(self, obstacles: [Rectangle]) -> Panel {
+  (wanted, size) = (@bounds.center(), @bounds.size())
+  barred = obstacles.map(it => it.grown(size / 2.0 + margin))
+  xs = [wanted.x] + barred.flat_map(it => [it.left, it.right])
+  ys = [wanted.y] + barred.flat_map(it => [it.bottom, it.top])
+  free = xs
+    .flat_map(x => ys.map(y => xy(x, y)))
+    .filter(
+      spot => not barred.any(it => it.left < spot.x < it.right and it.bottom < spot.y < it.top)
+    )
+
+  nearest =
+    free.min_by(spot => spot.distance(wanted)) else panic("the leftmost spot is always free")
+  Panel { ..self, bounds: centered(nearest, size) }
+}
+
+// Everything that has a figure on it.
+fn Framing.figures(self, built: Plan, rig: Rig, pose: [F64]) -> List<Rectangle> {
+  bucket_tops(built, rig, pose).map(top => centered(top - xy(0.0, 0.425), xy(0.76, 0.85)))
+    + @panels().map(panel => panel.place(rig, pose))
+}
+
+fn sleeper_bounds(figure: Figure) -> Rectangle {
+  centered(figure.foot + xy(0.12 * figure.facing, 0.85), xy(1.16, 1.9))
+}
+
+// Him as he falls, and the far end of the gap.
+fn misstep_bounds(night: Night) -> List<Rectangle> {
+  :in_net(misstep) = night.ending else return []
+  figure = shot_at(night, F64(night.last_tick())).figure
+  [sleeper_bounds(figure), centered(gap_ends(misstep).1, xy(0.15, 0.15))]
 }
 
 // The figure goes past his reach and ahead of the line, where it hides neither end.
@@ -58,16 +130,35 @@ fn gap_label_place(from: Vector, to: Vector, facing: F64) -> Vector {
   xy(to.x + facing * 1.5, max(middle.y, to.y + 0.5))
 }
 
-// What the camera takes in. It closes in on the misstep as it comes, but not so far as to lose
-// either side of the gap.
+// What the camera takes in. It closes in on the misstep as it comes, but only as far as it can
+// without losing anything. It looks past the site's edges only for something that's gone there.
 pub fn Framing.camera(self, built: Plan, night: Night, time: F64) -> Rectangle {
-  :in_net(misstep) = night.ending else return whole_picture
-  (from, to) = gap_ends(misstep)
-  closest = (6.0 / max(from.distance(to), 1.0)).clamp(1.0, 1.7)
-  nearness = ease(1.0 - (F64(night.last_tick()) - time) / 40.0)
-  size = whole_picture.size() / (1.0 + (closest - 1.0) * nearness)
-  centered(
-    centered(whole_picture.center(), whole_picture.size() - size).nearest_to(from.toward(to, 0.5)),
-    size,
-  )
+  var zoom = 1.0, focus = whole_picture.center()
+  if night.ending is :in_net(misstep) {
+    (last, (from, to)) = (F64(night.last_tick()), gap_ends(misstep))
+    closest = min(6.0 / max(from.distance(to), 1.0), zoom_to_fit(@needed(built, night, last)))
+    zoom += (closest.clamp(1.0, 1.7) - 1.0) * ease(1.0 - (last - time) / 40.0)
+    focus = from.toward(to, 0.5)
+  }
+
+  needed = @needed(built, night, time)
+  size = whole_picture.size() / min(zoom, zoom_to_fit(needed))
+  on_site = leeway(whole_picture, whole_picture.size() - size).nearest_to(focus)
+  centered(leeway(needed, size - needed.size()).nearest_to(on_site), size)
+}
+
+// What has to be in the picture at this time.
+fn Framing.needed(self, built: Plan, night: Night, time: F64) -> Rectangle {
+  shot = shot_at(night, time)
+  things = @figures(built, night.rig, shot.pose) + misstep_bounds(night)
+  enclosing(things + [sleeper_bounds(shot.figure)]).grown(margin * 2.0)
+}
+
+fn zoom_to_fit(bounds: Rectangle) -> F64 {
+  min(whole_picture.size().x / bounds.size().x, whole_picture.size().y / bounds.size().y)
+}
+
+// Where the camera's center can be, if it has this much to spare around the center of `bounds`.
+fn leeway(bounds: Rectangle, spare: Vector) -> Rectangle {
+  centered(bounds.center(), xy(max(spare.x, 0.0), max(spare.y, 0.0)))
 }

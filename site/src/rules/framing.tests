@@ -89,3 +89,20 @@ test "any replay keeps him, the gap and every figure in the picture, and covers 
   set_time_limit(120s)
   expect_readable_replay(drawn_plan(seed))
 }
+
+test "the camera still closes in where it can, and otherwise stays on the whole site" {
+  (bare, won) = (Plan(levels[2].site), levels[0].foremans_plan())
+  fall = play_night(bare)
+  close_up = frame_replay(bare, fall).camera(bare, fall, F64(fall.last_tick()))
+  expect close_up.size().x.is_near(20.0 / 1.7, 1e-9)
+
+  walk = play_night(won)
+  for tick in 0..=walk.last_tick() by 50 {
+    camera = frame_replay(won, walk).camera(won, walk, F64(tick))
+    expect camera.center().distance(xy(10.0, 4.65)) < 1e-9 and camera.size().x == 20.0
+  }
+}
+
+test "the foreman's replays can be read" {
+  expect_readable_replay(levels[each(0..levels.size)].foremans_plan())
+}

@@ -39,6 +39,21 @@ pub fn Rectangle.center(self) -> Vector { xy(@left + @right, @bottom + @top) / 2
 pub fn Rectangle.size(self) -> Vector { xy(@right - @left, @top - @bottom) }
 pub fn Rectangle.moved(self, shift: Vector) -> Rectangle { centered(@center() + shift, @size()) }
 
+pub fn Rectangle.grown(self, margin: Vector) -> Rectangle { centered(@center(), @size() + margin * 2.0) }
+
+// The smallest rectangle that holds all of these.
+pub fn enclosing(parts: [Rectangle]) -> Rectangle {
+  require not parts.is_empty()
+
+  var all = parts[0]
+  for it in parts {
+    (all.left, all.right) = (min(all.left, it.left), max(all.right, it.right))
+    (all.bottom, all.top) = (min(all.bottom, it.bottom), max(all.top, it.top))
+  }
+
+  all
+}
+
 pub fn Rectangle.nearest_to(self, point: Vector) -> Vector {
   xy(point.x.clamp(@left, @right), point.y.clamp(@bottom, @top))
 }
