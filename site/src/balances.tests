@@ -208,3 +208,14 @@ test "the close-up shows the bucket that caused the fall, from side to side" {
   built = changed(levels[0].foremans_plan(), :fill(0, 13))
   for x in [5.97, 6.53] { expect color_in_close_up(tab, built, x, 6.08) == "#c3c9e6" }
 }
+
+test "the replay's last picture shows him going by in front of the floor that he missed" {
+  tab = thirteen_bricks()
+  tab.click("Skip to the end")
+  tab.type("Time", tab.attribute("Time", "max") else "")
+
+  // His foot comes down to the floor's face 0.72 m on from the girder's end.
+  built = changed(levels[0].foremans_plan(), :fill(0, 13))
+  expect color_in_close_up(tab, built, 17.0, 4.55) != "#f4f1e4"
+  expect color_in_close_up(tab, built, 12.96, 4.55) == "#f4f1e4"
+}

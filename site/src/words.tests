@@ -31,6 +31,11 @@ test "a gap that he meets on his way back from a wall is still said to be ahead 
     == "At 1.9 s he walked off a floor. The nearest footing was a floor, 1.00 m ahead and 0.50 m down."
 }
 
+test "a fall past a floor says that the drop was too far, and that he went off the front" {
+  expect explain(changed(levels[0].foremans_plan(), :fill(0, 13)))
+    == "At 8.1 s he walked off girder A. The nearest footing was a floor, 0.02 m ahead and 1.64 m down. The drop was too far to step down, so he toppled off the front, past the floor."
+}
+
 test "a slip is told apart from a step off the end" {
   // The short girder has only just got steep when he reaches its end.
   short = changed(Plan(levels[8].site), :hang(0, Mount { hanger: 0, notch: 4 }))
