@@ -1,8 +1,11 @@
 import ./rules/building { deck, wall }
 import ./rules/change { build, changed }
+import ./rules/film { shot_at }
+import ./rules/geometry { tops }
 import ./rules/levels { levels }
 import ./rules/night { play_night }
 import ./rules/plan { Hook }
+import ./rules/samples { drawn_plan }
 
 fn explain(built: Plan) -> Text { explanation(built.site, play_night(built)) }
 
@@ -65,4 +68,54 @@ test "a star is for matching the foreman or beating him" {
   expect against_par(4, 5) == "★ You used 4 bricks, and the foreman needs 5. Don't tell him."
   expect against_par(1, 1) == "★ You used 1 brick, just as the foreman does."
   expect against_par(1, 0) == "You used 1 brick. For a star, match the foreman's 0."
+}
+
+// Follows his foot down the film, and returns how many floors and girders it went by.
+fn expect_no_fall_through(built: Plan) -> Int {
+  night = play_night(built)
+  :in_net(misstep) = night.ending else return 0
+  (words, decks) = (explanation(built.site, night), built.site.blocks_of(:deck).size)
+  figures = List.filled_by(100, tick => shot_at(night, F64(night.last_tick() + tick)).figure)
+  var passed = 0, is_near_any = false
+  for surface, top in tops(built, night.frames[night.last_tick()].pose) {
+    if surface == misstep.from.surface { continue }
+    along = top.to - top.from
+    for tick in 1..figures.size {
+      (before, after) = (figures[tick - 1].foot, figures[tick].foot)
+      if before.y < 1.1
+          or along.cross(before - top.from) < -0.01
+          or along.cross(after - top.from) > 0.01 {
+        continue
+      }
+
+      is_near_any = is_near_any or top.from.x - 0.03 < after.x < top.to.x + 0.03
+      if along.cross(before - top.from) < 0.01 or along.cross(after - top.from) > -0.01 { continue }
+      if not (top.from.x + 0.03 < after.x < top.to.x - 0.03) { continue }
+
+      passed += 1
+      name = if surface < decks {
+        "the floor"
+      } else {
+        "girder {girder_letter(night.rig.girders[surface - decks].number)}"
+      }
+
+      expect (words.cut_text("toppled off the front, past ").1 else "").contains(name)
+      if along.y.abs() < 0.59 * along.x {
+        expect words.contains("too far to step down") and figures[tick].out_front > 0.95
+      }
+    }
+  }
+
+  expect is_near_any or not words.contains("toppled")
+  passed
+}
+
+test "on any plan, he's out in front of whatever he falls past, and the verdict says so" (
+  seed: u32,
+) {
+  _ = expect_no_fall_through(drawn_plan(seed))
+}
+
+test "the drawn plans do have him fall past things" {
+  expect List.filled_by(40, seed => expect_no_fall_through(drawn_plan(u32(seed)))).sum() >= 5
 }

@@ -14,6 +14,9 @@ pub data Figure {
   // This is how far he has tipped over backward, in radians.
   lean: F64 = 0.0,
   seconds: F64 = 0.0,
+
+  // This goes from 0, among the girders, to 1 when he's out in front of the site, over the net.
+  out_front: F64 = 0.0,
 }
 
 pub fn waiting_figure(site: Site) -> Figure { Figure { foot: site.place_of(site.door) } }
