@@ -1,5 +1,5 @@
 import test_tabs { BrowserTab, becomes_true, css, wait }
-import ./helpers { color, open_game, use_foremans_plan }
+import ./helpers { advice, color, open_game, use_foremans_plan }
 import ./rules/change { build, changed }
 import ./rules/framing { frame_replay }
 import ./rules/levels { levels }
@@ -218,4 +218,14 @@ test "the replay's last picture shows him going by in front of the floor that he
   built = changed(levels[0].foremans_plan(), :fill(0, 13))
   expect color_in_close_up(tab, built, 17.0, 4.55) != "#f4f1e4"
   expect color_in_close_up(tab, built, 12.96, 4.55) == "#f4f1e4"
+}
+
+test "as he falls, he's seen to go by in front of the floor, and he lands in the net" {
+  set_time_limit(120s)
+  tab = thirteen_bricks()
+  wait(8s)
+  expect color(tab, 12.96, 4.55) == "#8c90b8" and color(tab, 13.8, 3.7) != "#f4f1e4"
+  wait(3s)
+  expect advice(tab) == "Into the net"
+  expect color(tab, 12.96, 4.55) == "#f4f1e4" and color(tab, 13.8, 3.7) == "#f4f1e4"
 }

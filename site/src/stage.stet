@@ -17,12 +17,7 @@ live draft = Draft {
   carried_at: if workshop.held is none { none } else { workshop.carried_at },
 }
 
-// This is none but in a replay.
-live framing = if projector.is_replay and projector.night is some(night) {
-  some(frame_replay(workshop.plan, night))
-} else {
-  none
-}
+live framing = projector.night.map(night => frame_replay(workshop.plan, night))
 
 fn follow_size(element: HTMLCanvasElement) {
   @canvas = element
@@ -42,11 +37,13 @@ task repaint {
     element.height = pixels_high(@pixels_wide).to_int_clamped(1, 8000)
   }
 
-  match projector.night {
-    some(night) if @framing is some(framing) =>
-      paint_replay(pen, @pixels_wide, workshop.plan, night, framing, projector.time)
-    some(night) => paint_night(pen, @pixels_wide, workshop.plan, night, projector.time)
-    none => paint_draft(pen, @pixels_wide, @draft)
+  (some(night), some(layout)) =
+    (projector.night, @framing) else return paint_draft(pen, @pixels_wide, @draft)
+
+  if projector.is_replay {
+    paint_replay(pen, @pixels_wide, workshop.plan, night, layout, projector.time)
+  } else {
+    paint_night(pen, @pixels_wide, workshop.plan, night, layout, projector.time)
   }
 }
 

@@ -5,6 +5,7 @@ import ./rules/hand { Held }
 import ./rules/machine { Balance }
 import ./rules/night { Ending, Night }
 import ./rules/plan { Hole, Mount, Plan }
+import ./rules/replay { near_misses }
 import ./rules/walker { Misstep, stride }
 
 pub fn girder_letter(number: Size) -> Text { "{Char(u8('A' + number))}" }
@@ -81,7 +82,7 @@ pub fn explanation(site: Site, night: Night) -> Text {
     :in_net(misstep) => {
       verb = if misstep.has_slipped { "slipped on the steep slope of" } else { "walked off" }
       left = surface_name(site, night, misstep.from.surface)
-      "At {time} he {verb} {left}. {nearest_footing(site, night, misstep)}"
+      "At {time} he {verb} {left}. {nearest_footing(site, night, misstep)}{toppling(site, night)}"
     }
   }
 }
@@ -100,11 +101,25 @@ fn nearest_footing(site: Site, night: Night, misstep: Misstep) -> Text {
   "The nearest footing was {surface_name(site, night, nearest.surface)}, {in_meters(ahead)} ahead{level}."
 }
 
+// Says how he came to miss whatever was under him, if anything was.
+fn toppling(site: Site, night: Night) -> Text {
+  misses = near_misses(site, night)
+  if misses.is_empty() { return "" }
+  passed = Set.of(misses.map(it => surface_name(site, night, it.surface, floor: "the floor")))
+  why = if misses.any(it => it.is_walkable) {
+    "The drop was too far to step down, so he"
+  } else {
+    "He"
+  }
+
+  " {why} toppled off the front, past {passed.keys().join(" and ")}."
+}
+
 // The decks are the first surfaces, and the girders follow them.
-fn surface_name(site: Site, night: Night, surface: Size) -> Text {
+fn surface_name(site: Site, night: Night, surface: Size, floor: Str = "a floor") -> Text {
   decks = site.blocks_of(:deck).size
   if surface < decks {
-    "a floor"
+    floor
   } else {
     "girder {girder_letter(night.rig.girders[surface - decks].number)}"
   }

@@ -1,7 +1,9 @@
 // The marks that help while a plan is being made.
 import browser
 import ./brush { Pen, chalk, dashed_line, disc, ink, lamplight, line, ring, stroke }
-import ./parts { bucket_color, draw_brick, draw_bucket, draw_coil, draw_girder, girder_color, rope_color }
+import ./parts {
+  bucket_color, draw_brick, draw_bucket, draw_coil, draw_girder, girder_color, rope_color,
+}
 import ../rules/building { jib_height }
 import ../rules/hand { Held }
 import ../rules/layout {

@@ -37,8 +37,22 @@ fn draw_gauge(pen: Pen, center: Vector, balance: Balance, turns: Bool) {
   box(pen, left, xy(width * balance.forward_share(), 0.14), forward_color)
   line(pen, [center - xy(0.0, 0.33), center - xy(0.0, 0.05)], chalk, 0.03)
 
-  label(pen, balance.forward.to_fixed(0), center + xy(-0.42, 0.14), 0.27, forward_color, widest: 0.66)
-  label(pen, balance.backward.to_fixed(0), center + xy(0.42, 0.14), 0.27, backward_color, widest: 0.66)
+  label(
+    pen,
+    balance.forward.to_fixed(0),
+    center + xy(-0.42, 0.14),
+    0.27,
+    forward_color,
+    widest: 0.66,
+  )
+  label(
+    pen,
+    balance.backward.to_fixed(0),
+    center + xy(0.42, 0.14),
+    0.27,
+    backward_color,
+    widest: 0.66,
+  )
   draw_arrowhead(pen, center + xy(-0.86, 0.14), if turns { -1.0 } else { 1.0 }, forward_color)
   draw_arrowhead(pen, center + xy(0.86, 0.14), -1.0, backward_color)
 }

@@ -25,7 +25,10 @@ pub fn draw_rigging(pen: Pen, built: Plan, rig: Rig, pose: [F64]) {
 // Every line goes behind every bucket, and a lower bucket's bricks go behind a higher one's number.
 pub fn draw_buckets(pen: Pen, built: Plan, rig: Rig, pose: [F64]) {
   tops = bucket_tops(built, rig, pose)
-  for index, top in tops { line(pen, [rig.place(pose, rig.buckets[index]), top], bucket_color, 0.03) }
+  for index, top in tops {
+    line(pen, [rig.place(pose, rig.buckets[index]), top], bucket_color, 0.03)
+  }
+
   for index in List.filled_by(tops.size, i => i).sorted_by(i => tops[i].y) {
     draw_bucket(pen, tops[index], built.buckets[index].bricks)
   }

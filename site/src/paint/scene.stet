@@ -7,6 +7,7 @@ import ./measures { draw_gap_labels, draw_gap_line, draw_gauges, draw_stride }
 import ./rigging { draw_buckets, draw_rigging }
 import ./scenery { draw_hanger_names, draw_net, draw_site }
 import ./sleeper { draw_bed, draw_blanket, draw_sleeper }
+import ./toppling { draw_drop_note, draw_fall_arrow }
 import ./yard { draw_yard }
 import ../rules/building { site_width }
 import ../rules/figure { waiting_figure }
@@ -55,31 +56,59 @@ pub fn paint_draft(pen: Pen, pixels_wide: F64, draft: Draft) {
   if draft.carried_at is some(pointer) { draw_carried(pen, draft.plan, held, pointer) }
 }
 
-pub fn paint_night(pen: Pen, pixels_wide: F64, built: Plan, night: Night, time: F64) {
+pub fn paint_night(
+  pen: Pen,
+  pixels_wide: F64,
+  built: Plan,
+  night: Night,
+  framing: Framing,
+  time: F64,
+) {
+  shot = shot_at(night, time)
   start_picture(pen, pixels_wide)
-  draw_shot(pen, built, night, shot_at(night, time))
+  draw_setting(pen, built, night, shot)
+  fallen = (time - F64(night.last_tick())).floor().to_int_clamped()
+  if fallen > 0 and framing.drop is some(note) {
+    draw_fall_arrow(pen, framing.arrow[..min(fallen, framing.arrow.size)])
+    draw_drop_note(pen, note.bounds)
+  }
+
+  draw_him(pen, built, shot)
 }
 
-pub fn paint_replay(pen: Pen, pixels_wide: F64, built: Plan, night: Night, framing: Framing, time: F64) {
+pub fn paint_replay(
+  pen: Pen,
+  pixels_wide: F64,
+  built: Plan,
+  night: Night,
+  framing: Framing,
+  time: F64,
+) {
   shot = shot_at(night, time)
-  start_picture(pen, pixels_wide, camera: framing.camera(built, night, time))
-  draw_shot(pen, built, night, shot)
-  draw_stride(pen, shot)
   is_last = time >= F64(night.last_tick())
+  start_picture(pen, pixels_wide, camera: framing.camera(built, night, time))
+  draw_setting(pen, built, night, shot)
+  if is_last { draw_fall_arrow(pen, framing.arrow) }
+  draw_him(pen, built, shot)
+  draw_stride(pen, shot)
   if is_last and night.ending is :in_net(misstep) { draw_gap_line(pen, misstep) }
 
   // Whatever has a figure on it goes over him and the marks.
   draw_buckets(pen, built, night.rig, shot.pose)
   draw_gauges(pen, framing, night.rig, shot.pose, frame_at(night, time))
   if is_last and night.ending is :in_net(misstep) { draw_gap_labels(pen, framing, misstep) }
+  if is_last and framing.drop is some(note) { draw_drop_note(pen, note.bounds) }
 }
 
-fn draw_shot(pen: Pen, built: Plan, night: Night, shot: Shot) {
+fn draw_setting(pen: Pen, built: Plan, night: Night, shot: Shot) {
   draw_backdrop(pen)
   draw_site(pen, built.site)
   draw_bed(pen, built.site)
   draw_yard(pen, built)
   draw_rigging(pen, built, night.rig, shot.pose)
+}
+
+fn draw_him(pen: Pen, built: Plan, shot: Shot) {
   draw_sleeper(pen, shot.figure)
   if shot.is_tucked_in { draw_blanket(pen, built.site) }
   draw_net(pen, shot.net_dip)

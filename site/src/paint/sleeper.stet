@@ -11,12 +11,19 @@ const cap_red = "#e5536b"
 const hip = Vector { x: 0.0, y: 0.72 }
 const shoulder = Vector { x: 0.02, y: 1.18 }
 
+// Out in front of the site he's nearer, so he looks larger and shades what's behind him.
+fn nearness(figure: Figure) -> F64 { 1.0 + 0.5 * figure.out_front }
+
 // He's drawn facing right with his feet at the origin, and then moved into place.
 pub fn draw_sleeper(pen: Pen, figure: Figure) {
   pen.save()
   pen.translate(figure.foot.x, figure.foot.y)
-  pen.scale(figure.facing, 1.0)
+  pen.scale(figure.facing * nearness(figure), nearness(figure))
   pen.rotate(figure.lean)
+  if figure.out_front > 0.0 {
+    glow(pen, xy(0.0, 0.75), 1.25, "4 5 20", 0.9 * figure.out_front)
+  }
+
   draw_leg(pen, figure, figure.gait + pi, "#9fb4dc")
   pen.save()
   pen.translate(0.0, -0.035 * figure.swing * figure.gait.sin().powi(2))
@@ -73,7 +80,8 @@ fn draw_head(pen: Pen, figure: Figure) {
 const z_shape = [xy(-1.0, 1.0), xy(1.0, 1.0), xy(-1.0, -1.0), xy(1.0, -1.0)]
 
 fn draw_snores(pen: Pen, figure: Figure) {
-  head = figure.foot + xy(-figure.facing * figure.lean.sin(), figure.lean.cos()) * 1.5
+  head =
+    figure.foot + xy(-figure.facing * figure.lean.sin(), figure.lean.cos()) * 1.5 * nearness(figure)
   for snore in 0..3 {
     age = (figure.seconds * 0.3 + (F64(snore) + 0.4) / 3.0).floor_mod(1.0)
     place = head + xy(0.25 + age * 0.5, 0.3 + age * 0.7)

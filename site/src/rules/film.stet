@@ -42,7 +42,7 @@ pub fn shot_at(night: Night, time: F64) -> Shot {
       Shot {
         pose,
         figure,
-        net_dip: xy(figure.foot.x - figure.facing * 0.7, max(resting_height - figure.foot.y, 0.0)),
+        net_dip: xy(figure.foot.x - figure.facing * 1.1, max(resting_height - figure.foot.y, 0.0)),
       }
     }
     :alarm_clock => Shot { pose, figure: Figure { ..walking, swing: 0.0 } }
@@ -118,7 +118,18 @@ pub fn fall_ticks(night: Night) -> Int {
   (fall_seconds(height) * F64(ticks_per_second)).ceil().to_int_clamped()
 }
 
-// He keeps his pace on the way down, lands on his back and sleeps on.
+// Where his foot is in each tick from the misstep to the net.
+pub fn fall_path(night: Night) -> List<Vector> {
+  List.filled_by(
+    fall_ticks(night) + 1,
+    tick => shot_at(night, F64(night.last_tick() + tick)).figure.foot,
+  )
+}
+
+// He's out in front of the site in this time, which is before he has fallen as far as his stride.
+const topple_seconds = 0.33
+
+// He topples off the front, keeps his pace on the way down, lands on his back and sleeps on.
 fn falling(walking: Figure, elapsed: F64) -> Figure {
   fall_time = fall_seconds(walking.foot.y)
   airborne = min(elapsed, fall_time)
@@ -128,5 +139,6 @@ fn falling(walking: Figure, elapsed: F64) -> Figure {
   height = walking.foot.y - gravity * airborne * airborne / 2.0 - sag
   foot = xy((walking.foot.x + ahead).clamp(0.0, site_width), height)
   done = ease(airborne / fall_time)
-  Figure { ..walking, foot, lean: done * pi / 2.0, swing: 1.0 - done }
+  out_front = ease(elapsed / topple_seconds)
+  Figure { ..walking, foot, lean: done * pi / 2.0, swing: 1.0 - done, out_front }
 }

@@ -1,11 +1,11 @@
 // Where the slow replay's gauges and labels go, and how much of the site its camera takes in.
 import ./building { site_width }
 import ./figure { Figure }
-import ./film { ease, shot_at }
+import ./film { ease, fall_path, shot_at }
 import ./layout { bucket_tops }
 import ./night { Night }
 import ./plan { Plan }
-import ./replay { gap_ends }
+import ./replay { gap_ends, near_misses }
 import ./rig { Point, Rig }
 import ./vector { Rectangle, Vector, centered, enclosing, xy }
 
@@ -15,8 +15,7 @@ pub const whole_picture = Rectangle { left: 0.0, right: site_width, bottom: -1.6
 // This much is left clear around a gauge or a label, and inside the picture's edges.
 const margin = Vector { x: 0.06, y: 0.06 }
 
-// A gauge stays out of this, which is everything that's above its place under the hanger.
-const over_gauge = Rectangle { left: -50.0, right: 50.0, bottom: -0.68, top: 50.0 }
+fn all_above(bottom: F64) -> Rectangle { Rectangle { left: -50.0, right: 50.0, bottom, top: 50.0 } }
 
 // The room for a gauge or a label. If it has a body, it's measured from that body's hanger.
 pub data Panel { body: Size? = none, bounds: Rectangle }
@@ -33,18 +32,25 @@ pub data Framing {
   tensions: List<Panel> = [],
   stride: Panel? = none,
   gap: Panel? = none,
+
+  // If he fell past something that he could have stood on, an arrow goes by it, and has a note.
+  arrow: List<Vector> = [],
+  drop: Panel? = none,
 }
 
 pub fn Framing.panels(self) -> List<Panel> {
-  @gauges + @tensions + [@stride, @gap].filter_map(it => it)
+  @gauges + @tensions + [@stride, @gap, @drop].filter_map(it => it)
 }
 
-// Each panel gets one place for the whole replay, so that it never jumps about.
+// Each panel gets one place for the whole replay, so that it never jumps about. A gauge stays
+// lower than its hanger, where it leaves the girder in view.
 pub fn frame_replay(built: Plan, night: Night) -> Framing {
   var framing = Framing {}
   for body in 0..night.rig.girders.size {
     gauge = Panel { body, bounds: centered(xy(0.0, -1.15), xy(2.2, 0.8)) }
-    framing.gauges.push(gauge.clear_of(framing.in_the_way(gauge, built, night, 0) + [over_gauge]))
+    framing.gauges.push(
+      gauge.clear_of(framing.in_the_way(gauge, built, night, 0) + [all_above(-0.68)])
+    )
   }
 
   for index, rope in night.rig.ropes {
@@ -61,13 +67,35 @@ pub fn frame_replay(built: Plan, night: Night) -> Framing {
     framing.gap = framing.last_label(built, night, gap_label_place(from, to, facing), xy(2.3, 0.45))
   }
 
+  missed = near_misses(built.site, night).first_where(it => it.is_walkable) else return framing
+  path = fall_path(night)
+  framing.arrow = path[..min(missed.tick + 14, path.size)]
+
+  // The note goes under what he missed, and beside the arrow.
+  passing = path[missed.tick]
+  tip = centered(passing + xy(facing * 0.15, -1.0), xy(1.0, 2.0))
+  framing.drop = framing.last_label(
+    built,
+    night,
+    passing + xy(facing * 2.7, -1.0),
+    xy(3.8, 0.76),
+    also: [all_above(passing.y - 0.35), tip],
+  )
   framing
 }
 
-// A label that shows only in the last picture.
-fn Framing.last_label(self, built: Plan, night: Night, wanted: Vector, size: Vector) -> Panel {
+// A label that shows only once he has fallen.
+fn Framing.last_label(
+  self,
+  built: Plan,
+  night: Night,
+  wanted: Vector,
+  size: Vector,
+  also: [Rectangle] = [],
+) -> Panel {
   label = Panel { bounds: centered(wanted, size) }
-  label.clear_of(@in_the_way(label, built, night, night.last_tick()))
+  off_site = [-site_width, site_width].map(x => whole_picture.moved(xy(x, 0.0)))
+  label.clear_of(@in_the_way(label, built, night, night.last_tick()) + off_site + also)
 }
 
 // What a new panel mustn't cover, measured as its own bounds are. That's the misstep, and all the

@@ -268,7 +268,7 @@ fn surface_along(top: Segment) -> Surface {
   Surface { left: spot_of(top.from), right: spot_of(top.to) }
 }
 
-fn spot_of(place: Vector) -> Spot { Spot { x: millimeters(place.x), y: millimeters(place.y) } }
+pub fn spot_of(place: Vector) -> Spot { Spot { x: millimeters(place.x), y: millimeters(place.y) } }
 
 fn millimeters(length: F64) -> Int {
   (length * 1000.0).round().to_int() else panic("not a length")

@@ -1,6 +1,8 @@
 // What the slow replay shows: where it starts, the gap, and each girder's history.
+import ./building { Site }
+import ./film { fall_path }
 import ./machine { Balance }
-import ./night { Night, place_of }
+import ./night { Night, place_of, spot_of, surfaces_of }
 import ./vector { Vector }
 import ./walker { Misstep }
 
@@ -25,6 +27,28 @@ fn differs(balances: [Balance], others: [Balance]) -> Bool {
 // If there was nothing ahead of him, both ends are at his foot.
 pub fn gap_ends(misstep: Misstep) -> (Vector, Vector) {
   (place_of(misstep.from.spot), place_of(misstep.nearest?.spot else misstep.from.spot))
+}
+
+// A floor or a girder that he fell past, and the tick of the fall in which his foot went by it.
+pub data NearMiss { surface: Size, is_walkable: Bool, tick: Size }
+
+// These are from the top down, among the girders as the last frame has them.
+pub fn near_misses(site: Site, night: Night) -> List<NearMiss> {
+  :in_net(misstep) = night.ending else return []
+  surfaces = surfaces_of(site, night.rig, night.frames[night.last_tick()].pose)
+  path = fall_path(night).map(foot => spot_of(foot))
+  var misses = List<NearMiss>()
+  for tick in 1..path.size {
+    (before, after) = (path[tick - 1], path[tick])
+    for surface, top in surfaces {
+      is_over = surface != misstep.from.surface and top.left.x <= after.x <= top.right.x
+      if is_over and before.y > top.height_at(before.x) and after.y <= top.height_at(after.x) {
+        misses.push(NearMiss { surface, is_walkable: top.is_walkable(), tick })
+      }
+    }
+  }
+
+  misses
 }
 
 // A body's balance at evenly spaced moments from the first tick to the last. Each is the median of

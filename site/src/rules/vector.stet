@@ -39,7 +39,9 @@ pub fn Rectangle.center(self) -> Vector { xy(@left + @right, @bottom + @top) / 2
 pub fn Rectangle.size(self) -> Vector { xy(@right - @left, @top - @bottom) }
 pub fn Rectangle.moved(self, shift: Vector) -> Rectangle { centered(@center() + shift, @size()) }
 
-pub fn Rectangle.grown(self, margin: Vector) -> Rectangle { centered(@center(), @size() + margin * 2.0) }
+pub fn Rectangle.grown(self, margin: Vector) -> Rectangle {
+  centered(@center(), @size() + margin * 2.0)
+}
 
 // The smallest rectangle that holds all of these.
 pub fn enclosing(parts: [Rectangle]) -> Rectangle {
