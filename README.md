@@ -46,9 +46,9 @@ Each tick is judged by the girders as its own frame has them. Working out their 
 
 The push of a floor, a prop or a stop isn't shown, and only its direction and the limit on energy are checked. Thirty-nine plans are held to the moment and the gap that they've always ended with. The gate draws only a few hundred plans, so after a change to machine.stet or limits.stet, run `stet test site/src/rules --for 10m`.
 
-**A borrowed plan never earns a star, and a star is never taken away.** After "Use the foreman's plan", the plan is borrowed until no girder is hung, whether by Clear or by hand. It stays so through changes, reloads and other tabs, and Undo and Redo bring a plan back as borrowed or not, just as it was. The same plan built by hand is your own, and so is any that was saved before there was such a rule.
+**A borrowed plan never earns a star, and a star is never taken away.** After "Use the foreman's plan", the plan is borrowed until no girder is hung, whether by Clear or by hand. It stays so through changes, reloads and other tabs, and Undo and Redo bring a plan back as borrowed or not, just as it was. The same plan built by hand is your own, and so is any that was saved before there was such a rule. It's proved that a change keeps a plan borrowed just if a girder is still hung, that a win earns a star just if its plan isn't borrowed and has few enough bricks, and that neither a win nor saving a plan takes a star away. That the page's buttons, Undo, reloads and other tabs hand those rules the right plan is only tested.
 
-Everything on the screen is only tested, by page tests that drag the parts and read back figures and pixels, and by tests that hold the film to the recording. A test wins every night with the foreman's plan. Nobody has listened to the sound, and only its timing is tested.
+Everything on the screen is only tested, by page tests that drag the parts and read back figures and pixels, and by tests that hold the film to the recording. On drawn plans, tests also check that buckets and their buttons keep apart, that a replay keeps every figure in the picture and uncovered, and that the verdict names whatever he falls past. A test wins every night with the foreman's plan. Nobody has listened to the sound, and only its timing is tested.
 
 ## What was decided here
 
@@ -66,7 +66,7 @@ Everything on the screen is only tested, by page tests that drag the parts and r
 
 ## The code
 
-- site/src/rules has no vars or views. walker.stet, plan.stet and machine.stet keep the rules above, night.stet records a night, and levels.stet has the puzzles.
+- site/src/rules has no vars or views. walker.stet, plan.stet and machine.stet keep the rules above, night.stet records a night, design.stet says whose a plan is, framing.stet lays out a replay, and levels.stet has the puzzles.
 - conduct.stet there states his rules for the proofs, and audit.tests and geometry.tests are the tests' own physics. They repeat the code's numbers on purpose, so don't merge them with it.
 - site/src/paint draws on the canvas.
 - workshop.stet, projector.stet and progress.stet in site/src hold the state, and the files beside them have the views, the words and the sound.
