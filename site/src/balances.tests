@@ -169,6 +169,9 @@ test "a gap that crosses a gauge doesn't cover its figures" {
 
   // The gap's line runs through these points. The second is between the figures of A's gauge.
   expect color(tab, 5.0, 6.585) == "#ff8c9c" and color(tab, 6.35, 6.02) == "#0c0e26"
+
+  // The gap's label has moved up, to just over the gauge.
+  expect color(tab, 7.25, 6.63) == "#ff8c9c"
 }
 
 // The color of a point of the site, in the last picture of this plan's replay.
