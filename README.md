@@ -14,6 +14,17 @@ It's written in Stet, whose pages are experimental. It has been tried only in Ch
 - Tie a **rope** to a hole. It runs over the crane's pulleys to a hole in another girder, or to a counterweight if you put its other end in the open.
 - Drop a part in the yard to take it down. Two clicks do the same as a drag, Escape empties your hand, and Ctrl+Z undoes. The list beside the site does all of this from the keyboard.
 - Press **Let him walk**. A win earns a tick, or a star if the plan is your own and uses no more bricks than the foreman's. He also has a hint, and a plan that you can borrow. Plans, ticks and stars are kept in the browser.
+- Once he turns at the same wall a second time, the page says that he's pacing, and shows the rest four times as fast.
+- The site can be enlarged and moved around at any time, and that changes nothing in the plan.
+
+## Making and sharing a site
+
+- **Make a site** starts from two bare floors, or from a copy of any site and its delivery, with an empty plan. Add, move, resize and remove pieces on a 5 cm grid, and then plan and let him walk as on any night. Your own sites earn no ticks or stars. They're kept in the browser, the same in every tab, until you delete them.
+- A site has a title of 1 to 40 characters, and at most 6 floors, 4 walls, 4 props, and 4 pivots and hoists together. Pieces stay within its width, at heights from 2 to 8 m, though a wall's top may reach 9. Floors and props are at least 0.5 m wide, and walls at least 2 m tall. Floors don't overlap, and a hoist starts within its travel.
+- The door and the bed each stand on a floor, at least 1 m from its ends, and move with it. On one floor, they're at least 2 m apart. The delivery has at most 4 girders of 2 to 8 whole meters, 4 buckets, 3 ropes and 20 bricks.
+- A change that breaks a limit, or withdraws parts that the plan is using, is refused with its reason. Otherwise the plan stays, and a girder moves with its pivot or hoist. One that loses its support or no longer fits is taken down, with its buckets and ropes. If two collide, the one that changed goes. One Undo restores the site, the plan and whether it can be shared.
+- **Share** shows and copies a link, once you've won on the site as it stands. Your win with the fewest bricks, the earliest on a tie, is the foreman's plan. Changing anything but the title calls for a new win. The link holds the whole night, so it needs no server and never changes.
+- Opening a link adds a received night to the list, with an empty plan and no hint. It can be copied but not edited, and borrowing, ticks and stars work as on the nine. The same link always returns to the same night, and a different site or foreman's plan makes another. A link that can't be read, breaks a limit, or has a plan that can't be built or doesn't win is refused, and nothing is saved.
 
 ## The rules
 
