@@ -92,10 +92,13 @@ fn is_pressed(built: Plan, before: [F64], after: [F64], body: Size, direction: F
 }
 
 // `surplus` is how many joules the machine has now, over the fewest that it has ever had. What he
-// brings or takes by walking on it isn't counted.
-pub type Audit { built: Plan, machine: Machine, surplus: F64 = 0.0 }
+// brings or takes by walking on it isn't counted. `pinch` is how far the figures may be from the
+// movement in a tick when a body is caught between two things, where the game runs out of trials.
+pub type Audit { built: Plan, machine: Machine, pinch: F64, surplus: F64 = 0.0 }
 
-pub fn Audit.new(take built: Plan, take machine: Machine) -> Audit { Audit { built, machine } }
+pub fn Audit.new(take built: Plan, take machine: Machine, pinch: F64 = 0.0) -> Audit {
+  Audit { built, machine, pinch }
+}
 
 // Checks that the machine got from the last one to this, in a tick, by gravity, ropes and contact.
 pub fn Audit.expect_lawful(edit self, next: Machine, riders: [Rider]) {
@@ -158,6 +161,8 @@ fn Audit.expect_true_figures(self, next: Machine, riders: [Rider]) {
     if met[next.tensions.size + index] { touching.push(it) }
   }
 
+  give = if is_pinched(@built, before, next.tensions, touching) { @pinch } else { 0.0 }
+
   // `driven` is where the figures alone would take each body.
   var driven: List<F64> = copy next.pose
   var is_stopping = false
@@ -183,7 +188,7 @@ fn Audit.expect_true_figures(self, next: Machine, riders: [Rider]) {
 
     // An end moves along a curve, so a hair of stretch may be taken up afterward, and no more.
     taken_up = next.pose[body] - driven[body]
-    expect taken_up.abs() < 1e-6
+    expect taken_up.abs() < 1e-6 + give
       or is_leaning
       or is_taking_up(@built, before, next.pose, body, taken_up)
     expect (next.speeds[body] - speed).abs() * tick < taken_up.abs() + 1e-6
@@ -194,7 +199,7 @@ fn Audit.expect_true_figures(self, next: Machine, riders: [Rider]) {
   (first, headed) = (room(@built, before), headed_room(@built, before, driven))
 
   // The game works the forces out by trial, and under a very hard pull it stops a little short.
-  hair = 1e-6 + 1e-7 * next.tensions.sum()
+  hair = 1e-6 + 1e-7 * next.tensions.sum() + give
   for index, left in headed {
     spare = left - min(first[index], 0.0)
     expect spare > -hair
@@ -202,11 +207,25 @@ fn Audit.expect_true_figures(self, next: Machine, riders: [Rider]) {
   }
 }
 
+// Whether any body has two things at once that touch it or pull on it.
+fn is_pinched(built: Plan, pose: [F64], tensions: [F64], touching: [Clearance]) -> Bool {
+  for body in 0..pose.size {
+    var holds = touching.count(it => (it.body == body or it.other == body) and (it.is_end or it.other is none))
+    for rope, leverage in leverages(built, pose, body) {
+      if tensions[rope] > 0.0 and leverage != 0.0 { holds += 1 }
+    }
+
+    if holds > 1 { return true }
+  }
+
+  false
+}
+
 // Two girders that are joined twice, by ropes or by touching, can jam. The game then stops short of
 // the exact forces, which may be tons, and a rope gives by under a millimeter.
 fn could_jam(built: Plan, tensions: [F64], touching: [Clearance]) -> Bool {
   girders = hung_girders(built)
-  var joins = touching.filter_map(it => it.other.map(other => (girders[other], girders[it.body])))
+  var joins = touching.filter(it => not it.is_end).filter_map(it => it.other.map(other => (girders[other], girders[it.body])))
   for rope, tie in built.ties {
     (from, to) = (tie.from.girder, tie.to.girder)
     if tensions[rope] > 0.0 { joins.push((min(from, to), max(from, to))) }

@@ -68,9 +68,10 @@ pub fn slacks(built: Plan, pose: [F64]) -> List<F64> {
 
 // The room between a body and a solid thing, which is a girder if `other` is given and is otherwise
 // fixed. It's in meters, or in radians at a pivot's stop, and negative where one has sunk in.
-pub data Clearance { body: Size, other: Size? = none, room: F64 }
+pub data Clearance { body: Size, other: Size? = none, room: F64, is_end: Bool = false }
 
-// There's one for each pair of solid things. Each of a block's corners also counts as a thing.
+// There's one for each pair of solid things. Each of a block's corners also counts as a thing, and
+// so does each of a girder's ends, since two girders can meet in two places.
 pub fn clearances(built: Plan, pose: [F64]) -> List<Clearance> {
   girders = hung_girders(built)
   var found = List<Clearance>()
@@ -92,8 +93,14 @@ pub fn clearances(built: Plan, pose: [F64]) -> List<Clearance> {
 
     for room in rooms { found.push(Clearance { body, room }) }
     for other, number in girders[..body] {
-      room = distance_between(axis, girder_line(built, pose, number)) - 0.2
-      found.push(Clearance { body, other, room })
+      other_axis = girder_line(built, pose, number)
+      found.push(Clearance { body, other, room: distance_between(axis, other_axis) - 0.2 })
+      for (own, facing) in [(axis, other_axis), (other_axis, axis)] {
+        for end in [own.from, own.to] {
+          room = facing.nearest_to(end).distance(end) - 0.2
+          found.push(Clearance { body, other, room, is_end: true })
+        }
+      }
     }
   }
 

@@ -11,6 +11,12 @@ const watched_gap = 0.3
 pub data Grip { body: Size, leverage: F64 }
 pub data Limit { gap: F64, grips: List<Grip> }
 
+// A corner that touches a girder right at its pivot has next to no leverage. To back out of it by a
+// hair would throw the far end by centimeters.
+pub fn Limit.is_grazing(self) -> Bool {
+  @gap > -0.001 and @gap < 0.0 and @grips.all(it => it.leverage.abs() < 0.01)
+}
+
 // The first limits are the ropes, in order.
 pub fn find_limits(rig: Rig, pose: [F64]) -> List<Limit> {
   var limits = rig.ropes.map(rope => rope_limit(rig, pose, rope))

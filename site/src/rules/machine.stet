@@ -13,6 +13,11 @@ const tick = 1.0 / F64(ticks_per_second)
 const settled_impulse = 0.00001
 const most_passes = 600
 
+// A hole that sweeps right by its pulley can stretch its rope by centimeters in a tick, and then it
+// takes more than one nudge to bring that under this many meters.
+const deepest_overrun = 0.005
+const most_nudges = 4
+
 // What drives a body each way, apart from the fixed things that it rests on. For one that turns,
 // it's in kilogram-meters, and `forward` tips its left end down. For one that slides, it's in
 // kilograms, and `forward` lifts it.
@@ -76,9 +81,19 @@ fn Machine.move(edit self, speeds: [F64]) {
 // once, or it would build up. So that this adds no energy, it never speeds a body up, and it lifts
 // the weights by no more than this tick's fall and loss of speed can pay for.
 fn Machine.undo_overruns(edit self, inertias: [F64], weighed: [Balance], old_speeds: [F64]) {
+  var spare = max(power(weighed, @speeds) + @slowing(inertias, old_speeds), 0.0)
+  for round in 0..most_nudges {
+    limits = find_limits(@rig, @pose).filter(limit => not limit.is_grazing())
+    is_deep = limits.any(limit => limit.gap < -deepest_overrun)
+    if round == 0 or is_deep { spare = @nudge(limits, inertias, weighed, spare) }
+    if not is_deep { break }
+  }
+}
+
+// Returns what's left of `spare`.
+fn Machine.nudge(edit self, limits: [Limit], inertias: [F64], weighed: [Balance], spare: F64) -> F64 {
   var nudges = List.filled(@pose.size, 0.0)
-  _ = enforce(find_limits(@rig, @pose), inertias, edit nudges)
-  spare = max(power(weighed, @speeds) + @slowing(inertias, old_speeds), 0.0)
+  _ = enforce(limits, inertias, edit nudges)
   lift = -power(weighed, nudges)
   if lift > spare {
     for edit nudge in nudges { nudge *= spare / lift }
@@ -89,6 +104,8 @@ fn Machine.undo_overruns(edit self, inertias: [F64], weighed: [Balance], old_spe
     speed = @speeds[body]
     @speeds[body] = (speed + nudge).clamp(min(speed, 0.0), max(speed, 0.0))
   }
+
+  max(spare - lift, 0.0)
 }
 
 // How fast the weights would fall at these speeds, in kilogram-meters a second.

@@ -1,10 +1,11 @@
 import ./audit { Audit, Rider }
+import ./blueprint { Delivery, Piece, starting_blueprint }
 import ./building { Block, Landmark, Supplies, deck, hoist, pivot, prop, wall }
-import ./change { Change, build }
+import ./change { Change, build, recipe }
 import ./geometry { tops }
 import ./levels { levels }
 import ./plan { Hole, Hook, Mount, Tie }
-import ./samples { drawn_plan }
+import ./samples { drawn_plan, homemade_plan }
 
 // A 4 m girder on this pivot makes a level bridge, if something holds its left end on the prop.
 fn site(more: List<Block> = []) -> Site {
@@ -162,10 +163,10 @@ fn expect_recorded(machine: Machine, frame: Frame) {
 }
 
 // A recording has no speeds, so this plays the night again, and audits all that was recorded.
-fn expect_no_motor(built: Plan) {
+fn expect_no_motor(built: Plan, pinch: F64 = 0.0) {
   night = play_night(built)
   var machine = Machine(Rig(built))
-  var audit = Audit(built, machine)
+  var audit = Audit(built, machine, pinch: pinch)
   expect night.settling[0].all(position => position == 0.0)
   for pose in night.settling[1..] {
     machine.step([])
@@ -274,4 +275,53 @@ test "two hoists on the move both show the whole pull of their rope" {
   expect frame.tensions[0].round() == 87.0
   expect frame.balances.map(it => (it.forward.round(), it.backward.round()))
     == [(87.0, 120.0), (87.0, 55.0)]
+}
+
+// A player's site can pinch a girder in ways that the nine can't, and the figures may then be 2 mm
+// out. Nothing else is excused.
+fn expect_lawful_night(built: Plan) {
+  _ = expect_steady_walk(built)
+  expect_no_motor(built, pinch: 0.002)
+}
+
+test "he and the girders keep their rules on sites that a player could make" {
+  set_time_limit(120s)
+  expect_lawful_night(homemade_plan(u32(each(0..100))))
+}
+
+fn on_new_site(more: List<Piece>, changes: [Change]) -> Plan {
+  var blueprint = starting_blueprint()
+  blueprint.pieces += more
+  blueprint.delivery = Delivery { girders: [8], buckets: 1, ropes: 1, bricks: 20 }
+  expect blueprint.flaw() is none
+  built = build(blueprint.site(), changes)
+  expect recipe(built).size == changes.size
+  built
+}
+
+test "a rope doesn't stretch as its hole sweeps right by the pulley" {
+  expect_no_motor(
+    on_new_site(
+      [:pivot(200, 800)],
+      [
+        :hang(0, Mount { hanger: 0, notch: 0 }),
+        :add_bucket(Hook { hole: Hole { girder: 0, notch: 16 }, column: 38 }),
+        :fill(0, 19),
+      ],
+    )
+  )
+}
+
+test "a girder whose pivot just touches a corner comes to rest on it, and isn't thrown back" {
+  built = on_new_site(
+    [:prop(1950, 2000, 320), :pivot(1950, 330)],
+    [
+      :hang(0, Mount { hanger: 0, notch: 16 }),
+      :add_bucket(Hook { hole: Hole { girder: 0, notch: 0 }, column: 26 }),
+      :fill(0, 0),
+    ],
+  )
+  expect_no_motor(built)
+  (_, poses) = settle(built)
+  for tick in 1..poses.size { expect poses[tick][0] >= poses[tick - 1][0] - 1e-9 }
 }

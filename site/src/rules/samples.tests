@@ -1,7 +1,8 @@
-// Plans for tests to draw at random.
+// Sites and plans for tests to draw at random.
 import random
+import ./blueprint { Blueprint, Delivery, Piece, Stand }
 import ./building { prop, wall }
-import ./change { Change, build }
+import ./change { Change, build, changed }
 import ./choices { mounts_for }
 import ./levels { Level, levels }
 import ./plan { Column, Hook, Plan, Tie }
@@ -62,4 +63,91 @@ pub fn drawn_plan(seed: u32) -> Plan {
     level.site,
     level.answer + List.filled_by(2, at => Change.fill(at, picks[at] % (bricks + 1))),
   )
+}
+
+// A length on the grid. It's often at one extreme, where things are likeliest to go wrong.
+fn drawn_length(edit dice: random.Rng, least: Int, most: Int) -> Int {
+  match dice.below(8) {
+    0 => least
+    1 => most
+    else => least + 5 * dice.below((most - least) / 5 + 1)
+  }
+}
+
+// It keeps the limits by itself. Half are about as high as `level`, so that they meet each other.
+pub fn drawn_piece(edit dice: random.Rng, level: Int) -> Piece {
+  x = drawn_length(edit dice, 0, 1950)
+  y = if dice.below(2) == 0 {
+    drawn_length(edit dice, 200, 800)
+  } else {
+    drawn_length(edit dice, max(level - 60, 200), min(level + 20, 800))
+  }
+
+  match dice.below(7) {
+    0 => :floor(x, drawn_length(edit dice, x + 50, min(x + 500, 2000)), y)
+    1 => :prop(x, drawn_length(edit dice, x + 50, min(x + 150, 2000)), y)
+    2 => :wall(x, min(y, 700), drawn_length(edit dice, min(y, 700) + 200, 900))
+    3 | 4 => :pivot(x, y)
+    else => :hoist(x, y, drawn_length(edit dice, 200, y), drawn_length(edit dice, y, 800))
+  }
+}
+
+// Any site that a player could make. Most have a hanger for a girder that he can step onto.
+pub fn drawn_blueprint(edit dice: random.Rng) -> Blueprint {
+  (edge, level) = (drawn_length(edit dice, 200, 500), drawn_length(edit dice, 200, 800))
+  var blueprint = Blueprint {
+    pieces: [:floor(0, edge, level), :floor(1700, 2000, drawn_length(edit dice, 200, 800))],
+    door: Stand { floor: 0, x: 100 },
+    bed: Stand { floor: 1, x: 1850 },
+    delivery: Delivery {
+      girders: List.filled_by(min(dice.below(10), 4), _ => 2 + dice.below(7)),
+      buckets: min(dice.below(8), 4),
+      ropes: min(dice.below(6), 3),
+      bricks: min(dice.below(40), 20),
+    },
+  }
+
+  (x, y) = (edge + 15 + 50 * dice.below(6), max(level - 10, 200))
+  blueprint.pieces.push(if dice.below(2) == 0 { :pivot(x, y) } else { :hoist(x, y, 200, y) })
+  for _ in 0..dice.below(24) {
+    blueprint.pieces.push(drawn_piece(edit dice, level))
+    if blueprint.flaw() is not none { blueprint.pieces.truncate(blueprint.pieces.size - 1) }
+  }
+
+  blueprint
+}
+
+// Rigs a bare site with as much of its delivery as will go on it.
+pub fn drawn_rigging(edit dice: random.Rng, take bare: Plan) -> Plan {
+  var built = bare
+  for girder in 0..built.mounts.size {
+    mounts = mounts_for(built, girder)
+    if mounts.is_empty() { continue }
+    built = changed(built, :hang(girder, mounts[dice.below(mounts.size)]))
+  }
+
+  holes = built.holes()
+  if holes.is_empty() { return built }
+  for _ in 0..dice.below(12) {
+    (from, to) = (holes[dice.below(holes.size)], holes[dice.below(holes.size)])
+    change: Change = match dice.below(4) {
+      0 => :add_tie(Tie { from, to })
+      1 => :add_bucket(Hook { hole: from, column: 1 + dice.below(39) })
+      else => :add_bucket(Hook { hole: from })
+    }
+
+    built = changed(built, change) catch _ { continue }
+    if change is :add_bucket(_) {
+      built = changed(built, :fill(built.buckets.size - 1, dice.below(built.pile + 1)))
+    }
+  }
+
+  built
+}
+
+// A plan on a site that a player could make.
+pub fn homemade_plan(seed: u32) -> Plan {
+  var dice = random.new(seed)
+  bare = Plan(drawn_blueprint(edit dice).site())
+  drawn_rigging(edit dice, bare)
 }
