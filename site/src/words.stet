@@ -48,7 +48,12 @@ pub table holding_advice(held: Held) -> Str {
 
 // Suggests the next kind of thing to do, without giving the puzzle away.
 pub fn planning_advice(built: Plan) -> Str {
-  if built.mounts.any(mount => mount is none) {
+  if built.mounts.is_empty() or built.site.hangers.is_empty() {
+    return "There's nothing to hang. When you're ready, let him walk."
+  }
+
+  if built.mounts.count(mount => mount is not none)
+      < min(built.mounts.size, built.site.hangers.size) {
     return "Drag a girder up from the yard, and hang it on a pivot or a hoist."
   }
 
@@ -57,11 +62,13 @@ pub fn planning_advice(built: Plan) -> Str {
     return "A dashed girder shows where it will come to rest. Try the rope from the yard."
   }
 
-  if built.buckets.is_empty() and not has_rope_out {
+  if built.buckets.is_empty() and built.spare_buckets() > 0 and not has_rope_out {
     return "A dashed girder shows where it will come to rest. A bucket can change that."
   }
 
-  if built.buckets.any(bucket => bucket.bricks == 0) and built.bricks_used() == 0 {
+  if built.buckets.any(bucket => bucket.bricks == 0)
+      and built.bricks_used() == 0
+      and built.pile > 0 {
     return "Press + beside a bucket to put a brick in it."
   }
 

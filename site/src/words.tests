@@ -1,3 +1,4 @@
+import ./rules/blueprint { starting_blueprint }
 import ./rules/building { deck, wall }
 import ./rules/change { build, changed }
 import ./rules/film { shot_at }
@@ -118,4 +119,14 @@ test "on any plan, he's out in front of whatever he falls past, and the verdict 
 
 test "the drawn plans do have him fall past things" {
   expect List.filled_by(40, seed => expect_no_fall_through(drawn_plan(u32(seed)))).sum() >= 5
+}
+
+test "the advice asks for no part that wasn't delivered, or that has nowhere to hang" {
+  expect planning_advice(Plan(starting_blueprint().site()))
+    == "There's nothing to hang. When you're ready, let him walk."
+
+  var site = copy levels[0].site
+  (site.supplies.girders, site.supplies.buckets) = ([6, 6], 0)
+  expect planning_advice(build(site, levels[0].answer))
+    == "When you're ready, let him walk. There's a net."
 }

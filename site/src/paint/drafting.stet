@@ -50,6 +50,7 @@ fn draw_minus(pen: Pen, center: Vector, is_enabled: Bool) {
 // Where there's only one girder to hang, an arrow leads from it to its hanger.
 pub fn draw_first_move(pen: Pen, built: Plan) {
   [hanger] = built.site.hangers else return
+  if built.mounts.is_empty() { return }
   axis = girder_axis(built, 0)
   (from, to) = (axis.from.toward(axis.to, 0.6) + xy(0.0, 0.3), hanger.at + xy(0.55, -0.35))
   bend = xy(to.x + 3.0, from.y + 2.0)

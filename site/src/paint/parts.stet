@@ -13,7 +13,8 @@ pub const bucket_color = "#c3c9e6"
 pub table girder_color(number: Size) -> Literal {
   0    => "#ff8a4c"
   1    => "#62c0ff"
-  else => "#d59bff"
+  2    => "#d59bff"
+  else => "#a8e05f"
 }
 
 pub fn draw_girder(pen: Pen, number: Size, axis: Segment) {

@@ -73,7 +73,7 @@ pub fn paint_night(
     draw_drop_note(pen, note.bounds)
   }
 
-  draw_him(pen, built, shot)
+  draw_him(pen, built, night, shot)
 }
 
 pub fn paint_replay(
@@ -89,7 +89,7 @@ pub fn paint_replay(
   start_picture(pen, pixels_wide, camera: framing.camera(built, night, time))
   draw_setting(pen, built, night, shot)
   if is_last { draw_fall_arrow(pen, framing.arrow) }
-  draw_him(pen, built, shot)
+  draw_him(pen, built, night, shot)
   draw_stride(pen, shot)
   if is_last and night.ending is :in_net(misstep) { draw_gap_line(pen, misstep) }
 
@@ -103,13 +103,13 @@ pub fn paint_replay(
 fn draw_setting(pen: Pen, built: Plan, night: Night, shot: Shot) {
   draw_backdrop(pen)
   draw_site(pen, built.site)
-  draw_bed(pen, built.site)
+  draw_bed(pen, built.site, arrival: night.arrival())
   draw_yard(pen, built)
   draw_rigging(pen, built, night.rig, shot.pose)
 }
 
-fn draw_him(pen: Pen, built: Plan, shot: Shot) {
+fn draw_him(pen: Pen, built: Plan, night: Night, shot: Shot) {
   draw_sleeper(pen, shot.figure)
-  if shot.is_tucked_in { draw_blanket(pen, built.site) }
+  if shot.is_tucked_in { draw_blanket(pen, built.site, night.arrival()) }
   draw_net(pen, shot.net_dip)
 }

@@ -27,7 +27,8 @@ fn draw_columns(pen: Pen, deck: Rectangle) {
   span = deck.right - deck.left - 0.9
   bays = (span / 3.2).ceil().to_int_clamped(1, 8)
   for bay in 0..=bays {
-    x = deck.left + 0.3 + span * F64(bay) / F64(bays)
+    // A narrow deck's columns come together under its middle.
+    x = deck.left + 0.3 + if span < 0.4 { span / 2.0 } else { span * F64(bay) / F64(bays) }
     box(pen, xy(x, 0.0), xy(0.3, deck.bottom), "#3b3f72")
     box(pen, xy(x + 0.22, 0.0), xy(0.08, deck.bottom), "#4b5087")
   }
@@ -110,7 +111,7 @@ pub fn draw_pin(pen: Pen, hanger: Hanger, at: Vector) {
 pub fn draw_hanger_names(pen: Pen, site: Site) {
   for index, hanger in site.hangers {
     foot = if hanger.travel is :hoist(low, _) { low - 0.7 } else { hanger.at.y - 1.3 }
-    tag(pen, hanger_name(site, index), xy(hanger.at.x, foot), 0.23, steel)
+    tag(pen, hanger_name(site, index), xy(hanger.at.x.clamp(0.6, site_width - 0.6), foot), 0.23, steel)
   }
 }
 

@@ -4,6 +4,7 @@ import math { pi }
 import ./brush { Pen, box, chalk, disc, glow, ink, line, polygon, stroke }
 import ../rules/building { Site, site_width }
 import ../rules/figure { Figure }
+import ../rules/walker { Facing }
 import ../rules/vector { Vector, xy }
 
 const skin = "#f4c7a1"
@@ -91,15 +92,17 @@ fn draw_snores(pen: Pen, figure: Figure) {
 }
 
 // He lies down backward, so the pillow is on the side that he comes from.
-fn start_bed(pen: Pen, site: Site) {
+// If he hasn't been seen to arrive, he's expected from the middle of the site.
+fn start_bed(pen: Pen, site: Site, arrival: Facing?) {
   place = site.place_of(site.bed)
+  facing = arrival else if place.x > site_width / 2.0 { :right } else { :left }
   pen.save()
   pen.translate(place.x, place.y)
-  pen.scale(if place.x > site_width / 2.0 { 1.0 } else { -1.0 }, 1.0)
+  pen.scale(F64(facing.sign), 1.0)
 }
 
-pub fn draw_bed(pen: Pen, site: Site) {
-  start_bed(pen, site)
+pub fn draw_bed(pen: Pen, site: Site, arrival: Facing? = none) {
+  start_bed(pen, site, arrival)
   glow(pen, xy(0.0, 0.7), 2.0, "255 209 102", 0.2)
   box(pen, xy(-1.05, 0.18), xy(2.1, 0.12), "#8a5a3c")
   box(pen, xy(-1.0, 0.3), xy(2.0, 0.2), chalk, rounding: 0.06)
@@ -110,8 +113,8 @@ pub fn draw_bed(pen: Pen, site: Site) {
   pen.restore()
 }
 
-pub fn draw_blanket(pen: Pen, site: Site) {
-  start_bed(pen, site)
+pub fn draw_blanket(pen: Pen, site: Site, arrival: Facing?) {
+  start_bed(pen, site, arrival)
   box(pen, xy(-0.2, 0.27), xy(1.22, 0.68), "#4aa897", rounding: 0.2)
   box(pen, xy(-0.24, 0.27), xy(0.2, 0.7), chalk, rounding: 0.08)
   pen.restore()

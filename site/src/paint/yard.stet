@@ -3,7 +3,7 @@ import browser
 import ./brush { Pen, box, label }
 import ./parts { draw_brick, draw_bucket, draw_coil, draw_girder }
 import ../rules/building { site_width }
-import ../rules/layout { bucket_drop, girder_axis, yard_bricks, yard_buckets, yard_ropes }
+import ../rules/layout { bucket_drop, girder_axis, side_by_side, yard_bricks, yard_buckets, yard_ropes }
 import ../rules/plan { Plan }
 import ../rules/vector { Vector, xy }
 
@@ -39,10 +39,6 @@ pub fn draw_yard(pen: Pen, built: Plan) {
   if supplies.bricks > 0 {
     caption(pen, yard_bricks, built.pile.with_noun("brick", "bricks"))
   }
-}
-
-fn side_by_side(middle: Vector, count: Size) -> List<Vector> {
-  List.filled_by(count, i => middle + xy((F64(i) - F64(count - 1) / 2.0) * 0.8, 0.0))
 }
 
 fn caption(pen: Pen, under: Vector, text: Str) {

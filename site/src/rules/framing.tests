@@ -4,7 +4,7 @@ import ./levels { levels }
 import ./layout { bucket_tops }
 import ./night { play_night }
 import ./plan { Mount }
-import ./samples { drawn_plan }
+import ./samples { drawn_plan, homemade_plan }
 
 fn hung(night: Size, first: Mount, second: Mount) -> Plan {
   build(levels[night - 1].site, [:hang(0, first), :hang(1, second)])
@@ -88,6 +88,11 @@ test "any replay keeps him, the gap and every figure in the picture, and covers 
 ) {
   set_time_limit(120s)
   expect_readable_replay(drawn_plan(seed))
+}
+
+test "so does a replay on a site that a player could make" (seed: u32) {
+  set_time_limit(120s)
+  expect_readable_replay(homemade_plan(seed))
 }
 
 test "the camera still closes in where it can, and otherwise stays on the whole site" {

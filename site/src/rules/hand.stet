@@ -3,7 +3,7 @@ import ./building { Hanger, hole_spacing, last_notch }
 import ./change { Change }
 import ./layout {
   bucket_drop, bucket_lines, bucket_middle, button_offset, button_radius, girder_axis, hole_place,
-  is_in_yard, yard_bricks, yard_buckets, yard_ropes,
+  is_in_yard, side_by_side, yard_bricks, yard_buckets, yard_ropes,
 }
 import ./plan { Column, Hole, Hook, Mount, Plan, Tie }
 import ./vector { Segment, Vector, xy }
@@ -45,6 +45,15 @@ fn small_targets(built: Plan) -> List<Handle> {
   if built.spare_buckets() > 0 { handles.push(part_at(yard_buckets, 1.0, :bucket(none))) }
   if built.spare_ropes() > 0 { handles.push(part_at(yard_ropes, 1.0, :coil)) }
   if built.pile > 0 { handles.push(part_at(yard_bricks, 1.2, :brick)) }
+
+  // A long row reaches past its middle's handle.
+  for place in side_by_side(yard_buckets, built.spare_buckets()) {
+    handles.push(part_at(place, 0.5, :bucket(none)))
+  }
+
+  for place in side_by_side(yard_ropes, built.spare_ropes()) {
+    handles.push(part_at(place, 0.5, :coil))
+  }
 
   for index, tie in built.ties {
     handles.push(part_at(hole_place(built, tie.from), 0.22, :rope_end(tie.to, index)))
@@ -127,7 +136,7 @@ fn moved_hook(built: Plan, index: Size, point: Vector) -> Hook? {
   hook = built.buckets[index].hook
   if hole_for_bucket(built, point) is some(hole) { return Hook { hole } }
   if hook.column is not none { return Hook { ..hook, column: column_at(point) } }
-  Hook { hole: try hole_for_bucket(built, point + xy(0.0, bucket_lines(built)[index])) }
+  Hook { hole: try hole_for_bucket(built, point - bucket_lines(built)[index]) }
 }
 
 pub fn column_at(point: Vector) -> Column { (point.x / hole_spacing).round().to_int_clamped(1, 39) }

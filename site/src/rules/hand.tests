@@ -1,7 +1,8 @@
+import ./blueprint { Delivery, Piece, starting_blueprint }
 import ./change { build, changed, recipe }
 import ./choices { mounts_for }
 import ./levels { levels }
-import ./samples { Pick, any_plan }
+import ./samples { Pick, any_plan, homemade_plan }
 
 // On this site, a 5 m girder runs from 3.75 to 8.75 at a height of 7.3, and a 3 m one from 11.75 to
 // 14.75 at 3.3. They're tied at 7.25 and 12.25, and a bucket with two bricks hangs at 14.25.
@@ -144,7 +145,10 @@ test "however buckets crowd, each shows its number and has two buttons that are 
   level: Pick,
   picks: [Pick; 16],
 ) {
-  built = huddled(if level % 2 == 0 { 8 } else { level / 2 }, picks)
+  expect_buckets_apart(huddled(if level % 2 == 0 { 8 } else { level / 2 }, picks))
+}
+
+fn expect_buckets_apart(built: Plan) {
   middles = built.buckets.map(bucket => bucket_middle(built, bucket.hook))
   for index, middle in middles {
     others = middles[..index] + middles[index + 1..]
@@ -163,7 +167,7 @@ test "however buckets crowd, each shows its number and has two buttons that are 
       // A finger is less exact than a mouse, so even a near miss mustn't fill another bucket.
       for point in around(button).filter(it => it.distance(button) < 0.31) {
         pressed = target_at(built, point)
-        is_its_own = pressed == :button(:fill(index, step))
+        is_its_own = pressed == :button(:fill(index, built.buckets[index].bricks + step))
         expect is_its_own or (point.distance(button) > 0.23 and pressed is not some(:button(_)))
       }
     }
@@ -204,4 +208,62 @@ test "a girder from the yard hangs just where it's held, for every way that it c
       expect drop_at(empty, held, left_end) == :make(:hang(number, mount))
     }
   }
+}
+
+// A new site with the largest delivery that there can be.
+fn fully_stocked(more: List<Piece>) -> Plan {
+  var blueprint = starting_blueprint()
+  blueprint.pieces += more
+  blueprint.delivery = Delivery { girders: [8, 8, 8, 8], buckets: 4, ropes: 3, bricks: 20 }
+  Plan(blueprint.site())
+}
+
+test "in the fullest yard, every part can be picked up wherever it's drawn" {
+  built = fully_stocked([])
+  for girder in 0..4 {
+    axis = girder_axis(built, girder)
+    expect -1.45 < axis.from.y < -0.2
+    for along in [0.0, 0.5, 1.0] {
+      for edge in [xy(0.0, -0.12), xy(0.0, 0.12)] {
+        expect target_at(built, axis.from.toward(axis.to, along) + edge)
+            is some(:part(:girder(number, _)))
+          and number == girder
+      }
+    }
+  }
+
+  for aside in [-0.35, 0.0, 0.35] {
+    for x in [10.1, 10.9, 11.7, 12.5] {
+      expect target_at(built, xy(x + aside, -0.7)) == :part(:bucket(none))
+    }
+
+    for x in [13.5, 14.3, 15.1] {
+      expect target_at(built, xy(x + aside, -0.65)) == :part(:coil)
+    }
+
+    expect target_at(built, xy(17.6 + aside, -0.2)) == :part(:brick)
+  }
+}
+
+test "four buckets that crowd a low girder all stay out of the ground" (
+  picks: [Pick; 4],
+  at: Pick,
+) {
+  x = 10 + 5 * (at % 237)
+  var built = changed(fully_stocked([:pivot(x, 200)]), :hang(0, Mount { hanger: 0, notch: 0 }))
+  for pick in picks {
+    column: Column? = if pick % 3 == 0 { 1 + x / 50 + pick / 3 % 3 } else { none }
+    built = changed(built, :add_bucket(Hook { hole: hole(0, pick / 9 % 6), column })) catch _ {
+      continue
+    }
+  }
+
+  expect_buckets_apart(built)
+  for index, bucket in built.buckets {
+    expect drop_at(built, :brick, bucket_middle(built, bucket.hook)) == :make(:fill(index, 1))
+  }
+}
+
+test "on a player's site too, buckets keep apart" (seed: u32) {
+  expect_buckets_apart(homemade_plan(seed))
 }

@@ -1,4 +1,5 @@
 // Where the things that the player can grab are.
+import ./building { site_width }
 import ./plan { Hole, Hook, Plan }
 import ./rig { Rig, counterweight_place }
 import ./vector { Segment, Vector, centered, xy }
@@ -7,6 +8,11 @@ import ./vector { Segment, Vector, centered, xy }
 pub const yard_buckets = Vector { x: 11.3, y: -0.65 }
 pub const yard_ropes = Vector { x: 14.3, y: -0.65 }
 pub const yard_bricks = Vector { x: 17.6, y: -0.65 }
+
+// Where each of some spare buckets or ropes lies.
+pub fn side_by_side(middle: Vector, count: Size) -> List<Vector> {
+  List.filled_by(count, i => middle + xy((F64(i) - F64(count - 1) / 2.0) * 0.8, 0.0))
+}
 
 pub fn is_in_yard(point: Vector) -> Bool { point.y < 0.0 }
 
@@ -17,11 +23,13 @@ pub const button_radius = 0.23
 
 // A bucket and its two buttons have this much room to themselves.
 const bucket_room = Vector { x: 2.0, y: 0.9 }
+const bucket_height = 0.85
 
 pub fn girder_axis(built: Plan, girder: Size) -> Segment {
   supplied = built.site.supplies.girders
   row = F64(girder) - F64(supplied.size - 1) / 2.0
-  from = built.place_of(Hole { girder, notch: 0 }) else xy(1.2, -0.8 - row * 0.48)
+  spacing = if supplied.size > 3 { 0.36 } else { 0.48 }
+  from = built.place_of(Hole { girder, notch: 0 }) else xy(1.2, -0.8 - row * spacing)
   Segment { from, to: from + xy(F64(supplied[girder]), 0.0) }
 }
 
@@ -34,29 +42,41 @@ fn hook_place(built: Plan, hook: Hook) -> Vector {
   counterweight_place(hook.column else return hole_place(built, hook.hole))
 }
 
-// A bucket that would crowd an earlier one hangs below it, on a line. These are the lines' lengths.
-// They're only for the eye, since a weight pulls the same however low it hangs.
-pub fn bucket_lines(built: Plan) -> List<F64> {
-  var lines = List<F64>(), tops = List<Vector>()
+// A bucket that would crowd an earlier one hangs below it, on a line. If that would put it in the
+// ground, its line leads aside. These go from each hook to its bucket. They're only for the eye,
+// since a weight pulls the same wherever it's drawn.
+pub fn bucket_lines(built: Plan) -> List<Vector> {
+  var lines = List<Vector>(), tops = List<Vector>()
   for bucket in built.buckets {
     hook = hook_place(built, bucket.hook)
-    var top = hook
-    for other in tops.sorted_by(it => -it.y) {
-      if centered(top, bucket_room).overlaps(centered(other, bucket_room)) {
-        top.y = other.y - bucket_room.y
-      }
+    var top = below_others(hook, tops)
+    for step in [1.0, -1.0, 2.0, -2.0, 3.0, -3.0, 4.0, -4.0] {
+      if top.y >= bucket_height { break }
+      aside = hook + xy(step * bucket_room.x, 0.0)
+      if 1.0 <= aside.x <= site_width - 1.0 { top = below_others(aside, tops) }
     }
 
-    lines.push(hook.y - top.y)
+    lines.push(top - hook)
     tops.push(top)
   }
 
   lines
 }
 
+fn below_others(wanted: Vector, others: [Vector]) -> Vector {
+  var top = wanted
+  for other in others.sorted_by(it => -it.y) {
+    if centered(top, bucket_room).overlaps(centered(other, bucket_room)) {
+      top.y = other.y - bucket_room.y
+    }
+  }
+
+  top
+}
+
 pub fn bucket_middle(built: Plan, hook: Hook) -> Vector {
   index = built.buckets.find_where(it => it.hook == hook) else panic("no bucket hangs there")
-  hook_place(built, hook) - xy(0.0, bucket_lines(built)[index]) + bucket_drop
+  hook_place(built, hook) + bucket_lines(built)[index] + bucket_drop
 }
 
 // Where the top of each bucket's handle is in a pose.
@@ -73,6 +93,6 @@ pub fn bucket_tops(built: Plan, rig: Rig, pose: [F64]) -> List<Vector> {
       0.0
     }
 
-    rig.place(pose, point) - xy(0.0, lines[index] * (1.0 - sunk))
+    rig.place(pose, point) + xy(lines[index].x, lines[index].y * (1.0 - sunk))
   })
 }

@@ -7,7 +7,7 @@ import ./plan { Plan }
 import ./rig { Point, Rig, Weight }
 import ./surface { Spot, Surface, Wall }
 import ./vector { Segment, Vector, xy }
-import ./walker { Misstep, Walker, pace, stride, ticks_per_second }
+import ./walker { Facing, Misstep, Walker, pace, stride, ticks_per_second }
 
 pub const walker_kg = 70
 
@@ -41,6 +41,11 @@ pub data Night {
 }
 
 pub fn Night.last_tick(self) -> Int { @frames.size - 1 }
+
+// The way that he faces as he comes to his bed, if he does.
+pub fn Night.arrival(self) -> Facing? {
+  if @ending == :in_bed { @frames[@last_tick()].walker.facing } else { none }
+}
 
 // Lets the girders go, and returns the machine once it's still, with the poses on the way there.
 pub fn settle(built: Plan) -> (Machine, List<List<F64>>) {
