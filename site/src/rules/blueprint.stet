@@ -39,6 +39,28 @@ pub data Blueprint is Json {
   delivery: Delivery = Delivery {},
 }
 
+pub table Fixture | title: Str {
+  door            | "Door"
+  bed             | "Bed"
+}
+
+// What can be moved by itself, to resize a piece.
+pub table Edge | title: Str  | is_height: Bool {
+  left         | "Left end"  | false
+  right        | "Right end" | false
+  bottom       | "Bottom"    | true
+  top          | "Top"       | true
+  lowest       | "Lowest"    | true
+  start        | "Start"     | true
+  highest      | "Highest"   | true
+}
+
+pub table Stock | title: Str {
+  buckets       | "Buckets"
+  ropes         | "Ropes"
+  bricks        | "Bricks"
+}
+
 pub fn starting_blueprint() -> Blueprint {
   Blueprint {
     pieces: [:floor(0, 600, 500), :floor(1400, 2000, 500)],
@@ -73,6 +95,60 @@ pub table Flaw     | reason: Str {
 pub fn is_title(text: Str) -> Bool { not text.is_blank() and text.char_count() <= 40 }
 
 pub fn Piece.is_hanger(self) -> Bool { self is :pivot(_, _) | :hoist(_, _, _, _) }
+
+pub fn Blueprint.stand(self, fixture: Fixture) -> Stand {
+  if fixture == :door { @door } else { @bed }
+}
+
+pub fn Blueprint.stock(self, stock: Stock) -> Int {
+  match stock {
+    :buckets => @delivery.buckets
+    :ropes => @delivery.ropes
+    :bricks => @delivery.bricks
+  }
+}
+
+// How far across a piece is, and how high. A wall goes by its bottom.
+pub fn Piece.position(self) -> (Int, Int) {
+  match self {
+    :floor(x, _, y) | :prop(x, _, y) | :wall(x, y, _) | :pivot(x, y) | :hoist(x, y, _, _) => (x, y)
+  }
+}
+
+pub fn Piece.shifted(self, across: Int, up: Int) -> Piece {
+  match self {
+    :floor(left, right, top) => :floor(left + across, right + across, top + up)
+    :prop(left, right, top) => :prop(left + across, right + across, top + up)
+    :wall(left, bottom, top) => :wall(left + across, bottom + up, top + up)
+    :pivot(x, y) => :pivot(x + across, y + up)
+    :hoist(x, y, low, high) => :hoist(x + across, y + up, low + up, high + up)
+  }
+}
+
+// Each edge that it has, and where that is.
+pub fn Piece.edges(self) -> List<(Edge, Int)> {
+  match self {
+    :floor(left, right, _) | :prop(left, right, _) => [(:left, left), (:right, right)]
+    :wall(_, bottom, top) => [(:bottom, bottom), (:top, top)]
+    :pivot(_, _) => []
+    :hoist(_, y, low, high) => [(:lowest, low), (:start, y), (:highest, high)]
+  }
+}
+
+pub fn Piece.stretched(self, edge: Edge, to: Int) -> Piece {
+  match (self, edge) {
+    (:floor(_, right, top), :left) => :floor(to, right, top)
+    (:floor(left, _, top), :right) => :floor(left, to, top)
+    (:prop(_, right, top), :left) => :prop(to, right, top)
+    (:prop(left, _, top), :right) => :prop(left, to, top)
+    (:wall(left, _, top), :bottom) => :wall(left, to, top)
+    (:wall(left, bottom, _), :top) => :wall(left, bottom, to)
+    (:hoist(x, y, _, high), :lowest) => :hoist(x, y, to, high)
+    (:hoist(x, _, low, high), :start) => :hoist(x, to, low, high)
+    (:hoist(x, y, low, _), :highest) => :hoist(x, y, low, to)
+    else => panic("the piece has no such edge")
+  }
+}
 
 // The first limit that it breaks, or none if it keeps them all.
 pub fn Blueprint.flaw(self) -> Flaw? {
