@@ -55,6 +55,15 @@ pub fn terms(tab: BrowserTab) -> Text { tab.texts(css(".terms")).join("") }
 // What each of the list's selects says.
 pub fn choices(tab: BrowserTab) -> List<Text> { tab.texts(css(".parts option:checked")) }
 
+// On night 3, this holds the girder level, so that he goes back and forth between the walls.
+pub fn make_him_pace(tab: BrowserTab) {
+  tab.click("Night 3: About Face")
+  tab.type("Where girder A hangs", "Pivot at 5.0 m")
+  tab.click("Add a bucket")
+  tab.type("Hole for bucket 1", "A at 8.0 m")
+  for _ in 0..12 { tab.click("Add a brick to bucket 1") }
+}
+
 pub fn use_foremans_plan(tab: BrowserTab) {
   tab.click(css("summary"))
   tab.click("Use the foreman's plan")

@@ -3,6 +3,7 @@ import ./progress
 import ./rules/cues { cues_between }
 import ./rules/film { end_time, prelude }
 import ./rules/night { Night, play_night }
+import ./rules/pacing { pacing_start, time_after }
 import ./rules/replay { replay_speed, replay_start }
 import ./rules/walker { ticks_per_second }
 import ./sound
@@ -24,6 +25,9 @@ live stop_time = match @night {
 }
 
 pub live is_over = @time >= @stop_time
+
+live pacing_from = if @night is some(it) { pacing_start(workshop.plan.site, it) } else { none }
+pub live is_pacing = @pacing_from is some(tick) and @time >= F64(tick)
 
 pub fn start() {
   workshop.let_go()
@@ -68,14 +72,14 @@ pub fn seek(tick: Int) {
   @is_playing = false
 }
 
-pub fn skip_to_end() { advance(F64.infinity()) }
+pub fn skip_to_end() { advance_to(F64.infinity()) }
 
 // Moves the film on, as far as its end. A win counts once he's at the bed, and a fall goes straight
 // into its replay.
-fn advance(ticks: F64) {
+fn advance_to(wanted: F64) {
   showing = copy @night else return
   (before, last_step) = (@time, F64(showing.last_tick()))
-  @time = min(@time + ticks * if @is_replay { replay_speed } else { 1.0 }, @stop_time)
+  @time = min(wanted, @stop_time)
   if showing.ending == :in_bed and before <= last_step < @time {
     progress.note_win(workshop.level, workshop.design)
   }
@@ -84,9 +88,9 @@ fn advance(ticks: F64) {
   if showing.ending is :in_net(_) and not @is_replay { replay() } else { @is_playing = false }
 }
 
-fn play_sounds(ticks: F64) {
+fn play_sounds(until: F64) {
   showing = @night else return
-  for cue in cues_between(showing, @time, @time + ticks) { sound.play(cue) }
+  for cue in cues_between(showing, @time, until) { sound.play(cue) }
 }
 
 task roll {
@@ -98,8 +102,14 @@ task roll {
 
     // A hidden tab gets no frames, so a long gap counts as a short one.
     ticks = min(now - last_frame, 250.0) / 1000.0 * F64(ticks_per_second)
-    if not @is_replay { play_sounds(ticks) }
-    advance(ticks)
+    next = if @is_replay {
+      @time + ticks * replay_speed
+    } else {
+      time_after(@time, ticks, @pacing_from)
+    }
+
+    if not @is_replay { play_sounds(next) }
+    advance_to(next)
     last_frame = now
   }
 }

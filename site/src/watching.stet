@@ -17,6 +17,8 @@ pub view WatchingBar(night: Frozen<Night>) {
     <p role="status">
       if projector.time > F64(night.last_tick()) {
         {headline(night.ending)}
+      } else if projector.is_pacing {
+        "He's pacing, so the rest is shown four times as fast."
       } else {
         "Shh. He's walking."
       }

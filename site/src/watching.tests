@@ -1,5 +1,7 @@
-import test_tabs { wait }
-import ./helpers { advice, choices, color, drag, girder_a, open_game, use_foremans_plan }
+import test_tabs { css, wait }
+import ./helpers {
+  advice, choices, color, drag, girder_a, make_him_pace, open_game, use_foremans_plan,
+}
 
 with test_tabs
 
@@ -35,4 +37,31 @@ test "choosing another night stops the one that's being shown" {
   tab.click("Night 2: Going Down")
   wait(10s)
   expect tab.is_visible("Let him walk") and choices(tab) == ["In the yard"]
+}
+
+test "from his third turn the page says that he's pacing, and 58 seconds pass in 14.5" {
+  set_time_limit(120s)
+  tab = open_game()
+  make_him_pace(tab)
+  tab.set_frame_rate(5)
+  tab.click("Let him walk")
+
+  // The girders take a second to settle, and he turns 32.0 s after that.
+  wait(32.7s)
+  expect advice(tab) == "Shh. He's walking."
+  wait(800ms)
+  expect advice(tab) == "He's pacing, so the rest is shown four times as fast."
+  wait(13.7s)
+  expect advice(tab) == "He's pacing, so the rest is shown four times as fast."
+  wait(800ms)
+  expect advice(tab) == "The alarm clock rang"
+  wait(1s)
+  expect tab.texts(css(".verdict p")) == ["After 90.0 s he was still pacing between the walls."]
+
+  // A slow replay is still slow.
+  tab.click("Slow replay")
+  tab.type("Time", "3000")
+  tab.click("Play")
+  wait(3.2s)
+  expect tab.texts(css(".clock")) == ["51.1 s"]
 }
