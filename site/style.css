@@ -56,17 +56,22 @@ nav button[aria-pressed="true"] { background: var(--chalk); color: var(--night) 
 .award.solved { background: var(--net) }
 .award.star { background: var(--lamp) }
 
-.site { position: relative }
+.tools { display: flex; align-items: center; gap: 0.3rem }
+.zoom > * { position: static; display: flex; flex-direction: row; gap: 0.3rem }
+
+.site { position: relative; container-type: inline-size }
 
 canvas {
   display: block;
   width: 100%;
-  aspect-ratio: 1.6;
+  max-height: 62.5cqw;
   border-radius: 12px;
   user-select: none;
+  touch-action: pan-y;
 }
 
-canvas.planning { touch-action: none }
+canvas.planning, canvas.enlarged { touch-action: none }
+canvas.enlarged { cursor: move }
 canvas.planning.over-part { cursor: grab }
 canvas.planning.over-button { cursor: pointer }
 canvas.planning.holding { cursor: grabbing }
@@ -151,6 +156,11 @@ aside .facts { margin-top: auto; color: var(--dim); font-size: 0.8rem }
 
 @media (width < 58rem) {
   nav { order: 1; flex-basis: 100%; min-width: 0; justify-content: space-between; gap: 0.15rem }
+  .tools { order: 2; flex-basis: 100% }
+  .zoom { margin-left: auto }
+
+  /* An upright screen has room for an enlarged site to grow downward. */
+  canvas { max-height: max(62.5cqw, 60dvh) }
   .transport { flex-basis: 100% }
   aside { grid-area: auto; contain: none }
   .bar { flex-wrap: wrap; justify-content: end }

@@ -7,6 +7,7 @@ import ./projector
 import ./rules/levels { levels }
 import ./sound
 import ./stage { Stage }
+import ./viewfinder { ZoomButtons }
 import ./watching { WatchingBar, WatchingPanel }
 import ./workshop
 
@@ -38,6 +39,7 @@ view Page() {
     <header>
       <h1>"Girders " <em>"for a"</em> " Sleepwalker"</h1>
       <Nights/>
+      <div class="tools"><ZoomButtons/></div>
       <button
         class="icon"
         aria-label={if sound.is_muted { "Turn sound on" } else { "Turn sound off" }}

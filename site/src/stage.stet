@@ -1,13 +1,16 @@
 // The canvas, and the pointer on it.
 import browser
-import ./paint/scene { Draft, paint_draft, paint_night, paint_replay, pixels_high, point_at }
+import extra/gestures
+import ./paint/scene { Draft, paint_draft, paint_night, paint_replay }
 import ./projector
 import ./rules/framing { frame_replay }
+import ./rules/hand { target_at }
 import ./rules/vector { Vector, xy }
+import ./viewfinder
 import ./workshop
 
 var canvas: HTMLCanvasElement? = none
-var pixels_wide = 0.0
+var pixels = Vector {}
 
 live draft = Draft {
   plan: workshop.plan,
@@ -22,51 +25,122 @@ live framing = projector.night.map(night => frame_replay(workshop.plan, night))
 fn follow_size(element: HTMLCanvasElement) {
   @canvas = element
   ResizeObserver(_ => {
-    @pixels_wide = (F64(element.client_width) * window.device_pixel_ratio).round()
+    viewfinder.resize(xy(F64(element.client_width), F64(element.client_height)))
+    @pixels = viewfinder.frame * window.device_pixel_ratio
   }).observe(element)
 }
 
 task repaint {
-  restart on @pixels_wide, @draft, projector.is_planning, projector.is_replay, projector.time
+  restart on @pixels,
+    viewfinder.current,
+    @draft,
+    projector.is_planning,
+    projector.is_replay,
+    projector.time
 
   element = @canvas else return
   pen = element.get_context("2d") else return
-  width = @pixels_wide.to_int_clamped(1, 8000)
-  if element.width != width {
+  width = @pixels.x.round().to_int_clamped(1, 8000)
+  height = @pixels.y.round().to_int_clamped(1, 8000)
+  if element.width != width or element.height != height {
     element.width = width
-    element.height = pixels_high(@pixels_wide).to_int_clamped(1, 8000)
+    element.height = height
   }
 
+  viewport = viewfinder.viewport(xy(F64(width), F64(height)))
   (some(night), some(layout)) =
-    (projector.night, @framing) else return paint_draft(pen, @pixels_wide, @draft)
+    (projector.night, @framing) else return paint_draft(pen, viewport, @draft)
 
   if projector.is_replay {
-    paint_replay(pen, @pixels_wide, workshop.plan, night, layout, projector.time)
+    paint_replay(pen, viewport, workshop.plan, night, layout, projector.time)
   } else {
-    paint_night(pen, @pixels_wide, workshop.plan, night, layout, projector.time)
+    paint_night(pen, viewport, workshop.plan, night, layout, projector.time)
   }
 }
 
-fn point_of(event: PointerEvent) -> Vector { point_at(xy(event.x, event.y), event.width) }
+fn point_of(event: PointerEvent) -> Vector {
+  viewfinder.viewport(xy(event.width, event.height)).point_at(xy(event.x, event.y))
+}
+
+// A press either works on the plan at once, or else it moves the view if it goes anywhere, and
+// counts as a click if it doesn't.
+var pointers = gestures.Pointers.new()
+var is_working = false
 
 fn press(event: PointerEvent) {
-  if not projector.is_planning { return }
-  if event.button == 0 { workshop.press_at(point_of(event)) } else { workshop.let_go() }
+  if event.button != 0 { return workshop.let_go() }
+  @pointers.press(event)
+  if @pointers.count() > 1 {
+    // A second finger makes it a pinch, so the first wasn't meant to take anything.
+    if @is_working { workshop.let_go() }
+    @is_working = false
+    return
+  }
+
+  @is_working = projector.is_planning and works_at_once(event)
+  if @is_working { workshop.press_at(point_of(event)) }
+}
+
+// A part that was picked up by a click can be carried across an enlarged site. A finger that lands
+// on a button may be about to slide or to pinch, so that waits until it lifts.
+fn works_at_once(event: PointerEvent) -> Bool {
+  if workshop.held is not none { return not viewfinder.is_enlarged }
+  match target_at(workshop.plan, point_of(event)) {
+    some(:part(_)) => true
+    some(:button(_)) => not event.touch
+    none => false
+  }
+}
+
+fn move(event: PointerEvent) {
+  if @pointers.move(event) is some(motion) and not @is_working { viewfinder.follow(motion) }
+  workshop.move_pointer(point_of(event))
+}
+
+fn lift(event: PointerEvent) {
+  is_click = @pointers.lift(event)
+  was_working = replace(edit @is_working, false)
+  if not projector.is_planning or not (was_working or is_click) { return }
+  if not was_working { workshop.press_at(point_of(event)) }
+  workshop.release_at(point_of(event))
+}
+
+fn cancel(event: PointerEvent) {
+  @pointers.cancel(event)
+  @is_working = false
+  workshop.let_go()
+}
+
+// Until the site is enlarged, the wheel and the arrow keys go on scrolling the page.
+fn steer(motion: gestures.Motion?) -> Bool {
+  wanted = motion else return false
+  if wanted.scale == 1.0 and not viewfinder.is_enlarged { return false }
+  viewfinder.follow(wanted)
+  true
 }
 
 pub view Stage() {
   <canvas
     role="img"
     aria-label="The building site"
+    tabindex="0"
+    style.aspect-ratio="{1.6 / viewfinder.current.scale}"
+    class.enlarged={viewfinder.is_enlarged}
     class.planning={projector.is_planning}
     class.holding={workshop.held is not none}
     class.over-part={workshop.hovered is some(:part(_))}
     class.over-button={workshop.hovered is some(:button(_))}
     on.mount={follow_size(element)}
     on.pointerdown={press(event)}
-    on.pointermove={workshop.move_pointer(point_of(event))}
-    on.pointerup={workshop.release_at(point_of(event))}
+    on.pointermove={move(event)}
+    on.pointerup={lift(event)}
     on.pointerleave={workshop.move_pointer(none)}
-    on.pointercancel={workshop.let_go()}
+    on.pointercancel={cancel(event)}
+    on.wheel={if steer(gestures.wheel(event)) { event.prevent_default() }}
+    on.keydown={
+      if steer(gestures.key(event, viewfinder.frame.x, viewfinder.frame.y)) {
+        event.prevent_default()
+      }
+    }
   ></canvas>
 }

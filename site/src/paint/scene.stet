@@ -21,25 +21,31 @@ import ../rules/vector { Rectangle, Vector, xy }
 
 pub fn pixels_high(pixels_wide: F64) -> F64 { pixels_wide * whole_picture.size().y / site_width }
 
+// Where the whole picture lies on the canvas, in pixels. Once it's enlarged, its top left `corner`
+// may be off the canvas.
+pub data Viewport { corner: Vector, pixels_wide: F64 }
+
 // The point of the site that's at this pixel.
-pub fn point_at(pixel: Vector, pixels_wide: F64) -> Vector {
-  xy(0.0, whole_picture.top) + xy(pixel.x, -pixel.y) * (site_width / pixels_wide)
+pub fn Viewport.point_at(self, pixel: Vector) -> Vector {
+  inside = pixel - @corner
+  xy(0.0, whole_picture.top) + xy(inside.x, -inside.y) * (site_width / @pixels_wide)
 }
 
 // `shown` is the plan as it would be if the part in the hand were let go. `carried_at` is where
 // that part is, if it hasn't found a place.
 pub data Draft { plan: Plan, shown: Plan, resting: Machine, held: Held?, carried_at: Vector? }
 
-fn start_picture(pen: Pen, pixels_wide: F64, camera: Rectangle = whole_picture) {
-  scale = pixels_wide / camera.size().x
-  pen.set_transform(scale, 0.0, 0.0, -scale, -camera.left * scale, camera.top * scale)
+fn start_picture(pen: Pen, viewport: Viewport, camera: Rectangle = whole_picture) {
+  scale = viewport.pixels_wide / camera.size().x
+  origin = viewport.corner + xy(-camera.left, camera.top) * scale
+  pen.set_transform(scale, 0.0, 0.0, -scale, origin.x, origin.y)
   pen.line_cap = :round
   pen.line_join = :round
 }
 
-pub fn paint_draft(pen: Pen, pixels_wide: F64, draft: Draft) {
+pub fn paint_draft(pen: Pen, viewport: Viewport, draft: Draft) {
   (site, rig) = (draft.plan.site, draft.resting.rig)
-  start_picture(pen, pixels_wide)
+  start_picture(pen, viewport)
   draw_backdrop(pen)
   draw_site(pen, site)
   draw_bed(pen, site)
@@ -58,14 +64,14 @@ pub fn paint_draft(pen: Pen, pixels_wide: F64, draft: Draft) {
 
 pub fn paint_night(
   pen: Pen,
-  pixels_wide: F64,
+  viewport: Viewport,
   built: Plan,
   night: Night,
   framing: Framing,
   time: F64,
 ) {
   shot = shot_at(night, time)
-  start_picture(pen, pixels_wide)
+  start_picture(pen, viewport)
   draw_setting(pen, built, night, shot)
   fallen = (time - F64(night.last_tick())).floor().to_int_clamped()
   if fallen > 0 and framing.drop is some(note) {
@@ -78,7 +84,7 @@ pub fn paint_night(
 
 pub fn paint_replay(
   pen: Pen,
-  pixels_wide: F64,
+  viewport: Viewport,
   built: Plan,
   night: Night,
   framing: Framing,
@@ -86,7 +92,7 @@ pub fn paint_replay(
 ) {
   shot = shot_at(night, time)
   is_last = time >= F64(night.last_tick())
-  start_picture(pen, pixels_wide, camera: framing.camera(built, night, time))
+  start_picture(pen, viewport, camera: framing.camera(built, night, time))
   draw_setting(pen, built, night, shot)
   if is_last { draw_fall_arrow(pen, framing.arrow) }
   draw_him(pen, built, night, shot)

@@ -111,7 +111,13 @@ pub fn draw_pin(pen: Pen, hanger: Hanger, at: Vector) {
 pub fn draw_hanger_names(pen: Pen, site: Site) {
   for index, hanger in site.hangers {
     foot = if hanger.travel is :hoist(low, _) { low - 0.7 } else { hanger.at.y - 1.3 }
-    tag(pen, hanger_name(site, index), xy(hanger.at.x.clamp(0.6, site_width - 0.6), foot), 0.23, steel)
+    tag(
+      pen,
+      hanger_name(site, index),
+      xy(hanger.at.x.clamp(0.6, site_width - 0.6), foot),
+      0.23,
+      steel,
+    )
   }
 }
 

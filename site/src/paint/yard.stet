@@ -3,7 +3,9 @@ import browser
 import ./brush { Pen, box, label }
 import ./parts { draw_brick, draw_bucket, draw_coil, draw_girder }
 import ../rules/building { site_width }
-import ../rules/layout { bucket_drop, girder_axis, side_by_side, yard_bricks, yard_buckets, yard_ropes }
+import ../rules/layout {
+  bucket_drop, girder_axis, side_by_side, yard_bricks, yard_buckets, yard_ropes,
+}
 import ../rules/plan { Plan }
 import ../rules/vector { Vector, xy }
 

@@ -210,7 +210,9 @@ fn Audit.expect_true_figures(self, next: Machine, riders: [Rider]) {
 // Whether any body has two things at once that touch it or pull on it.
 fn is_pinched(built: Plan, pose: [F64], tensions: [F64], touching: [Clearance]) -> Bool {
   for body in 0..pose.size {
-    var holds = touching.count(it => (it.body == body or it.other == body) and (it.is_end or it.other is none))
+    var holds = touching.count(
+      it => (it.body == body or it.other == body) and (it.is_end or it.other is none)
+    )
     for rope, leverage in leverages(built, pose, body) {
       if tensions[rope] > 0.0 and leverage != 0.0 { holds += 1 }
     }
@@ -225,7 +227,9 @@ fn is_pinched(built: Plan, pose: [F64], tensions: [F64], touching: [Clearance]) 
 // the exact forces, which may be tons, and a rope gives by under a millimeter.
 fn could_jam(built: Plan, tensions: [F64], touching: [Clearance]) -> Bool {
   girders = hung_girders(built)
-  var joins = touching.filter(it => not it.is_end).filter_map(it => it.other.map(other => (girders[other], girders[it.body])))
+  var joins = touching
+    .filter(it => not it.is_end)
+    .filter_map(it => it.other.map(other => (girders[other], girders[it.body])))
   for rope, tie in built.ties {
     (from, to) = (tie.from.girder, tie.to.girder)
     if tensions[rope] > 0.0 { joins.push((min(from, to), max(from, to))) }

@@ -1,6 +1,6 @@
 // The limits on a player's site as README.md gives them, for claims to name. None of this is ever
-// run. The numbers are written out, and not shared with blueprint.stet, so a slip there can't change
-// both.
+// run. The numbers are written out, and not shared with blueprint.stet, so a slip there can't
+// change both.
 import ./blueprint { Blueprint, Delivery, Piece, Stand }
 
 pub spec fn keeps_bylaws(site: Blueprint) -> Bool {
@@ -27,12 +27,10 @@ spec fn is_within(length: Int, least: Int, most: Int) -> Bool {
 
 spec fn is_lawful(piece: Piece) -> Bool {
   match piece {
-    :floor(left, right, top) | :prop(left, right, top) => is_within(left, 0, 2000)
-      and is_within(right, left + 50, 2000)
-      and is_within(top, 200, 800)
-    :wall(left, bottom, top) => is_within(left, 0, 1950)
-      and is_within(bottom, 200, 800)
-      and is_within(top, bottom + 200, 900)
+    :floor(left, right, top) | :prop(left, right, top) =>
+      is_within(left, 0, 2000) and is_within(right, left + 50, 2000) and is_within(top, 200, 800)
+    :wall(left, bottom, top) =>
+      is_within(left, 0, 1950) and is_within(bottom, 200, 800) and is_within(top, bottom + 200, 900)
     :pivot(x, y) => is_within(x, 0, 2000) and is_within(y, 200, 800)
     :hoist(x, y, low, high) => is_within(x, 0, 2000)
       and is_within(low, 200, 800)

@@ -91,7 +91,13 @@ fn Machine.undo_overruns(edit self, inertias: [F64], weighed: [Balance], old_spe
 }
 
 // Returns what's left of `spare`.
-fn Machine.nudge(edit self, limits: [Limit], inertias: [F64], weighed: [Balance], spare: F64) -> F64 {
+fn Machine.nudge(
+  edit self,
+  limits: [Limit],
+  inertias: [F64],
+  weighed: [Balance],
+  spare: F64,
+) -> F64 {
   var nudges = List.filled(@pose.size, 0.0)
   _ = enforce(limits, inertias, edit nudges)
   lift = -power(weighed, nudges)

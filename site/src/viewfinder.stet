@@ -1,0 +1,48 @@
+// How far the site is enlarged, and which part of it is in view.
+import extra/gestures { Motion }
+import extra/zoomable/buttons { Buttons }
+import extra/zoomable/zoom { Extent, Zoom, drawn_at }
+import ./paint/scene { Viewport, pixels_high }
+import ./rules/vector { Vector, xy }
+
+// This makes the site larger on a small phone than it is on a laptop.
+const most = 4.0
+
+pub var current = Zoom()
+pub live is_enlarged = @current.scale > 1.0
+
+// The canvas's size on the page.
+pub var frame = Vector { x: 1.0, y: 1.0 }
+
+pub fn resize(size: Vector) { @frame = size }
+
+fn extents(size: Vector) -> (Extent, Extent) {
+  (Extent(size.x, size.x), Extent(size.y, pixels_high(size.x)))
+}
+
+// Where the picture lies on a canvas of this size, in whichever pixels that's given in.
+pub fn viewport(size: Vector) -> Viewport {
+  (across, down) = extents(size)
+  Viewport {
+    corner: xy(
+      drawn_at(0.0, @current.x, @current.scale, across),
+      drawn_at(0.0, @current.y, @current.scale, down),
+    ),
+    pixels_wide: across.picture * @current.scale,
+  }
+}
+
+pub fn follow(motion: Motion) {
+  (across, down) = extents(@frame)
+  @current.follow(motion, across, down, most)
+}
+
+pub view ZoomButtons() {
+  <div class="zoom">
+    <Buttons
+      can_zoom_in={@current.scale < most}
+      can_zoom_out={@is_enlarged}
+      on.zoom={follow(Motion { x: @frame.x / 2.0, y: @frame.y / 2.0, scale: value })}
+    />
+  </div>
+}

@@ -1,0 +1,103 @@
+import test_tabs { BrowserTab, wait }
+import ./helpers {
+  canvas, choices, color, girder_a, make_him_pace, open_game, pixel, tally, use_foremans_plan,
+}
+
+with test_tabs
+
+// Enlarged twice on this screen, the site has 74 pixels to the meter, on a canvas of 370 by 480. On
+// a screen of 1,280 by 800 it has 45.6.
+fn enlarge_on_phone(tab: BrowserTab) {
+  tab.resize(390, 800)
+  for _ in 0..2 { tab.click("Zoom in") }
+  wait(200ms)
+}
+
+fn swipe(tab: BrowserTab, from: (F64, F64), to: (F64, F64)) {
+  tab.finger_down(canvas, from.0, from.1)
+  tab.finger_move(canvas, to.0, to.1)
+  tab.finger_up()
+}
+
+fn tap(tab: BrowserTab, at: (F64, F64)) {
+  tab.finger_down(canvas, at.0, at.1)
+  tab.finger_up()
+}
+
+// The pixel of a point, when the canvas's top left corner shows the point `corner`.
+fn enlarged(corner: (F64, F64), x: F64, y: F64) -> (F64, F64) {
+  ((x - corner.0) * 74.0, (corner.1 - y) * 74.0)
+}
+
+fn color_of(tab: BrowserTab, at: (F64, F64)) -> Text {
+  found = tab.color_at(canvas, at.0, at.1)
+  "#{found.r.hex(2)}{found.g.hex(2)}{found.b.hex(2)}"
+}
+
+const deck_color = "#8c90b8"
+const moon_color = "#f3efd6"
+
+test "on a phone, a finger reaches both ends of the enlarged site and a +, and changes nothing else" {
+  set_time_limit(120s)
+  tab = open_game()
+  make_him_pace(tab)
+  expect tab.bounding_box(canvas).width / 20.0 < 74.0
+  enlarge_on_phone(tab)
+  saved = tab.stored(:local, "progress")
+
+  for _ in 0..2 { swipe(tab, (20.0, 10.0), (360.0, 470.0)) }
+  expect color_of(tab, enlarged((0.0, 10.9), 0.05, 6.55)) == deck_color
+  for _ in 0..4 { swipe(tab, (350.0, 60.0), (10.0, 60.0)) }
+  expect color_of(tab, enlarged((15.0, 10.9), 18.0, 9.2)) == moon_color
+
+  // A swipe that starts on the + moves the site by half a meter, and adds no brick.
+  plus = enlarged((15.0, 10.9), 15.93, 6.02)
+  swipe(tab, plus, (plus.0 + 37.0, plus.1))
+  expect tab.stored(:local, "progress") == saved
+  tap(tab, enlarged((14.5, 10.9), 15.93, 6.02))
+  expect tally(tab) == "Bricks: 13 in buckets, 3 in the pile"
+
+  tab.click("Show all")
+  wait(200ms)
+  expect color(tab, 18.0, 9.2) == moon_color
+}
+
+test "a pinch enlarges the site, and doesn't press or move what its first finger lands on" {
+  tab = open_game()
+  use_foremans_plan(tab)
+  tab.resize(390, 800)
+  (x, y) = each((6.93, 5.82), (11.0, 6.4), (6.25, 5.8))
+  (first, saved) = (pixel(tab, x, y), tab.stored(:local, "progress"))
+  tab.finger_down(canvas, first.0, first.1)
+  tab.finger_down(canvas, first.0 + 40.0, first.1, finger: 2)
+  tab.finger_move(canvas, first.0 - 20.0, first.1)
+  tab.finger_move(canvas, first.0 + 100.0, first.1, finger: 2)
+  for finger in [2, 1] { tab.finger_up(finger: finger) }
+  wait(200ms)
+  expect tab.bounding_box(canvas).height == 480.0 and tab.stored(:local, "progress") == saved
+}
+
+test "a part that's picked up by a tap can be carried across the enlarged site" {
+  tab = open_game()
+  enlarge_on_phone(tab)
+  for _ in 0..2 { swipe(tab, (20.0, 300.0), (360.0, 10.0)) }
+  bottom_left = (0.0, -1.6 + 480.0 / 74.0)
+  tap(tab, enlarged(bottom_left, 4.2, -0.8))
+  for _ in 0..2 { swipe(tab, (350.0, 10.0), (350.0 - 3.0 * 74.0, 400.0)) }
+  expect choices(tab) == ["In the yard"]
+  tap(tab, enlarged((6.0, 10.9), 9.25, 6.4))
+  expect choices(tab) == ["Pivot at 2.0 m"]
+}
+
+test "the site can be moved around while he walks, by a finger or by the keys" {
+  tab = open_game()
+  use_foremans_plan(tab)
+  tab.click("Let him walk")
+  enlarge_on_phone(tab)
+  for _ in 0..2 { swipe(tab, (350.0, 60.0), (10.0, 400.0)) }
+  expect color_of(tab, enlarged((15.0, 10.9), 18.0, 9.2)) == moon_color
+
+  // Each key moves it by half a meter.
+  for _ in 0..10 { tab.press_in(canvas, "left") }
+  expect color_of(tab, enlarged((10.0, 10.9), 12.0, 6.4)) == girder_a
+}
