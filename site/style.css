@@ -96,7 +96,7 @@ aside {
 }
 
 aside p, aside h2, aside h3 { margin: 0 }
-aside h2 { font-size: 1.4rem; color: var(--chalk) }
+aside h2 { overflow-wrap: anywhere; font-size: 1.4rem; color: var(--chalk) }
 aside hgroup p { color: var(--lamp); font-size: 0.75rem; letter-spacing: 0.1em; text-transform: uppercase }
 
 .parts { display: grid; gap: 0.35rem; margin: 0; padding: 0; list-style: none; outline: none }
@@ -130,7 +130,15 @@ aside hgroup p { color: var(--lamp); font-size: 0.75rem; letter-spacing: 0.1em; 
 .terms { color: var(--dim) }
 aside summary { color: var(--lamp) }
 aside details p { margin: 0.4rem 0 }
-aside .facts { margin-top: auto; color: var(--dim); font-size: 0.8rem }
+.facts { color: var(--dim); font-size: 0.8rem }
+aside .facts { margin-top: auto }
+
+dialog { background: var(--panel); color: var(--chalk) }
+dialog h3 { margin: 0; color: var(--chalk) }
+.sites ul { display: grid; gap: 0.3rem; margin: 0.6rem 0 1rem; padding: 0; list-style: none; outline: none }
+.sites li { display: flex; gap: 0.3rem; margin: 0 }
+.sites li > :first-child { position: relative; flex: 1; justify-content: start; text-align: start; white-space: normal; overflow-wrap: anywhere }
+.sites [aria-pressed="true"] { border-color: var(--lamp) }
 
 .transport { flex: 1; display: flex; align-items: center; gap: 0.7rem; white-space: nowrap }
 .transport input { flex: 1; min-width: 4rem }

@@ -1,10 +1,13 @@
 // Girders for a Sleepwalker: a puzzle in which a man's own weight swings his path into place.
 import icons { Icon }
+import widgets/dialog { ConfirmDialog }
 import widgets/shortcuts { Command }
+import ./library
 import ./planning { PlanningBar, PlanningPanel }
 import ./progress
 import ./projector
 import ./rules/levels { levels }
+import ./site_list { SiteButtons }
 import ./sound
 import ./stage { Stage }
 import ./viewfinder { ZoomButtons }
@@ -32,6 +35,11 @@ fn run(shortcut: Shortcut) {
   }
 }
 
+live caption = match workshop.work {
+  :puzzle(_, _) => "Night {(workshop.night_index else 0) + 1}"
+  :site(number, _) => "Your site {number}"
+}
+
 view Page() {
   var keys = shortcuts.Listener()
 
@@ -39,7 +47,7 @@ view Page() {
     <header>
       <h1>"Girders " <em>"for a"</em> " Sleepwalker"</h1>
       <Nights/>
-      <div class="tools"><ZoomButtons/></div>
+      <div class="tools"><SiteButtons/><ZoomButtons/></div>
       <button
         class="icon"
         aria-label={if sound.is_muted { "Turn sound on" } else { "Turn sound off" }}
@@ -60,11 +68,12 @@ view Page() {
     </div>
     <aside>
       <hgroup>
-        <p>"Night {workshop.level_number + 1}"</p>
-        <h2>{workshop.level.title}</h2>
+        <p>{@caption}</p>
+        <h2>{workshop.work.title()}</h2>
       </hgroup>
       if projector.night is some(night) { <WatchingPanel night={night}/> } else { <PlanningPanel/> }
     </aside>
+    <ConfirmDialog/>
   </main>
 }
 
@@ -75,8 +84,8 @@ view Nights() {
       <button
         title={level.title}
         aria-label="Night {number + 1}: {level.title}{award.words}"
-        aria-pressed={number == workshop.level_number}
-        on.click={projector.open_night(number)}
+        aria-pressed={level.id == workshop.id}
+        on.click={projector.open(library.puzzle(level))}
       >
         "{number + 1}"
         if award != :unsolved { <i class="award {award.name}">{award.mark}</i> }

@@ -68,3 +68,37 @@ pub fn use_foremans_plan(tab: BrowserTab) {
   tab.click(css("summary"))
   tab.click("Use the foreman's plan")
 }
+
+pub fn make_site(tab: BrowserTab, from: Str = "Two bare floors") {
+  tab.click("Make a site")
+  tab.type("Start from", from)
+  tab.click("Start")
+}
+
+// The names in the list of sites.
+pub fn listed(tab: BrowserTab) -> List<Text> {
+  tab.click("Sites")
+  names = tab.texts(css(".sites li > :first-child"))
+  tab.click("Close")
+  names
+}
+
+pub fn open_listed(tab: BrowserTab, name: Str) {
+  tab.click("Sites")
+  tab.click(name)
+}
+
+pub fn title(tab: BrowserTab) -> Text { tab.texts(css("h2")).join("") }
+pub fn awards(tab: BrowserTab) -> List<Text> { tab.texts(css(".award")) }
+
+pub fn walk(tab: BrowserTab) {
+  tab.click("Let him walk")
+  tab.click("Skip to the end")
+}
+
+// With three bricks, this is just what the foreman builds.
+pub fn build_first_night(tab: BrowserTab, bricks: Int) {
+  tab.type("Where girder A hangs", "Pivot at 2.0 m")
+  tab.click("Add a bucket")
+  for _ in 0..bricks { tab.click("Add a brick to bucket 1") }
+}

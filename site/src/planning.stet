@@ -9,7 +9,7 @@ import ./workshop
 pub view PlanningBar() {
   <p role="status" class.refused={workshop.refusal is not none}>
     if workshop.refusal is some(refusal) {
-      {refusal.reason}
+      {refusal}
     } else if workshop.held is some(held) {
       {holding_advice(held)}
     } else {
@@ -38,17 +38,19 @@ pub view PlanningBar() {
 }
 
 pub view PlanningPanel() {
-  <p>{workshop.level.brief}</p>
+  if workshop.work is :puzzle(level, _) { <p>{level.brief}</p> }
   <PartsList/>
   <p class="tally">
     "Bricks: {workshop.plan.bricks_used()} in buckets, {workshop.plan.pile} in the pile"
   </p>
-  <p class="terms">{star_terms(workshop.design.is_borrowed, workshop.level.par())}</p>
-  <details key={workshop.level.id}>
-    <summary>"Ask the foreman"</summary>
-    <p>{workshop.level.hint}</p>
-    <button class="small" on.click={workshop.borrow()}>"Use the foreman's plan"</button>
-  </details>
+  if workshop.work is :puzzle(level, design) {
+    <p class="terms">{star_terms(design.is_borrowed, level.par())}</p>
+    <details key={level.id}>
+      <summary>"Ask the foreman"</summary>
+      <p>{level.hint}</p>
+      <button class="small" on.click={workshop.borrow()}>"Use the foreman's plan"</button>
+    </details>
+  }
   <p class="facts">
     "He weighs {walker_kg} kg, and a brick weighs {brick_kg} kg. His stride is {stride_length()}. Holes are measured from a girder's left end."
   </p>

@@ -3,7 +3,7 @@ import json { Json }
 import storage
 import ./rules/change { Change, build, recipe }
 import ./rules/design { Design }
-import ./rules/levels { Level, levels }
+import ./rules/levels { Level }
 
 // Each key is a level's id. `borrowed` has the nights whose plans are borrowed. A win with such a
 // plan goes in `borrowed_wins`, so `fewest_bricks` counts only the player's own.
@@ -17,11 +17,8 @@ data Progress is Json {
 
 live saved = storage.slot("progress", Progress {})
 
-pub fn last_opened() -> Int {
-  levels.find_where(level => level.id == @saved.value.open) else 0
-}
-
-pub fn note_opened(level: Level) { @saved.change(it => it.open = copy level.id) }
+pub fn last_opened() -> Text { @saved.value.open }
+pub fn note_opened(id: Str) { @saved.change(it => it.open = id) }
 
 pub fn design_for(level: Level) -> Design {
   built = build(level.site, @saved.value.plans.get(level.id) else [])

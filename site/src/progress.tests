@@ -1,19 +1,10 @@
 import test_tabs { BrowserTab, css, wait }
-import ./helpers { advice, choices, click_at, drag, open_game, tally, terms, use_foremans_plan }
+import ./helpers {
+  advice, awards, build_first_night, choices, click_at, drag, open_game, tally, terms,
+  use_foremans_plan, walk,
+}
 
 with test_tabs
-
-fn walk(tab: BrowserTab) {
-  tab.click("Let him walk")
-  tab.click("Skip to the end")
-}
-
-// With three bricks, this is just what the foreman builds.
-fn build_first_night(tab: BrowserTab, bricks: Int) {
-  tab.type("Where girder A hangs", "Pivot at 2.0 m")
-  tab.click("Add a bucket")
-  for _ in 0..bricks { tab.click("Add a brick to bucket 1") }
-}
 
 test "each night keeps its own plan, even after a reload" {
   tab = open_game()
@@ -223,7 +214,6 @@ test "every tab knows that a plan is borrowed, even if it's the very plan that i
   }
 }
 
-fn awards(tab: BrowserTab) -> List<Text> { tab.texts(css(".award")) }
 fn reward(tab: BrowserTab) -> Text { tab.texts(css(".verdict p"))[1] }
 
 const no_star = "This plan was borrowed from the foreman, so it earns no star. For that, clear the site and build your own."

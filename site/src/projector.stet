@@ -1,11 +1,11 @@
 // The night that's being shown, and how far it has got.
-import ./progress
 import ./rules/cues { cues_between }
 import ./rules/film { end_time, prelude }
 import ./rules/night { Night, play_night }
 import ./rules/pacing { pacing_start, time_after }
 import ./rules/replay { replay_speed, replay_start }
 import ./rules/walker { ticks_per_second }
+import ./rules/work { Work }
 import ./sound
 import ./workshop
 
@@ -43,15 +43,15 @@ pub fn stop() {
   @is_replay = false
 }
 
-pub fn open_night(number: Int) {
+pub fn open(take work: Work) {
   stop()
-  workshop.open_level(number)
+  workshop.open(work)
 }
 
 // A night is drawn and scored from the plan, so another tab's change has to wait for it.
 task follow_other_tabs {
   run while @is_planning
-  restart on workshop.saved_design
+  restart on workshop.saved_work
 
   workshop.catch_up()
 }
@@ -81,7 +81,7 @@ fn advance_to(wanted: F64) {
   (before, last_step) = (@time, F64(showing.last_tick()))
   @time = min(wanted, @stop_time)
   if showing.ending == :in_bed and before <= last_step < @time {
-    progress.note_win(workshop.level, workshop.design)
+    workshop.note_win()
   }
 
   if not @is_over { return }

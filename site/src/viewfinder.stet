@@ -4,6 +4,7 @@ import extra/zoomable/buttons { Buttons }
 import extra/zoomable/zoom { Extent, Zoom, drawn_at }
 import ./paint/scene { Viewport, pixels_high }
 import ./rules/vector { Vector, xy }
+import ./workshop
 
 // This makes the site larger on a small phone than it is on a laptop.
 const most = 4.0
@@ -13,6 +14,12 @@ pub live is_enlarged = @current.scale > 1.0
 
 // The canvas's size on the page.
 pub var frame = Vector { x: 1.0, y: 1.0 }
+
+task start_each_site_whole {
+  restart on workshop.id
+
+  @current = Zoom()
+}
 
 pub fn resize(size: Vector) { @frame = size }
 

@@ -1,6 +1,7 @@
 // What's around the canvas while a night is being shown.
 import icons { Icon }
 import ./balances { Balances }
+import ./library
 import ./projector
 import ./rules/levels { levels }
 import ./rules/night { Night, gap_in_centimeters }
@@ -74,17 +75,20 @@ view Verdict(night: Frozen<Night>) {
 }
 
 view Reward() {
-  live next = workshop.level_number + 1
+  live bricks = workshop.plan.bricks_used()
 
   <p>
-    if workshop.design.is_borrowed {
-      "This plan was borrowed from the foreman, so it earns no star. For that, clear the site and build your own."
-    } else {
-      {against_par(workshop.plan.bricks_used(), workshop.level.par())}
+    match workshop.work {
+      :puzzle(_, design) if design.is_borrowed => {
+        "This plan was borrowed from the foreman, so it earns no star. For that, clear the site and build your own."
+      }
+      :puzzle(level, _) => "{against_par(@bricks, level.par())}"
+      :site(_, _) => "You used {@bricks.with_noun("brick", "bricks")}. Your own sites earn no ticks or stars."
     }
   </p>
-  if @next < levels.size {
-    <button class="primary" autofocus on.click={projector.open_night(@next)}>"Next night"</button>
+  index = workshop.night_index else return
+  if levels.get(index + 1) is some(next) {
+    <button class="primary" autofocus on.click={projector.open(library.puzzle(next))}>"Next night"</button>
   } else {
     <p>"That was the last night. Sleep well."</p>
   }

@@ -1,77 +1,92 @@
-// The level that's open, the plan for it, and the part that's in the player's hand.
+// The night or site that's open, the plan for it, and the part that's in the player's hand.
 import extra/undo
+import ./library
 import ./progress
 import ./rules/change { Change, changed }
-import ./rules/design { Design, borrowed_from_foreman }
+import ./rules/design { borrowed_from_foreman }
 import ./rules/hand { Drop, Held, drop_at, target_at }
 import ./rules/layout { is_in_yard }
 import ./rules/levels { levels }
 import ./rules/night { settle }
-import ./rules/plan { Plan, Refusal }
+import ./rules/plan { Plan }
 import ./rules/vector { Vector }
+import ./rules/work { Work }
 
 // A pointer that moves less than this between press and release has clicked, and not dragged.
 const click_distance = 0.3
 
-pub var level_number = progress.last_opened()
-pub live level = levels[@level_number]
-pub var design = progress.design_for(levels[@level_number])
-pub live plan = @design.plan
+pub var work = library.find(progress.last_opened()) else library.puzzle(levels[0])
+pub live id = @work.id()
+pub live plan = @work.plan()
 
-var history = undo.History<Design>.new(max_steps: 200)
+// This is none unless one of the nine nights is open.
+pub live night_index = levels.find_where(level => level.id == @id)
+
+var history = undo.History<Work>.new(max_steps: 200)
 pub live can_undo = @history.can_undo()
 pub live can_redo = @history.can_redo()
 
 // This is why the last change was refused, if it was.
-pub var refusal: Refusal? = none
+pub var refusal: Text? = none
 
-pub fn open_level(number: Int) {
-  if number == @level_number { return }
+pub fn open(take next: Work) {
+  if next.id() == @id { return }
   let_go()
-  @level_number = number
-  @design = progress.design_for(@level)
+  @work = next
   @history.clear()
-  progress.note_opened(@level)
+  progress.note_opened(@id)
 }
 
 pub fn make(change: Change) {
   let_go()
-  adopt(@design.after(change) catch e {
-    @refusal = e
+  adopt(@work.after(change) catch e {
+    @refusal = e.reason
     return
   })
 }
 
-// Replaces the plan, as one step that can be undone.
-fn adopt(take next: Design) {
+// Replaces the work, as one step that can be undone.
+fn adopt(take next: Work) {
   let_go()
-  if next == @design { return }
-  @history.record(replace(edit @design, next))
-  progress.save_design(@level, @design)
+  if next == @work { return }
+  @history.record(replace(edit @work, library.save(next)))
 }
 
-// This differs from the plan only once another tab has changed it.
-pub live saved_design = progress.design_for(@level)
+// This differs from the work only once he has won, or another tab has changed or deleted it.
+pub live saved_work = library.find(@id)
 
 // Takes in another tab's change, as a step that can be undone. It isn't saved again, since that
 // could overwrite the other tab's next change.
 pub fn catch_up() {
-  if @saved_design == @design { return }
-  let_go()
-  @history.record(replace(edit @design, @saved_design))
+  saved = copy @saved_work else return open(library.puzzle(levels[0]))
+  if not saved.is_same_step(@work) {
+    let_go()
+    @history.record(@work)
+  }
+
+  @work = saved
 }
 
-pub fn clear() { adopt(Design(Plan(@level.site))) }
-pub fn borrow() { adopt(borrowed_from_foreman(@level)) }
+pub fn clear() { adopt(@work.cleared()) }
+
+pub fn borrow() {
+  :puzzle(level, _) = copy @work else return
+  adopt(:puzzle(level, borrowed_from_foreman(level)))
+}
+
+pub fn note_win() {
+  library.note_win(@work)
+  if edit @work is :site(_, project) { project.note_win(copy project.plan) }
+}
 
 pub fn undo_change() {
   let_go()
-  if @history.undo(edit @design) { progress.save_design(@level, @design) }
+  if @history.undo(edit @work) { @work = library.save(@work) }
 }
 
 pub fn redo_change() {
   let_go()
-  if @history.redo(edit @design) { progress.save_design(@level, @design) }
+  if @history.redo(edit @work) { @work = library.save(@work) }
 }
 
 // A part can be dragged, or picked up by one click and put down by another.

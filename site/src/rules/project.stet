@@ -81,3 +81,15 @@ pub fn Project.note_win(edit self, win: Plan) {
   if @best is some(best) and best.bricks_used() <= win.bricks_used() { return }
   @best = win
 }
+
+// Takes in the win of an earlier version, unless the site has changed since.
+pub fn Project.recalling(self, earlier: Project) -> Project {
+  claim identical(result.blueprint, @blueprint) and identical(result.plan, @plan)
+  claim if earlier.blueprint != @blueprint { identical(result, self) }
+
+  if earlier.blueprint != @blueprint { return self }
+  var project = Project { ..self, best: none }
+  if earlier.best is some(win) { project.note_win(win) }
+  if @best is some(win) { project.note_win(win) }
+  project
+}
