@@ -117,6 +117,24 @@ aside hgroup p { color: var(--lamp); font-size: 0.75rem; letter-spacing: 0.1em; 
 .bricks { flex-basis: 100%; display: flex; align-items: center; justify-content: space-between }
 .adders { display: flex; flex-wrap: wrap; gap: 0.3rem }
 
+aside [role="tabpanel"] { flex: 1; display: flex; flex-direction: column; gap: 0.6rem; padding: 0 }
+aside [role="tablist"] { flex: none }
+aside [role="tab"] { background: none }
+aside h3 { color: var(--chalk); font-size: 1rem }
+aside label { gap: 0.1rem; margin: 0; color: var(--dim); font-size: 0.8rem }
+aside input { min-height: 1.9rem; padding-block: 0; background: var(--raised); border-color: var(--edge); color: var(--chalk) }
+.parts input { width: 3.8rem }
+.parts:empty { display: none }
+.piece { display: flex; flex-wrap: wrap; align-items: center; gap: 0.4rem; padding: 0.5rem; border-radius: 8px; background: var(--night); outline: none }
+.piece > select { flex: 1; width: auto }
+.piece select { min-height: 1.9rem; padding-block: 0 }
+.piece .fields { flex-basis: 100% }
+.fields { display: flex; align-items: end; gap: 0.3rem }
+.fields > label { flex: 1; min-width: 0 }
+.fields > span { width: 2.9rem; line-height: 1.9rem; font-size: 0.8rem }
+.fields input { width: 100%; padding-inline: 0.4rem 0 }
+.refused-here { display: none; position: sticky; bottom: 0.4rem; padding: 0.5rem; border: 1px solid; border-radius: 8px; background: var(--night); color: var(--alarm) }
+
 .girder-badge {
   display: inline-grid;
   place-items: center;
@@ -170,7 +188,8 @@ dialog h3 { margin: 0; color: var(--chalk) }
   /* An upright screen has room for an enlarged site to grow downward. */
   canvas { max-height: max(62.5cqw, 60dvh) }
   .transport { flex-basis: 100% }
-  aside { grid-area: auto; contain: none }
+  aside { grid-area: auto; contain: none; overflow-y: visible }
+  .refused-here { display: block }
   .bar { flex-wrap: wrap; justify-content: end }
   .bar > p { flex-basis: 100%; min-height: 2.6em }
   .game { grid-template-columns: minmax(0, 1fr); grid-template-rows: none; padding: 0.6rem }

@@ -102,3 +102,14 @@ pub fn build_first_night(tab: BrowserTab, bricks: Int) {
   tab.click("Add a bucket")
   for _ in 0..bricks { tab.click("Add a brick to bucket 1") }
 }
+
+// Types in one of the site's fields.
+pub fn enter(tab: BrowserTab, field: Str, text: Str) {
+  tab.type(field, text)
+  tab.press("enter")
+}
+
+pub fn set_piece(tab: BrowserTab, piece: Str, field: Str, text: Str) {
+  tab.type("Piece", piece)
+  enter(tab, field, text)
+}

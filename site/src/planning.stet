@@ -1,8 +1,12 @@
 // What's around the canvas while a plan is being made.
 import icons { Icon }
+import widgets/tabs { Panel, Tabs }
+import ./drawing_board { Mode }
 import ./parts_list { PartsList }
 import ./rules/night { walker_kg }
+import ./rules/project { Project }
 import ./rules/rig { brick_kg }
+import ./site_form { SiteForm }
 import ./words { holding_advice, planning_advice, star_terms, stride_length }
 import ./workshop
 
@@ -10,6 +14,8 @@ pub view PlanningBar() {
   <p role="status" class.refused={workshop.refusal is not none}>
     if workshop.refusal is some(refusal) {
       {refusal}
+    } else if drawing_board.is_drawing {
+      "Lay out the site. Then choose Plan, and hang the girders."
     } else if workshop.held is some(held) {
       {holding_advice(held)}
     } else {
@@ -38,6 +44,25 @@ pub view PlanningBar() {
 }
 
 pub view PlanningPanel() {
+  if workshop.project is some(project) { <OwnSitePanel project={project}/> } else { <PlanPanel/> }
+}
+
+view OwnSitePanel(project: Project) {
+  <Tabs
+    id="mode"
+    aria-label="What to work on"
+    items={Mode.all}
+    selected={drawing_board.mode}
+    on.select={drawing_board.switch_to(value)}
+  >
+    view label(mode) { {mode.title} }
+  </Tabs>
+  <Panel id="mode">
+    if drawing_board.is_drawing { <SiteForm key={workshop.id} project={project}/> } else { <PlanPanel/> }
+  </Panel>
+}
+
+view PlanPanel() {
   if workshop.work is :puzzle(level, _) { <p>{level.brief}</p> }
   <PartsList/>
   <p class="tally">

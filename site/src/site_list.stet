@@ -1,6 +1,7 @@
 // Starting a site, and the list of those that there are.
 import icons { Icon }
 import widgets/dialog { Dialog }
+import ./drawing_board
 import ./library
 import ./projector
 import ./rules/blueprint { Blueprint, blueprint_of, starting_blueprint }
@@ -47,6 +48,7 @@ view Starter(on.close) {
     source = copy @offered[@chosen]
     project = Project(source.title, source.blueprint) catch _ { panic("it keeps the limits") }
     projector.open(library.add_site(project))
+    drawing_board.switch_to(:site)
     on.close()
   }
 

@@ -27,6 +27,7 @@ test "a copy starts with an empty plan, earns nothing, and leaves its night as i
   tab = open_game()
   use_foremans_plan(tab)
   make_site(tab, from: "Night 1: Tipping Point")
+  tab.click("Plan")
   expect choices(tab) == ["In the yard"] and tab.count(css("summary")) == 0
   build_first_night(tab, 4)
   walk(tab)
@@ -47,6 +48,7 @@ test "every tab has the same sites, and one is deleted only after a confirmation
   make_site(second)
   expect listed(first) == ["Site 1: Tipping Point", "Site 2: My site"]
   open_listed(second, "Site 1: Tipping Point")
+  for tab in [first, second] { tab.click("Plan") }
   build_first_night(first, 2)
   wait(200ms)
   expect tally(second) == "Bricks: 2 in buckets, 12 in the pile"

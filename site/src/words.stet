@@ -1,4 +1,5 @@
 // The names, figures and advice that the page shows.
+import ./rules/blueprint { Blueprint }
 import ./rules/building { Site, hole_spacing }
 import ./rules/film { seconds }
 import ./rules/hand { Held }
@@ -30,6 +31,13 @@ pub fn hole_name(hole: Hole) -> Text { "{girder_letter(hole.girder)} at {along(h
 pub fn hanger_name(site: Site, hanger: Size) -> Text {
   kind = if site.hangers[hanger].travel == :pivot { "Pivot" } else { "Hoist" }
   if site.hangers.size > 1 { "{kind} {hanger + 1}" } else { "{kind}" }
+}
+
+// Pivots and hoists are numbered together, as they are in a plan.
+pub fn piece_name(blueprint: Blueprint, index: Size) -> Text {
+  (piece, earlier) = (blueprint.pieces[index], blueprint.pieces[..index])
+  if piece.is_hanger() { return hanger_name(blueprint.site(), earlier.count(it => it.is_hanger())) }
+  "{piece.kind().title} {earlier.count(it => it.kind() == piece.kind()) + 1}"
 }
 
 pub fn mount_name(site: Site, mount: Mount) -> Text {

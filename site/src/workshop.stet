@@ -2,6 +2,7 @@
 import extra/undo
 import ./library
 import ./progress
+import ./rules/blueprint { Flaw }
 import ./rules/change { Change, changed }
 import ./rules/design { borrowed_from_foreman }
 import ./rules/hand { Drop, Held, drop_at, target_at }
@@ -9,6 +10,9 @@ import ./rules/layout { is_in_yard }
 import ./rules/levels { levels }
 import ./rules/night { settle }
 import ./rules/plan { Plan }
+import ./rules/project { Project }
+import ./rules/refit { InUse }
+import ./rules/revision { Revision }
 import ./rules/vector { Vector }
 import ./rules/work { Work }
 
@@ -18,6 +22,8 @@ const click_distance = 0.3
 pub var work = library.find(progress.last_opened()) else library.puzzle(levels[0])
 pub live id = @work.id()
 pub live plan = @work.plan()
+
+pub live project: Project? = if @work is :site(_, own) { own } else { none }
 
 // This is none unless one of the nine nights is open.
 pub live night_index = levels.find_where(level => level.id == @id)
@@ -43,6 +49,27 @@ pub fn make(change: Change) {
     @refusal = e.reason
     return
   })
+}
+
+pub fn revise(revision: Revision) {
+  :site(number, own) = copy @work else return
+  let_go()
+  adopt(:site(number, own.revised(revision) catch e {
+    @refusal = match e {
+      Flaw(flaw) => flaw.reason
+      InUse(part) => part.reason
+    }
+    return
+  }))
+}
+
+pub fn retitle(title: Str) {
+  :site(number, own) = copy @work else return
+  let_go()
+  adopt(:site(number, own.retitled(title) catch flaw {
+    @refusal = flaw.reason
+    return
+  }))
 }
 
 // Replaces the work, as one step that can be undone.
@@ -76,7 +103,7 @@ pub fn borrow() {
 
 pub fn note_win() {
   library.note_win(@work)
-  if edit @work is :site(_, project) { project.note_win(copy project.plan) }
+  if edit @work is :site(_, own) { own.note_win(copy own.plan) }
 }
 
 pub fn undo_change() {

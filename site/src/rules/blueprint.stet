@@ -5,6 +5,7 @@ import ./building {
   Block, Hanger, Landmark, Length, Site, Supplies, deck, hoist, pivot, prop, wall,
 }
 import ./bylaws { keeps_bylaws }
+import ./vector { Rectangle }
 
 pub const grid = 5
 pub const site_span = 2000
@@ -37,6 +38,14 @@ pub data Blueprint is Json {
   door: Stand,
   bed: Stand,
   delivery: Delivery = Delivery {},
+}
+
+pub table Kind | title: Str {
+  floor        | "Floor"
+  wall         | "Wall"
+  prop         | "Prop"
+  pivot        | "Pivot"
+  hoist        | "Hoist"
 }
 
 pub table Fixture | title: Str {
@@ -94,10 +103,28 @@ pub table Flaw     | reason: Str {
 
 pub fn is_title(text: Str) -> Bool { not text.is_blank() and text.char_count() <= 40 }
 
+pub table Piece.kind(self) -> Kind {
+  :floor(_, _, _) => :floor
+  :wall(_, _, _) => :wall
+  :prop(_, _, _) => :prop
+  :pivot(_, _) => :pivot
+  :hoist(_, _, _, _) => :hoist
+}
+
 pub fn Piece.is_hanger(self) -> Bool { self is :pivot(_, _) | :hoist(_, _, _, _) }
 
 pub fn Blueprint.stand(self, fixture: Fixture) -> Stand {
   if fixture == :door { @door } else { @bed }
+}
+
+// A place on this floor for the door or the bed. That's its middle, unless the other one is on it
+// too, and then it's the end that's further from that.
+pub fn Blueprint.stand_on(self, floor: Size, fixture: Fixture) -> Stand {
+  :floor(left, right, _) = @pieces[floor] else panic("it isn't a floor")
+  middle = (left + right) / 2 / grid * grid
+  other = @stand(if fixture == :door { :bed } else { :door })
+  if other.floor != floor { return Stand { floor, x: middle } }
+  Stand { floor, x: if 2 * other.x < left + right { right - 100 } else { left + 100 } }
 }
 
 pub fn Blueprint.stock(self, stock: Stock) -> Int {
@@ -267,6 +294,22 @@ pub fn Piece.hanger(self) -> Hanger? {
     :pivot(x, y) => pivot(to_meters(x), to_meters(y))
     :hoist(x, y, low, high) => hoist(to_meters(x), to_meters(y), to_meters(low), to_meters(high))
     else => none
+  }
+}
+
+// The room that it takes up in the picture, in meters.
+pub fn Piece.bounds(self) -> Rectangle {
+  (x, bottom, top) = match self {
+    :pivot(x, y) => (x, y - 60, y + 15)
+    :hoist(x, _, low, high) => (x, low - 35, high + 35)
+    else => return (@block() else panic("every other piece is a block")).bounds
+  }
+
+  Rectangle {
+    left: to_meters(x - 30),
+    right: to_meters(x + 30),
+    bottom: to_meters(bottom),
+    top: to_meters(top),
   }
 }
 

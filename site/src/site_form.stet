@@ -1,0 +1,158 @@
+// A player's site as a form. Whatever can be done by dragging can be done here, with a keyboard.
+import icons { Icon }
+import unicode
+import ./drawing_board { Choice }
+import ./parts_list { GirderBadge }
+import ./rules/blueprint {
+  Blueprint, Fixture, Kind, Piece, Stand, Stock, floors_among, to_grid, to_meters,
+}
+import ./rules/project { Project }
+import ./words { girder_letter, piece_name }
+import ./workshop { revise }
+
+// A girder that's added to the delivery is this long, until it's changed.
+const usual_length = 5
+
+pub view SiteForm(project: Project) {
+  <label class="field">
+    "Title"
+    <input value={project.title} on.change={workshop.retitle(unicode.trim(value))}/>
+  </label>
+  <div class="adders">
+    for kind in Kind.all {
+      <button class="small" aria-label="Add a {kind.name}" on.click={drawing_board.add(kind)}>
+        "+ {kind.title}"
+      </button>
+    }
+  </div>
+  <Pieces blueprint={project.blueprint}/>
+  <h3>"Delivery"</h3>
+  <DeliveryForm blueprint={project.blueprint}/>
+
+  // On a phone, the line of advice is out of sight from here.
+  if workshop.refusal is some(reason) { <p class="refused-here" aria-hidden="true">{reason}</p> }
+}
+
+view Pieces(blueprint: Blueprint) {
+  live choices = List.filled_by(blueprint.pieces.size, index => Choice.piece(index))
+    + Fixture.all.map(it => Choice.fixture(it))
+
+  <div class="piece" tabindex="-1">
+    <select
+      aria-label="Piece"
+      value={@choices.find(drawing_board.choice) else 0}
+      on.change={drawing_board.choose(@choices[value])}
+    >
+      for index, choice in @choices key index {
+        <option value="{index}">
+          match choice {
+            :piece(at) => "{piece_name(blueprint, at)}"
+            :fixture(fixture) => "{fixture.title}"
+          }
+        </option>
+      }
+    </select>
+    match drawing_board.choice {
+      :piece(index) => <PieceFields key={index} index={index} piece={blueprint.pieces[index]}/>
+      :fixture(fixture) => <FixtureFields key={fixture} fixture={fixture} blueprint={blueprint}/>
+    }
+  </div>
+}
+
+view PieceFields(index: Size, piece: Piece) {
+  (x, y) = piece.position()
+
+  <button class="small" aria-label="Remove this piece" on.click={revise(:remove(index))}>
+    "Remove"
+  </button>
+  <div class="fields" role="group" aria-label="Move">
+    <span>"Move"</span>
+    <Meters name="Across" length={x} on.enter={revise(:shift(index, value - x, 0))}/>
+    <Meters name="Height" length={y} on.enter={revise(:shift(index, 0, value - y))}/>
+  </div>
+  if not piece.edges().is_empty() {
+    <div class="fields" role="group" aria-label="Resize">
+      <span>"Resize"</span>
+      for (edge, at) in piece.edges() key edge {
+        <Meters name={edge.title} length={at} on.enter={revise(:stretch(index, edge, value))}/>
+      }
+    </div>
+  }
+}
+
+view FixtureFields(fixture: Fixture, blueprint: Blueprint) {
+  stand = blueprint.stand(fixture)
+
+  <div class="fields">
+    <label>
+      "Stands on"
+      <select
+        value={Int(stand.floor)}
+        on.change={revise(:place(fixture, blueprint.stand_on(value, fixture)))}
+      >
+        for floor in floors_among(blueprint.pieces) {
+          <option value="{floor}">{piece_name(blueprint, floor)}</option>
+        }
+      </select>
+    </label>
+    <Meters
+      name="Across"
+      length={stand.x}
+      on.enter={revise(:place(fixture, Stand { ..stand, x: value }))}
+    />
+  </div>
+}
+
+// A length that's typed in meters, and goes to the nearest line of the grid.
+view Meters(name: Str, length: Int, on.enter: Int) {
+  <label>
+    {name}
+    <input
+      type="number"
+      step="0.05"
+      value={to_meters(length)}
+      on.change={on.enter(to_grid(value))}
+    />
+  </label>
+}
+
+view DeliveryForm(blueprint: Blueprint) {
+  <ul class="parts" tabindex="-1" aria-label="Girders">
+    for number, length in blueprint.delivery.girders key number {
+      name = "girder {girder_letter(number)}"
+      <li>
+        <span><GirderBadge number={number}/> "Length in meters"</span>
+        <input
+          type="number"
+          aria-label="Length of {name}"
+          value={length}
+          on.change={revise(:resize_girder(number, value))}
+        />
+        <button
+          class="small icon"
+          aria-label="Remove {name}"
+          on.click={revise(:remove_girder(number))}
+        >
+          <Icon name={icons.x}/>
+        </button>
+      </li>
+    }
+  </ul>
+  <div class="adders">
+    <button class="small" aria-label="Add a girder" on.click={revise(:add_girder(usual_length))}>
+      "+ Girder"
+    </button>
+  </div>
+  <div class="fields">
+    for stock in Stock.all {
+      <label>
+        {stock.title}
+        <input
+          type="number"
+          value={blueprint.stock(stock)}
+          on.change={revise(:deliver(stock, value))}
+        />
+      </label>
+    }
+  </div>
+}
