@@ -2,6 +2,7 @@
 import icons { Icon }
 import widgets/dialog { ConfirmDialog }
 import widgets/shortcuts { Command }
+import ./drawing_board
 import ./library
 import ./planning { PlanningBar, PlanningPanel }
 import ./progress
@@ -30,7 +31,7 @@ fn run(shortcut: Shortcut) {
   match shortcut {
     :undo => workshop.undo_change()
     :redo => workshop.redo_change()
-    :put_down => workshop.let_go()
+    :put_down => drawing_board.let_go()
     :back => projector.stop()
   }
 }

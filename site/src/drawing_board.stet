@@ -1,6 +1,13 @@
-// Whether the player is working on their site or on its plan, and which piece they've chosen.
-import ./rules/blueprint { Fixture, Kind }
+// Whether the player is working on their site or on its plan, and the piece that they've chosen
+// or are dragging.
+import ./paint/surveying { Outline }
+import ./rules/blueprint { Blueprint, Kind }
+import ./rules/grips { Choice, Grip, bounds_of, dragged, grip_at }
 import ./rules/placing { addition }
+import ./rules/project { Project }
+import ./rules/revision { Revision, proposed }
+import ./rules/vector { Vector }
+import ./words { drag_caption }
 import ./workshop
 
 pub table Mode | title: Str {
@@ -12,11 +19,9 @@ pub var mode = Mode.plan
 pub live is_drawing = @mode == :site and workshop.project is not none
 
 pub fn switch_to(next: Mode) {
-  workshop.let_go()
+  let_go()
   @mode = next
 }
-
-pub type Choice = piece(Size) | fixture(Fixture)
 
 var chosen = Choice.piece(0)
 
@@ -32,4 +37,67 @@ pub fn add(kind: Kind) {
   project = copy workshop.project else return
   workshop.revise(addition(project, kind))
   if workshop.refusal is none { @chosen = :piece(project.blueprint.pieces.size) }
+}
+
+// `of` is the site as it was when the drag began. If Undo or another tab changes that, the drag
+// does nothing.
+data Drag { of: Blueprint, grip: Grip, from: Vector, to: Vector }
+var drag: Drag? = none
+
+// Puts down whatever is in the hand, be it a piece of the site or a part of the plan.
+pub fn let_go() {
+  @drag = none
+  workshop.let_go()
+}
+
+pub fn grip_under(point: Vector) -> Grip? { grip_at((try workshop.project).blueprint, point) }
+
+pub fn press_at(point: Vector) {
+  let_go()
+  (some(project), some(grip)) = (workshop.project, grip_under(point)) else return
+  @chosen = grip.choice
+  @drag = Drag { of: project.blueprint, grip, from: point, to: point }
+}
+
+pub fn drag_to(point: Vector) {
+  if edit @drag is some(it) { it.to = point }
+}
+
+pub fn release() {
+  wanted = copy @revision
+  @drag = none
+  workshop.revise(wanted else return)
+}
+
+live revision: Revision? = if @drag is some(it) and workshop.project?.blueprint == it.of {
+  dragged(it.of, it.grip, it.from, it.to)
+} else {
+  none
+}
+
+// The project as it would be if the drag ended now, and why that would be refused, if it would.
+pub data Preview { project: Project, outline: Outline, refusal: Text? = none }
+
+pub live preview: Preview? = if @is_drawing and workshop.project is some(project) {
+  preview_of(project, @choice, @revision)
+} else {
+  none
+}
+
+fn preview_of(project: Project, held: Choice, wanted: Revision?) -> Preview {
+  var outline = Outline { bounds: bounds_of(project.blueprint, held) }
+  change = wanted else return Preview { project, outline }
+  if change is :remove(_) {
+    outline.caption = "Remove"
+  } else {
+    tried = proposed(project.blueprint, change) catch _ { panic("only a removal can fail") }
+    outline = Outline { bounds: bounds_of(tried, held), caption: drag_caption(tried, change) }
+  }
+
+  next = project.revised(change) catch e {
+    outline.is_refused = true
+    return Preview { project, outline, refusal: e.reason() }
+  }
+
+  Preview { project: next, outline }
 }

@@ -11,11 +11,13 @@ import ./words { holding_advice, planning_advice, star_terms, stride_length }
 import ./workshop
 
 pub view PlanningBar() {
-  <p role="status" class.refused={workshop.refusal is not none}>
-    if workshop.refusal is some(refusal) {
+  live refusal = if workshop.refusal is none { drawing_board.preview?.refusal } else { workshop.refusal }
+
+  <p role="status" class.refused={@refusal is not none}>
+    if @refusal is some(refusal) {
       {refusal}
     } else if drawing_board.is_drawing {
-      "Lay out the site. Then choose Plan, and hang the girders."
+      "Drag a piece to move it, or a dot to resize it. Choose Plan to hang the girders."
     } else if workshop.held is some(held) {
       {holding_advice(held)}
     } else {

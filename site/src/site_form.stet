@@ -1,11 +1,12 @@
 // A player's site as a form. Whatever can be done by dragging can be done here, with a keyboard.
 import icons { Icon }
 import unicode
-import ./drawing_board { Choice }
+import ./drawing_board
 import ./parts_list { GirderBadge }
 import ./rules/blueprint {
   Blueprint, Fixture, Kind, Piece, Stand, Stock, floors_among, to_grid, to_meters,
 }
+import ./rules/grips { all_choices }
 import ./rules/project { Project }
 import ./words { girder_letter, piece_name }
 import ./workshop { revise }
@@ -34,8 +35,7 @@ pub view SiteForm(project: Project) {
 }
 
 view Pieces(blueprint: Blueprint) {
-  live choices = List.filled_by(blueprint.pieces.size, index => Choice.piece(index))
-    + Fixture.all.map(it => Choice.fixture(it))
+  live choices = all_choices(blueprint)
 
   <div class="piece" tabindex="-1">
     <select

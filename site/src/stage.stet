@@ -1,10 +1,12 @@
 // The canvas, and the pointer on it.
 import browser
 import extra/gestures
-import ./paint/scene { Draft, paint_draft, paint_night, paint_replay }
+import ./drawing_board
+import ./paint/scene { Draft, paint_draft, paint_night, paint_replay, paint_survey }
 import ./projector
 import ./rules/framing { frame_replay }
 import ./rules/hand { target_at }
+import ./rules/night { settle }
 import ./rules/vector { Vector, xy }
 import ./viewfinder
 import ./workshop
@@ -20,6 +22,9 @@ live draft = Draft {
   carried_at: if workshop.held is none { none } else { workshop.carried_at },
 }
 
+live surveyed_plan = drawing_board.preview?.project.plan
+live surveyed_rest = @surveyed_plan.map(built => settle(built).0)
+
 live framing = projector.night.map(night => frame_replay(workshop.plan, night))
 
 fn follow_size(element: HTMLCanvasElement) {
@@ -33,7 +38,7 @@ fn follow_size(element: HTMLCanvasElement) {
 task repaint {
   restart on @pixels,
     viewfinder.current,
-    @draft,
+    @draft, drawing_board.preview,
     projector.is_planning,
     projector.is_replay,
     projector.time
@@ -48,6 +53,10 @@ task repaint {
   }
 
   viewport = viewfinder.viewport(xy(F64(width), F64(height)))
+  if projector.is_planning and (drawing_board.preview, @surveyed_rest) is (some(it), some(resting)) {
+    return paint_survey(pen, viewport, it.project, resting, it.outline)
+  }
+
   (some(night), some(layout)) =
     (projector.night, @framing) else return paint_draft(pen, viewport, @draft)
 
@@ -62,28 +71,31 @@ fn point_of(event: PointerEvent) -> Vector {
   viewfinder.viewport(xy(event.width, event.height)).point_at(xy(event.x, event.y))
 }
 
-// A press either works on the plan at once, or else it moves the view if it goes anywhere, and
+// A press either works on the plan or the site at once, or else it moves the view if it goes anywhere, and
 // counts as a click if it doesn't.
 var pointers = gestures.Pointers.new()
 var is_working = false
 
 fn press(event: PointerEvent) {
-  if event.button != 0 { return workshop.let_go() }
+  if event.button != 0 { return drawing_board.let_go() }
   @pointers.press(event)
   if @pointers.count() > 1 {
     // A second finger makes it a pinch, so the first wasn't meant to take anything.
-    if @is_working { workshop.let_go() }
+    if @is_working { drawing_board.let_go() }
     @is_working = false
     return
   }
 
   @is_working = projector.is_planning and works_at_once(event)
-  if @is_working { workshop.press_at(point_of(event)) }
+  if not @is_working { return }
+  point = point_of(event)
+  if drawing_board.is_drawing { drawing_board.press_at(point) } else { workshop.press_at(point) }
 }
 
 // A part that was picked up by a click can be carried across an enlarged site. A finger that lands
 // on a button may be about to slide or to pinch, so that waits until it lifts.
 fn works_at_once(event: PointerEvent) -> Bool {
+  if drawing_board.is_drawing { return drawing_board.grip_under(point_of(event)) is not none }
   if workshop.held is not none { return not viewfinder.is_enlarged }
   match target_at(workshop.plan, point_of(event)) {
     some(:part(_)) => true
@@ -93,7 +105,10 @@ fn works_at_once(event: PointerEvent) -> Bool {
 }
 
 fn move(event: PointerEvent) {
-  if @pointers.move(event) is some(motion) and not @is_working { viewfinder.follow(motion) }
+  if @pointers.move(event) is some(motion) {
+    if @is_working { drawing_board.drag_to(point_of(event)) } else { viewfinder.follow(motion) }
+  }
+
   workshop.move_pointer(point_of(event))
 }
 
@@ -101,6 +116,7 @@ fn lift(event: PointerEvent) {
   is_click = @pointers.lift(event)
   was_working = replace(edit @is_working, false)
   if not projector.is_planning or not (was_working or is_click) { return }
+  if drawing_board.is_drawing { return drawing_board.release() }
   if not was_working { workshop.press_at(point_of(event)) }
   workshop.release_at(point_of(event))
 }
@@ -108,7 +124,7 @@ fn lift(event: PointerEvent) {
 fn cancel(event: PointerEvent) {
   @pointers.cancel(event)
   @is_working = false
-  workshop.let_go()
+  drawing_board.let_go()
 }
 
 // Until the site is enlarged, the wheel and the arrow keys go on scrolling the page.
@@ -117,6 +133,20 @@ fn steer(motion: gestures.Motion?) -> Bool {
   if wanted.scale == 1.0 and not viewfinder.is_enlarged { return false }
   viewfinder.follow(wanted)
   true
+}
+
+type Cursor = plain | grab | press
+
+live cursor: Cursor = match workshop.pointer {
+  some(point) if drawing_board.is_drawing => {
+    if drawing_board.grip_under(point) is none { :plain } else { :grab }
+  }
+  some(point) => match target_at(workshop.plan, point) {
+    some(:part(_)) => :grab
+    some(:button(_)) => :press
+    none => :plain
+  }
+  none => :plain
 }
 
 pub view Stage() {
@@ -128,8 +158,8 @@ pub view Stage() {
     class.enlarged={viewfinder.is_enlarged}
     class.planning={projector.is_planning}
     class.holding={workshop.held is not none}
-    class.over-part={workshop.hovered is some(:part(_))}
-    class.over-button={workshop.hovered is some(:button(_))}
+    class.over-part={@cursor == :grab}
+    class.over-button={@cursor == :press}
     on.mount={follow_size(element)}
     on.pointerdown={press(event)}
     on.pointermove={move(event)}

@@ -1,5 +1,5 @@
 // The names, figures and advice that the page shows.
-import ./rules/blueprint { Blueprint }
+import ./rules/blueprint { Blueprint, to_meters }
 import ./rules/building { Site, hole_spacing }
 import ./rules/film { seconds }
 import ./rules/hand { Held }
@@ -7,6 +7,7 @@ import ./rules/machine { Balance }
 import ./rules/night { Ending, Night }
 import ./rules/plan { Hole, Mount, Plan }
 import ./rules/replay { near_misses }
+import ./rules/revision { Revision }
 import ./rules/walker { Misstep, stride }
 
 pub fn girder_letter(number: Size) -> Text { "{Char(u8('A' + number))}" }
@@ -38,6 +39,19 @@ pub fn piece_name(blueprint: Blueprint, index: Size) -> Text {
   (piece, earlier) = (blueprint.pieces[index], blueprint.pieces[..index])
   if piece.is_hanger() { return hanger_name(blueprint.site(), earlier.count(it => it.is_hanger())) }
   "{piece.kind().title} {earlier.count(it => it.kind() == piece.kind()) + 1}"
+}
+
+// Says where a drag has got to. `after` is the site with that change made.
+pub fn drag_caption(after: Blueprint, revision: Revision) -> Text {
+  match revision {
+    :shift(index, _, _) => {
+      (x, y) = after.pieces[index].position()
+      "{to_meters(x).to_fixed(2)} m across, {to_meters(y).to_fixed(2)} m up"
+    }
+    :stretch(_, edge, to) => "{edge.title} {to_meters(to).to_fixed(2)} m"
+    :place(_, stand) => "{to_meters(stand.x).to_fixed(2)} m across"
+    else => ""
+  }
 }
 
 pub fn mount_name(site: Site, mount: Mount) -> Text {

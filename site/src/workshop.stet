@@ -2,7 +2,6 @@
 import extra/undo
 import ./library
 import ./progress
-import ./rules/blueprint { Flaw }
 import ./rules/change { Change, changed }
 import ./rules/design { borrowed_from_foreman }
 import ./rules/hand { Drop, Held, drop_at, target_at }
@@ -11,7 +10,6 @@ import ./rules/levels { levels }
 import ./rules/night { settle }
 import ./rules/plan { Plan }
 import ./rules/project { Project }
-import ./rules/refit { InUse }
 import ./rules/revision { Revision }
 import ./rules/vector { Vector }
 import ./rules/work { Work }
@@ -55,10 +53,7 @@ pub fn revise(revision: Revision) {
   :site(number, own) = copy @work else return
   let_go()
   adopt(:site(number, own.revised(revision) catch e {
-    @refusal = match e {
-      Flaw(flaw) => flaw.reason
-      InUse(part) => part.reason
-    }
+    @refusal = e.reason()
     return
   }))
 }
@@ -118,7 +113,7 @@ pub fn redo_change() {
 
 // A part can be dragged, or picked up by one click and put down by another.
 pub var held: Held? = none
-var pointer: Vector? = none
+pub var pointer: Vector? = none
 
 // `press` says where the pointer went down, and whether that picked something up.
 data Press { at: Vector, has_picked: Bool }
@@ -187,5 +182,3 @@ pub live carried_at = if @pointer is some(point) and (@preview is none or is_in_
 } else {
   none
 }
-
-pub live hovered = if @pointer is some(point) { target_at(@plan, point) } else { none }

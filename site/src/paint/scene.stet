@@ -7,6 +7,7 @@ import ./measures { draw_gap_labels, draw_gap_line, draw_gauges, draw_stride }
 import ./rigging { draw_buckets, draw_rigging }
 import ./scenery { draw_hanger_names, draw_net, draw_site }
 import ./sleeper { draw_bed, draw_blanket, draw_sleeper }
+import ./surveying { Outline, draw_grid, draw_handles, draw_outline }
 import ./toppling { draw_drop_note, draw_fall_arrow }
 import ./yard { draw_yard }
 import ../rules/building { site_width }
@@ -17,6 +18,7 @@ import ../rules/hand { Held }
 import ../rules/machine { Machine }
 import ../rules/night { Night }
 import ../rules/plan { Plan }
+import ../rules/project { Project }
 import ../rules/vector { Rectangle, Vector, xy }
 
 pub fn pixels_high(pixels_wide: F64) -> F64 { pixels_wide * whole_picture.size().y / site_width }
@@ -44,22 +46,36 @@ fn start_picture(pen: Pen, viewport: Viewport, camera: Rectangle = whole_picture
 }
 
 pub fn paint_draft(pen: Pen, viewport: Viewport, draft: Draft) {
-  (site, rig) = (draft.plan.site, draft.resting.rig)
   start_picture(pen, viewport)
   draw_backdrop(pen)
-  draw_site(pen, site)
-  draw_bed(pen, site)
-  draw_hanger_names(pen, site)
-  draw_sleeper(pen, waiting_figure(site))
-  draw_net(pen, Vector {})
-  draw_ghosts(pen, draft.resting)
-  draw_yard(pen, draft.shown)
-  draw_rigging(pen, draft.shown, rig, rig.level_pose())
+  draw_plan(pen, draft.shown, draft.resting)
 
   if draft.held is none and draft.plan.holes().is_empty() { draw_first_move(pen, draft.plan) }
   held = draft.held else return draw_brick_buttons(pen, draft.shown)
   draw_openings(pen, draft.shown, held)
   if draft.carried_at is some(pointer) { draw_carried(pen, draft.plan, held, pointer) }
+}
+
+// A site that's being laid out, with its plan.
+pub fn paint_survey(pen: Pen, viewport: Viewport, project: Project, resting: Machine, outline: Outline) {
+  start_picture(pen, viewport)
+  draw_backdrop(pen)
+  draw_grid(pen)
+  draw_plan(pen, project.plan, resting)
+  draw_outline(pen, outline)
+  draw_handles(pen, project.blueprint)
+}
+
+fn draw_plan(pen: Pen, shown: Plan, resting: Machine) {
+  (site, rig) = (shown.site, resting.rig)
+  draw_site(pen, site)
+  draw_bed(pen, site)
+  draw_hanger_names(pen, site)
+  draw_sleeper(pen, waiting_figure(site))
+  draw_net(pen, Vector {})
+  draw_ghosts(pen, resting)
+  draw_yard(pen, shown)
+  draw_rigging(pen, shown, rig, rig.level_pose())
 }
 
 pub fn paint_night(

@@ -3,7 +3,7 @@ import ./blueprint { Blueprint, Flaw, is_title }
 import ./bylaws { keeps_bylaws }
 import ./change { Change, build, changed }
 import ./plan { Plan }
-import ./refit { refitted, removed_by }
+import ./refit { InUse, refitted, removed_by }
 import ./revision { Revision, revised }
 
 // `best` will be the foreman's plan. Without one, the site can't be shared.
@@ -41,15 +41,27 @@ pub fn Project.retitled(self, title: Str) -> Project {
   Project { ..self, title }
 }
 
-// Changes the site, or fails with a Flaw or an InUse.
+pub type Objection = flaw(Flaw) | in_use(InUse)
+
+pub fn Objection.reason(self) -> Text {
+  match self {
+    :flaw(flaw) => flaw.reason
+    :in_use(part) => part.reason
+  }
+}
+
+// Changes the site, or fails with an Objection.
 pub fn Project.revised(self, revision: Revision) -> Project {
   claim if succeeds {
     if result.blueprint == @blueprint { identical(result, self) } else { result.best is none }
   }
 
-  blueprint = revised(@blueprint, revision)
+  blueprint = revised(@blueprint, revision) catch flaw { fail Objection.flaw(flaw) }
   if blueprint == @blueprint { return self }
-  plan = refitted(@plan, blueprint.site(), removed_by(revision, @blueprint))
+  plan = refitted(@plan, blueprint.site(), removed_by(revision, @blueprint)) catch part {
+    fail Objection.in_use(part)
+  }
+
   Project { title: @title, blueprint, plan }
 }
 

@@ -5,7 +5,6 @@ import ./geometry { clearances, hung_girders }
 import ./levels { levels }
 import ./night { play_night }
 import ./plan { Hole, Hook, Mount }
-import ./refit { InUse }
 import ./samples { drawn_blueprint, drawn_piece, drawn_rigging }
 
 // A copy of a night, which has been won with the foreman's plan.
@@ -44,11 +43,11 @@ test "a new title keeps the win, and a new height calls for another but keeps th
 }
 
 test "what the plan is using can't be withdrawn, but what it isn't can" {
-  expect won_copy(1).revised(:deliver(:bricks, 2)) fails InUse.bricks
-  expect won_copy(1).revised(:deliver(:buckets, 0)) fails InUse.buckets
-  expect won_copy(1).revised(:remove_girder(0)) fails InUse.girder
-  expect won_copy(each(2, 4)).revised(:deliver(:ropes, 0)) fails InUse.ropes
-  expect won_copy(8).revised(:resize_girder(2, 4)) fails InUse.hole
+  expect won_copy(1).revised(:deliver(:bricks, 2)) fails Objection.in_use(:bricks)
+  expect won_copy(1).revised(:deliver(:buckets, 0)) fails Objection.in_use(:buckets)
+  expect won_copy(1).revised(:remove_girder(0)) fails Objection.in_use(:girder)
+  expect won_copy(each(2, 4)).revised(:deliver(:ropes, 0)) fails Objection.in_use(:ropes)
+  expect won_copy(8).revised(:resize_girder(2, 4)) fails Objection.in_use(:hole)
   expect won_copy(1).revised(:deliver(:bricks, 3)).plan.pile == 0
   expect hung(won_copy(1).revised(:resize_girder(0, 2))) == [true]
 }

@@ -17,9 +17,15 @@ pub type Revision =
 pub fn revised(before: Blueprint, revision: Revision) -> Blueprint {
   claim if succeeds { keeps_bylaws(result) }
 
+  after = proposed(before, revision)
+  if after.flaw() is some(flaw) { fail flaw }
+  after
+}
+
+// The same, though it may break a limit. It fails only if the door or the bed would have no floor.
+pub fn proposed(before: Blueprint, revision: Revision) -> Blueprint {
   var after = copy before
   apply(edit after, revision)
-  if after.flaw() is some(flaw) { fail flaw }
   after
 }
 
