@@ -74,7 +74,7 @@ view PlanPanel() {
     <p class="terms">{star_terms(design.is_borrowed, level.par())}</p>
     <details key={level.id}>
       <summary>"Ask the foreman"</summary>
-      <p>{level.hint}</p>
+      if level.hint is some(hint) { <p>{hint}</p> }
       <button class="small" on.click={workshop.borrow()}>"Use the foreman's plan"</button>
     </details>
   }

@@ -4,7 +4,7 @@ import ./change { Change, build }
 import ./plan { Column, Hole, Hook, Mount, Plan, Tie }
 
 // `id` names a level in saved games, so it mustn't change.
-pub data Level { id: Text, title: Text, brief: Text, hint: Text, site: Site, answer: List<Change> }
+pub data Level { id: Text, title: Text, brief: Text, hint: Text?, site: Site, answer: List<Change> }
 
 pub const levels: List<Level> = [
   tipping_point(), going_down(), about_face(), give_and_take(), upstairs(), long_arm(),
