@@ -145,6 +145,14 @@ aside input { min-height: 1.9rem; padding-block: 0; background: var(--raised); b
   color: var(--night);
 }
 
+.share { display: flex; flex-wrap: wrap; align-items: center; gap: 0.4rem 0.6rem }
+.share p { flex: 1; color: var(--dim); font-size: 0.8rem; line-height: 1.3 }
+.share .wanting { color: var(--alarm) }
+.share input { flex-basis: 100%; min-width: 0 }
+
+.complaint { order: 3; flex-basis: 100%; display: flex; align-items: center; gap: 0.6rem; padding: 0.4rem 0.7rem; border: 1px solid; border-radius: 8px; color: var(--alarm) }
+.complaint p { flex: 1; margin: 0 }
+
 .terms { color: var(--dim) }
 aside summary { color: var(--lamp) }
 aside details p { margin: 0.4rem 0 }
@@ -156,6 +164,7 @@ dialog h3 { margin: 0; color: var(--chalk) }
 .sites ul { display: grid; gap: 0.3rem; margin: 0.6rem 0 1rem; padding: 0; list-style: none; outline: none }
 .sites li { display: flex; gap: 0.3rem; margin: 0 }
 .sites li > :first-child { position: relative; flex: 1; justify-content: start; text-align: start; white-space: normal; overflow-wrap: anywhere }
+.sites .award { text-align: center }
 .sites [aria-pressed="true"] { border-color: var(--lamp) }
 
 .transport { flex: 1; display: flex; align-items: center; gap: 0.7rem; white-space: nowrap }

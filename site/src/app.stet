@@ -8,6 +8,7 @@ import ./planning { PlanningBar, PlanningPanel }
 import ./progress
 import ./projector
 import ./rules/levels { levels }
+import ./sharing { LinkComplaint, Share }
 import ./site_list { SiteButtons }
 import ./sound
 import ./stage { Stage }
@@ -37,7 +38,8 @@ fn run(shortcut: Shortcut) {
 }
 
 live caption = match workshop.work {
-  :puzzle(_, _) => "Night {(workshop.night_index else 0) + 1}"
+  :puzzle(_, _) if workshop.night_index is some(index) => "Night {index + 1}"
+  :puzzle(_, _) => "Received night"
   :site(number, _) => "Your site {number}"
 }
 
@@ -56,6 +58,7 @@ view Page() {
       >
         <Icon name={if sound.is_muted { icons.volume_x } else { icons.volume_2 }}/>
       </button>
+      <LinkComplaint/>
     </header>
     <div class="site"><Stage/></div>
     <div class="bar">
@@ -72,6 +75,7 @@ view Page() {
         <p>{@caption}</p>
         <h2>{workshop.work.title()}</h2>
       </hgroup>
+      if workshop.project is some(project) { <Share key={workshop.id} project={project}/> }
       if projector.night is some(night) { <WatchingPanel night={night}/> } else { <PlanningPanel/> }
     </aside>
     <ConfirmDialog/>

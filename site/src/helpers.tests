@@ -3,8 +3,8 @@ import test_tabs { BrowserTab, css, open_tab, wait }
 
 pub const canvas = css("canvas")
 
-pub fn open_game() -> BrowserTab {
-  tab = open_tab("/")
+pub fn open_game(address: Str = "/", browser: Str = "tab") -> BrowserTab {
+  tab = open_tab(address, browser: browser)
   tab.set_frame_rate(10)
   wait(200ms)
   tab

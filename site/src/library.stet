@@ -1,7 +1,8 @@
-// Every night and site that can be opened, and where each is saved. The player's sites have a slot
-// of their own, so that a tab that's still running an older page can't drop them.
+// Every night and site that can be opened, and where each is saved. Made and received sites have a
+// slot of their own, so that a tab that's still running an older page can't drop them.
 import storage
 import ./progress
+import ./rules/letter { Letter }
 import ./rules/levels { Level, levels }
 import ./rules/project { Project }
 import ./rules/shelf { Shelf }
@@ -15,6 +16,10 @@ pub live sites = @saved.value.sites.keys().filter_map(number => {
   OwnSite { number, project: try @saved.value.project(number) }
 })
 
+// One that has been tampered with, and breaks a limit, is left out.
+pub live received =
+  @saved.value.received.values().filter(it => it.flaw() is none).map(it => it.level())
+
 pub fn puzzle(level: Level) -> Work { :puzzle(level, progress.design_for(level)) }
 
 // It's none for a site that has been deleted.
@@ -24,7 +29,7 @@ pub fn find(id: Str) -> Work? {
     return :site(number, try @saved.value.project(number))
   }
 
-  puzzle(try levels.first_where(level => level.id == id))
+  puzzle(try (levels + @received).first_where(level => level.id == id))
 }
 
 // Returns it as it was saved, which may be with a better win.
@@ -44,5 +49,13 @@ pub fn note_win(work: Work) {
   }
 }
 
-pub fn add_site(project: Project) -> Work { :site(@saved.change(it => it.add_site(project)), project) }
+pub fn add_site(project: Project) -> Work {
+  :site(@saved.change(it => it.add_site(project)), project)
+}
+
+pub fn receive(letter: Letter) -> Work {
+  @saved.change(it => it.receive(letter))
+  find(letter.id()) else puzzle(letter.level())
+}
+
 pub fn delete_site(number: Int) { @saved.change(it => it.remove_site(number)) }

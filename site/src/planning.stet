@@ -11,7 +11,11 @@ import ./words { holding_advice, planning_advice, star_terms, stride_length }
 import ./workshop
 
 pub view PlanningBar() {
-  live refusal = if workshop.refusal is none { drawing_board.preview?.refusal } else { workshop.refusal }
+  live refusal = if workshop.refusal is none {
+    drawing_board.preview?.refusal
+  } else {
+    workshop.refusal
+  }
 
   <p role="status" class.refused={@refusal is not none}>
     if @refusal is some(refusal) {
@@ -60,7 +64,11 @@ view OwnSitePanel(project: Project) {
     view label(mode) { {mode.title} }
   </Tabs>
   <Panel id="mode">
-    if drawing_board.is_drawing { <SiteForm key={workshop.id} project={project}/> } else { <PlanPanel/> }
+    if drawing_board.is_drawing {
+      <SiteForm key={workshop.id} project={project}/>
+    } else {
+      <PlanPanel/>
+    }
   </Panel>
 }
 

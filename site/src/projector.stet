@@ -80,9 +80,7 @@ fn advance_to(wanted: F64) {
   showing = copy @night else return
   (before, last_step) = (@time, F64(showing.last_tick()))
   @time = min(wanted, @stop_time)
-  if showing.ending == :in_bed and before <= last_step < @time {
-    workshop.note_win()
-  }
+  if showing.ending == :in_bed and before <= last_step < @time { workshop.note_win() }
 
   if not @is_over { return }
   if showing.ending is :in_net(_) and not @is_replay { replay() } else { @is_playing = false }

@@ -3,6 +3,7 @@ import icons { Icon }
 import widgets/dialog { Dialog }
 import ./drawing_board
 import ./library
+import ./progress
 import ./projector
 import ./rules/blueprint { Blueprint, blueprint_of, starting_blueprint }
 import ./rules/levels { levels }
@@ -28,6 +29,11 @@ fn sources() -> List<Source> {
   ]
   for index, level in levels {
     label = "Night {index + 1}: {level.title}"
+    found.push(Source { label, title: level.title, blueprint: blueprint_of(level.site) })
+  }
+
+  for index, level in library.received {
+    label = "Received {index + 1}: {level.title}"
     found.push(Source { label, title: level.title, blueprint: blueprint_of(level.site) })
   }
 
@@ -93,6 +99,25 @@ view SiteList(on.close) {
           </button>
           <button class="icon" aria-label="Delete {name}" on.click={await delete(it.number, name)}>
             <Icon name={icons.trash_2}/>
+          </button>
+        </li>
+      }
+    </ul>
+    <h3>"Received nights"</h3>
+    if library.received.is_empty() {
+      <p class="facts">"Open a friend's link, and it will be kept here."</p>
+    }
+    <ul aria-label="Received nights">
+      for index, level in library.received key level.id {
+        (name, award) = ("Received {index + 1}: {level.title}", progress.award(level))
+        <li>
+          <button
+            aria-label="{name}{award.words}"
+            aria-pressed={workshop.id == level.id}
+            on.click={open(level.id)}
+          >
+            {name}
+            if award != :unsolved { <i class="award {award.name}">{award.mark}</i> }
           </button>
         </li>
       }

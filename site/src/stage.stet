@@ -38,7 +38,8 @@ fn follow_size(element: HTMLCanvasElement) {
 task repaint {
   restart on @pixels,
     viewfinder.current,
-    @draft, drawing_board.preview,
+    @draft,
+    drawing_board.preview,
     projector.is_planning,
     projector.is_replay,
     projector.time
@@ -53,7 +54,8 @@ task repaint {
   }
 
   viewport = viewfinder.viewport(xy(F64(width), F64(height)))
-  if projector.is_planning and (drawing_board.preview, @surveyed_rest) is (some(it), some(resting)) {
+  if projector.is_planning
+      and (drawing_board.preview, @surveyed_rest) is (some(it), some(resting)) {
     return paint_survey(pen, viewport, it.project, resting, it.outline)
   }
 
@@ -71,8 +73,8 @@ fn point_of(event: PointerEvent) -> Vector {
   viewfinder.viewport(xy(event.width, event.height)).point_at(xy(event.x, event.y))
 }
 
-// A press either works on the plan or the site at once, or else it moves the view if it goes anywhere, and
-// counts as a click if it doesn't.
+// A press either works on the plan or the site at once, or else it moves the view if it goes
+// anywhere, and counts as a click if it doesn't.
 var pointers = gestures.Pointers.new()
 var is_working = false
 

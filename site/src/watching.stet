@@ -83,12 +83,18 @@ view Reward() {
         "This plan was borrowed from the foreman, so it earns no star. For that, clear the site and build your own."
       }
       :puzzle(level, _) => "{against_par(@bricks, level.par())}"
-      :site(_, _) => "You used {@bricks.with_noun("brick", "bricks")}. Your own sites earn no ticks or stars."
+      :site(
+        _, _,
+      ) => "You used {@bricks.with_noun("brick", "bricks")}. Your own sites earn no ticks or stars."
     }
   </p>
+
   index = workshop.night_index else return
+
   if levels.get(index + 1) is some(next) {
-    <button class="primary" autofocus on.click={projector.open(library.puzzle(next))}>"Next night"</button>
+    <button class="primary" autofocus on.click={projector.open(library.puzzle(next))}>
+      "Next night"
+    </button>
   } else {
     <p>"That was the last night. Sleep well."</p>
   }

@@ -3,6 +3,7 @@ import ./rules/blueprint { Blueprint, to_meters }
 import ./rules/building { Site, hole_spacing }
 import ./rules/film { seconds }
 import ./rules/hand { Held }
+import ./rules/letter { BadLink }
 import ./rules/machine { Balance }
 import ./rules/night { Ending, Night }
 import ./rules/plan { Hole, Mount, Plan }
@@ -37,7 +38,10 @@ pub fn hanger_name(site: Site, hanger: Size) -> Text {
 // Pivots and hoists are numbered together, as they are in a plan.
 pub fn piece_name(blueprint: Blueprint, index: Size) -> Text {
   (piece, earlier) = (blueprint.pieces[index], blueprint.pieces[..index])
-  if piece.is_hanger() { return hanger_name(blueprint.site(), earlier.count(it => it.is_hanger())) }
+  if piece.is_hanger() {
+    return hanger_name(blueprint.site(), earlier.count(it => it.is_hanger()))
+  }
+
   "{piece.kind().title} {earlier.count(it => it.kind() == piece.kind()) + 1}"
 }
 
@@ -169,5 +173,14 @@ pub fn against_par(bricks: Int, par: Int) -> Text {
     "★ {used}, just as the foreman does."
   } else {
     "{used}. For a star, match the foreman's {par}."
+  }
+}
+
+pub fn link_complaint(problem: BadLink) -> Text {
+  match problem {
+    :unreadable => "This link can't be read. Some of it may have been cut off."
+    :flawed(flaw) => "This link's site breaks a limit. {flaw.reason}"
+    :unbuildable(refusal) => "This link's plan can't be built on its site. {refusal.reason}"
+    :losing => "This link's plan doesn't get him to bed, so there may be no way to win."
   }
 }

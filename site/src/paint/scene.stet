@@ -57,7 +57,13 @@ pub fn paint_draft(pen: Pen, viewport: Viewport, draft: Draft) {
 }
 
 // A site that's being laid out, with its plan.
-pub fn paint_survey(pen: Pen, viewport: Viewport, project: Project, resting: Machine, outline: Outline) {
+pub fn paint_survey(
+  pen: Pen,
+  viewport: Viewport,
+  project: Project,
+  resting: Machine,
+  outline: Outline,
+) {
   start_picture(pen, viewport)
   draw_backdrop(pen)
   draw_grid(pen)

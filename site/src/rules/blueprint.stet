@@ -104,10 +104,10 @@ pub table Flaw     | reason: Str {
 pub fn is_title(text: Str) -> Bool { not text.is_blank() and text.char_count() <= 40 }
 
 pub table Piece.kind(self) -> Kind {
-  :floor(_, _, _) => :floor
-  :wall(_, _, _) => :wall
-  :prop(_, _, _) => :prop
-  :pivot(_, _) => :pivot
+  :floor(_, _, _)    => :floor
+  :wall(_, _, _)     => :wall
+  :prop(_, _, _)     => :prop
+  :pivot(_, _)       => :pivot
   :hoist(_, _, _, _) => :hoist
 }
 

@@ -1,7 +1,8 @@
-// The sites that the player has made, as they're saved.
+// The sites that the player has made and the nights that they've received, as they're saved.
 import json { Json }
 import ./blueprint { Blueprint }
 import ./change { Change, build, recipe }
+import ./letter { Letter }
 import ./plan { Plan }
 import ./project { Project }
 
@@ -28,9 +29,19 @@ pub fn SavedSite.project(self) -> Project? {
   project
 }
 
-pub type Shelf { pub readonly sites: Map<Int, SavedSite> = Map(), sites_made: Int = 0 }
+// Each key of `received` is a level's id, under which its plan and its award are kept with the
+// nine's.
+pub type Shelf {
+  pub readonly sites: Map<Int, SavedSite> = Map(),
+  sites_made: Int = 0,
+  pub readonly received: Map<Text, Letter> = Map(),
+}
   // A number is never used twice, so a tab that's behind can't mistake one site for another.
   claim every number, _ in @sites { number <= @sites_made }
+  // Nothing alters or removes a night once it has been received.
+  claim every method {
+    every id, letter in old @received { @received.get(id) == letter }
+  }
 
 pub Shelf is Json
 
@@ -79,4 +90,14 @@ pub fn Shelf.remove_site(edit self, number: Int) {
   claim not @sites.has(number) and spares_other_sites(old self, self, number)
 
   @sites.retain((other, _) => other != number)
+}
+
+// A night that's here already keeps the title that it first came with.
+pub fn Shelf.receive(edit self, letter: Letter) {
+  claim identical(@sites, old @sites)
+  claim (old @received).has(letter.id()) or @received.get(letter.id()) == letter
+  claim every id, _ in @received { id == letter.id() or (old @received).has(id) }
+
+  id = letter.id()
+  if not @received.has(id) { @received[id] = letter }
 }
