@@ -33,6 +33,8 @@ fn Progress.keep(edit self, id: Str, design: Design) {
     other == id or @borrowed.has(other) == (old @borrowed).has(other)
   }
 
+  claim every other: Text { other == id or @plans.get(other) == (old @plans).get(other) }
+
   claim identical(self, Progress { ..old self, plans: @plans, borrowed: @borrowed })
 
   @plans[id] = recipe(design.plan)

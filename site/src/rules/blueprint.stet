@@ -4,7 +4,7 @@ import json { Json }
 import ./building {
   Block, Hanger, Landmark, Length, Site, Supplies, deck, hoist, pivot, prop, wall,
 }
-import ./bylaws { keeps_bylaws }
+import ./bylaws { are_all_apart, are_apart, is_lawful, keeps_bylaws }
 import ./vector { Rectangle }
 
 pub const grid = 5
@@ -189,10 +189,7 @@ pub fn Blueprint.flaw(self) -> Flaw? {
     if piece.flaw() is some(flaw) { return flaw }
   }
 
-  for index, piece in @pieces {
-    if @pieces[..index].any(other => floors_overlap(piece, other)) { return :floors_overlap }
-  }
-
+  if any_floors_overlap(@pieces) { return :floors_overlap }
   if not @bears(@door) { return :door_adrift }
   if not @bears(@bed) { return :bed_adrift }
   if @door.x % grid != 0 or @bed.x % grid != 0 { return :off_grid }
@@ -202,6 +199,8 @@ pub fn Blueprint.flaw(self) -> Flaw? {
 
 // A number from a link can be of any size, so each is bounded before there's any sum on it.
 fn Piece.flaw(self) -> Flaw? {
+  claim (result is none) == is_lawful(self)
+
   match self {
     :floor(left, right, top) | :prop(left, right, top) => {
       if not is_across(left) or not is_across(right) { return :off_site }
@@ -238,7 +237,17 @@ fn grid_flaw(first: Int, second: Int, third: Int = 0) -> Flaw? {
   if first % grid == 0 and second % grid == 0 and third % grid == 0 { none } else { :off_grid }
 }
 
+fn any_floors_overlap(pieces: [Piece]) -> Bool {
+  claim result == not are_all_apart(pieces)
+
+  any later in 0..pieces.size {
+    any earlier in 0..later { floors_overlap(pieces[later], pieces[earlier]) }
+  }
+}
+
 fn floors_overlap(first: Piece, second: Piece) -> Bool {
+  claim result == not are_apart(first, second)
+
   (:floor(left, right, top), :floor(other_left, other_right, other_top)) =
     (first, second) else return false
   left < other_right and other_left < right and (top - other_top).abs() < floor_thickness

@@ -9,9 +9,7 @@ pub spec fn keeps_bylaws(site: Blueprint) -> Bool {
     and site.pieces.count(it => it is :prop(_, _, _)) <= 4
     and site.pieces.count(it => it is :pivot(_, _) | :hoist(_, _, _, _)) <= 4
     and (every piece in site.pieces { is_lawful(piece) })
-    and (every later in 0..site.pieces.size {
-      every earlier in 0..later { are_apart(site.pieces[later], site.pieces[earlier]) }
-    })
+    and are_all_apart(site.pieces)
     and stands_clear(site.door, site.pieces)
     and stands_clear(site.bed, site.pieces)
     and (site.door.floor != site.bed.floor
@@ -25,7 +23,7 @@ spec fn is_within(length: Int, least: Int, most: Int) -> Bool {
   least <= length <= most and length % 5 == 0
 }
 
-spec fn is_lawful(piece: Piece) -> Bool {
+pub spec fn is_lawful(piece: Piece) -> Bool {
   match piece {
     :floor(left, right, top) | :prop(left, right, top) =>
       is_within(left, 0, 2000) and is_within(right, left + 50, 2000) and is_within(top, 200, 800)
@@ -39,8 +37,14 @@ spec fn is_lawful(piece: Piece) -> Bool {
   }
 }
 
+pub spec fn are_all_apart(pieces: [Piece]) -> Bool {
+  every later in 0..pieces.size {
+    every earlier in 0..later { are_apart(pieces[later], pieces[earlier]) }
+  }
+}
+
 // A floor is 30 cm thick, and two may touch.
-spec fn are_apart(first: Piece, second: Piece) -> Bool {
+pub spec fn are_apart(first: Piece, second: Piece) -> Bool {
   if first is :floor(left, right, top) and second is :floor(other_left, other_right, other_top) {
     right <= other_left or other_right <= left or top <= other_top - 30 or other_top <= top - 30
   } else {

@@ -17,7 +17,7 @@ pub type Project {
   claim is_title(@title) and keeps_bylaws(@blueprint)
   // The plan and the win are both for the site as it stands.
   claim identical(@plan.site, @blueprint.site())
-  claim if @best is some(win) { identical(win.site, @plan.site) }
+  claim if @best is some(win) { win.site == @plan.site }
 
 // Starts with an empty plan, or fails with a Flaw.
 pub fn Project.new(title: Str, take blueprint: Blueprint) -> Project {
