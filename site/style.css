@@ -123,6 +123,7 @@ aside [role="tab"] { background: none }
 aside h3 { color: var(--chalk); font-size: 1rem }
 aside label { gap: 0.1rem; margin: 0; color: var(--dim); font-size: 0.8rem }
 aside input { min-height: 1.9rem; padding-block: 0; background: var(--raised); border-color: var(--edge); color: var(--chalk) }
+.kinds button { flex: 1; padding-inline: 0.3rem }
 .parts input { width: 3.8rem }
 .parts:empty { display: none }
 .piece { display: flex; flex-wrap: wrap; align-items: center; gap: 0.4rem; padding: 0.5rem; border-radius: 8px; background: var(--night); outline: none }
@@ -133,7 +134,7 @@ aside input { min-height: 1.9rem; padding-block: 0; background: var(--raised); b
 .fields > label { flex: 1; min-width: 0 }
 .fields > span { width: 2.9rem; line-height: 1.9rem; font-size: 0.8rem }
 .fields input { width: 100%; padding-inline: 0.4rem 0 }
-.refused-here { display: none; position: sticky; bottom: 0.4rem; padding: 0.5rem; border: 1px solid; border-radius: 8px; background: var(--night); color: var(--alarm) }
+.refused-here { display: none; position: fixed; inset: 0.4rem 0.6rem auto; pointer-events: none; padding: 0.5rem; border: 1px solid; border-radius: 8px; background: var(--night); color: var(--alarm) }
 
 .girder-badge {
   display: inline-grid;
@@ -165,7 +166,7 @@ dialog h3 { margin: 0; color: var(--chalk) }
 .sites li { display: flex; gap: 0.3rem; margin: 0 }
 .sites li > :first-child { position: relative; flex: 1; justify-content: start; text-align: start; white-space: normal; overflow-wrap: anywhere }
 .sites .award { text-align: center }
-.sites [aria-pressed="true"] { border-color: var(--lamp) }
+.sites [aria-pressed="true"] { background: var(--chalk); color: var(--night) }
 
 .transport { flex: 1; display: flex; align-items: center; gap: 0.7rem; white-space: nowrap }
 .transport input { flex: 1; min-width: 4rem }
@@ -198,7 +199,7 @@ dialog h3 { margin: 0; color: var(--chalk) }
   canvas { max-height: max(62.5cqw, 60dvh) }
   .transport { flex-basis: 100% }
   aside { grid-area: auto; contain: none; overflow-y: visible }
-  .refused-here { display: block }
+  :focus-within > .refused-here { display: block }
   .bar { flex-wrap: wrap; justify-content: end }
   .bar > p { flex-basis: 100%; min-height: 2.6em }
   .game { grid-template-columns: minmax(0, 1fr); grid-template-rows: none; padding: 0.6rem }

@@ -1,5 +1,5 @@
 import test_tabs { css, open_tab }
-import ./helpers { canvas, open_game, use_foremans_plan }
+import ./helpers { canvas, enter, make_site, open_game, use_foremans_plan }
 
 with test_tabs
 
@@ -33,5 +33,35 @@ test "nothing that's clicked at random breaks the page" {
   tab = open_game()
   tab.set_frame_rate(2)
   tab.run_random_steps(80)
+  expect tab.is_visible(canvas)
+}
+
+test "a site that's being made fits a phone, and a refusal shows beside its fields" {
+  tab = open_game()
+  tab.resize(340, 700)
+  make_site(tab, from: "Night 8: The Long Way Round")
+  enter(tab, "Title", "W".repeat(40))
+  tab.type("Piece", "Hoist 2")
+  enter(tab, "Bricks", "21")
+  expect tab.texts(css(".refused-here")) == ["A delivery has 0 to 20 bricks."]
+  expect 0.0 < tab.bounding_box(css(".refused-here")).y < 50.0
+  for button in ["Zoom in", "Plan", "Let him walk", "Sites"] {
+    expect not tab.overflows_horizontally(css("html"))
+    tab.click(button)
+  }
+
+  expect not tab.overflows_horizontally(css("dialog"))
+}
+
+test "nothing that's clicked at random breaks a site that's being made" {
+  set_time_limit(120s)
+  tab = open_game()
+  tab.set_frame_rate(2)
+  for _ in 0..4 {
+    tab.reload()
+    make_site(tab, from: "Night 9: Overtime")
+    tab.run_random_steps(20)
+  }
+
   expect tab.is_visible(canvas)
 }

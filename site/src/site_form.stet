@@ -19,7 +19,7 @@ pub view SiteForm(project: Project) {
     "Title"
     <input value={project.title} on.change={workshop.retitle(unicode.trim(value))}/>
   </label>
-  <div class="adders">
+  <div class="adders kinds">
     for kind in Kind.all {
       <button class="small" aria-label="Add a {kind.name}" on.click={drawing_board.add(kind)}>
         "+ {kind.title}"

@@ -7,7 +7,7 @@ import ./measures { draw_gap_labels, draw_gap_line, draw_gauges, draw_stride }
 import ./rigging { draw_buckets, draw_rigging }
 import ./scenery { draw_hanger_names, draw_net, draw_site }
 import ./sleeper { draw_bed, draw_blanket, draw_sleeper }
-import ./surveying { Outline, draw_grid, draw_handles, draw_outline }
+import ./surveying { Outline, draw_grid, draw_handles, draw_outline, draw_ruler }
 import ./toppling { draw_drop_note, draw_fall_arrow }
 import ./yard { draw_yard }
 import ../rules/building { site_width }
@@ -68,6 +68,7 @@ pub fn paint_survey(
   draw_backdrop(pen)
   draw_grid(pen)
   draw_plan(pen, project.plan, resting)
+  draw_ruler(pen)
   draw_outline(pen, outline)
   draw_handles(pen, project.blueprint)
 }

@@ -18,8 +18,11 @@ pub fn draw_grid(pen: Pen) {
   for meters in 1..20 {
     x = F64(meters)
     line(pen, [xy(x, 2.0), xy(x, 8.0)], grid_color, 0.02)
-    label(pen, "{meters}", xy(x, 0.25), 0.24, "#b0b4d8")
   }
+}
+
+pub fn draw_ruler(pen: Pen) {
+  for meters in 1..20 { label(pen, "{meters}", xy(F64(meters), 0.25), 0.24, "#b0b4d8") }
 }
 
 pub fn draw_handles(pen: Pen, blueprint: Blueprint) {
