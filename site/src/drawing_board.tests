@@ -54,6 +54,19 @@ test "a finger moves a pivot, and its girder goes with it" {
   expect tally(tab) == "Bricks: 3 in buckets, 11 in the pile"
 }
 
+test "a drag comes to nothing if he's sent walking in the middle of it" {
+  tab = open_game()
+  make_site(tab)
+  point(tab, 15.0, 4.85)
+  tab.pointer_down()
+  point(tab, 15.0, 6.85)
+  tab.press_in("Let him walk", "enter")
+  tab.pointer_up()
+  tab.click("Back to the plan")
+  click_at(tab, 10.0, 9.0)
+  expect tab.value("Height") == "5" and color(tab, 15.0, 4.85) == deck_color
+}
+
 test "a drag comes to nothing after Escape, or once another tab has changed the site" {
   set_time_limit(120s)
   tab = open_game()

@@ -117,7 +117,8 @@ fn move(event: PointerEvent) {
 fn lift(event: PointerEvent) {
   is_click = @pointers.lift(event)
   was_working = replace(edit @is_working, false)
-  if not projector.is_planning or not (was_working or is_click) { return }
+  if not projector.is_planning { return drawing_board.let_go() }
+  if not was_working and not is_click { return }
   if drawing_board.is_drawing { return drawing_board.release() }
   if not was_working { workshop.press_at(point_of(event)) }
   workshop.release_at(point_of(event))
