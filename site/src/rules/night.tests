@@ -325,3 +325,14 @@ test "a girder whose pivot just touches a corner comes to rest on it, and isn't 
   (_, poses) = settle(built)
   for tick in 1..poses.size { expect poses[tick][0] >= poses[tick - 1][0] - 1e-9 }
 }
+
+test "he can pace all night over a gap, with long floors above and below him" {
+  var blueprint = starting_blueprint()
+  blueprint.door.x = 100
+  blueprint.pieces = [
+    :floor(0, 200, 500), :floor(205, 2000, 500), :floor(0, 2000, 200), :floor(0, 2000, 300),
+    :floor(0, 2000, 400), :floor(0, 2000, 800), :wall(265, 500, 700), :wall(90, 500, 700),
+  ]
+  (lefts, rights) = expect_steady_walk(Plan(blueprint.site()))
+  expect lefts > 400 and rights > 400
+}

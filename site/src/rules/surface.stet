@@ -45,7 +45,7 @@ pub data Wall { left: Int, right: Int, bottom: Int, top: Int }
 pub data Foothold { surface: Size, spot: Spot }
 
 // Finds the foothold nearest to `foot` whose x is from `low` to `high`. It tries every millimeter,
-// which is cheap enough because he comes to an edge only a few times in a night.
+// which is cheap enough because he looks further than his stride only as he falls.
 pub fn nearest_foothold(surfaces: [Surface], foot: Spot, low: Int, high: Int) -> Foothold? {
   claim if result is some(found) { is_real(found, surfaces) and low <= found.spot.x <= high }
   claim every surface in surfaces {

@@ -122,18 +122,28 @@ fn next_footing(surfaces: [Surface], from: Foothold, next_x: Int, facing: Facing
     return :crossing(Crossing { from, to })
   }
 
-  (low, high) = if facing == :right {
-    (next_x, next_x + horizon)
-  } else {
-    (next_x - horizon, next_x)
+  // Between two walls he may cross a gap thousands of times, so he looks further only if he must.
+  var nearest = foothold_ahead(surfaces, from.spot, next_x, facing, stride)
+  if not (nearest is some(it) and is_within_stride(from.spot, it.spot)) {
+    nearest = foothold_ahead(surfaces, from.spot, next_x, facing, horizon)
   }
 
-  nearest = nearest_foothold(surfaces, from.spot, low, high)
   if nearest is some(to) and is_within_stride(from.spot, to.spot) {
     return :crossing(Crossing { from, to })
   }
 
   :fallen(Misstep { from, nearest, has_slipped: not underfoot.is_walkable() })
+}
+
+fn foothold_ahead(
+  surfaces: [Surface],
+  foot: Spot,
+  x: Int,
+  facing: Facing,
+  reach: Int,
+) -> Foothold? {
+  (low, high) = if facing == :right { (x, x + reach) } else { (x - reach, x) }
+  nearest_foothold(surfaces, foot, low, high)
 }
 
 // Where one surface lies over another, he takes the upper one if he can reach it.
