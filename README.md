@@ -1,6 +1,6 @@
 # Girders for a Sleepwalker
 
-A puzzle in nine nights. A man in pajamas strolls across a building site, and you have no motors. Hang girders, ropes and buckets of bricks so that his own weight swings each girder into place, and he reaches his bed. If he lands in the net, a slow replay shows every balance changing and measures the gap.
+A puzzle in nine nights, and in any more that you make or are sent. A man in pajamas strolls across a building site, and you have no motors. Hang girders, ropes and buckets of bricks so that his own weight swings each girder into place, and he reaches his bed. If he lands in the net, a slow replay shows every balance changing and measures the gap.
 
     stet run --watch    # serves it at http://127.0.0.1:8080
     stet release        # writes the site to site/dist
@@ -15,11 +15,11 @@ It's written in Stet, whose pages are experimental. It has been tried only in Ch
 - Drop a part in the yard to take it down. Two clicks do the same as a drag, Escape empties your hand, and Ctrl+Z undoes. The list beside the site does all of this from the keyboard.
 - Press **Let him walk**. A win earns a tick, or a star if the plan is your own and uses no more bricks than the foreman's. He also has a hint, and a plan that you can borrow. Plans, ticks and stars are kept in the browser.
 - Once he turns at the same wall a second time, the page says that he's pacing, and shows the rest four times as fast.
-- The site can be enlarged and moved around at any time, and that changes nothing in the plan.
+- **Enlarge the site**, up to four times, with the buttons above it, a pinch, Ctrl and the wheel, or + and − while it has the focus. Move around it with two fingers, the wheel or the arrow keys, or by dragging where there's nothing to pick up. That changes nothing in the plan. To carry a part a long way, tap it, move around, and tap where it goes.
 
 ## Making and sharing a site
 
-- **Make a site** starts from two bare floors, or from a copy of any site and its delivery, with an empty plan. Add, move, resize and remove pieces on a 5 cm grid, and then plan and let him walk as on any night. Your own sites earn no ticks or stars. They're kept in the browser, the same in every tab, until you delete them.
+- **Make a site** starts from two bare floors, or from a copy of any site and its delivery, with an empty plan. Add, move, resize and remove pieces on a 5 cm grid, by dragging them or in the fields under **Site**. Then plan under **Plan**, and let him walk as on any night. Your own sites earn no ticks or stars. They're listed under **Sites** and kept in the browser, the same in every tab, until you delete them.
 - A site has a title of 1 to 40 characters, and at most 6 floors, 4 walls, 4 props, and 4 pivots and hoists together. Pieces stay within its width, at heights from 2 to 8 m, though a wall's top may reach 9. Floors and props are at least 0.5 m wide, and walls at least 2 m tall. Floors don't overlap, and a hoist starts within its travel.
 - The door and the bed each stand on a floor, at least 1 m from its ends, and move with it. On one floor, they're at least 2 m apart. The delivery has at most 4 girders of 2 to 8 whole meters, 4 buckets, 3 ropes and 20 bricks.
 - A change that breaks a limit, or withdraws parts that the plan is using, is refused with its reason. Otherwise the plan stays, and a girder moves with its pivot or hoist. One that loses its support or no longer fits is taken down, with its buckets and ropes. If two collide, the one that changed goes. One Undo restores the site, the plan and whether it can be shared.
@@ -57,6 +57,20 @@ Each tick is judged by the girders as its own frame has them. Working out their 
 
 The push of a floor, a prop or a stop isn't shown, and only its direction and the limit on energy are checked. Thirty-nine plans are held to the moment and the gap that they've always ended with. The gate draws only a few hundred plans, so after a change to machine.stet or limits.stet, run `stet test site/src/rules --for 10m`.
 
+The gate also audits 100 drawn sites of the kind that a player can make, and 24,000 passed when this was written. On those, a girder's movement may be up to 2 mm from what its figures say in a tick when a body is caught between two things, since the game stops short of the exact forces there.
+
+**A player's site keeps its limits through every change.** It's proved that:
+
+- A site is accepted if and only if it keeps the limits above, and that no site of the player's own ever breaks one. What counts as a title is only tested.
+- Its plan is always a plan for the site as it stands, so all that's proved about bricks holds. A bucket keeps its hole and its bricks just if its girder is still hung.
+- A change to anything but the title drops the win, a change to the title or the plan keeps it, and a win replaces it just if it was on the same site and used fewer bricks.
+
+Which girders come down, that ropes stay tied, and that the door and the bed move with their floors are only tested, on drawn sites and changes. So is what Undo, reloads and other tabs bring back.
+
+**Every night that opens from a link can be won, with the bricks that its star allows.** That's checked each time that a link is opened, by playing out its foreman's plan, whose bricks are what a star allows. It's proved that no link is accepted unless that plan wins and the site keeps the limits. That a good link is accepted, and arrives as it was sent, is only tested. Browsers may round sines differently, so a win by a hair could be refused in another one.
+
+**Making a site or opening a link never alters another night.** It's proved that a received night is never altered or removed, that a new site gets a number that no other has, that saving or deleting one site leaves the others as they were, and that saving one night's plan or win leaves every other night's. That different nights have different ids, and that the page saves under the right one, is only tested.
+
 **A borrowed plan never earns a star, and a star is never taken away.** After "Use the foreman's plan", the plan is borrowed until no girder is hung, whether by Clear or by hand. It stays so through changes, reloads and other tabs, and Undo and Redo bring a plan back as borrowed or not, just as it was. The same plan built by hand is your own, and so is any that was saved before there was such a rule. It's proved that a change keeps a plan borrowed just if a girder is still hung, that a win earns a star just if its plan isn't borrowed and has few enough bricks, and that neither a win nor saving a plan takes a star away. That the page's buttons, Undo, reloads and other tabs hand those rules the right plan is only tested.
 
 Everything on the screen is only tested, by page tests that drag the parts and read back figures and pixels, and by tests that hold the film to the recording. On drawn plans, tests also check that buckets and their buttons keep apart, that a replay keeps every figure in the picture with no gauge or label over it, and that the verdict names whatever he falls past. A test wins every night with the foreman's plan. Nobody has listened to the sound, and only its timing is tested.
@@ -70,16 +84,23 @@ Everything on the screen is only tested, by page tests that drag the parts and r
 - Pivots and hoists have friction, and a pivot has a stop at 38 degrees. A rope is tied so that it's just taut while the girders are as the plan shows them.
 - The girders have up to a minute to settle before he sets out, which is shown in one second. He waits no longer, though about one random plan in 300 is still creeping then, and its ghost shows where it is as he sets out. If he's still walking after 90 seconds, the alarm clock rings.
 - Where parts overlap, a press goes to the button that shows there, and otherwise to the nearest part.
-- A bucket that would crowd one that was hung before it, or lie right on top of it, hangs below it on a line, with its own − and + at its sides. That doesn't change how it pulls. Once things move, one bucket may still pass in front of another.
+- A bucket that would crowd one that was hung before it, or lie right on top of it, hangs below it on a line, with its own − and + at its sides. If that would put it in the ground, its line leads aside. That doesn't change how it pulls. Once things move, one bucket may still pass in front of another.
 - A replay keeps him, both ends of the gap, and every gauge, rope's figure and bucket in the picture, and closes in only as far as that allows. A gauge or a label that would cover a bucket, another figure or the misstep moves aside, and the lines of the gap and the stride pass behind it.
 - Every tab shows the same plan for a night, and Undo can take back another tab's change. A tab that's showing a walk catches up afterward.
 - Undo is forgotten on a reload or on another night, so a plan that was replaced by Clear or by the foreman's is then gone.
+- Once he's pacing, all the rest goes four times as fast, even if he then falls or reaches his bed. A slow replay is still slow.
+- A link with the same site and foreman's plan as a received night returns to that night, which keeps the title that it first came with. The same pieces or parts in another order make another night. A received night can't be deleted, since its link always has to return to its plan and award.
+- Changing a site back by hand calls for a new win, though Undo brings the old one back. Undoing a step of the plan never undoes a win.
+- A title's characters are Unicode code points, not counting spaces at its ends. A typed length goes to the nearest 5 cm, and a dragged piece stops at the site's sides. Walls are 0.5 m thick, floors 0.3 m and props 0.25 m, and only floors are kept from overlapping.
+- Stretching a floor leaves its door or bed where it is. A girder that's shortened keeps its left end's holes. It's taken down if that cuts off the hole that it hangs by, and otherwise the change is refused if it cuts off one with a bucket or a rope. Removing a girder, a pivot or a hoist renames the later ones.
+- A bucket at the very side of a site has a button off the canvas, and is filled from the list.
 
 ## The code
 
 - site/src/rules has no vars or views. walker.stet, plan.stet and machine.stet keep the rules above, night.stet records a night, design.stet says whose a plan is, framing.stet lays out a replay, and levels.stet has the puzzles.
-- conduct.stet there states his rules for the proofs, and audit.tests and geometry.tests are the tests' own physics. They repeat the code's numbers on purpose, so don't merge them with it.
+- blueprint.stet there has a player's site and its limits, revision.stet changes one, refit.stet carries its plan over, and project.stet keeps those together with the best win. letter.stet is a link's format, which must stay readable, and shelf.stet is what's saved.
+- conduct.stet and bylaws.stet state his rules and the limits for the proofs, and audit.tests and geometry.tests are the tests' own physics. They repeat the code's numbers on purpose, so don't merge them with it.
 - site/src/paint draws on the canvas.
-- workshop.stet, projector.stet and progress.stet in site/src hold the state, and the files beside them have the views, the words and the sound.
+- workshop.stet, drawing_board.stet, projector.stet, viewfinder.stet, library.stet and progress.stet in site/src hold the state, and the files beside them have the views, the words and the sound.
 
-The page uses Stet's look, icons, shortcuts and undo. It leaves out extra/data_table, since the parts are a few rows of unlike controls and not a table. It leaves out extra/zoomable, whose drags would compete with dragging parts, and widgets/tabs, since the night buttons restart a game and don't switch panels. Refusals go in the line of advice under the site and not in toasts, which would cover the controls.
+The page uses Stet's look, icons, shortcuts, undo, dialogs, tabs and gestures, and extra/zoomable's rules and buttons. It leaves out extra/zoomable's frame, whose drags would compete with dragging parts. It leaves out extra/data_table, since the parts are a few rows of unlike controls and the list of sites is only names. The night buttons aren't tabs, since they restart a game and don't switch panels. Refusals go in the line of advice under the site and not in toasts, which would cover the controls.
