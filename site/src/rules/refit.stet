@@ -72,6 +72,17 @@ fn kept_hole(hole: Hole, mounts: [Mount?], removed: Removed) -> Hole? {
 }
 
 fn kept_bucket(bucket: Bucket, mounts: [Mount?], removed: Removed) -> Bucket? {
+  spec girder = bucket.hook.hole.girder
+  spec new_number = if removed.girder is some(gone) and gone < girder { girder - 1 } else { girder }
+  claim (result is not none)
+    == (removed.girder != girder and new_number < mounts.size and mounts[new_number] is not none)
+  claim if result is some(it) {
+    it.bricks == bucket.bricks
+      and it.hook.column == bucket.hook.column
+      and it.hook.hole.girder == new_number
+      and it.hook.hole.notch == bucket.hook.hole.notch
+  }
+
   hole = try kept_hole(bucket.hook.hole, mounts, removed)
   Bucket { ..bucket, hook: Hook { ..bucket.hook, hole } }
 }
