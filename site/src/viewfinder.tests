@@ -101,3 +101,15 @@ test "the site can be moved around while he walks, by a finger or by the keys" {
   for _ in 0..10 { tab.press_in(canvas, "left") }
   expect color_of(tab, enlarged((10.0, 10.9), 12.0, 6.4)) == girder_a
 }
+
+// A test's wheel never has Ctrl held, so enlarging by the wheel isn't tried here.
+test "the + key enlarges the site, and the wheel then moves around it" {
+  tab = open_game()
+  tab.resize(390, 800)
+  tab.scroll_by(canvas, 0.0, -100.0)
+  expect tab.bounding_box(canvas).height < 232.0
+  for _ in 0..2 { tab.press_in(canvas, "+") }
+  tab.scroll_by(canvas, 2000.0, -2000.0)
+  wait(200ms)
+  expect color_of(tab, enlarged((15.0, 10.9), 18.0, 9.2)) == moon_color
+}

@@ -22,7 +22,9 @@ pub fn draw_grid(pen: Pen) {
 }
 
 pub fn draw_ruler(pen: Pen) {
-  for meters in 1..20 { label(pen, "{meters}", xy(F64(meters), 0.25), 0.24, "#b0b4d8") }
+  for meters in 1..20 {
+    label(pen, "{meters}", xy(F64(meters), 0.25), 0.24, "#b0b4d8")
+  }
 }
 
 pub fn draw_handles(pen: Pen, blueprint: Blueprint) {
