@@ -14,8 +14,9 @@ It's written in Stet, whose pages are experimental. It has been tried only in Ch
 - Tie a **rope** to a hole. It runs over the crane's pulleys to a hole in another girder, or to a counterweight if you put its other end in the open.
 - Drop a part in the yard to take it down. Two clicks do the same as a drag, Escape empties your hand, and Ctrl+Z undoes. The list beside the site does all of this from the keyboard.
 - Press **Let him walk**. A win earns a tick, or a star if the plan is your own and uses no more bricks than the foreman's. He also has a hint, and a plan that you can borrow. Plans, ticks and stars are kept in the browser.
+- **Put aside** keeps a copy of the plan, once a girder is hung, and **Bring back** replaces the whole plan with it. Each of the nine and each received night has room for one copy, which is kept in the browser, the same in every tab. Only putting another aside alters it. Bringing it back is one step for Undo, and putting it aside is none. A copy of a borrowed plan is still borrowed.
 - Once he turns at the same wall a second time, the page says that he's pacing, and shows the rest four times as fast.
-- **Enlarge the site**, up to four times, with the buttons above it, a pinch, Ctrl and the wheel, or + and − while it has the focus. Move around it with two fingers, the wheel or the arrow keys, or by dragging where there's nothing to pick up. That changes nothing in the plan. To carry a part a long way, tap it, move around, and tap where it goes.
+- **Enlarge the site**, up to four times, with the buttons above it, a pinch, Ctrl and the wheel, or + and − while it has the focus. Move around it with two fingers, the wheel or the arrow keys, or by dragging where there's nothing to pick up. That changes nothing in the plan. To carry a part a long way, tap it, move around, and tap where it goes. **Let him walk** shows the whole site, which can be enlarged again while you watch, and going back to the plan restores the view that you had there.
 
 ## Making and sharing a site
 
@@ -71,7 +72,11 @@ Which girders come down, that ropes stay tied, and that the door and the bed mov
 
 **Making a site or opening a link never alters another night.** It's proved that a received night is never altered or removed, that a new site gets a number that no other has, that saving or deleting one site leaves the others as they were, and that saving one night's plan or win leaves every other night's. That different nights have different ids, and that the page saves under the right one, is only tested.
 
-**A borrowed plan never earns a star, and a star is never taken away.** After "Use the foreman's plan", the plan is borrowed until no girder is hung, whether by Clear or by hand. It stays so through changes, reloads and other tabs, and Undo and Redo bring a plan back as borrowed or not, just as it was. The same plan built by hand is your own, and so is any that was saved before there was such a rule. It's proved that a change keeps a plan borrowed just if a girder is still hung, that a win earns a star just if its plan isn't borrowed and has few enough bricks, and that neither a win nor saving a plan takes a star away. That the page's buttons, Undo, reloads and other tabs hand those rules the right plan is only tested.
+**A plan comes back just as it was put aside, whatever has been built since.**
+
+**Putting a plan aside or bringing it back never touches another night.**
+
+**A borrowed plan never earns a star, and a star is never taken away.** After "Use the foreman's plan", the plan is borrowed until no girder is hung, whether by Clear or by hand. It stays so through changes, reloads and other tabs, and Undo, Redo and "Bring back" bring a plan back as borrowed or not, just as it was. The same plan built by hand is your own, and so is any that was saved before there was such a rule. It's proved that a change keeps a plan borrowed just if a girder is still hung, that a win earns a star just if its plan isn't borrowed and has few enough bricks, and that neither a win nor saving a plan takes a star away. That the page's buttons, Undo, reloads and other tabs hand those rules the right plan is only tested.
 
 Everything on the screen is only tested, by page tests that drag the parts and read back figures and pixels, and by tests that hold the film to the recording. On drawn plans, tests also check that buckets and their buttons keep apart, that a replay keeps every figure in the picture with no gauge or label over it, and that the verdict names whatever he falls past. A test wins every night with the foreman's plan. Nobody has listened to the sound, and only its timing is tested.
 
@@ -87,7 +92,9 @@ Everything on the screen is only tested, by page tests that drag the parts and r
 - A bucket that would crowd one that was hung before it, or lie right on top of it, hangs below it on a line, with its own − and + at its sides. If that would put it in the ground, its line leads aside. That doesn't change how it pulls. Once things move, one bucket may still pass in front of another.
 - A replay keeps him, both ends of the gap, and every gauge, rope's figure and bucket in the picture, and closes in only as far as that allows. A gauge or a label that would cover a bucket, another figure or the misstep moves aside, and the lines of the gap and the stride pass behind it.
 - Every tab shows the same plan for a night, and Undo can take back another tab's change. A tab that's showing a walk catches up afterward.
-- Undo is forgotten on a reload or on another night, so a plan that was replaced by Clear or by the foreman's is then gone.
+- Undo is forgotten on a reload or on another night, so a plan that was replaced by Clear or by the foreman's is then gone, unless it was put aside.
+- A plan that's brought back wins its tick or star as it would have when it was put aside. So a borrowed one earns only a tick, or putting it aside would be a way to a star, and your own can earn the star even if it replaces the foreman's.
+- Bringing back the very plan that's on the site changes nothing, and so isn't a step for Undo.
 - Once he's pacing, all the rest goes four times as fast, even if he then falls or reaches his bed. A slow replay is still slow.
 - A link with the same site and foreman's plan as a received night returns to that night, which keeps the title that it first came with. The same pieces or parts in another order make another night. A received night can't be deleted, since its link always has to return to its plan and award.
 - Changing a site back by hand calls for a new win, though Undo brings the old one back. Undoing a step of the plan never undoes a win.
