@@ -151,6 +151,9 @@ aside input { min-height: 1.9rem; padding-block: 0; background: var(--raised); b
 .share .wanting { color: var(--alarm) }
 .share input { flex-basis: 100%; min-width: 0 }
 
+.put-aside { display: grid; grid-template-columns: 1fr 1fr; gap: 0.3rem }
+.put-aside p { grid-column: 1 / -1; color: var(--dim); font-size: 0.8rem }
+
 .complaint { order: 3; flex-basis: 100%; display: flex; align-items: center; gap: 0.6rem; padding: 0.4rem 0.7rem; border: 1px solid; border-radius: 8px; color: var(--alarm) }
 .complaint p { flex: 1; margin: 0 }
 

@@ -52,6 +52,8 @@ pub fn tally(tab: BrowserTab) -> Text { tab.texts(css(".tally")).join("") }
 
 pub fn terms(tab: BrowserTab) -> Text { tab.texts(css(".terms")).join("") }
 
+pub fn aside_line(tab: BrowserTab) -> Text { tab.texts(css(".put-aside p")).join("") }
+
 // What each of the list's selects says.
 pub fn choices(tab: BrowserTab) -> List<Text> { tab.texts(css(".parts option:checked")) }
 

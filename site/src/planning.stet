@@ -7,7 +7,7 @@ import ./rules/night { walker_kg }
 import ./rules/project { Project }
 import ./rules/rig { brick_kg }
 import ./site_form { SiteForm }
-import ./words { holding_advice, planning_advice, star_terms, stride_length }
+import ./words { aside_words, holding_advice, planning_advice, star_terms, stride_length }
 import ./workshop
 
 pub view PlanningBar() {
@@ -73,7 +73,10 @@ view OwnSitePanel(project: Project) {
 }
 
 view PlanPanel() {
-  if workshop.work is :puzzle(level, _) { <p>{level.brief}</p> }
+  if workshop.work is :puzzle(level, _) {
+    <p>{level.brief}</p>
+    <PutAside/>
+  }
   <PartsList/>
   <p class="tally">
     "Bricks: {workshop.plan.bricks_used()} in buckets, {workshop.plan.pile} in the pile"
@@ -89,4 +92,15 @@ view PlanPanel() {
   <p class="facts">
     "He weighs {walker_kg} kg, and a brick weighs {brick_kg} kg. His stride is {stride_length()}. Holes are measured from a girder's left end."
   </p>
+}
+
+// This goes above the list of parts, so that it stays put when a plan comes back.
+view PutAside() {
+  <div class="put-aside">
+    <button disabled={workshop.plan.holes().is_empty()} on.click={workshop.put_aside()}>
+      "Put aside"
+    </button>
+    <button disabled={workshop.kept is none} on.click={workshop.bring_back()}>"Bring back"</button>
+    <p role="status">{aside_words(workshop.kept?.plan)}</p>
+  </div>
 }

@@ -1,8 +1,9 @@
-// What the browser remembers: the plan for each night, and how it has been won.
+// What the browser remembers: each night's plan, any that's put aside, and how it has been won.
 import json { Json }
 import storage
 import ./rules/change { Change, build, recipe }
 import ./rules/design { Design }
+import ./rules/drawer { Drawer }
 import ./rules/levels { Level }
 
 // Each key is a level's id. `borrowed` has the nights whose plans are borrowed. A win with such a
@@ -41,6 +42,13 @@ fn Progress.keep(edit self, id: Str, design: Design) {
   @borrowed.swap_remove(id)
   if design.is_borrowed { @borrowed.add(id) }
 }
+
+// The copies have a slot of their own, so that a tab that's still running an older page can't drop
+// them.
+live drawer = storage.slot("drawer", Drawer())
+
+pub fn copy_for(level: Level) -> Design? { @drawer.value.copy_for(level) }
+pub fn put_aside(level: Level, design: Design) { @drawer.change(it => it.put_aside(level, design)) }
 
 pub fn note_win(level: Level, design: Design) { @saved.change(it => it.add_win(level.id, design)) }
 

@@ -163,6 +163,11 @@ pub fn star_terms(is_borrowed: Bool, par: Int) -> Text {
   "This plan is borrowed, so it can't earn a star. To start afresh, press Clear or take down every girder."
 }
 
+pub fn aside_words(kept: Plan?) -> Text {
+  built = kept else return "Nothing is put aside."
+  "Put aside: a plan with {built.bricks_used().with_noun("brick", "bricks")}."
+}
+
 pub fn against_par(bricks: Int, par: Int) -> Text {
   used = "You used {bricks.with_noun("brick", "bricks")}"
   if bricks < par {

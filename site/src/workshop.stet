@@ -3,7 +3,7 @@ import extra/undo
 import ./library
 import ./progress
 import ./rules/change { Change, changed }
-import ./rules/design { borrowed_from_foreman }
+import ./rules/design { Design, borrowed_from_foreman }
 import ./rules/hand { Drop, Held, drop_at, target_at }
 import ./rules/layout { is_in_yard }
 import ./rules/levels { levels }
@@ -94,6 +94,19 @@ pub fn clear() { adopt(@work.cleared()) }
 pub fn borrow() {
   :puzzle(level, _) = copy @work else return
   adopt(:puzzle(level, borrowed_from_foreman(level)))
+}
+
+// The copy that's been put aside on this night. The player's own sites have none.
+pub live kept: Design? = if @work is :puzzle(level, _) { progress.copy_for(level) } else { none }
+
+pub fn put_aside() {
+  :puzzle(level, design) = @work else return
+  progress.put_aside(level, design)
+}
+
+pub fn bring_back() {
+  :puzzle(level, _) = copy @work else return
+  adopt(:puzzle(level, @kept else return))
 }
 
 pub fn note_win() {
