@@ -60,7 +60,7 @@ view Page() {
       </button>
       <LinkComplaint/>
     </header>
-    <div class="site"><Stage/></div>
+    <div id="site" class="site"><Stage/></div>
     <div class="bar">
       if projector.night is some(night) { <WatchingBar night={night}/> } else { <PlanningBar/> }
       <button

@@ -1,10 +1,7 @@
 import test_tabs { BrowserTab, becomes_true, css, wait }
-import ./helpers { advice, color, open_game, use_foremans_plan }
+import ./helpers { advice, color, color_in_close_up, open_game, use_foremans_plan }
 import ./rules/change { build, changed }
-import ./rules/framing { frame_replay }
 import ./rules/levels { levels }
-import ./rules/night { play_night }
-import ./rules/plan { Plan }
 
 with test_tabs
 
@@ -172,14 +169,6 @@ test "a gap that crosses a gauge doesn't cover its figures" {
 
   // The gap's label has moved up, to just over the gauge.
   expect color(tab, 7.25, 6.63) == "#ff8c9c"
-}
-
-// The color of a point of the site, in the last picture of this plan's replay.
-fn color_in_close_up(tab: BrowserTab, built: Plan, x: F64, y: F64) -> Text {
-  night = play_night(built)
-  camera = frame_replay(built, night).camera(built, night, F64(night.last_tick()))
-  zoom = 20.0 / camera.size().x
-  color(tab, (x - camera.left) * zoom, 10.9 - (camera.top - y) * zoom)
 }
 
 test "the close-up shows both gauges, from end to end" {

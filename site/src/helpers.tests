@@ -1,5 +1,8 @@
 // Steps on the canvas, given in the site's meters.
 import test_tabs { BrowserTab, css, open_tab, wait }
+import ./rules/framing { frame_replay }
+import ./rules/night { play_night }
+import ./rules/plan { Plan }
 
 pub const canvas = css("canvas")
 
@@ -43,6 +46,14 @@ pub fn color(tab: BrowserTab, x: F64, y: F64) -> Text {
   (across, down) = pixel(tab, x, y)
   found = tab.color_at(canvas, across, down)
   "#{found.r.hex(2)}{found.g.hex(2)}{found.b.hex(2)}"
+}
+
+// The color of a point of the site, in the last picture of this plan's replay.
+pub fn color_in_close_up(tab: BrowserTab, built: Plan, x: F64, y: F64) -> Text {
+  night = play_night(built)
+  camera = frame_replay(built, night).camera(built, night, F64(night.last_tick()))
+  zoom = 20.0 / camera.size().x
+  color(tab, (x - camera.left) * zoom, 10.9 - (camera.top - y) * zoom)
 }
 
 pub const girder_a = "#ff8a4c"

@@ -7,6 +7,7 @@ import ./rules/replay { replay_speed, replay_start }
 import ./rules/walker { ticks_per_second }
 import ./rules/work { Work }
 import ./sound
+import ./viewfinder
 import ./workshop
 
 // This is none while the player is planning.
@@ -31,6 +32,7 @@ pub live is_pacing = @pacing_from is some(tick) and @time >= F64(tick)
 
 pub fn start() {
   workshop.let_go()
+  viewfinder.leave_plan()
   sound.wake()
   @night = Frozen.of(play_night(workshop.plan))
   @time = -prelude
@@ -38,6 +40,7 @@ pub fn start() {
 }
 
 pub fn stop() {
+  viewfinder.return_to_plan()
   @night = none
   @is_playing = false
   @is_replay = false

@@ -21,6 +21,18 @@ task start_each_site_whole {
   @current = Zoom()
 }
 
+// The view that the plan had, for as long as a night is being shown.
+var planning_view: Zoom? = none
+
+pub fn leave_plan() {
+  @planning_view = replace(edit @current, Zoom())
+
+  // On a phone, the page may have been scrolled down to the parts.
+  Window.scroll_into_view("site")
+}
+
+pub fn return_to_plan() { @current = @planning_view.take() else return }
+
 pub fn resize(size: Vector) { @frame = size }
 
 fn extents(size: Vector) -> (Extent, Extent) {

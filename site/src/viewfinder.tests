@@ -1,7 +1,12 @@
-import test_tabs { BrowserTab, wait }
+import test_tabs { BrowserTab, css, wait }
 import ./helpers {
-  canvas, choices, color, girder_a, make_him_pace, open_game, pixel, tally, use_foremans_plan,
+  canvas, choices, color, color_in_close_up, girder_a, make_him_pace, open_game, pixel, tally,
+  use_foremans_plan,
 }
+import ./rules/change { build }
+import ./rules/framing { frame_replay }
+import ./rules/levels { levels }
+import ./rules/night { play_night }
 
 with test_tabs
 
@@ -112,4 +117,75 @@ test "the + key enlarges the site, and the wheel then moves around it" {
   tab.scroll_by(canvas, 2000.0, -2000.0)
   wait(200ms)
   expect color_of(tab, enlarged((15.0, 10.9), 18.0, 9.2)) == moon_color
+}
+
+fn go_to_right_end(tab: BrowserTab) {
+  enlarge_on_phone(tab)
+  for _ in 0..2 { swipe(tab, (350.0, 60.0), (10.0, 400.0)) }
+}
+
+fn shows_right_end(tab: BrowserTab) -> Bool {
+  wait(200ms)
+  tab.is_disabled("Zoom in") and color_of(tab, enlarged((15.0, 10.9), 18.0, 9.2)) == moon_color
+}
+
+fn shows_whole_site(tab: BrowserTab) -> Bool {
+  wait(200ms)
+  tab.is_disabled("Zoom out") and color(tab, 18.0, 9.2) == moon_color
+}
+
+test "he walks on the whole site, the replay's figures are in it, and the plan gets its view back" {
+  set_time_limit(120s)
+  tab = open_game()
+  tab.type("Where girder A hangs", "Pivot at 2.0 m")
+  go_to_right_end(tab)
+  expect shows_right_end(tab)
+  tab.click("Let him walk")
+  expect shows_whole_site(tab)
+
+  tab.click("Skip to the end")
+  wait(9s)
+  expect tab.texts(css(".clock, .verdict dd")) == ["2.9 s", "0.92 m", "0.70 m"]
+
+  // These are his cap, and both ends of the gauge's bar and of the gap's label.
+  built = build(levels[0].site, levels[0].answer[..1])
+  gap = (frame_replay(built, play_night(built)).gap else panic("he falls")).bounds.center()
+  expect color_in_close_up(tab, built, 5.95, 8.19) == "#e5536b"
+  for side in [-1.0, 1.0] {
+    expect color_in_close_up(tab, built, 8.25 + 0.85 * side, 5.06) == "#ff8c9c"
+    expect color_in_close_up(tab, built, gap.x + 0.9 * side, gap.y + 0.18) == "#ff8c9c"
+  }
+
+  tab.click("Back to the plan")
+  expect shows_right_end(tab)
+}
+
+test "however he's left, the plan has its own view, and each walk begins with the whole site" {
+  set_time_limit(120s)
+  tab = open_game()
+  go_to_right_end(tab)
+  for way_back in ["Back to the plan", "Night 1: Tipping Point", "escape"] {
+    tab.click("Let him walk")
+    expect shows_whole_site(tab)
+    tab.click("Zoom in")
+    if way_back == "escape" { tab.press(way_back) } else { tab.click(way_back) }
+    expect shows_right_end(tab)
+  }
+
+  for button in ["Let him walk", "Night 2: Going Down"] { tab.click(button) }
+  expect shows_whole_site(tab)
+  for button in ["Let him walk", "Zoom in", "Back to the plan"] { tab.click(button) }
+  expect shows_whole_site(tab)
+}
+
+test "on a short phone that's scrolled down to the parts, his walk is on the screen" {
+  tab = open_game()
+  tab.resize(390, 660)
+  for button in ["Night 8: The Long Way Round", "Zoom in"] { tab.click(button) }
+  use_foremans_plan(tab)
+  expect tab.bounding_box(canvas).y < -100.0
+  tab.click("Let him walk")
+  wait(1s)
+  box = tab.bounding_box(canvas)
+  expect box.y.round() >= 0.0 and box.y + box.height <= 660.0
 }
