@@ -72,9 +72,9 @@ Which girders come down, that ropes stay tied, and that the door and the bed mov
 
 **Making a site or opening a link never alters another night.** It's proved that a received night is never altered or removed, that a new site gets a number that no other has, that saving or deleting one site leaves the others as they were, and that saving one night's plan or win leaves every other night's. That different nights have different ids, and that the page saves under the right one, is only tested.
 
-**A plan comes back just as it was put aside, whatever has been built since.**
+**A plan comes back just as it was put aside, whatever has been built since.** It's proved that the copy that's kept for any plan gives back that very plan, with every girder, rope, bucket and brick in its place, and borrowed just if it was. That it outlasts a reload, is the same in every tab, and is left alone by Clear, Undo and Redo is only tested.
 
-**Putting a plan aside or bringing it back never touches another night.**
+**Putting a plan aside or bringing it back never touches another night.** It's proved that putting a plan aside leaves every other night's copy as it was, and that saving the one that's brought back leaves every other night's plan, and all ticks and stars. That the buttons use the night that's open, and do nothing else, is only tested.
 
 **A borrowed plan never earns a star, and a star is never taken away.** After "Use the foreman's plan", the plan is borrowed until no girder is hung, whether by Clear or by hand. It stays so through changes, reloads and other tabs, and Undo, Redo and "Bring back" bring a plan back as borrowed or not, just as it was. The same plan built by hand is your own, and so is any that was saved before there was such a rule. It's proved that a change keeps a plan borrowed just if a girder is still hung, that a win earns a star just if its plan isn't borrowed and has few enough bricks, and that neither a win nor saving a plan takes a star away. That the page's buttons, Undo, reloads and other tabs hand those rules the right plan is only tested.
 
@@ -95,6 +95,7 @@ Everything on the screen is only tested, by page tests that drag the parts and r
 - Undo is forgotten on a reload or on another night, so a plan that was replaced by Clear or by the foreman's is then gone, unless it was put aside.
 - A plan that's brought back wins its tick or star as it would have when it was put aside. So a borrowed one earns only a tick, or putting it aside would be a way to a star, and your own can earn the star even if it replaces the foreman's.
 - Bringing back the very plan that's on the site changes nothing, and so isn't a step for Undo.
+- "Let him walk" also scrolls the page to the site, if that's off the screen. On a phone that's held sideways, the whole site is taller than the screen.
 - Once he's pacing, all the rest goes four times as fast, even if he then falls or reaches his bed. A slow replay is still slow.
 - A link with the same site and foreman's plan as a received night returns to that night, which keeps the title that it first came with. The same pieces or parts in another order make another night. A received night can't be deleted, since its link always has to return to its plan and award.
 - Changing a site back by hand calls for a new win, though Undo brings the old one back. Undoing a step of the plan never undoes a win.
@@ -104,7 +105,7 @@ Everything on the screen is only tested, by page tests that drag the parts and r
 
 ## The code
 
-- site/src/rules has no vars or views. walker.stet, plan.stet and machine.stet keep the rules above, night.stet records a night, design.stet says whose a plan is, framing.stet lays out a replay, and levels.stet has the puzzles.
+- site/src/rules has no vars or views. walker.stet, plan.stet and machine.stet keep the rules above, night.stet records a night, design.stet says whose a plan is, drawer.stet keeps those that are put aside, framing.stet lays out a replay, and levels.stet has the puzzles.
 - blueprint.stet there has a player's site and its limits, revision.stet changes one, refit.stet carries its plan over, and project.stet keeps those together with the best win. letter.stet is a link's format, which must stay readable, and shelf.stet is what's saved.
 - conduct.stet and bylaws.stet state his rules and the limits for the proofs, and audit.tests and geometry.tests are the tests' own physics. They repeat the code's numbers on purpose, so don't merge them with it.
 - site/src/paint draws on the canvas.

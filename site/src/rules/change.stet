@@ -61,31 +61,68 @@ pub fn changed(take before: Plan, change: Change) -> Plan {
   after
 }
 
+// A bare site after each change in turn, apart from any that's refused.
+spec fn after_all(site: Site, changes: [Change]) -> Plan {
+  last = changes.last() else return Plan(site)
+  before = after_all(site, changes[..changes.size - 1])
+  changed(before, last) catch _ { return before }
+}
+
 // Makes each change in turn on a bare site, and skips any that's refused. A saved plan is read this
 // way, so one that's been tampered with can't break a rule.
 pub fn build(site: Site, changes: [Change]) -> Plan {
   claim identical(result.site, site)
+  claim identical(result, after_all(site, changes))
 
   var built = Plan(site)
-  for change in changes {
+  for at, change in changes {
+    invariant identical(built, after_all(site, changes[..at]))
+
     apply(edit built, change) catch _ { continue }
   }
 
   built
 }
 
+// Says that `part` has just the first so many of a plan's girders, buckets and ropes.
+spec fn is_start_of(whole: Plan, part: Plan, girders: Int, buckets: Int, ties: Int) -> Bool {
+  identical(part.site, whole.site)
+    and part.buckets == whole.buckets[..buckets]
+    and part.ties == whole.ties[..ties]
+    and every girder, mount in part.mounts {
+      mount == if girder < girders { whole.mounts[girder] } else { none }
+    }
+}
+
 // The changes that build this plan from a bare site.
 pub fn recipe(built: Plan) -> List<Change> {
+  claim identical(after_all(built.site, result), built)
+
   var changes = List<Change>()
   for girder, mount in built.mounts {
+    invariant is_start_of(built, after_all(built.site, changes), girder, 0, 0)
+
     if mount is some(it) { changes.push(:hang(girder, it)) }
   }
 
   for index, bucket in built.buckets {
+    invariant is_start_of(built, after_all(built.site, changes), built.mounts.size, index, 0)
+
     changes.push(:add_bucket(bucket.hook))
     changes.push(:fill(index, bucket.bricks))
   }
 
-  for tie in built.ties { changes.push(:add_tie(tie)) }
+  for index, tie in built.ties {
+    invariant is_start_of(
+      built,
+      after_all(built.site, changes),
+      built.mounts.size,
+      built.buckets.size,
+      index,
+    )
+
+    changes.push(:add_tie(tie))
+  }
+
   changes
 }

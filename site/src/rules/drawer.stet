@@ -22,8 +22,10 @@ pub fn Drawer.copy_for(self, level: Level) -> Design? {
 
 // Replaces any earlier copy for this night.
 pub fn Drawer.put_aside(edit self, level: Level, design: Design) {
+  // It comes back just as it is now, borrowed or not, and every other night keeps what it had.
+  claim if identical(design.plan.site, level.site) { identical(@copy_for(level), some(design)) }
   claim every other: Level {
-    other.id == level.id or @copy_for(other) == (old self).copy_for(other)
+    other.id == level.id or identical(@copy_for(other), (old self).copy_for(other))
   }
 
   @copies[level.id] = SavedCopy { plan: recipe(design.plan), is_borrowed: design.is_borrowed }

@@ -53,6 +53,29 @@ pub type Plan {
   claim every tie in @ties {
     is_hung(@site, @mounts, tie.from) and is_hung(@site, @mounts, tie.to)
   }
+  // Each part could be put where it is with all the others in place, so a plan can be built again.
+  claim every girder, mount in @mounts {
+    if mount is some(it) { fits(@site, girder, it) }
+  }
+  claim every girder, mount in @mounts {
+    every other, other_mount in @mounts {
+      if other != girder and (mount, other_mount) is (some(it), some(hung)) {
+        it.hanger != hung.hanger
+          and not outline(@site, other, hung).overlaps(outline(@site, girder, it))
+      }
+    }
+  }
+  claim every later in 0..@buckets.size {
+    every earlier in 0..later { @buckets[earlier].hook != @buckets[later].hook }
+  }
+  claim every tie in @ties { tie.from.girder != tie.to.girder }
+
+spec fn fits(site: Site, girder: Size, mount: Mount) -> Bool {
+  girder < site.supplies.girders.size
+    and mount.hanger < site.hangers.size
+    and mount.notch <= 2 * site.supplies.girders[girder]
+    and is_clear(site, outline(site, girder, mount))
+}
 
 spec fn is_hung(site: Site, mounts: [Mount?], hole: Hole) -> Bool {
   hole.girder < mounts.size
@@ -103,12 +126,17 @@ pub fn Plan.holes(self) -> List<Hole> {
   holes
 }
 
-fn Plan.outline(self, girder: Size, mount: Mount) -> Rectangle {
-  at = @site.hangers[mount.hanger].at
+fn is_clear(site: Site, bounds: Rectangle) -> Bool {
+  is_off_site = bounds.left < 0.0 or bounds.right > site_width
+  not is_off_site and not site.blocks.any(block => block.bounds.overlaps(bounds))
+}
+
+fn outline(site: Site, girder: Size, mount: Mount) -> Rectangle {
+  at = site.hangers[mount.hanger].at
   left = at.x - F64(mount.notch) * hole_spacing
   Rectangle {
     left: left - girder_radius,
-    right: left + F64(@site.supplies.girders[girder]) + girder_radius,
+    right: left + F64(site.supplies.girders[girder]) + girder_radius,
     bottom: at.y - girder_radius,
     top: at.y + girder_radius,
   }
@@ -119,16 +147,15 @@ pub fn Plan.obstacle(self, girder: Size, mount: Mount) -> Refusal? {
   length = @site.supplies.girders.get(girder) else return :missing
   if mount.hanger >= @site.hangers.size or mount.notch > last_notch(length) { return :missing }
 
-  outline = @outline(girder, mount)
+  bounds = outline(@site, girder, mount)
   for other, other_mount in @mounts {
     if other == girder { continue }
     hung = other_mount else continue
     if hung.hanger == mount.hanger { return :hanger_taken }
-    if @outline(other, hung).overlaps(outline) { return :no_room }
+    if outline(@site, other, hung).overlaps(bounds) { return :no_room }
   }
 
-  is_off_site = outline.left < 0.0 or outline.right > site_width
-  if is_off_site or @site.blocks.any(block => block.bounds.overlaps(outline)) { return :no_room }
+  if not is_clear(@site, bounds) { return :no_room }
   none
 }
 
