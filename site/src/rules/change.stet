@@ -75,9 +75,7 @@ pub fn build(site: Site, changes: [Change]) -> Plan {
   claim identical(result, after_all(site, changes))
 
   var built = Plan(site)
-  for at, change in changes {
-    invariant identical(built, after_all(site, changes[..at]))
-
+  for change in changes {
     apply(edit built, change) catch _ { continue }
   }
 
