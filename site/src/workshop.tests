@@ -1,5 +1,8 @@
 import test_tabs { BrowserTab, css, wait }
 import ./paint/parts { rope_color }
+import ./rules/blueprint { Blueprint, Delivery, Piece, Stand }
+import ./rules/letter { Letter }
+import ./rules/plan { Hole, Hook, Mount, Tie }
 import ./helpers {
   aside_line, awards, build_first_night, choices, click_at, color, drag, make_site, open_game,
   point, tally, terms, use_foremans_plan, walk,
@@ -253,4 +256,44 @@ test "both buttons work by keyboard, and by a finger on a phone" {
   for button in ["Add a brick to bucket 1", "Put aside", "Clear", "Bring back"] { tab.tap(button) }
   expect tally(tab) == "Bricks: 2 in buckets, 12 in the pile"
   expect not tab.overflows_horizontally(css("html"))
+}
+
+test "the largest plan that a received night allows comes back whole" {
+  set_time_limit(120s)
+  tab = open_game(address: "/#{fullest_night().fragment()}")
+  use_foremans_plan(tab)
+  (parts, bricks) = (choices(tab), tab.texts(css("output")))
+  expect parts.size == 14 and tally(tab) == "Bricks: 20 in buckets, 0 in the pile"
+  for button in ["Put aside", "Clear"] { tab.click(button) }
+  tab.reload()
+  expect aside_line(tab) == "Put aside: a plan with 20 bricks."
+  tab.click("Bring back")
+  expect choices(tab) == parts and tab.texts(css("output")) == bricks
+}
+
+// He walks along one floor, under four girders that have the whole delivery on them.
+fn fullest_night() -> Letter {
+  var pieces: List<Piece> = [:floor(0, 2000, 200)], changes = List<Change>()
+  for girder in 0..4 {
+    pieces.push(:pivot(500 + 1000 * (girder % 2), 600 + 200 * (girder / 2)))
+    changes.push(:hang(girder, Mount { hanger: girder, notch: 8 }))
+    changes.push(:add_bucket(Hook { hole: Hole { girder, notch: 8 } }))
+    changes.push(:fill(girder, 2 + 2 * girder))
+  }
+
+  for girder in 1..4 {
+    changes.push(:add_tie(Tie {
+      from: Hole { girder: 0, notch: girder },
+      to: Hole { girder, notch: 0 },
+    }))
+  }
+
+  blueprint = Blueprint {
+    pieces,
+    door: Stand { floor: 0, x: 100 },
+    bed: Stand { floor: 0, x: 300 },
+    delivery: Delivery { girders: [8, 8, 8, 8], buckets: 4, ropes: 3, bricks: 20 },
+  }
+
+  Letter { title: "Everything", blueprint, plan: changes }
 }
