@@ -72,7 +72,7 @@ Which girders come down, that ropes stay tied, and that the door and the bed mov
 
 **Making a site or opening a link never alters another night.** It's proved that a received night is never altered or removed, that a new site gets a number that no other has, that saving or deleting one site leaves the others as they were, and that saving one night's plan or win leaves every other night's. That different nights have different ids, and that the page saves under the right one, is only tested.
 
-**A plan comes back just as it was put aside, whatever has been built since.** It's proved that the copy that's kept for any plan gives back that very plan, with every girder, rope, bucket and brick in its place, and borrowed just if it was. That it outlasts a reload, is the same in every tab, and is left alone by Clear, Undo and Redo is only tested.
+**A plan comes back just as it was put aside, whatever has been built since.** It's proved that the copy that a night keeps of any plan for its site gives back that very plan, with every girder, rope, bucket and brick in its place, and borrowed just if it was. That it outlasts a reload, is the same in every tab, and is left alone by Clear, Undo and Redo is only tested.
 
 **Putting a plan aside or bringing it back never touches another night.** It's proved that putting a plan aside leaves every other night's copy as it was, and that saving the one that's brought back leaves every other night's plan, and all ticks and stars. That the buttons use the night that's open, and do nothing else, is only tested.
 
