@@ -29,20 +29,24 @@ It's written in Stet, whose pages are experimental. It has been tried only in Ch
 
 ## The rules
 
-The proofs about him cover the whole recording of a night, for any site and plan, provided that it's played out without a panic. It's proved that the night is played on the plan's own rig, that he sets out from his door, that a night is won only at his bed, and that the alarm clock rings only after 90 seconds.
+The proofs cover the game's rules, and not the page that uses them. So for every rule below, it's only tested that the buttons, drags and Undo act on the right plan and the right night, that no two nights are saved under one name, and that what's saved comes back after a reload or in another tab.
 
-**He keeps a steady pace, and turns around only at a wall.** It's proved that he moves exactly 2 cm the way he faces in every tick, and that he turns if and only if a wall's near face is up to 0.60 m ahead of him, at 1.20 m above his foot. Picking the walls out of the site's blocks and rounding them to millimeters is only tested, on drawn plans and sites.
+The proofs about him cover every tick (a sixtieth of a second) of any night that's played to its end. They take the floors, walls and girders as the game has worked them out, in millimeters. Working those out from the site and the plan is only tested.
+
+**He walks from his door to his bed.** It's proved that he sets out from his door, that he wins only at his bed, and that the alarm clock rings only after 90 seconds. He has to be on the bed's own floor, so he walks past the bed if he's on a girder that lies over that.
+
+**He keeps a steady pace, and turns around only at a wall.** It's proved that he goes exactly 2 cm across in every tick, the way he faces, and that he turns if and only if his hands meet a wall. They reach 0.60 m ahead of him, at 1.20 m above his foot. He walks through a wall that's wholly above or below them.
 
 **He steps across only when the next surface is within his stride.** It's proved that:
 
-- A step goes from where his foot was to a point that he could stand on, which is ahead of him and within 0.70 m. He finishes it, or retraces it if a wall turns him. The point is real as he begins the step, and nothing is proved about where its girder is when he lands.
-- He falls only if the surface that he's on won't bear him 2 cm further on, and there's no such point from there on.
-- The gap at a fall goes from his foot to a point that he could have stood on, and none is nearer from 2 cm to 100 m ahead of him. It's rounded up to a centimeter.
-- He can stand on any slope of up to 3 in 5, at a height that's within a millimeter of the line between its ends.
+- A step goes from his foot to a foothold that's ahead of him and within 0.70 m. A foothold is any point on top of a floor, or of a girder that slopes by no more than 3 in 5.
+- He finishes a step, or retraces it if a wall turns him. The foothold is there as he begins, but nothing is proved about where its girder is when he lands.
+- He falls only if what he's on ends or is too steep, and there's no foothold within his stride that's at least 2 cm ahead.
+- The gap at a fall goes from his foot to the nearest foothold that's at least 2 cm ahead, and is rounded up to a centimeter.
 
-Each tick is judged by the girders as its own frame has them. Working out their tops from that is only tested, against geometry that's written separately. So is his stepping up onto a girder that lies over his path.
+It's only tested that he steps up onto a girder that lies over his path.
 
-**Each brick is in one bucket or the pile.** It's proved that the buckets and the pile always add up to what was delivered, that no change alters the delivery, and that every bucket and rope is on a girder that's hung. A change moves no bricks but those of the buckets that it fills or takes down, and a refused change leaves the plan as it was. Nor can a plan use more girders, buckets or ropes than it was given. That holds for a saved plan too, though it's only tested that it comes back as it was saved. It's proved that a bucket can be filled whenever the pile has the bricks, but where a part may go is only tested.
+**Each brick is in one bucket or the pile.** It's proved that the buckets and the pile always add up to what was delivered, that no change to a plan alters the delivery, and that every bucket and rope is on a girder that's hung. A change moves no bricks but those of the buckets that it fills or takes down, and a refused change leaves the plan as it was. Nor can a plan use more girders, buckets or ropes than it was given. That holds for a saved plan too. It's proved that a bucket can be filled whenever the pile has the bricks, but where a part may go is only tested.
 
 **Girders move solely by gravity, ropes and contact.** This is only tested, apart from proofs that the force that's worked out for a rope or a contact is never negative, and that no weight, rope or hanger changes in the night. An audit follows every tick of the foreman's nine nights and of drawn ones, from letting go to the aftermath, and works out the weights and clearances for itself:
 
@@ -62,21 +66,21 @@ The gate also audits 100 drawn sites of the kind that a player can make, and 24,
 
 **A player's site keeps its limits through every change.** It's proved that:
 
-- A site is accepted if and only if it keeps the limits above, and that no site of the player's own ever breaks one. What counts as a title is only tested.
-- Its plan is always a plan for the site as it stands, so all that's proved about bricks holds. A bucket keeps its hole and its bricks just if its girder is still hung.
-- A change to anything but the title drops the win, a change to the title or the plan keeps it, and a win replaces it just if it was on the same site and used fewer bricks.
+- No site of the player's own ever breaks the limits above, and a site that keeps them passes the check. What counts as a title is only tested.
+- Its plan is always a plan for the site as it stands, so all that's proved about bricks holds. A bucket keeps its hole and its bricks if and only if its girder is still hung.
+- Changing the site, apart from its title, drops the win that lets it be shared. Changing the title or the plan keeps it. Another win replaces it if and only if that was on the same site and used fewer bricks.
 
-Which girders come down, that ropes stay tied, and that the door and the bed move with their floors are only tested, on drawn sites and changes. So is what Undo, reloads and other tabs bring back.
+It's only tested that a change within the limits is accepted and does what was asked, that the right girders come down, that ropes stay tied, and that the door and the bed move with their floors. Each change is then saved, and it's only tested that saving keeps the best win.
 
 **Every night that opens from a link can be won, with the bricks that its star allows.** That's checked each time that a link is opened, by playing out its foreman's plan, whose bricks are what a star allows. It's proved that no link is accepted unless that plan wins and the site keeps the limits. That a good link is accepted, and arrives as it was sent, is only tested. Browsers may round sines differently, so a win by a hair could be refused in another one.
 
-**Making a site or opening a link never alters another night.** It's proved that a received night is never altered or removed, that a new site gets a number that no other has, that saving or deleting one site leaves the others as they were, and that saving one night's plan or win leaves every other night's. That different nights have different ids, and that the page saves under the right one, is only tested.
+**Making a site or opening a link never alters another night.** It's proved that a received night is never altered or removed, that a new site gets a number that no other has, that saving or deleting one site leaves the others as they were, that saving a plan leaves every other night's plan, and that a win leaves every other night's tick or star.
 
-**A plan comes back just as it was put aside, whatever has been built since.** It's proved that the copy that a night keeps of any plan for its site gives back that very plan, with every girder, rope, bucket and brick in its place, and borrowed just if it was. That it outlasts a reload, is the same in every tab, and is left alone by Clear, Undo and Redo is only tested.
+**A plan comes back just as it was put aside, whatever has been built since.** It's proved that a copy gives back the very plan that was put aside, with every girder, rope, bucket and brick in its place, and that it's borrowed if and only if it was before. That Clear, Undo and Redo leave the copy alone is only tested.
 
-**Putting a plan aside or bringing it back never touches another night.** It's proved that putting a plan aside leaves every other night's copy as it was, and that saving the one that's brought back leaves every other night's plan, and all ticks and stars. That the buttons use the night that's open, and do nothing else, is only tested.
+**Putting a plan aside or bringing it back never touches another night.** It's proved that putting a plan aside leaves every other night's copy as it was, and that saving the one that's brought back leaves every other night's plan, and all ticks and stars.
 
-**A borrowed plan never earns a star, and a star is never taken away.** After "Use the foreman's plan", the plan is borrowed until no girder is hung, whether by Clear or by hand. It stays so through changes, reloads and other tabs, and Undo, Redo and "Bring back" bring a plan back as borrowed or not, just as it was. The same plan built by hand is your own, and so is any that was saved before there was such a rule. It's proved that a change keeps a plan borrowed just if a girder is still hung, that a win earns a star just if its plan isn't borrowed and has few enough bricks, and that neither a win nor saving a plan takes a star away. That the page's buttons, Undo, reloads and other tabs hand those rules the right plan is only tested.
+**A borrowed plan never earns a star, and a star is never taken away.** After "Use the foreman's plan", the plan is borrowed until no girder is hung, whether by Clear or by hand. It stays so through changes, reloads and other tabs, and Undo, Redo and "Bring back" bring a plan back as borrowed or not, just as it was. The same plan built by hand is your own, and so is a foreman's plan that hangs nothing, or any that was saved before there was such a rule. It's proved that a borrowed plan stays so through every change that leaves a girder hung, that a win earns a star if and only if its plan isn't borrowed and has few enough bricks, and that neither a win nor saving a plan takes a star away. That the number of bricks allowed is the foreman's is only tested.
 
 Everything on the screen is only tested, by page tests that drag the parts and read back figures and pixels, and by tests that hold the film to the recording. On drawn plans, tests also check that buckets and their buttons keep apart, that a replay keeps every figure in the picture with no gauge or label over it, and that the verdict names whatever he falls past. A test wins every night with the foreman's plan. Nobody has listened to the sound, and only its timing is tested.
 
