@@ -1,6 +1,7 @@
-import test_tabs
+import test_tabs { BrowserTab }
 import ./helpers {
-  canvas, choices, click_at, color, drag, girder_a, open_game, pixel, point, use_foremans_plan,
+  canvas, choices, click_at, color, drag, enter, girder_a, make_site, open_game, pixel, point,
+  use_foremans_plan,
 }
 
 with test_tabs
@@ -112,4 +113,53 @@ test "buckets on neighboring holes are both drawn whole, each with its number" {
     expect color(tab, x - 0.2, y) == "#c3c9e6" and color(tab, x + 0.2, y) == "#c3c9e6"
     expect [-0.02, 0.0, 0.02].any(aside => color(tab, x + aside, y) == "#141634")
   }
+}
+
+// The pivot is at (10, 5), and the hoist starts at (12, 4). In the yard, A runs from 1.2 to 6.2 m
+// across, at a height of -0.56.
+fn pivot_beside_hoist() -> BrowserTab {
+  tab = open_game()
+  make_site(tab)
+  for kind in ["pivot", "hoist"] { tab.click("Add a {kind}") }
+  enter(tab, "Across", "12")
+  enter(tab, "Start", "4")
+  for _ in 0..2 { tab.click("Add a girder") }
+  tab.click("Plan")
+  tab
+}
+
+test "a girder that's let go at a free pivot hangs there, though it reaches across a hoist" {
+  set_time_limit(120s)
+  tab = pivot_beside_hoist()
+  tab.type("Where girder B hangs", "Hoist 2 at 3.5 m")
+  for (grip, to) in [
+    (3.7, (10.0, 5.0)), (3.7, (10.0, 5.25)), (3.7, (10.0, 4.75)), (2.2, (8.5, 5.0)),
+  ] {
+    drag(tab, (grip, -0.56), to)
+    expect choices(tab) == ["Pivot 1 at 2.5 m", "Hoist 2 at 3.5 m"]
+    tab.click("Undo")
+  }
+}
+
+test "a girder that's slid along its pivot stays on it, and the hoist can still be reached" {
+  set_time_limit(120s)
+  tab = pivot_beside_hoist()
+  tab.type("Where girder A hangs", "Pivot 1 at 2.5 m")
+  drag(tab, (10.75, 5.0), (11.25, 5.1))
+  expect choices(tab)[0] == "Pivot 1 at 2.0 m"
+  tab.click("Clear")
+  drag(tab, (3.7, -0.56), (12.0, 4.0))
+  expect choices(tab)[0] == "Hoist 2 at 2.5 m"
+}
+
+test "of a pivot and a hoist at one height, a girder goes to the one that's nearer the pointer" {
+  set_time_limit(120s)
+  tab = open_game()
+  make_site(tab)
+  for button in ["Add a pivot", "Add a hoist", "Add a girder", "Plan"] { tab.click(button) }
+  drag(tab, (3.7, -0.8), (10.0, 5.05))
+  expect choices(tab) == ["Pivot 1 at 2.5 m"]
+  tab.click("Undo")
+  drag(tab, (3.7, -0.8), (9.0, 5.0))
+  expect choices(tab) == ["Hoist 2 at 2.5 m"]
 }
