@@ -1,3 +1,4 @@
+import random
 import ./blueprint { Delivery, Piece, starting_blueprint }
 import ./change { build, changed, recipe }
 import ./choices { mounts_for }
@@ -266,4 +267,81 @@ test "four buckets that crowd a low girder all stay out of the ground" (
 
 test "on a player's site too, buckets keep apart" (seed: u32) {
   expect_buckets_apart(homemade_plan(seed))
+}
+
+// Four pivots and hoists, so close that a girder often reaches across several. Some are taken.
+fn thicket(edit dice: random.Rng) -> Plan {
+  var built = fully_stocked(List.filled_by(4, _ => {
+    (x, y) = (700 + 5 * dice.below(120), 600 + 5 * dice.below(20))
+    if dice.below(2) == 0 { Piece.pivot(x, y) } else { :hoist(x, y, 200, 800) }
+  }))
+
+  for girder in 0..4 {
+    mounts = mounts_for(built, girder)
+    if mounts.is_empty() or dice.below(2) == 0 { continue }
+    built = changed(built, :hang(girder, mounts[dice.below(mounts.size)]))
+  }
+
+  built
+}
+
+fn centimeters(length: F64) -> Int { (length * 100.0).round().to_int_clamped() }
+
+// A girder of 8 m is drawn 10 cm past its end holes.
+fn lies_over(left: Vector, hanger: Hanger) -> Bool {
+  -10 <= centimeters(hanger.at.x - left.x) <= 810 and centimeters(hanger.at.y - left.y).abs() <= 30
+}
+
+test "a girder stays on its hanger while it's over that, or else takes the nearest free one under it" (
+  seed: u32,
+) {
+  var dice = random.new(seed)
+  built = thicket(edit dice)
+  hangers = built.site.hangers
+  for _ in 0..200 {
+    (number, grip) = (dice.below(4), xy(F64(dice.below(801)), F64(dice.below(41) - 20)) / 100.0)
+    left = xy(F64(dice.below(280)), F64(110 + dice.below(40))) * 0.05
+    under = [0, 1, 2, 3].filter(it => lies_over(left, hangers[it]))
+    free = under.filter(it => not built.mounts.any(mount => mount?.hanger == it))
+    dropped = drop_at(built, :girder(number, grip), left + grip)
+    if built.mounts[number] is some(own) and under.has(own.hanger) {
+      expect dropped is :make(:hang(_, mount)) and mount.hanger == own.hanger
+    } else if not free.is_empty() {
+      :make(:hang(_, mount)) = dropped else panic("it wasn't hung")
+      reach = hangers[mount.hanger].at.distance(left + grip)
+      expect free.has(mount.hanger)
+      expect free.all(it => reach <= hangers[it].at.distance(left + grip))
+    }
+  }
+}
+
+test "on a player's site, a girder can be dragged to hang in every way that the list offers" (
+  seed: u32,
+) {
+  built = homemade_plan(seed)
+  for number in 0..built.mounts.size {
+    spare = changed(built, :take_down(number))
+    for mount in mounts_for(spare, number) {
+      for miss in [-0.3, -0.05, 0.0, 0.05, 0.3] {
+        point = spare.site.hangers[mount.hanger].at + xy(0.0, miss)
+        if spare.site.hangers.count(it => it.at.distance(point) < miss.abs() + 0.001) > 1 {
+          continue
+        }
+
+        held = Held.girder(number, xy(F64(mount.notch) * 0.5, 0.0))
+        expect drop_at(spare, held, point) == :make(:hang(number, mount))
+      }
+    }
+  }
+}
+
+test "with no free hanger under it, a girder goes to the nearest, even to be refused there" {
+  empty = fully_stocked([:pivot(1000, 700), :hoist(1200, 600, 200, 800)])
+  held = Held.girder(0, xy(4.0, 0.0))
+  on_hoist = Drop.make(:hang(0, Mount { hanger: 1, notch: 12 }))
+  expect drop_at(empty, held, xy(10.0, 7.31)) == on_hoist
+
+  taken = changed(empty, :hang(1, Mount { hanger: 0, notch: 8 }))
+  expect drop_at(taken, held, xy(10.0, 7.1)) == on_hoist
+  expect drop_at(taken, held, xy(7.0, 7.1)) == :make(:hang(0, Mount { hanger: 0, notch: 14 }))
 }
