@@ -10,6 +10,7 @@ It's written in Stet, whose pages are experimental. It has been tried only in Ch
 ## How to play
 
 - Drag a **girder** from the yard to a pivot, where it turns, or to a hoist, where it slides up and down. A dashed ghost shows where it will come to rest.
+- One rule says where a girder goes. Look first at the pivots and hoists that it reaches across, within 30 cm of its height, counting a hoist where it starts. If it already hangs on one of those, it stays on that one. Otherwise it goes to the free one that's nearest the pointer. If there's none, it tries whichever is nearest one of its holes, within 1.2 m, and anywhere along a hoist's track will do for that.
 - Hang a **bucket** from any hole, and press + and − to fill it.
 - Tie a **rope** to a hole. It runs over the crane's pulleys to a hole in another girder, or to a counterweight if you put its other end in the open.
 - Drop a part in the yard to take it down. Two clicks do the same as a drag, Escape empties your hand, and Ctrl+Z undoes. The list beside the site does all of this from the keyboard.
@@ -92,6 +93,7 @@ Everything on the screen is only tested, by page tests that drag the parts and r
 - Girders hit floors, walls, props, the ground and each other. Buckets and ropes hang clear of all those, except that a counterweight stops at the ground and at its pulley. A contact is foreseen by one tick, so a fast end can be slowed by a corner that it then misses by about a centimeter.
 - Pivots and hoists have friction, and a pivot has a stop at 38 degrees. A rope is tied so that it's just taut while the girders are as the plan shows them.
 - The girders have up to a minute to settle before he sets out, which is shown in one second. He waits no longer, though about one random plan in 300 is still creeping then, and its ghost shows where it is as he sets out. If he's still walking after 90 seconds, the alarm clock rings.
+- A girder reaches across a pivot or a hoist as far as it's drawn, which is 10 cm past its end holes. If it doesn't fit on the one that the rule picks, it's refused, and no other is tried.
 - Where parts overlap, a press goes to the button that shows there, and otherwise to the nearest part.
 - A bucket that would crowd one that was hung before it, or lie right on top of it, hangs below it on a line, with its own − and + at its sides. If that would put it in the ground, its line leads aside. That doesn't change how it pulls. Once things move, one bucket may still pass in front of another.
 - A replay keeps him, both ends of the gap, and every gauge, rope's figure and bucket in the picture, and closes in only as far as that allows. A gauge or a label that would cover a bucket, another figure or the misstep moves aside, and the lines of the gap and the stride pass behind it.

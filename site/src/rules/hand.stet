@@ -1,12 +1,12 @@
 // What the pointer picks up at a point, and what it means to let go of that somewhere else.
-import ./building { Hanger, hole_spacing, last_notch }
+import ./building { Hanger, girder_radius, hole_spacing, last_notch }
 import ./change { Change }
 import ./layout {
   bucket_drop, bucket_lines, bucket_middle, button_offset, button_radius, girder_axis, hole_place,
   is_in_yard, side_by_side, yard_bricks, yard_buckets, yard_ropes,
 }
 import ./plan { Column, Hole, Hook, Mount, Plan, Tie }
-import ./vector { Segment, Vector, xy }
+import ./vector { Segment, Vector, centered, xy }
 
 // `grip` goes from a girder's left end to the pointer. An index is none for a part from the yard.
 pub type Held =
@@ -111,7 +111,7 @@ fn removal(built: Plan, held: Held) -> Change? {
 
 fn placement(built: Plan, held: Held, point: Vector) -> Change? {
   match held {
-    :girder(number, grip) => :hang(number, try mount_near(built, number, point - grip))
+    :girder(number, grip) => :hang(number, try mount_near(built, number, point - grip, point))
     :bucket(none) => :add_bucket(Hook { hole: try hole_for_bucket(built, point) })
     :bucket(some(index)) => :move_bucket(index, try moved_hook(built, index, point))
     :brick => {
@@ -159,20 +159,41 @@ fn hole_for_bucket(built: Plan, point: Vector) -> Hole? {
 
 // Finds how to hang a girder whose left end is being held at `left`. It slides by up to a meter and
 // a half to a hole that fits, and otherwise gives the nearest hole, for the plan to refuse.
-fn mount_near(built: Plan, number: Size, left: Vector) -> Mount? {
+fn mount_near(built: Plan, number: Size, left: Vector, pointer: Vector) -> Mount? {
   length = built.site.supplies.girders[number]
-  holes = List.filled_by(last_notch(length) + 1, notch => left + xy(F64(notch) * hole_spacing, 0.0))
-  hangers = built.site.hangers
-  hanger = try List.filled_by(hangers.size, i => i).min_by(i => distance_to(hangers[i], holes))
-  if distance_to(hangers[hanger], holes) > 1.2 { return none }
-
-  aimed = (hangers[hanger].at.x - left.x) / hole_spacing
+  hanger = hanger_under(built, number, left, pointer) else try hanger_near(built, number, left)
+  aimed = (built.site.hangers[hanger].at.x - left.x) / hole_spacing
   var mounts = List.filled_by(last_notch(length) + 1, notch => Mount { hanger, notch })
   mounts.sort_by(it => (F64(it.notch) - aimed).abs())
   fitting = mounts.first_where(
     it => (F64(it.notch) - aimed).abs() <= 3.5 and built.obstacle(number, it) is none
   )
   fitting else mounts[0]
+}
+
+// A girder reaches across whatever is this near the line of its holes. The extra millimeter keeps
+// rounding from deciding a drop at the very edge.
+const girder_reach = Vector { x: girder_radius + 0.001, y: 0.301 }
+
+// Of the hangers that a girder reaches across, this is its own, or else the free one that's nearest
+// the pointer. A hoist counts only where it starts.
+fn hanger_under(built: Plan, number: Size, left: Vector, pointer: Vector) -> Size? {
+  (hangers, span) = (built.site.hangers, xy(F64(built.site.supplies.girders[number]), 0.0))
+  reached = centered(left + span / 2.0, span).grown(girder_reach)
+  if built.mounts[number] is some(own) and reached.has(hangers[own.hanger].at) { return own.hanger }
+  List
+    .filled_by(hangers.size, i => i)
+    .filter(i => reached.has(hangers[i].at) and not built.mounts.any(it => it?.hanger == i))
+    .min_by(i => hangers[i].at.distance(pointer))
+}
+
+// The hanger that's nearest any of a girder's holes, even if it's taken.
+fn hanger_near(built: Plan, number: Size, left: Vector) -> Size? {
+  length = built.site.supplies.girders[number]
+  holes = List.filled_by(last_notch(length) + 1, notch => left + xy(F64(notch) * hole_spacing, 0.0))
+  hangers = built.site.hangers
+  hanger = try List.filled_by(hangers.size, i => i).min_by(i => distance_to(hangers[i], holes))
+  if distance_to(hangers[hanger], holes) > 1.2 { none } else { hanger }
 }
 
 // How far a hanger is from the nearest of a girder's holes. Anywhere along a hoist's track will do.

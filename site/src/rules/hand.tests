@@ -201,12 +201,21 @@ test "on any plan, a part that's put straight down stays where it was" (
 }
 
 test "a girder from the yard hangs just where it's held, for every way that it could hang" {
-  empty = Plan(levels[each(0..levels.size)].site)
+  night = each(0..levels.size)
+  empty = Plan(levels[night].site)
   for number in 0..empty.mounts.size {
     some(:part(held)) = target_at(empty, girder_axis(empty, number).from) else panic("it's hidden")
     for mount in mounts_for(empty, number) {
       left_end = girder_axis(changed(empty, :hang(number, mount)), number).from
-      expect drop_at(empty, held, left_end) == :make(:hang(number, mount))
+
+      // On night 9, B reaches from the hoist to either pivot, so the one by the pointer gets it.
+      is_on_both = night == 8 and number == 1 and mount.hanger > 0 and mount.notch == 10
+      wanted = if is_on_both { Mount { hanger: mount.hanger - 1, notch: 0 } } else { mount }
+      expect drop_at(empty, held, left_end) == :make(:hang(number, wanted))
+      if is_on_both {
+        by_right_end = drop_at(empty, :girder(1, xy(5.0, 0.0)), left_end + xy(5.0, 0.0))
+        expect by_right_end == :make(:hang(1, mount))
+      }
     }
   }
 }
