@@ -1,5 +1,5 @@
 // Steps on the canvas, given in the site's meters.
-import test_tabs { BrowserTab, css, open_tab, wait }
+import test_tabs { BrowserTab, css, open_blank_tab, open_tab, wait }
 import ./rules/framing { frame_replay }
 import ./rules/night { play_night }
 import ./rules/plan { Plan }
@@ -11,6 +11,24 @@ pub fn open_game(address: Str = "/", browser: Str = "tab") -> BrowserTab {
   tab.set_frame_rate(10)
   wait(200ms)
   tab
+}
+
+pub fn open_on_phone(width: Int, height: Int) -> BrowserTab {
+  tab = open_blank_tab()
+  tab.add_touch_screen()
+  tab.resize(width, height)
+  tab.visit("/")
+  tab.set_frame_rate(10)
+  wait(200ms)
+  tab
+}
+
+// Whether all of it is in a window of this size, to the nearest pixel.
+pub fn is_on_screen(tab: BrowserTab, target: Str, width: Int, height: Int) -> Bool {
+  box = tab.bounding_box(target)
+  min(box.x, box.y) > -0.5
+    and box.x + box.width < F64(width) + 0.5
+    and box.y + box.height < F64(height) + 0.5
 }
 
 pub fn pixel(tab: BrowserTab, x: F64, y: F64) -> (F64, F64) {

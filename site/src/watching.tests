@@ -1,6 +1,7 @@
 import test_tabs { css, wait }
 import ./helpers {
-  advice, choices, color, drag, girder_a, make_him_pace, open_game, use_foremans_plan,
+  advice, canvas, choices, color, drag, girder_a, is_on_screen, make_him_pace, open_game,
+  open_on_phone, use_foremans_plan,
 }
 
 with test_tabs
@@ -64,4 +65,21 @@ test "from his third turn the page says that he's pacing, and 58 seconds pass in
   tab.click("Play")
   wait(3.2s)
   expect tab.texts(css(".clock")) == ["51.1 s"]
+}
+
+test "on a phone that's held sideways, his walk and its replay are all on the screen" {
+  (width, height) = each((800, 390), (667, 375))
+  tab = open_on_phone(width, height)
+  for button in ["Night 4: Give and Take", "Let him walk"] { tab.tap(button) }
+  for target in [canvas, "Skip to the end", "Back to the plan"] {
+    expect is_on_screen(tab, target, width, height)
+  }
+
+  tab.tap("Skip to the end")
+  for target in [canvas, "Pause", "Time", "Back to the plan"] {
+    expect is_on_screen(tab, target, width, height)
+  }
+
+  wait(6s)
+  expect tab.texts(css(".clock, .verdict dd")) == ["1.9 s", "5.86 m", "0.70 m"]
 }
