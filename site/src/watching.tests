@@ -1,4 +1,4 @@
-import test_tabs { css, wait }
+import test_tabs { BrowserTab, css, wait }
 import ./helpers {
   advice, canvas, choices, color, drag, girder_a, is_on_screen, make_him_pace, open_game,
   open_on_phone, use_foremans_plan,
@@ -82,4 +82,56 @@ test "on a phone that's held sideways, his walk and its replay are all on the sc
 
   wait(6s)
   expect tab.texts(css(".clock, .verdict dd")) == ["1.9 s", "5.86 m", "0.70 m"]
+}
+
+// The canvas has the whole picture's shape, and is large enough to be worth watching.
+fn expect_all_in_sight(tab: BrowserTab, width: Int, height: Int) {
+  wait(200ms)
+  picture = tab.bounding_box(canvas)
+  expect picture.width.is_near(1.6 * picture.height, 1.0) and picture.width > 0.45 * F64(width)
+  expect is_on_screen(tab, canvas, width, height)
+  for box in tab.bounding_boxes(css(".bar button, .bar input, .bar p, .zoom button")) {
+    expect box.x >= 0.0 and box.x + box.width <= F64(width)
+    expect box.y >= 0.0 and box.y + box.height <= F64(height)
+    expect not box.overlaps(picture)
+  }
+}
+
+test "on any sideways phone, no ending, scrolling or turning of the phone hides the picture" {
+  set_time_limit(120s)
+  (width, height) = each((568, 320), (740, 300), (844, 340), (915, 412), (956, 440), (1096, 411))
+  tab = open_on_phone(width, height)
+  tab.tap("Night 8: The Long Way Round")
+  use_foremans_plan(tab)
+
+  // A win gives the focus to "Next night", which scrolls to it.
+  for button in ["Let him walk", "Skip to the end", "Slow replay", "Pause"] {
+    tab.tap(button)
+    expect_all_in_sight(tab, width, height)
+  }
+
+  for pixels in [2000.0, -2000.0] {
+    tab.scroll_by(css("aside"), 0.0, pixels)
+    expect_all_in_sight(tab, width, height)
+  }
+
+  // A finger can't scroll by the plan's canvas, so the bar has to be left in reach.
+  tab.tap("Back to the plan")
+  expect is_on_screen(tab, "Let him walk", width, height)
+
+  tab.resize(height, width)
+  for button in ["Clear", "Let him walk"] { tab.tap(button) }
+  tab.resize(width, height)
+  expect_all_in_sight(tab, width, height)
+  tab.tap("Skip to the end")
+  expect_all_in_sight(tab, width, height)
+}
+
+test "on an upright phone or a desktop, the picture stays where it was when he sets out" {
+  (width, height) = each((390, 800), (768, 1024), (1280, 800), (1366, 500))
+  tab = open_game()
+  tab.resize(width, height)
+  planned = tab.bounding_box(canvas)
+  tab.click("Let him walk")
+  expect tab.bounding_box(canvas) == planned
 }
