@@ -101,7 +101,8 @@ Everything on the screen is only tested, by page tests that drag the parts and r
 - Undo is forgotten on a reload or on another night, so a plan that was replaced by Clear or by the foreman's is then gone, unless it was put aside.
 - A plan that's brought back wins its tick or star as it would have when it was put aside. So a borrowed one earns only a tick, or putting it aside would be a way to a star, and your own can earn the star even if it replaces the foreman's.
 - Bringing back the very plan that's on the site changes nothing, and so isn't a step for Undo.
-- "Let him walk" also scrolls the page to the site, if that's off the screen. On a phone that's held sideways, the whole site is taller than the screen.
+- "Let him walk" also scrolls the page to the site, if that's off the screen.
+- On a phone that's held sideways, a walk or a replay fits one screen, with its buttons, slider and verdict beside the picture. That's any window that's wider than it's high, and under 1,152 by 512 pixels. The plan keeps its larger picture, which may be taller than the screen, and going back to it scrolls to "Let him walk".
 - Once he's pacing, all the rest goes four times as fast, even if he then falls or reaches his bed. A slow replay is still slow.
 - A link with the same site and foreman's plan as a received night returns to that night, which keeps the title that it first came with. The same pieces or parts in another order make another night. A received night can't be deleted, since its link always has to return to its plan and award.
 - Changing a site back by hand calls for a new win, though Undo brings the old one back. Undoing a step of the plan never undoes a win.

@@ -208,3 +208,29 @@ dialog h3 { margin: 0; color: var(--chalk) }
   .game { grid-template-columns: minmax(0, 1fr); grid-template-rows: none; padding: 0.6rem }
   h1 { font-size: 1.3rem }
 }
+
+/* A phone that's held sideways shows a night on one screen, so that no scrolling can hide him.
+   viewfinder.stet asks the same question. */
+@media (orientation: landscape) and (height < 32rem) and (width < 72rem) {
+  .watching {
+    grid-template-columns: min(100vw - 17rem, (100dvh - 3.6rem) * 1.6) minmax(0, 24rem);
+    grid-template-rows: auto auto minmax(0, 1fr);
+    gap: 0.3rem;
+    height: 100dvh;
+    padding: 0.3rem;
+  }
+
+  .watching > header { gap: 0.3rem }
+  .watching h1 { position: absolute; clip-path: inset(50%) }
+  .watching nav { order: 0; flex: 1 1 0; min-width: 0; justify-content: start; gap: 0.15rem }
+  .watching .tools { order: 0; flex-basis: auto }
+  .watching .site { grid-area: 2 / 1 / 4; container-type: size }
+  .watching canvas { width: min(100cqw, 160cqh); max-height: 100cqh }
+  .watching .bar { grid-area: 2 / 2; flex-wrap: wrap; gap: 0.3rem; font-size: 0.85rem }
+  .watching .bar > p { flex-basis: 100%; min-height: 2.6em }
+  .watching .bar > button { flex: 1; min-width: 0 }
+  .watching :is(.bar, .tools) > button { padding-inline: 0.5rem; font-size: 0.85rem }
+  .watching .transport { flex-basis: 100%; min-width: 0; gap: 0.3rem }
+  .watching .clock { min-width: 2.4rem }
+  .watching aside { grid-area: 3 / 2; contain: size; overflow-y: auto; gap: 0.4rem; padding: 0.6rem }
+}

@@ -46,7 +46,7 @@ live caption = match workshop.work {
 view Page() {
   var keys = shortcuts.Listener()
 
-  <main class="game dark" on.keydown={if @keys.press(event, @commands) is some(it) { run(it) }}>
+  <main class="game dark" class.watching={not projector.is_planning} on.keydown={if @keys.press(event, @commands) is some(it) { run(it) }}>
     <header>
       <h1>"Girders " <em>"for a"</em> " Sleepwalker"</h1>
       <Nights/>
@@ -61,7 +61,7 @@ view Page() {
       <LinkComplaint/>
     </header>
     <div id="site" class="site"><Stage/></div>
-    <div class="bar">
+    <div id="bar" class="bar">
       if projector.night is some(night) { <WatchingBar night={night}/> } else { <PlanningBar/> }
       <button
         class="primary"

@@ -31,7 +31,13 @@ pub fn leave_plan() {
   Window.scroll_into_view("site")
 }
 
-pub fn return_to_plan() { @current = @planning_view.take() else return }
+// On a screen like this, style.css fits a night to the window, so the page loses its scroll.
+const sideways_phone = "(orientation: landscape) and (height < 32rem) and (width < 72rem)"
+
+pub fn return_to_plan() {
+  @current = @planning_view.take() else return
+  if Window.matches_media(sideways_phone) { Window.scroll_into_view("bar") }
+}
 
 pub fn resize(size: Vector) { @frame = size }
 

@@ -86,7 +86,8 @@ test "on a phone that's held sideways, his walk and its replay are all on the sc
 
 // The canvas has the whole picture's shape, and is large enough to be worth watching.
 fn expect_all_in_sight(tab: BrowserTab, width: Int, height: Int) {
-  wait(200ms)
+  // Any sooner, the next tap in the same place would be half of a double tap.
+  wait(600ms)
   picture = tab.bounding_box(canvas)
   expect picture.width.is_near(1.6 * picture.height, 1.0) and picture.width > 0.45 * F64(width)
   expect is_on_screen(tab, canvas, width, height)
