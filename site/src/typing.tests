@@ -1,5 +1,5 @@
 import test_tabs { BrowserTab, css, wait }
-import ./helpers { advice, make_site, open_game, open_on_phone, tally, title }
+import ./helpers { advice, canvas, enter, make_site, open_game, open_on_phone, pixel, tally, title }
 
 with test_tabs
 
@@ -66,4 +66,177 @@ test "the reason shows while he walks on the site as it was" {
   wait(14s)
   expect tab.texts(css(".clock, .verdict dd")) == ["3.3 s", "8.00 m", "0.70 m"]
   expect player.can_read("Floors can't overlap each other.")
+}
+
+// Something of each kind that can be clicked beside the fields.
+type Click =
+  | plan
+  | add_pivot
+  | remove_piece
+  | remove_girder
+  | share
+  | field
+  | label
+  | piece
+  | walk
+  | undo
+  | zoom
+  | night
+  | dialog
+
+// The site has been won, and has a girder of 5 m in its yard. Floor 2 is chosen.
+fn at_won_site(device: Device) -> Player {
+  player = at_new_site(device)
+  tab = player.tab
+  tab.type("Piece", "Floor 2")
+  enter(tab, "Left end", "6")
+  for button in [
+    "Add a girder", "Add a prop", "Let him walk", "Skip to the end", "Back to the plan",
+  ] {
+    tab.click(button)
+    wait(600ms)
+  }
+
+  player
+}
+
+// Clicks it once, and expects that to have done its work.
+fn Player.expect_works(self, click: Click) {
+  tab = @tab
+  match click {
+    :plan => {
+      @press("Plan")
+      expect tab.is_visible("Where girder A hangs")
+    }
+    :add_pivot => {
+      @press("Add a pivot")
+      expect @pieces() == ["Floor 1", "Floor 2", "Prop 1", "Pivot", "Door", "Bed"]
+      expect tab.texts(css(".piece option:checked")) == ["Pivot"]
+    }
+    :remove_piece => {
+      @press("Remove this piece")
+      expect @pieces() == ["Floor 1", "Floor 2", "Door", "Bed"]
+    }
+    :remove_girder => {
+      @press("Remove girder A")
+      expect not tab.is_visible("Length of girder A")
+    }
+    :share => {
+      @press("Share")
+      expect tab.is_visible("Link") or tab.is_visible(css(".wanting"))
+    }
+    :field => {
+      @press("Ropes")
+      expect tab.is_focused("Ropes")
+    }
+    :label => {
+      @press_at(css("label", text: "Buckets"), 10.0, 5.0)
+      expect tab.is_focused("Buckets")
+    }
+    :piece => {
+      (across, down) = pixel(tab, 4.5, 4.85)
+      @press_at(canvas, across, down)
+      expect tab.texts(css(".piece option:checked")) == ["Floor 1"]
+    }
+    :walk => {
+      @press("Let him walk")
+      expect advice(tab) == "Shh. He's walking."
+    }
+    :undo => {
+      @press("Undo")
+      expect tab.is_enabled("Redo")
+    }
+    :zoom => {
+      @press("Zoom in")
+      expect tab.is_enabled("Zoom out")
+    }
+    :night => {
+      @press("Night 2: Going Down")
+      expect title(tab) == "Going Down"
+    }
+    :dialog => {
+      @press("Sites")
+      expect tab.is_visible("Your sites")
+    }
+  }
+}
+
+fn Player.press_at(self, target: Str, across: F64, down: F64) {
+  if @device == :desktop {
+    @tab.point_at(target, across, down)
+    @tab.pointer_down()
+    @tab.pointer_up()
+  } else {
+    @tab.finger_down(target, across, down)
+    @tab.finger_up()
+  }
+}
+
+const bad_entries: List<(Text, Text, Text)> = [
+  ("Across", "25", "Pieces have to stay within the site's width, from 0 to 20 m."),
+  ("Title", " ", bad_title),
+  ("Bricks", "", "Bricks has to be a whole number."),
+  ("Length of girder A", "9", "A girder is 2 to 8 whole meters long."),
+  ("Height", "", "Height has to be a number."),
+  ("Bricks", "1e30", bad_bricks),
+  ("Length of girder A", "2.5", "Length of girder A has to be a whole number."),
+  ("Left end", "e", "Left end has to be a number."),
+]
+
+test "whatever is refused and whatever is clicked, the reason can be read until the next click" {
+  set_time_limit(300s)
+  (device, number) = (Device.all[each(0..3)], each(0..Click.all.size))
+  (field, text, reason) = bad_entries[(number + 5 * Int(device)) % bad_entries.size]
+  player = at_won_site(device)
+  tab = player.tab
+  tab.type(field, text)
+  player.expect_works(Click.all[number])
+  wait(1s)
+  expect player.can_read(reason)
+  player.press(if Click.all[number] == :dialog { "Close" } else { "Turn sound off" })
+  expect not tab.has_text(css("body"), reason)
+}
+
+test "a key that leaves a field keeps its reason too, and so does typing a correction" {
+  player = at_new_site(:phone)
+  tab = player.tab
+  tab.type("Bricks", "25")
+  tab.press(each("enter", "tab", "shift+tab"))
+  wait(1s)
+  expect player.can_read(bad_bricks)
+  tab.focus("Bricks")
+  tab.press("5")
+  expect player.can_read(bad_bricks)
+  enter(tab, "Bricks", "5")
+  expect not tab.has_text(css("body"), bad_bricks)
+}
+
+test "if the click is refused as well, both reasons show" {
+  player = at_new_site(each(Device.desktop, Device.phone))
+  player.tab.type("Bricks", "25")
+  player.press("Remove this piece")
+  expect player.can_read(bad_bricks)
+  expect player.can_read("The door has to stand on a floor, at least 1 m from its ends.")
+}
+
+test "a press on the site keeps the reason for what it cut short, and ends an earlier one" {
+  player = at_new_site(each(Device.desktop, Device.phone))
+  tab = player.tab
+  tab.type("Height", "9")
+  (across, down) = pixel(tab, 15.0, 4.85)
+  player.press_at(canvas, across, down)
+  expect advice(tab).starts_with("Pieces go at heights from 2 to 8 m")
+  player.press_at(canvas, across, down)
+  expect advice(tab).starts_with("Drag a piece to move it")
+}
+
+test "on a phone that's scrolled down to the parts, a refused click's reason is in sight" {
+  player = Player { tab: open_on_phone(390, 500), device: :phone }
+  tab = player.tab
+  tab.tap("Night 9: Overtime")
+  tab.type("Where girder A hangs", "Pivot 1 at 2.0 m")
+  for _ in 0..3 { tab.click("Add a bucket") }
+  wait(600ms)
+  tab.tap("Take a brick from bucket 3")
+  expect tab.bounding_box(css(".refused")).y < 0.0 and player.can_read("That bucket is empty.")
 }
