@@ -25,6 +25,7 @@ It's written in Stet, whose pages are experimental. It has been tried only in Ch
 - A site has a title of 1 to 40 characters, and at most 6 floors, 4 walls, 4 props, and 4 pivots and hoists together. Pieces stay within its width, at heights from 2 to 8 m, though a wall's top may reach 9. Floors and props are at least 0.5 m wide, and walls at least 2 m tall. Floors don't overlap, and a hoist starts within its travel.
 - The door and the bed each stand on a floor, at least 1 m from its ends, and move with it. On one floor, they're at least 2 m apart. The delivery has at most 4 girders of 2 to 8 whole meters, 4 buckets, 3 ropes and 20 bricks.
 - A change that breaks a limit, or withdraws parts that the plan is using, is refused with its reason. Otherwise the plan stays, and a girder moves with its pivot or hoist. One that loses its support or no longer fits is taken down, with its buckets and ropes. If two collide, the one that changed goes. One Undo restores the site, the plan and whether it can be shared.
+- What's typed in a field is taken by Enter, or by whatever you click next, which still does its own work. If the entry is refused, or is blank or not a number, the reason stays until the next click or key after that. Scrolling and typing a correction don't count.
 - **Share** shows and copies a link, once you've won on the site as it stands. Your win with the fewest bricks, the earliest on a tie, is the foreman's plan. Changing anything but the title calls for a new win. The link holds the whole night, so it needs no server and never changes.
 - Opening a link adds a received night to the list, with an empty plan and no hint. It can be copied but not edited, and borrowing, ticks and stars work as on the nine. The same link always returns to the same night, and a different site or foreman's plan makes another. A link that can't be read, breaks a limit, or has a plan that can't be built or doesn't win is refused, and nothing is saved.
 
@@ -116,6 +117,6 @@ Everything on the screen is only tested, by page tests that drag the parts and r
 - blueprint.stet there has a player's site and its limits, revision.stet changes one, refit.stet carries its plan over, and project.stet keeps those together with the best win. letter.stet is a link's format, which must stay readable, and shelf.stet is what's saved.
 - conduct.stet and bylaws.stet state his rules and the limits for the proofs, and audit.tests and geometry.tests are the tests' own physics. They repeat the code's numbers on purpose, so don't merge them with it.
 - site/src/paint draws on the canvas.
-- workshop.stet, drawing_board.stet, projector.stet, viewfinder.stet, library.stet and progress.stet in site/src hold the state, and the files beside them have the views, the words and the sound.
+- workshop.stet, drawing_board.stet, projector.stet, viewfinder.stet, typing.stet, library.stet and progress.stet in site/src hold the state, and the files beside them have the views, the words and the sound.
 
-The page uses Stet's look, icons, shortcuts, undo, dialogs, tabs and gestures, and extra/zoomable's rules and buttons. It leaves out extra/zoomable's frame, whose drags would compete with dragging parts. It leaves out extra/data_table, since the parts are a few rows of unlike controls and the list of sites is only names. The night buttons aren't tabs, since they restart a game and don't switch panels. Refusals go in the line of advice under the site and not in toasts, which would cover the controls.
+The page uses Stet's look, icons, shortcuts, undo, dialogs, tabs and gestures, and extra/zoomable's rules and buttons. It leaves out extra/zoomable's frame, whose drags would compete with dragging parts. It leaves out extra/data_table, since the parts are a few rows of unlike controls and the list of sites is only names. The night buttons aren't tabs, since they restart a game and don't switch panels. Refusals go in the line of advice under the site, and in a note at the top of the screen when that line can't show them. They aren't toasts, which would cover the controls, and which go by a timer or their own button and not by the player's next click.

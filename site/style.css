@@ -134,7 +134,16 @@ aside input { min-height: 1.9rem; padding-block: 0; background: var(--raised); b
 .fields > label { flex: 1; min-width: 0 }
 .fields > span { width: 2.9rem; line-height: 1.9rem; font-size: 0.8rem }
 .fields input { width: 100%; padding-inline: 0.4rem 0 }
-.refused-here { display: none; position: fixed; inset: 0.4rem 0.6rem auto; pointer-events: none; padding: 0.5rem; border: 1px solid; border-radius: 8px; background: var(--night); color: var(--alarm) }
+
+/* This says why something was refused, wherever the line of advice can't. */
+.refusals { display: contents }
+.refused-here { display: none; position: fixed; inset: 0.4rem 0.6rem auto; width: fit-content; min-width: min(23.2rem, 100vw - 1.2rem); margin: 0; pointer-events: none; padding: 0.5rem; border: 1px solid; border-radius: 8px; background: var(--night); color: var(--alarm); font-size: 0.9rem }
+.game:is(.watching, :has(dialog)) .refused-here.typed { display: block }
+.game:has(.refused-here) .site { scroll-margin-top: 3rem }
+
+@media (width < 58rem) or (height < 32rem) {
+  .refused-here.typed, .game:has(aside:focus-within) .refused-here { display: block }
+}
 
 .girder-badge {
   display: inline-grid;
@@ -202,7 +211,6 @@ dialog h3 { margin: 0; color: var(--chalk) }
   canvas { max-height: max(62.5cqw, 60dvh) }
   .transport { flex-basis: 100% }
   aside { grid-area: auto; contain: none; overflow-y: visible }
-  :focus-within > .refused-here { display: block }
   .bar { flex-wrap: wrap; justify-content: end }
   .bar > p { flex-basis: 100%; min-height: 2.6em }
   .game { grid-template-columns: minmax(0, 1fr); grid-template-rows: none; padding: 0.6rem }

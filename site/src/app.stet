@@ -12,6 +12,7 @@ import ./sharing { LinkComplaint, Share }
 import ./site_list { SiteButtons }
 import ./sound
 import ./stage { Stage }
+import ./typing { RefusalNote }
 import ./viewfinder { ZoomButtons }
 import ./watching { WatchingBar, WatchingPanel }
 import ./workshop
@@ -46,7 +47,11 @@ live caption = match workshop.work {
 view Page() {
   var keys = shortcuts.Listener()
 
-  <main class="game dark" class.watching={not projector.is_planning} on.keydown={if @keys.press(event, @commands) is some(it) { run(it) }}>
+  <main
+    class="game dark"
+    class.watching={not projector.is_planning}
+    on.keydown={if @keys.press(event, @commands) is some(it) { run(it) }}
+  >
     <header>
       <h1>"Girders " <em>"for a"</em> " Sleepwalker"</h1>
       <Nights/>
@@ -78,6 +83,7 @@ view Page() {
       if workshop.project is some(project) { <Share key={workshop.id} project={project}/> }
       if projector.night is some(night) { <WatchingPanel night={night}/> } else { <PlanningPanel/> }
     </aside>
+    <RefusalNote/>
     <ConfirmDialog/>
   </main>
 }

@@ -7,19 +7,17 @@ import ./rules/night { walker_kg }
 import ./rules/project { Project }
 import ./rules/rig { brick_kg }
 import ./site_form { SiteForm }
+import ./typing
 import ./words { aside_words, holding_advice, planning_advice, star_terms, stride_length }
 import ./workshop
 
 pub view PlanningBar() {
-  live refusal = if workshop.refusal is none {
-    drawing_board.preview?.refusal
-  } else {
-    workshop.refusal
-  }
+  live reasons =
+    typing.reasons + [workshop.refusal, drawing_board.preview?.refusal].filter_map(it => it)
 
-  <p role="status" class.refused={@refusal is not none}>
-    if @refusal is some(refusal) {
-      {refusal}
+  <p role="status" class.refused={not @reasons.is_empty()}>
+    if not @reasons.is_empty() {
+      {@reasons.join(" ")}
     } else if drawing_board.is_drawing {
       "Drag a piece to move it, or a dot to resize it. Choose Plan to hang the girders."
     } else if workshop.held is some(held) {

@@ -8,6 +8,7 @@ import ./rules/blueprint {
 }
 import ./rules/grips { all_choices }
 import ./rules/project { Project }
+import ./typing
 import ./words { girder_letter, piece_name }
 import ./workshop { revise }
 
@@ -17,7 +18,10 @@ const usual_length = 5
 pub view SiteForm(project: Project) {
   <label class="field">
     "Title"
-    <input value={project.title} on.change={workshop.retitle(unicode.trim(value))}/>
+    <input
+      value={project.title}
+      on.change={typing.submit(() => workshop.retitle(unicode.trim(value)))}
+    />
   </label>
   <div class="adders kinds">
     for kind in Kind.all {
@@ -29,9 +33,6 @@ pub view SiteForm(project: Project) {
   <Pieces blueprint={project.blueprint}/>
   <h3>"Delivery"</h3>
   <DeliveryForm blueprint={project.blueprint}/>
-
-  // On a phone, the line of advice is out of sight from here.
-  if workshop.refusal is some(reason) { <p class="refused-here" aria-hidden="true">{reason}</p> }
 }
 
 view Pieces(blueprint: Blueprint) {
@@ -110,10 +111,29 @@ view Meters(name: Str, length: Int, on.enter: Int) {
     <input
       type="number"
       step="0.05"
-      value={to_meters(length)}
-      on.change={on.enter(to_grid(value))}
+      value="{to_meters(length)}"
+      on.change={
+        meters = value.to_float() else return typing.refuse("{name} has to be a number.")
+        typing.submit(() => on.enter(to_grid(meters)))
+      }
     />
   </label>
+}
+
+// A whole number. One that's far too large for any delivery stays so.
+view Count(name: Str, count: Int, on.enter: Int) {
+  <input
+    type="number"
+    aria-label={name}
+    value="{count}"
+    on.change={
+      if value.to_float() is some(number) and number == number.floor() {
+        typing.submit(() => on.enter(number.to_int_clamped()))
+      } else {
+        typing.refuse("{name} has to be a whole number.")
+      }
+    }
+  />
 }
 
 view DeliveryForm(blueprint: Blueprint) {
@@ -122,11 +142,10 @@ view DeliveryForm(blueprint: Blueprint) {
       name = "girder {girder_letter(number)}"
       <li>
         <span><GirderBadge number={number}/> "Length in meters"</span>
-        <input
-          type="number"
-          aria-label="Length of {name}"
-          value={length}
-          on.change={revise(:resize_girder(number, value))}
+        <Count
+          name="Length of {name}"
+          count={length}
+          on.enter={revise(:resize_girder(number, value))}
         />
         <button
           class="small icon"
@@ -147,10 +166,10 @@ view DeliveryForm(blueprint: Blueprint) {
     for stock in Stock.all {
       <label>
         {stock.title}
-        <input
-          type="number"
-          value={blueprint.stock(stock)}
-          on.change={revise(:deliver(stock, value))}
+        <Count
+          name={stock.title}
+          count={blueprint.stock(stock)}
+          on.enter={revise(:deliver(stock, value))}
         />
       </label>
     }

@@ -1,1 +1,77 @@
-// What's typed in a field, and the click or key that comes next.
+// What's typed in a field, and the click or key that comes next. That takes the entry, so the
+// reason for refusing it has to outlast whatever else the same click or key does.
+import browser
+import ./projector
+import ./workshop
+
+// Times are the browser's stamps on its events. A field can be left before the page hears of the
+// press that left it, so the order of the handlers wouldn't do.
+data Refusal { reason: Text, given_at: F64 }
+var refusals = List<Refusal>()
+var pressed_at = 0.0
+
+pub live reasons = @refusals.map(it => it.reason)
+
+pub fn refuse(reason: Str) {
+  // A new event is stamped with the present, on the same clock as a press.
+  @refusals.push(Refusal { reason, given_at: Event("refusal").time_stamp })
+}
+
+// Makes the change that an entry asks for, and keeps the reason if the workshop refuses it.
+pub fn submit(change: fn()) {
+  change()
+  if workshop.refusal is some(reason) { refuse(reason) }
+  workshop.let_go()
+}
+
+// The player has done something, so the reasons from before they began it have had their time.
+fn move_on() { @refusals.retain(it => it.given_at >= @pressed_at) }
+
+fn is_typing() -> Bool { document.active_element?.matches("aside input") else false }
+
+fn target_within(event: Event, selector: Str) -> Element? {
+  (try (try event.target).as<Element>()).closest(selector)
+}
+
+task follow_presses {
+  document.on_pointerdown(event => press(event), capture: true)
+  document.on_keydown(event => press_key(event), capture: true)
+  document.on_click(_ => move_on(), capture: true)
+  document.on_change(_ => move_on(), capture: true)
+}
+
+// A press on the canvas is at work before there's any click. A finger there wouldn't leave the
+// field until it had chosen another piece, and so taken the field away.
+fn press(event: Event) {
+  @pressed_at = event.time_stamp
+  canvas = target_within(event, "canvas") else return
+  if is_typing() { canvas.focus(prevent_scroll: true, focus_visible: false) }
+  move_on()
+}
+
+// A reason stays while a correction is being typed.
+fn press_key(event: KeyboardEvent) {
+  @pressed_at = event.time_stamp
+  if event.key is "Shift" | "Control" | "Alt" | "Meta" { return }
+  if not is_typing() or event.key is "Enter" | "Escape" { move_on() }
+}
+
+// The reasons again, for when the line of advice is out of sight or has something else to say.
+pub view RefusalNote() {
+  live all = @reasons + [workshop.refusal].filter_map(it => it)
+
+  <div class="refusals">
+    if not @all.is_empty() {
+      <p
+        class="refused-here"
+        class.typed={not @reasons.is_empty()}
+        role="alert"
+        aria-hidden={projector.is_planning}
+        popover="manual"
+        on.mount={Window.show_above_modals(element)}
+      >
+        {@all.join(" ")}
+      </p>
+    }
+  </div>
+}

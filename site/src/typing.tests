@@ -1,5 +1,7 @@
 import test_tabs { BrowserTab, css, wait }
-import ./helpers { advice, canvas, enter, make_site, open_game, open_on_phone, pixel, tally, title }
+import ./helpers {
+  advice, canvas, enter, make_site, open_game, open_on_phone, pixel, tally, title, walk,
+}
 
 with test_tabs
 
@@ -90,13 +92,10 @@ fn at_won_site(device: Device) -> Player {
   tab = player.tab
   tab.type("Piece", "Floor 2")
   enter(tab, "Left end", "6")
-  for button in [
-    "Add a girder", "Add a prop", "Let him walk", "Skip to the end", "Back to the plan",
-  ] {
-    tab.click(button)
-    wait(600ms)
-  }
-
+  for button in ["Add a girder", "Add a prop"] { tab.click(button) }
+  walk(tab)
+  tab.click("Back to the plan")
+  wait(600ms)
   player
 }
 
