@@ -239,3 +239,25 @@ test "on a phone that's scrolled down to the parts, a refused click's reason is 
   tab.tap("Take a brick from bucket 3")
   expect tab.bounding_box(css(".refused")).y < 0.0 and player.can_read("That bucket is empty.")
 }
+
+const long_title = "The long way round to a good sleep"
+
+test "one click takes a title that wraps, and adds a wall" {
+  player = at_new_site(each(Device.desktop, Device.phone))
+  player.tab.type("Title", long_title)
+  player.press("Add a wall")
+  expect title(player.tab) == long_title
+  expect player.pieces() == ["Floor 1", "Floor 2", "Wall 1", "Door", "Bed"]
+}
+
+test "one click takes a number that puts Share's link away, and adds a pivot" {
+  set_time_limit(120s)
+  player = at_won_site(each(Device.desktop, Device.phone))
+  tab = player.tab
+  player.press("Share")
+  expect tab.is_visible("Link")
+  tab.type("Bricks", "5")
+  player.expect_works(:add_pivot)
+  expect tab.value("Bricks") == "5" and not tab.is_visible("Link")
+  expect tab.has_text(css(".share p"), "There's no link until you've got him to bed")
+}
