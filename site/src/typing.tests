@@ -1,6 +1,7 @@
 import test_tabs { BrowserTab, css, wait }
 import ./helpers {
-  advice, canvas, enter, make_site, open_game, open_on_phone, pixel, tally, title, walk,
+  advice, canvas, enter, listed, make_site, open_game, open_listed, open_on_phone, pixel, tally,
+  title, walk,
 }
 
 with test_tabs
@@ -260,4 +261,62 @@ test "one click takes a number that puts Share's link away, and adds a pivot" {
   player.expect_works(:add_pivot)
   expect tab.value("Bricks") == "5" and not tab.is_visible("Link")
   expect tab.has_text(css(".share p"), "There's no link until you've got him to bed")
+}
+
+// Share's link is showing, and every entry puts it away, so every entry moves the panel.
+test "whatever is clicked after an entry, the entry is taken and the click does its work" {
+  set_time_limit(300s)
+  (device, number) = (each(Device.desktop, Device.phone), each(0..Click.all.size))
+  (field, text) = [("Bricks", "5"), ("Title", long_title), ("Length of girder A", "7")][(number
+      + Int(device))
+    % 3]
+  player = at_won_site(device)
+  tab = player.tab
+  player.press("Share")
+  expect tab.is_visible("Link")
+  tab.type(field, text)
+  click = Click.all[number]
+  player.expect_works(click)
+
+  // The entry was a step of its own, which came before the click's.
+  match click {
+    :add_pivot | :remove_piece | :remove_girder => tab.click("Undo")
+    :undo => tab.click("Redo")
+    else => {}
+  }
+
+  tab.reload()
+  open_listed(tab, listed(tab)[0])
+  tab.click("Site")
+  expect tab.value(field) == text
+}
+
+test "a tap on another piece takes the entry for the one that was chosen" {
+  player = at_new_site(each(Device.desktop, Device.phone))
+  tab = player.tab
+  tab.type("Right end", "7")
+  (across, down) = pixel(tab, 15.0, 4.85)
+  player.press_at(canvas, across, down)
+  expect tab.value("Right end") == "20"
+  tab.type("Piece", "Floor 1")
+  expect tab.value("Right end") == "7"
+}
+
+test "Share sends the title that was just typed" {
+  set_time_limit(120s)
+  player = at_won_site(each(Device.desktop, Device.phone))
+  player.tab.type("Title", long_title)
+  player.press("Share")
+  friend = open_game(address: "/#{player.tab.value("Link").cut('#').1 else ""}", browser: "friend")
+  expect title(friend) == long_title
+}
+
+test "if an entry leaves nothing to redo, a click on Redo says so" {
+  player = at_new_site(each(Device.desktop, Device.phone))
+  tab = player.tab
+  for button in ["Add a wall", "Undo"] { tab.click(button) }
+  tab.type("Bricks", "5")
+  player.press("Redo")
+  expect tab.value("Bricks") == "5"
+  expect player.can_read("What you typed was a new change, so there's nothing left to redo.")
 }
