@@ -40,11 +40,17 @@ pub view PlanningBar() {
     aria-label="Redo"
     title="Redo"
     disabled={not workshop.can_redo}
-    on.click={workshop.redo_change()}
+    on.click={redo()}
   >
     <Icon name={icons.redo_2}/>
   </button>
   <button disabled={workshop.plan.holes().is_empty()} on.click={workshop.clear()}>"Clear"</button>
+}
+
+// The click may have just taken an entry from a field.
+fn redo() {
+  if workshop.can_redo { return workshop.redo_change() }
+  typing.refuse("What you typed was a new change, so there's nothing left to redo.")
 }
 
 pub view PlanningPanel() {

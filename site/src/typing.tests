@@ -1,7 +1,7 @@
 import test_tabs { BrowserTab, css, wait }
 import ./helpers {
-  advice, canvas, enter, listed, make_site, open_game, open_listed, open_on_phone, pixel, tally,
-  title, walk,
+  advice, canvas, enter, listed, make_site, open_game, open_listed, open_on_phone, pixel, point,
+  tally, title, walk,
 }
 
 with test_tabs
@@ -300,6 +300,22 @@ test "a tap on another piece takes the entry for the one that was chosen" {
   expect tab.value("Right end") == "20"
   tab.type("Piece", "Floor 1")
   expect tab.value("Right end") == "7"
+}
+
+test "the site stays under a press, though the entry shortens a page that's scrolled to its end" {
+  set_time_limit(120s)
+  tab = at_won_site(:desktop).tab
+  tab.resize(768, 1250)
+  tab.click("Share")
+  tab.type("Bricks", "5")
+  tab.scroll_by(css(".bar"), 0.0, 2000.0)
+  wait(500ms)
+  point(tab, 4.5, 4.85)
+  aimed_at = tab.bounding_box(canvas)
+  tab.pointer_down()
+  expect tab.bounding_box(css("header")).y < 0.0 and tab.bounding_box(canvas) == aimed_at
+  tab.pointer_up()
+  expect tab.value("Bricks") == "5" and tab.texts(css(".piece option:checked")) == ["Floor 1"]
 }
 
 test "Share sends the title that was just typed" {
