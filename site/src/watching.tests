@@ -1,8 +1,9 @@
 import test_tabs { BrowserTab, css, wait }
 import ./helpers {
-  advice, canvas, choices, color, drag, girder_a, is_on_screen, make_him_pace, open_game,
-  open_on_phone, use_foremans_plan,
+  advice, canvas, choices, color, color_in_close_up, drag, enter, girder_a, make_site, is_on_screen,
+  make_him_pace, open_game, open_on_phone, pixel, use_foremans_plan,
 }
+import ./rules/samples { low_plan }
 
 with test_tabs
 
@@ -135,4 +136,50 @@ test "on an upright phone or a desktop, the picture stays where it was when he s
   planned = tab.bounding_box(canvas)
   tab.click("Let him walk")
   expect tab.bounding_box(canvas) == planned
+}
+
+const net_color = "#6edcbe"
+const skin_color = "#f4c7a1"
+
+// The ground is #1b1d3f, or darker in his shadow.
+fn is_bare_ground(tab: BrowserTab, x: F64, y: F64) -> Bool {
+  (across, down) = pixel(tab, x, y)
+  found = tab.color_at(canvas, across, down)
+  found.r <= 0x1b and found.g <= 0x1d and found.b <= 0x3f
+}
+
+test "from a girder that rests on the ground, he ends on top of the net, and so does the replay" {
+  set_time_limit(120s)
+  (length, seconds, gap, edge) = each((5, 7.3, "5.78 m", 10.8), (4, 6.4, "6.45 m", 9.7))
+  tab = open_game()
+  make_site(tab)
+  enter(tab, "Height", "2.1")
+  for button in ["Add a pivot", "Add a girder"] { tab.click(button) }
+  for (field, text) in [("Across", "6.15"), ("Height", "2"), ("Length of girder A", "{length}")] {
+    enter(tab, field, text)
+  }
+
+  tab.click("Plan")
+  tab.type("Where girder A hangs", "Pivot at 0.0 m")
+  tab.click("Let him walk")
+
+  // The girders take a second to settle. Then nothing may show below the ground as he falls.
+  wait(Duration.from_ms((seconds * 1000.0).to_int_clamped() + 1000))
+  for _ in 0..20 {
+    wait(100ms)
+    expect [-0.15, -0.3].all(y => [-2.0, -1.0, 0.0].all(x => is_bare_ground(tab, edge + x, y)))
+  }
+
+  // His face is 0.8 m up, and the net is under it.
+  (across, heights) = (
+    List.filled_by(12, i => edge - 2.4 + 0.1 * F64(i)),
+    List.filled_by(16, i => 0.45 + 0.02 * F64(i)),
+  )
+  expect across.any(x => color(tab, x, 0.95) == skin_color)
+  expect heights.any(y => color(tab, edge - 0.8, y) == net_color)
+
+  tab.click("Skip to the end")
+  tab.type("Time", tab.attribute("Time", "max") else "")
+  expect tab.texts(css(".clock, .verdict dd")) == ["{seconds} s", gap, "0.70 m"]
+  expect across.any(x => color_in_close_up(tab, low_plan(length), x, 0.95) == skin_color)
 }

@@ -1,11 +1,11 @@
 // Sites and plans for tests to draw at random.
 import random
-import ./blueprint { Blueprint, Delivery, Piece, Stand }
+import ./blueprint { Blueprint, Delivery, Piece, Stand, starting_blueprint }
 import ./building { prop, wall }
 import ./change { Change, build, changed }
 import ./choices { mounts_for }
 import ./levels { Level, levels }
-import ./plan { Column, Hook, Plan, Tie }
+import ./plan { Column, Hook, Mount, Plan, Tie }
 
 pub type Pick = Int where 0 <= it <= 999
 
@@ -150,4 +150,13 @@ pub fn homemade_plan(seed: u32) -> Plan {
   var dice = random.new(seed)
   bare = Plan(drawn_blueprint(edit dice).site())
   drawn_rigging(edit dice, bare)
+}
+
+// A girder of this length hangs by its left end beside a low floor, and leads down toward the ground.
+pub fn low_plan(length: Int, pivot_height: Int = 200) -> Plan {
+  var blueprint = starting_blueprint()
+  blueprint.pieces[0] = :floor(0, 600, pivot_height + 10)
+  blueprint.pieces.push(:pivot(615, pivot_height))
+  blueprint.delivery.girders = [length]
+  build(blueprint.site(), [:hang(0, Mount { hanger: 0, notch: 0 })])
 }
