@@ -1,6 +1,7 @@
 import ./levels { levels }
 import ./night { play_night }
 import ./plan { Plan }
+import ./samples { homemade_plan, low_plan }
 
 test "the film opens on the plan, and shows the recorded pose at every tick" {
   night = play_night(levels[6].foremans_plan())
@@ -44,4 +45,36 @@ test "between two ticks, a girder is shown on its way from one pose to the next"
     (from, to) = (night.frames[tick].pose[0], night.frames[tick + 1].pose[0])
     expect shot_at(night, F64(tick) + 0.25).pose[0].is_near(0.75 * from + 0.25 * to, 1e-9)
   }
+}
+
+// The net is 0.9 m up, and its mesh hangs 0.3 m below that. Once he's lying in it, it has sunk by
+// 0.3 m under his back, which is 1.1 m from his feet, and he's 0.2 m above that.
+fn expect_caught(built: Plan) {
+  night = play_night(built)
+  if night.ending is not :in_net(_) { return }
+  var before = shot_at(night, 0.0)
+  for half_tick in 0..=2 * (night.last_tick() + 150) {
+    shot = shot_at(night, F64(half_tick) / 2.0)
+    expect shot.figure.foot.y > 0.0 and 0.0 <= shot.net_dip.y < 0.6
+
+    // He falls without a jump, and the net gives only under a man who's lying in it.
+    is_falling = half_tick > 2 * night.last_tick()
+    expect not is_falling or shot.figure.foot.distance(before.figure.foot) < 0.15
+    expect shot.net_dip.y == 0.0 or shot.figure.lean == pi / 2.0
+    before = shot
+  }
+
+  (lying, dip) = (before.figure, before.net_dip)
+  expect lying.lean == pi / 2.0 and dip.x.is_near(lying.foot.x - 1.1 * lying.facing, 1e-9)
+  expect dip.y.is_near(0.3, 0.02) and lying.foot.y.is_near(0.9 - dip.y + 0.2, 1e-9)
+}
+
+test "from any height, he ends lying on top of the net, and neither goes into the ground" {
+  set_time_limit(120s)
+  expect_caught(low_plan(each(2..=7), pivot_height: 200 + 15 * each(0..20)))
+}
+
+test "so he does on any site that a player could make" (seed: u32) {
+  set_time_limit(120s)
+  expect_caught(homemade_plan(seed))
 }
