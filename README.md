@@ -91,6 +91,7 @@ Everything on the screen is only tested, by page tests that drag the parts and r
 - A gap is measured in a straight line from his foot, so a drop or a rise counts. It's measured as he begins a step, which he then finishes even if the girder moves. So some wins on nights 6 and 7 have him land up to 0.87 m from where he took off, and on the nine sites he has been seen to land up to 4 cm off a girder. Keep a new site's walls away from its gaps, since a step that a wall turns back can end well clear of the girder that he left.
 - He slips on a slope of more than 3 in 5. He walks in front of anything that isn't a wall.
 - A fall always ends in the net, since he topples off the front of the site, and is drawn nearer as he does. If he goes by a floor or a girder that was too far to step down to, an arrow and a note show that, and the verdict says so.
+- If a girder leads him down to less than 1.15 m up, he can't drop into the net, so he tips back into it as if it were a hammock. A replay still stops at the misstep, and its last picture then shows him lying on the net, with a faint figure where he stepped off.
 - Girders hit floors, walls, props, the ground and each other. Buckets and ropes hang clear of all those, except that a counterweight stops at the ground and at its pulley. A contact is foreseen by one tick, so a fast end can be slowed by a corner that it then misses by about a centimeter.
 - Pivots and hoists have friction, and a pivot has a stop at 38 degrees. A rope is tied so that it's just taut while the girders are as the plan shows them.
 - The girders have up to a minute to settle before he sets out, which is shown in one second. He waits no longer, though about one random plan in 300 is still creeping then, and its ghost shows where it is as he sets out. If he's still walking after 90 seconds, the alarm clock rings.

@@ -12,7 +12,7 @@ import ./toppling { draw_drop_note, draw_fall_arrow }
 import ./yard { draw_yard }
 import ../rules/building { site_width }
 import ../rules/figure { waiting_figure }
-import ../rules/film { Shot, frame_at, shot_at }
+import ../rules/film { Shot, frame_at, low_landing, shot_at }
 import ../rules/framing { Framing, whole_picture }
 import ../rules/hand { Held }
 import ../rules/machine { Machine }
@@ -118,7 +118,15 @@ pub fn paint_replay(
   start_picture(pen, viewport, camera: framing.camera(built, night, time))
   draw_setting(pen, built, night, shot)
   if is_last { draw_fall_arrow(pen, framing.arrow) }
-  draw_him(pen, built, night, shot)
+  if is_last and low_landing(night) is some(landed) {
+    pen.global_alpha = 0.3
+    draw_sleeper(pen, shot.figure)
+    pen.global_alpha = 1.0
+    draw_him(pen, built, night, landed)
+  } else {
+    draw_him(pen, built, night, shot)
+  }
+
   draw_stride(pen, shot)
   if is_last and night.ending is :in_net(misstep) { draw_gap_line(pen, misstep) }
 

@@ -1,7 +1,7 @@
 // Where the slow replay's gauges and labels go, and how much of the site its camera takes in.
 import ./building { site_width }
 import ./figure { Figure }
-import ./film { ease, fall_path, shot_at }
+import ./film { ease, fall_path, low_landing, shot_at }
 import ./layout { bucket_tops }
 import ./night { Night }
 import ./plan { Plan }
@@ -144,11 +144,17 @@ fn sleeper_bounds(figure: Figure) -> Rectangle {
   centered(figure.foot + xy(0.12 * figure.facing, 0.85), xy(1.16, 1.9))
 }
 
-// Him as he falls, and the far end of the gap.
+// He's nearer when he's in the net, and so looks larger.
+fn lying_bounds(figure: Figure) -> Rectangle {
+  centered(figure.foot + xy(-1.35 * figure.facing, 0.1), xy(2.8, 1.6))
+}
+
+// Him as he falls, the far end of the gap, and where he lands if the replay shows that.
 fn misstep_bounds(night: Night) -> List<Rectangle> {
   :in_net(misstep) = night.ending else return []
   figure = shot_at(night, F64(night.last_tick())).figure
   [sleeper_bounds(figure), centered(gap_ends(misstep).1, xy(0.15, 0.15))]
+    + [low_landing(night)].filter_map(it => lying_bounds((try it).figure))
 }
 
 // The figure goes past his reach and ahead of the line, where it hides neither end.

@@ -1,10 +1,10 @@
 import ./change { Change, build, changed }
-import ./film { shot_at }
+import ./film { end_time, shot_at }
 import ./levels { levels }
 import ./layout { bucket_tops }
 import ./night { play_night }
 import ./plan { Mount }
-import ./samples { drawn_plan, homemade_plan }
+import ./samples { drawn_plan, homemade_plan, low_plan }
 
 fn hung(night: Size, first: Mount, second: Mount) -> Plan {
   build(levels[night - 1].site, [:hang(0, first), :hang(1, second)])
@@ -110,4 +110,16 @@ test "the camera still closes in where it can, and otherwise stays on the whole 
 
 test "the foreman's replays can be read" {
   expect_readable_replay(levels[each(0..levels.size)].foremans_plan())
+}
+
+test "after a low fall, the replay's last picture has all of him lying in the net, uncovered" {
+  built = low_plan(each(4..=7))
+  expect_readable_replay(built)
+
+  night = play_night(built)
+  (framing, foot) = (frame_replay(built, night), shot_at(night, end_time(night)).figure.foot)
+  lying = Rectangle { left: foot.x - 2.7, right: foot.x, bottom: foot.y - 0.68, top: foot.y + 0.85 }
+  expect is_inside(lying, framing.camera(built, night, F64(night.last_tick())))
+  pose = night.frames[night.last_tick()].pose
+  expect framing.panels().all(panel => not panel.place(night.rig, pose).overlaps(lying))
 }

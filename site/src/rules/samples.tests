@@ -152,7 +152,8 @@ pub fn homemade_plan(seed: u32) -> Plan {
   drawn_rigging(edit dice, bare)
 }
 
-// A girder of this length hangs by its left end beside a low floor, and leads down toward the ground.
+// A girder of this length hangs by its left end beside a low floor, and leads down toward the
+// ground.
 pub fn low_plan(length: Int, pivot_height: Int = 200) -> Plan {
   var blueprint = starting_blueprint()
   blueprint.pieces[0] = :floor(0, 600, pivot_height + 10)
