@@ -86,6 +86,23 @@ It's only tested that a change within the limits is accepted and does what was a
 
 Everything on the screen is only tested, by page tests that drag the parts and read back figures and pixels, and by tests that hold the film to the recording. On drawn plans, tests also check that buckets and their buttons keep apart, that a replay keeps every figure in the picture with no gauge or label over it, and that the verdict names whatever he falls past. A test wins every night with the foreman's plan. Nobody has listened to the sound, and only its timing is tested.
 
+The same goes for these, which are only tested:
+
+- A dragged girder goes where the rule above says, among drawn pivots and hoists.
+- A sideways phone shows the whole walk and replay with their controls, on eight sizes of screen.
+- Nothing that's typed or clicked is dropped without a reason that can be read. Thirteen kinds of click are tried after good entries and bad, by mouse and by emulated touch.
+- A fall ends with him lying on top of the net, and neither his feet nor the net goes below the ground, from drawn sites and from girders that lead down to it.
+
+## Accepted limits
+
+- He walks through a wall that's wholly above or below his hands, and past his bed if he's on a girder that lies over its floor.
+- A foreman's plan that hangs nothing isn't borrowed, so it can earn the star.
+- He can climb through a floor, if a girder leads up to its underside.
+- He can leave the top of the picture on a high site, though the slow replay follows him.
+- He can land 1.10 m from where he took off, on a girder that moves as he steps to it.
+- He can miss a gap of 0.70 m, if his last pace ends a centimeter short of the edge.
+- A pinch can empty your hand.
+
 ## What was decided here
 
 - A gap is measured in a straight line from his foot, so a drop or a rise counts. It's measured as he begins a step, which he then finishes even if the girder moves. So some wins on nights 6 and 7 have him land up to 0.87 m from where he took off, and on the nine sites he has been seen to land up to 4 cm off a girder. Keep a new site's walls away from its gaps, since a step that a wall turns back can end well clear of the girder that he left.
@@ -96,6 +113,7 @@ Everything on the screen is only tested, by page tests that drag the parts and r
 - Pivots and hoists have friction, and a pivot has a stop at 38 degrees. A rope is tied so that it's just taut while the girders are as the plan shows them.
 - The girders have up to a minute to settle before he sets out, which is shown in one second. He waits no longer, though about one random plan in 300 is still creeping then, and its ghost shows where it is as he sets out. If he's still walking after 90 seconds, the alarm clock rings.
 - A girder reaches across a pivot or a hoist as far as it's drawn, which is 10 cm past its end holes. If it doesn't fit on the one that the rule picks, it's refused, and no other is tried.
+- A click takes what was typed before it does its own work. So Undo then takes that entry back, and Redo says that there's nothing left to redo.
 - Where parts overlap, a press goes to the button that shows there, and otherwise to the nearest part.
 - A bucket that would crowd one that was hung before it, or lie right on top of it, hangs below it on a line, with its own − and + at its sides. If that would put it in the ground, its line leads aside. That doesn't change how it pulls. Once things move, one bucket may still pass in front of another.
 - A replay keeps him, both ends of the gap, and every gauge, rope's figure and bucket in the picture, and closes in only as far as that allows. A gauge or a label that would cover a bucket, another figure or the misstep moves aside, and the lines of the gap and the stride pass behind it.
