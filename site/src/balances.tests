@@ -1,11 +1,13 @@
 import test_tabs { BrowserTab, becomes_true, css, wait }
-import ./helpers { advice, color, color_in_close_up, open_game, use_foremans_plan }
+import ./helpers {
+  add_bricks, advice, color, color_in_close_up, floor_color, open_game, seek_last_picture,
+  use_foremans_plan, verdict, walk,
+}
 import ./rules/change { build, changed }
 import ./rules/levels { levels }
 
 with test_tabs
 
-fn verdict(tab: BrowserTab) -> List<Text> { tab.texts(css(".verdict :is(h3, dd, p)")) }
 fn figures(tab: BrowserTab) -> List<Text> { tab.texts(css(".balances span")) }
 fn clock(tab: BrowserTab) -> Text { tab.texts(css(".clock")).join("") }
 
@@ -13,9 +15,8 @@ fn clock(tab: BrowserTab) -> Text { tab.texts(css(".clock")).join("") }
 fn overweight_walk() -> BrowserTab {
   tab = open_game()
   use_foremans_plan(tab)
-  for _ in 0..11 { tab.click("Add a brick to bucket 1") }
-  tab.click("Let him walk")
-  tab.click("Skip to the end")
+  add_bricks(tab, 11)
+  walk(tab)
   tab
 }
 
@@ -75,8 +76,7 @@ test "a hoist is weighed in kilograms, and a night that went well can be replaye
   tab = open_game()
   tab.click("Night 2: Going Down")
   use_foremans_plan(tab)
-  tab.click("Let him walk")
-  tab.click("Skip to the end")
+  walk(tab)
   expect verdict(tab)[..2] == ["Safe in bed", "He crossed in 10.8 s, and will never know."]
   tab.click("Slow replay")
   tab.type("Time", "0")
@@ -121,7 +121,7 @@ test "a win's replay starts just before the first girder, and Play at its end st
   // He reaches the edge at 2.9 s.
   wait(1s)
   expect clock(tab) == "2.6 s"
-  tab.type("Time", tab.attribute("Time", "max") else "")
+  seek_last_picture(tab)
   tab.click("Play")
   expect clock(tab) == "2.6 s" and tab.is_visible("Pause")
 }
@@ -154,8 +154,8 @@ fn last_picture(night: Str, first: Str, second: Str) -> BrowserTab {
   tab.click(night)
   tab.type("Where girder A hangs", first)
   tab.type("Where girder B hangs", second)
-  for button in ["Let him walk", "Skip to the end"] { tab.click(button) }
-  tab.type("Time", tab.attribute("Time", "max") else "")
+  walk(tab)
+  seek_last_picture(tab)
   tab
 }
 
@@ -186,7 +186,7 @@ test "the close-up shows both gauges, from end to end" {
 fn thirteen_bricks() -> BrowserTab {
   tab = open_game()
   use_foremans_plan(tab)
-  for _ in 0..10 { tab.click("Add a brick to bucket 1") }
+  add_bricks(tab, 10)
   tab.click("Let him walk")
   tab
 }
@@ -194,7 +194,7 @@ fn thirteen_bricks() -> BrowserTab {
 test "the close-up shows the bucket that caused the fall, from side to side" {
   tab = thirteen_bricks()
   tab.click("Skip to the end")
-  tab.type("Time", tab.attribute("Time", "max") else "")
+  seek_last_picture(tab)
   expect clock(tab) == "8.1 s" and verdict(tab)[1] == "1.64 m"
 
   built = changed(levels[0].foremans_plan(), :fill(0, 13))
@@ -204,7 +204,7 @@ test "the close-up shows the bucket that caused the fall, from side to side" {
 test "the replay's last picture shows him going by in front of the floor that he missed" {
   tab = thirteen_bricks()
   tab.click("Skip to the end")
-  tab.type("Time", tab.attribute("Time", "max") else "")
+  seek_last_picture(tab)
 
   // His foot comes down to the floor's face 0.72 m on from the girder's end.
   built = changed(levels[0].foremans_plan(), :fill(0, 13))
@@ -216,7 +216,7 @@ test "as he falls, he's seen to go by in front of the floor, and he lands in the
   set_time_limit(120s)
   tab = thirteen_bricks()
   wait(8s)
-  expect color(tab, 12.96, 4.55) == "#8c90b8" and color(tab, 13.8, 3.7) != "#f4f1e4"
+  expect color(tab, 12.96, 4.55) == floor_color and color(tab, 13.8, 3.7) != "#f4f1e4"
   wait(3s)
   expect advice(tab) == "Into the net"
   expect color(tab, 12.96, 4.55) == "#f4f1e4" and color(tab, 13.8, 3.7) == "#f4f1e4"

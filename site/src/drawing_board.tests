@@ -1,22 +1,18 @@
 import test_tabs { css, wait }
 import ./helpers {
-  advice, build_first_night, canvas, choices, click_at, color, drag, enter, girder_a, make_site,
-  open_game, pixel, point, tally,
+  advice, build_first_night, choices, click_at, color, drag, floor_color, girder_a, make_site,
+  open_game, pixel, point, start_drag, swipe, tally,
 }
 
 with test_tabs
 
-const deck_color = "#8c90b8"
-
 test "a floor is stretched and moved by the pointer, and shows where it would go on the way" {
   tab = open_game()
   make_site(tab)
-  point(tab, 14.1, 4.85)
-  tab.pointer_down()
-  point(tab, 6.05, 4.85)
-  expect advice(tab) == "Floors can't overlap each other." and color(tab, 10.5, 4.85) != deck_color
+  start_drag(tab, (14.1, 4.85), (6.05, 4.85))
+  expect advice(tab) == "Floors can't overlap each other." and color(tab, 10.5, 4.85) != floor_color
   point(tab, 6.8, 4.85)
-  expect color(tab, 10.5, 4.85) == deck_color and tab.is_disabled("Undo")
+  expect color(tab, 10.5, 4.85) == floor_color and tab.is_disabled("Undo")
   tab.pointer_up()
   expect tab.texts(css(".piece option:checked")) == ["Floor 2"] and tab.value("Left end") == "6.7"
 
@@ -24,7 +20,7 @@ test "a floor is stretched and moved by the pointer, and shows where it would go
   expect advice(tab).starts_with("Pieces go at heights from 2 to 8 m")
     and tab.value("Height") == "5"
   drag(tab, (10.0, 4.85), (10.2, 5.85))
-  expect tab.value("Height") == "6" and color(tab, 10.5, 5.85) == deck_color
+  expect tab.value("Height") == "6" and color(tab, 10.5, 5.85) == floor_color
   tab.press("ctrl+z")
   expect tab.value("Height") == "5" and tab.value("Left end") == "6.7"
 }
@@ -44,10 +40,7 @@ test "a finger moves a pivot, and its girder goes with it" {
   tab.click("Plan")
   build_first_night(tab, 3)
   tab.click("Site")
-  (from, to) = (pixel(tab, 8.25, 6.2), pixel(tab, 9.25, 7.2))
-  tab.finger_down(canvas, from.0, from.1)
-  tab.finger_move(canvas, to.0, to.1)
-  tab.finger_up()
+  swipe(tab, pixel(tab, 8.25, 6.2), pixel(tab, 9.25, 7.2))
   expect tab.value("Across") == "9.25" and color(tab, 13.0, 7.4) == girder_a
   tab.click("Plan")
   expect choices(tab) == ["Pivot at 2.0 m", "A at 0.0 m"]
@@ -57,14 +50,12 @@ test "a finger moves a pivot, and its girder goes with it" {
 test "a drag comes to nothing if he's sent walking in the middle of it" {
   tab = open_game()
   make_site(tab)
-  point(tab, 15.0, 4.85)
-  tab.pointer_down()
-  point(tab, 15.0, 6.85)
+  start_drag(tab, (15.0, 4.85), (15.0, 6.85))
   tab.press_in("Let him walk", "enter")
   tab.pointer_up()
   tab.click("Back to the plan")
   click_at(tab, 10.0, 9.0)
-  expect tab.value("Height") == "5" and color(tab, 15.0, 4.85) == deck_color
+  expect tab.value("Height") == "5" and color(tab, 15.0, 4.85) == floor_color
 }
 
 test "a drag comes to nothing after Escape, or once another tab has changed the site" {
@@ -73,9 +64,7 @@ test "a drag comes to nothing after Escape, or once another tab has changed the 
   make_site(tab, from: "Night 1: Tipping Point")
   other = open_game()
   other.click("Site")
-  point(tab, 8.25, 6.2)
-  tab.pointer_down()
-  point(tab, 12.0, 7.2)
+  start_drag(tab, (8.25, 6.2), (12.0, 7.2))
   if each(false, true) {
     tab.press("escape")
   } else {

@@ -1,6 +1,7 @@
 import test_tabs { css }
 import ./helpers {
-  advice, choices, click_at, drag, open_game, point, tally, tap_at, use_foremans_plan,
+  add_bricks, advice, choices, click_at, drag, open_game, pixel, press_pixel, start_drag, tally,
+  use_foremans_plan,
 }
 
 with test_tabs
@@ -54,7 +55,7 @@ test "buckets on neighboring holes each have their own number and buttons, by mo
   // The buckets are at (9.25, 5.92) and (9.75, 5.02), and these are the first's + and the second's
   // −.
   for (x, y, expected) in [(9.93, 5.92, ["2", "2"]), (9.07, 5.02, ["2", "1"])] {
-    if is_by_touch { tap_at(tab, x, y) } else { click_at(tab, x, y) }
+    press_pixel(tab, pixel(tab, x, y), by_touch: is_by_touch)
     expect tab.texts(css("output")).map(it => it[..1]) == expected
   }
 
@@ -134,7 +135,7 @@ test "a refused change says why, and leaves the list as it was" {
   tab.type("End of rope 1", "A at 0.0 m")
   expect advice(tab) == "A rope has to lead to another girder, or to a bucket."
   expect choices(tab)[3] == "B at 0.5 m"
-  for _ in 0..5 { tab.click("Add a brick to bucket 1") }
+  add_bricks(tab, 5)
   expect advice(tab) == "There are no bricks left in the pile."
   expect tally(tab) == "Bricks: 6 in buckets, 0 in the pile"
 }
@@ -153,9 +154,7 @@ test "clearing the site can be undone, and done again" {
 test "Escape or Undo in the middle of a drag empties the hand" {
   tab = open_game()
   use_foremans_plan(tab)
-  point(tab, 6.25, 5.8)
-  tab.pointer_down()
-  point(tab, 10.25, 5.8)
+  start_drag(tab, (6.25, 5.8), (10.25, 5.8))
   key = each("escape", "ctrl+z")
   tab.press(key)
   tab.pointer_up()

@@ -1,6 +1,6 @@
 import test_tabs { BrowserTab, css, wait }
 import ./helpers {
-  advice, awards, build_first_night, choices, click_at, drag, open_game, tally, terms,
+  add_bricks, advice, awards, build_first_night, choices, click_at, drag, open_game, tally, terms,
   use_foremans_plan, walk,
 }
 
@@ -24,7 +24,7 @@ test "two tabs' changes to a night add up, and other nights aren't lost" {
   (first, second, third) = (open_game(), open_game(), open_game())
   third.click("Night 2: Going Down")
   for tab in [first, third, second] { use_foremans_plan(tab) }
-  for _ in 0..2 { second.click("Add a brick to bucket 1") }
+  add_bricks(second, 2)
   first.click("Add a brick to bucket 1")
   third.click("Add a brick to bucket 1")
 
@@ -61,7 +61,7 @@ test "whatever a tab was doing while another changed the plan, it goes on from t
     (["Night 2: Going Down"], ["Night 1: Tipping Point"]),
   )
   for button in leave { idle.click(button) }
-  for _ in 0..2 { busy.click("Add a brick to bucket 1") }
+  add_bricks(busy, 2)
   wait(200ms)
   for button in come_back { idle.click(button) }
   expect tally(idle) == "Bricks: 5 in buckets, 9 in the pile"

@@ -1,7 +1,7 @@
 import test_tabs { BrowserTab, css, role, wait }
 import ./helpers {
-  advice, awards, build_first_night, choices, color, enter, listed, make_site, open_game,
-  open_listed, set_piece, tally, terms, title, use_foremans_plan, walk,
+  add_bricks, advice, awards, build_first_night, choices, color, enter, floor_color, link_address,
+  listed, make_site, open_game, outcome, set_piece, tally, terms, title, use_foremans_plan, walk,
 }
 import ./rules/blueprint { blueprint_of }
 import ./rules/levels { levels }
@@ -9,7 +9,6 @@ import ./rules/levels { levels }
 with test_tabs
 
 const no_link = "There's no link until you've got him to bed on this site as it stands."
-const deck_color = "#8c90b8"
 
 fn sharing_words(tab: BrowserTab) -> Text { tab.texts(css(".share p")).join("") }
 
@@ -24,7 +23,7 @@ fn shared(tab: BrowserTab) -> Text? {
 
   link = tab.value("Link")
   expect tab.copied() == link and link.starts_with("http")
-  "/#{link.cut('#').1 else panic("it has no contents")}"
+  link_address(tab)
 }
 
 fn link_of(tab: BrowserTab) -> Text { shared(tab) else panic("there's no link") }
@@ -35,20 +34,6 @@ fn copy_first_night(bricks: Int) -> BrowserTab {
   tab.click("Plan")
   build_first_night(tab, bricks)
   tab
-}
-
-// Adds or takes away bricks, lets him walk, and returns the verdict's first figure or sentence.
-fn try_with(tab: BrowserTab, more_bricks: Int) -> Text {
-  for _ in 0..more_bricks.abs() {
-    tab.click(
-      if more_bricks > 0 { "Add a brick to bucket 1" } else { "Take a brick from bucket 1" }
-    )
-  }
-
-  walk(tab)
-  said = tab.texts(css(".verdict dd, .verdict p"))[0]
-  tab.click("Back to the plan")
-  said
 }
 
 const crossed = "He crossed in 11.2 s, and will never know."
@@ -69,7 +54,7 @@ test "a new site has no link until he crosses it, and then a star allows no bric
   set_time_limit(120s)
   maker = open_game()
   make_site(maker)
-  expect try_with(maker, 0) == "8.00 m" and shared(maker) is none
+  expect outcome(maker) == "8.00 m" and shared(maker) is none
   set_piece(maker, "Floor 2", "Left end", "6.7")
   expect shared(maker) is none
   walk(maker)
@@ -82,7 +67,11 @@ test "a new site has no link until he crosses it, and then a star allows no bric
 test "a friend gets the best win as the foreman's plan, and a changed site as another night" {
   set_time_limit(240s)
   maker = copy_first_night(5)
-  expect [0, -2, 1, 9].map(more => try_with(maker, more)) == [crossed, crossed, crossed, "1.64 m"]
+  for (more, expected) in [(0, crossed), (-2, crossed), (1, crossed), (9, "1.64 m")] {
+    add_bricks(maker, more)
+    expect outcome(maker) == expected
+  }
+
   maker.reload()
   first = link_of(maker)
 
@@ -93,10 +82,10 @@ test "a friend gets the best win as the foreman's plan, and a changed site as an
   use_foremans_plan(friend)
   expect tally(friend) == "Bricks: 3 in buckets, 11 in the pile"
     and friend.count(css("details p")) == 0
-  expect try_with(friend, 0) == crossed and listed(friend) == ["Received 1: Tipping Point ✓"]
+  expect outcome(friend) == crossed and listed(friend) == ["Received 1: Tipping Point ✓"]
   friend.click("Clear")
   build_first_night(friend, 3)
-  expect try_with(friend, 0) == crossed and listed(friend) == ["Received 1: Tipping Point ★"]
+  expect outcome(friend) == crossed and listed(friend) == ["Received 1: Tipping Point ★"]
   friend.click("Night 1: Tipping Point")
   friend.reload()
   expect choices(friend) == ["In the yard"] and awards(friend).is_empty()
@@ -109,21 +98,22 @@ test "a friend gets the best win as the foreman's plan, and a changed site as an
   set_piece(maker, "Floor 2", "Height", "5.5")
   expect color(maker, 16.5, 5.9) == "#4aa897" and shared(maker) is none
   maker.click("Plan")
-  expect try_with(maker, -12) == crossed
+  add_bricks(maker, -12)
+  expect outcome(maker) == crossed
 
   friend.visit(link_of(maker))
   expect title(friend) == "Tipping Point" and terms(friend) == "A star allows 1 brick."
-  expect choices(friend) == ["In the yard"] and color(friend, 14.0, 5.35) == deck_color
+  expect choices(friend) == ["In the yard"] and color(friend, 14.0, 5.35) == floor_color
   friend.visit(first)
   expect tally(friend) == "Bricks: 3 in buckets, 11 in the pile"
-    and color(friend, 14.0, 4.55) == deck_color
+    and color(friend, 14.0, 4.55) == floor_color
   expect listed(friend) == ["Received 1: Tipping Point ★", "Received 2: Tipping Point"]
 }
 
 test "what the plan uses can't be withdrawn, and one Undo brings back a pivot, its plan and the link" {
   set_time_limit(120s)
   tab = copy_first_night(3)
-  expect try_with(tab, 0) == crossed
+  expect outcome(tab) == crossed
   link = link_of(tab)
   tab.click("Site")
   enter(tab, "Bricks", "2")
@@ -198,7 +188,8 @@ test "a bad link is refused with a sentence, saves nothing, and leaves a page th
   }
 
   tab.visit("/#night=")
-  expect try_with(tab, 1) == crossed and tab.count(css(".complaint")) == 1
+  add_bricks(tab, 1)
+  expect outcome(tab) == crossed and tab.count(css(".complaint")) == 1
   tab.click("Dismiss")
   expect tab.count(css(".complaint")) == 0
 }

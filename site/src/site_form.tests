@@ -1,26 +1,19 @@
 import test_tabs { BrowserTab, css }
 import ./helpers {
-  advice, build_first_night, choices, color, enter, listed, make_site, open_game, set_piece, tally,
-  title, walk,
+  add_bricks, advice, choices, color, enter, listed, make_site, open_game, outcome, set_piece,
+  tally, title,
 }
 
 with test_tabs
-
-fn verdict(tab: BrowserTab) -> List<Text> {
-  walk(tab)
-  said = tab.texts(css(".verdict dd, .verdict p"))
-  tab.click("Back to the plan")
-  said
-}
 
 test "a floor that's stretched to 6.75 m leaves a gap of 0.75 m, and at 6.70 m he crosses" {
   tab = open_game()
   make_site(tab)
   set_piece(tab, "Floor 2", "Left end", "6.75")
-  expect verdict(tab)[0] == "0.75 m"
+  expect outcome(tab) == "0.75 m"
   enter(tab, "Left end", "6.71")
   expect tab.value("Left end") == "6.7"
-  expect verdict(tab)[0] == "He crossed in 12.5 s, and will never know."
+  expect outcome(tab) == "He crossed in 12.5 s, and will never know."
 }
 
 test "a change that breaks a limit is refused with its reason, and changes nothing" {
@@ -91,7 +84,7 @@ test "the bed can move to another floor, and the title shows in the list" {
   expect tab.value("Across") == "5"
   enter(tab, "Across", "3.95")
   expect advice(tab) == "On one floor, the door and the bed have to be at least 2 m apart."
-  expect verdict(tab)[0] == "He crossed in 2.5 s, and will never know."
+  expect outcome(tab) == "He crossed in 2.5 s, and will never know."
   expect title(tab) == "Short walk" and listed(tab) == ["Site 1: Short walk"]
 }
 
@@ -112,10 +105,10 @@ test "removing a pivot sends its girder and bucket to the yard, and leaves the r
   for (bucket, hole, bricks) in [(1, "A at 0.0 m", 3), (2, "C at 4.5 m", 2)] {
     tab.click("Add a bucket")
     tab.type("Hole for bucket {bucket}", hole)
-    for _ in 0..bricks { tab.click("Add a brick to bucket {bucket}") }
+    add_bricks(tab, bricks, bucket: bucket)
   }
 
-  expect verdict(tab)[0] == "He crossed in 22.4 s, and will never know."
+  expect outcome(tab) == "He crossed in 22.4 s, and will never know."
   tab.click("Site")
   tab.type("Piece", "Pivot 1")
   tab.click("Remove this piece")

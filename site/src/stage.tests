@@ -1,7 +1,7 @@
 import test_tabs { BrowserTab }
 import ./helpers {
   canvas, choices, click_at, color, drag, enter, girder_a, make_site, open_game, pixel, point,
-  use_foremans_plan,
+  swipe, use_foremans_plan,
 }
 
 with test_tabs
@@ -54,10 +54,7 @@ test "a girder that's dropped in the sky goes back, and one that's dropped in th
 
 test "a finger can drag a girder too" {
   tab = open_game()
-  (from, to) = (pixel(tab, 4.2, -0.8), pixel(tab, 9.0, 6.2))
-  tab.finger_down(canvas, from.0, from.1)
-  tab.finger_move(canvas, to.0, to.1)
-  tab.finger_up()
+  swipe(tab, pixel(tab, 4.2, -0.8), pixel(tab, 9.0, 6.2))
   expect choices(tab) == ["Pivot at 2.0 m"]
 }
 

@@ -1,7 +1,7 @@
 import test_tabs { BrowserTab, css, wait }
 import ./helpers {
-  advice, canvas, enter, listed, make_site, open_game, open_listed, open_on_phone, pixel, point,
-  tally, title, walk,
+  advice, canvas, enter, link_address, listed, make_site, open_game, open_listed, open_on_phone,
+  pixel, point, press_pixel, tally, title, walk,
 }
 
 with test_tabs
@@ -25,8 +25,14 @@ fn at_new_site(device: Device) -> Player {
   Player { tab, device }
 }
 
+fn Player.has_fingers(self) -> Bool { @device != :desktop }
+
 fn Player.press(self, target: Str) {
-  if @device == :desktop { @tab.click(target) } else { @tab.tap(target) }
+  if @has_fingers() { @tab.tap(target) } else { @tab.click(target) }
+}
+
+fn Player.press_site(self, x: F64, y: F64) {
+  press_pixel(@tab, pixel(@tab, x, y), by_touch: @has_fingers())
 }
 
 // Whether a refusal with these words is where it can be read, without scrolling.
@@ -130,12 +136,11 @@ fn Player.expect_works(self, click: Click) {
       expect tab.is_focused("Ropes")
     }
     :label => {
-      @press_at(css("label", text: "Buckets"), 10.0, 5.0)
+      press_pixel(tab, (10.0, 5.0), by_touch: @has_fingers(), target: css("label", text: "Buckets"))
       expect tab.is_focused("Buckets")
     }
     :piece => {
-      (across, down) = pixel(tab, 4.5, 4.85)
-      @press_at(canvas, across, down)
+      @press_site(4.5, 4.85)
       expect tab.texts(css(".piece option:checked")) == ["Floor 1"]
     }
     :walk => {
@@ -158,17 +163,6 @@ fn Player.expect_works(self, click: Click) {
       @press("Sites")
       expect tab.is_visible("Your sites")
     }
-  }
-}
-
-fn Player.press_at(self, target: Str, across: F64, down: F64) {
-  if @device == :desktop {
-    @tab.point_at(target, across, down)
-    @tab.pointer_down()
-    @tab.pointer_up()
-  } else {
-    @tab.finger_down(target, across, down)
-    @tab.finger_up()
   }
 }
 
@@ -223,10 +217,9 @@ test "a press on the site keeps the reason for what it cut short, and ends an ea
   player = at_new_site(each(Device.desktop, Device.phone))
   tab = player.tab
   tab.type("Height", "9")
-  (across, down) = pixel(tab, 15.0, 4.85)
-  player.press_at(canvas, across, down)
+  player.press_site(15.0, 4.85)
   expect advice(tab).starts_with("Pieces go at heights from 2 to 8 m")
-  player.press_at(canvas, across, down)
+  player.press_site(15.0, 4.85)
   expect advice(tab).starts_with("Drag a piece to move it")
 }
 
@@ -295,8 +288,7 @@ test "a tap on another piece takes the entry for the one that was chosen" {
   player = at_new_site(each(Device.desktop, Device.phone))
   tab = player.tab
   tab.type("Right end", "7")
-  (across, down) = pixel(tab, 15.0, 4.85)
-  player.press_at(canvas, across, down)
+  player.press_site(15.0, 4.85)
   expect tab.value("Right end") == "20"
   tab.type("Piece", "Floor 1")
   expect tab.value("Right end") == "7"
@@ -323,7 +315,7 @@ test "Share sends the title that was just typed" {
   player = at_won_site(each(Device.desktop, Device.phone))
   player.tab.type("Title", long_title)
   player.press("Share")
-  friend = open_game(address: "/#{player.tab.value("Link").cut('#').1 else ""}", browser: "friend")
+  friend = open_game(address: link_address(player.tab), browser: "friend")
   expect title(friend) == long_title
 }
 

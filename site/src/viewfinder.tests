@@ -1,7 +1,7 @@
 import test_tabs { BrowserTab, css, wait }
 import ./helpers {
-  canvas, choices, color, color_in_close_up, girder_a, make_him_pace, open_game, pixel, tally,
-  use_foremans_plan,
+  Pixel, canvas, choices, color, color_in_close_up, floor_color, girder_a, make_him_pace, open_game,
+  pixel, pixel_color, press_pixel, swipe, tally, use_foremans_plan,
 }
 import ./rules/change { build }
 import ./rules/framing { frame_replay }
@@ -18,28 +18,11 @@ fn enlarge_on_phone(tab: BrowserTab) {
   wait(200ms)
 }
 
-fn swipe(tab: BrowserTab, from: (F64, F64), to: (F64, F64)) {
-  tab.finger_down(canvas, from.0, from.1)
-  tab.finger_move(canvas, to.0, to.1)
-  tab.finger_up()
-}
-
-fn tap(tab: BrowserTab, at: (F64, F64)) {
-  tab.finger_down(canvas, at.0, at.1)
-  tab.finger_up()
-}
-
 // The pixel of a point, when the canvas's top left corner shows the point `corner`.
-fn enlarged(corner: (F64, F64), x: F64, y: F64) -> (F64, F64) {
+fn enlarged(corner: (F64, F64), x: F64, y: F64) -> Pixel {
   ((x - corner.0) * 74.0, (corner.1 - y) * 74.0)
 }
 
-fn color_of(tab: BrowserTab, at: (F64, F64)) -> Text {
-  found = tab.color_at(canvas, at.0, at.1)
-  "#{found.r.hex(2)}{found.g.hex(2)}{found.b.hex(2)}"
-}
-
-const deck_color = "#8c90b8"
 const moon_color = "#f3efd6"
 
 test "on a phone, a finger reaches both ends of the enlarged site and a +, and changes nothing else" {
@@ -51,15 +34,15 @@ test "on a phone, a finger reaches both ends of the enlarged site and a +, and c
   saved = tab.stored(:local, "progress")
 
   for _ in 0..2 { swipe(tab, (20.0, 10.0), (360.0, 470.0)) }
-  expect color_of(tab, enlarged((0.0, 10.9), 0.05, 6.55)) == deck_color
+  expect pixel_color(tab, enlarged((0.0, 10.9), 0.05, 6.55)) == floor_color
   for _ in 0..4 { swipe(tab, (350.0, 60.0), (10.0, 60.0)) }
-  expect color_of(tab, enlarged((15.0, 10.9), 18.0, 9.2)) == moon_color
+  expect pixel_color(tab, enlarged((15.0, 10.9), 18.0, 9.2)) == moon_color
 
   // A swipe that starts on the + moves the site by half a meter, and adds no brick.
   plus = enlarged((15.0, 10.9), 15.93, 6.02)
   swipe(tab, plus, (plus.0 + 37.0, plus.1))
   expect tab.stored(:local, "progress") == saved
-  tap(tab, enlarged((14.5, 10.9), 15.93, 6.02))
+  press_pixel(tab, enlarged((14.5, 10.9), 15.93, 6.02), by_touch: true)
   expect tally(tab) == "Bricks: 13 in buckets, 3 in the pile"
 
   tab.click("Show all")
@@ -87,10 +70,10 @@ test "a part that's picked up by a tap can be carried across the enlarged site" 
   enlarge_on_phone(tab)
   for _ in 0..2 { swipe(tab, (20.0, 300.0), (360.0, 10.0)) }
   bottom_left = (0.0, -1.6 + 480.0 / 74.0)
-  tap(tab, enlarged(bottom_left, 4.2, -0.8))
+  press_pixel(tab, enlarged(bottom_left, 4.2, -0.8), by_touch: true)
   for _ in 0..2 { swipe(tab, (350.0, 10.0), (350.0 - 3.0 * 74.0, 400.0)) }
   expect choices(tab) == ["In the yard"]
-  tap(tab, enlarged((6.0, 10.9), 9.25, 6.4))
+  press_pixel(tab, enlarged((6.0, 10.9), 9.25, 6.4), by_touch: true)
   expect choices(tab) == ["Pivot at 2.0 m"]
 }
 
@@ -100,11 +83,11 @@ test "the site can be moved around while he walks, by a finger or by the keys" {
   tab.click("Let him walk")
   enlarge_on_phone(tab)
   for _ in 0..2 { swipe(tab, (350.0, 60.0), (10.0, 400.0)) }
-  expect color_of(tab, enlarged((15.0, 10.9), 18.0, 9.2)) == moon_color
+  expect pixel_color(tab, enlarged((15.0, 10.9), 18.0, 9.2)) == moon_color
 
   // Each key moves it by half a meter.
   for _ in 0..10 { tab.press_in(canvas, "left") }
-  expect color_of(tab, enlarged((10.0, 10.9), 12.0, 6.4)) == girder_a
+  expect pixel_color(tab, enlarged((10.0, 10.9), 12.0, 6.4)) == girder_a
 }
 
 // A test's wheel never has Ctrl held, so enlarging by the wheel isn't tried here.
@@ -116,7 +99,7 @@ test "the + key enlarges the site, and the wheel then moves around it" {
   for _ in 0..2 { tab.press_in(canvas, "+") }
   tab.scroll_by(canvas, 2000.0, -2000.0)
   wait(200ms)
-  expect color_of(tab, enlarged((15.0, 10.9), 18.0, 9.2)) == moon_color
+  expect pixel_color(tab, enlarged((15.0, 10.9), 18.0, 9.2)) == moon_color
 }
 
 fn go_to_right_end(tab: BrowserTab) {
@@ -126,7 +109,7 @@ fn go_to_right_end(tab: BrowserTab) {
 
 fn shows_right_end(tab: BrowserTab) -> Bool {
   wait(200ms)
-  tab.is_disabled("Zoom in") and color_of(tab, enlarged((15.0, 10.9), 18.0, 9.2)) == moon_color
+  tab.is_disabled("Zoom in") and pixel_color(tab, enlarged((15.0, 10.9), 18.0, 9.2)) == moon_color
 }
 
 fn shows_whole_site(tab: BrowserTab) -> Bool {

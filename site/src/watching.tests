@@ -1,7 +1,7 @@
 import test_tabs { BrowserTab, css, wait }
 import ./helpers {
-  advice, canvas, choices, color, color_in_close_up, drag, enter, girder_a, make_site, is_on_screen,
-  make_him_pace, open_game, open_on_phone, pixel, use_foremans_plan,
+  advice, canvas, choices, color, color_in_close_up, drag, enter, girder_a, is_on_screen,
+  make_him_pace, make_site, open_game, open_on_phone, pixel, seek_last_picture, use_foremans_plan,
 }
 import ./rules/samples { low_plan }
 
@@ -179,7 +179,7 @@ test "from a girder that rests on the ground, he ends on top of the net, and so 
   expect heights.any(y => color(tab, edge - 0.8, y) == net_color)
 
   tab.click("Skip to the end")
-  tab.type("Time", tab.attribute("Time", "max") else "")
+  seek_last_picture(tab)
   expect tab.texts(css(".clock, .verdict dd")) == ["{seconds} s", gap, "0.70 m"]
   expect across.any(x => color_in_close_up(tab, low_plan(length), x, 0.95) == skin_color)
 }

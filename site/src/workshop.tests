@@ -4,26 +4,14 @@ import ./rules/blueprint { Blueprint, Delivery, Piece, Stand }
 import ./rules/letter { Letter }
 import ./rules/plan { Hole, Hook, Mount, Tie }
 import ./helpers {
-  aside_line, awards, build_first_night, choices, click_at, color, drag, make_site, open_game,
-  point, tally, terms, use_foremans_plan, walk,
+  add_bricks, aside_line, awards, build_first_night, choices, click_at, color, drag, link_address,
+  make_site, open_game, outcome, point, tally, terms, use_foremans_plan, walk,
 }
 
 with test_tabs
 
 const nothing = "Nothing is put aside."
 const seesaw: List<Text> = ["Pivot at 2.0 m", "A at 0.0 m"]
-
-fn add_bricks(tab: BrowserTab, count: Int, bucket: Int = 1) {
-  for _ in 0..count { tab.click("Add a brick to bucket {bucket}") }
-}
-
-// Lets him walk, and returns the verdict's first figure or sentence.
-fn outcome(tab: BrowserTab) -> Text {
-  walk(tab)
-  said = tab.texts(css(".verdict dd, .verdict p"))[0]
-  tab.click("Back to the plan")
-  said
-}
 
 test "a plan that's put aside comes back after another idea has failed, and earns the star" {
   set_time_limit(120s)
@@ -175,7 +163,7 @@ test "your own site has neither button, and a received night's copy is apart fro
   build_first_night(tab, 3)
   walk(tab)
   tab.click("Share")
-  link = "/#{tab.value("Link").cut('#').1 else panic("it has no contents")}"
+  link = link_address(tab)
   tab.visit(link)
   expect tab.is_visible("Put aside") and tab.is_visible("Bring back")
   build_first_night(tab, 4)
