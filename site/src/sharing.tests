@@ -3,8 +3,7 @@ import ./helpers {
   add_bricks, advice, awards, build_first_night, choices, color, enter, floor_color, link_address,
   listed, make_site, open_game, outcome, set_piece, tally, terms, title, use_foremans_plan, walk,
 }
-import ./rules/blueprint { blueprint_of }
-import ./rules/levels { levels }
+import ./rules/samples { letter_of_night, letter_with_bricks }
 
 with test_tabs
 
@@ -37,18 +36,6 @@ fn copy_first_night(bricks: Int) -> BrowserTab {
 }
 
 const crossed = "He crossed in 11.2 s, and will never know."
-
-fn first_night(delivered: Int = 14, in_bucket: Int = 3) -> Letter {
-  var letter = Letter {
-    title: "Sent",
-    blueprint: blueprint_of(levels[0].site),
-    plan: levels[0].answer,
-  }
-
-  letter.blueprint.delivery.bricks = delivered
-  letter.plan[2] = :fill(0, in_bucket)
-  letter
-}
 
 test "a new site has no link until he crosses it, and then a star allows no bricks" {
   set_time_limit(120s)
@@ -161,22 +148,22 @@ test "a win counts in every tab, but only for the site that he walked on" {
 
 test "a bad link is refused with a sentence, saves nothing, and leaves a page that can be played" {
   set_time_limit(120s)
-  tab = open_game(address: "/#{first_night().fragment()}")
+  tab = open_game(address: "/#{letter_of_night(1).fragment()}")
   build_first_night(tab, 2)
   saved = ["shelf", "progress"].map(key => tab.stored(:local, key))
-  whole = first_night().fragment()
+  whole = letter_of_night(1).fragment()
   for (fragment, sentence) in [
     ("{whole[..whole.size / 2]}", "This link can't be read. Some of it may have been cut off."),
     (
-      first_night(in_bucket: 13).fragment(),
+      letter_with_bricks(in_bucket: 13).fragment(),
       "This link's plan doesn't get him to bed, so there may be no way to win.",
     ),
     (
-      first_night(delivered: 21).fragment(),
+      letter_with_bricks(delivered: 21).fragment(),
       "This link's site breaks a limit. A delivery has 0 to 20 bricks.",
     ),
     (
-      first_night(delivered: 2).fragment(),
+      letter_with_bricks(delivered: 2).fragment(),
       "This link's plan can't be built on its site. There are no bricks left in the pile.",
     ),
   ] {
@@ -196,13 +183,13 @@ test "a bad link is refused with a sentence, saves nothing, and leaves a page th
 
 test "a received night is the same under a new title, and can be copied without being altered" {
   set_time_limit(120s)
-  tab = open_game(address: "/#{first_night().fragment()}")
+  tab = open_game(address: "/#{letter_of_night(1).fragment()}")
   use_foremans_plan(tab)
   make_site(tab, from: "Received 1: Sent")
   enter(tab, "Bricks", "1")
   expect shared(tab) is none
 
-  tab.visit("/#{Letter { ..first_night(), title: "Renamed" }.fragment()}")
+  tab.visit("/#{Letter { ..letter_of_night(1), title: "Renamed" }.fragment()}")
   expect title(tab) == "Sent" and tally(tab) == "Bricks: 3 in buckets, 11 in the pile"
   expect terms(tab).starts_with("This plan is borrowed")
   expect listed(tab) == ["Site 1: Sent", "Received 1: Sent"]

@@ -7,6 +7,7 @@ import ./helpers {
   add_bricks, aside_line, awards, build_first_night, choices, click_at, color, drag, link_address,
   make_site, open_game, outcome, point, tally, terms, use_foremans_plan, walk,
 }
+import ./rules/samples { fullest_delivery }
 
 with test_tabs
 
@@ -280,7 +281,7 @@ fn fullest_night() -> Letter {
     pieces,
     door: Stand { floor: 0, x: 100 },
     bed: Stand { floor: 0, x: 300 },
-    delivery: Delivery { girders: [8, 8, 8, 8], buckets: 4, ropes: 3, bricks: 20 },
+    delivery: fullest_delivery,
   }
 
   Letter { title: "Everything", blueprint, plan: changes }

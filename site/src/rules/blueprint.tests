@@ -1,13 +1,10 @@
 import ./levels { levels }
 import ./night { gap_in_centimeters, play_night }
 import ./plan { Plan }
+import ./samples { new_site_with }
 
 fn with_second_floor(left: Int, top: Int = 500) -> Blueprint {
   Blueprint { ..starting_blueprint(), pieces: [:floor(0, 600, 500), :floor(left, 2000, top)] }
-}
-
-fn with_more(pieces: List<Piece>) -> Blueprint {
-  Blueprint { ..starting_blueprint(), pieces: starting_blueprint().pieces + pieces }
 }
 
 test "a copy of a night keeps the limits, and is the very same site" {
@@ -34,14 +31,18 @@ test "each limit allows its very edge, and gives its own reason just past it" {
     (with_second_floor(0, top: 470), with_second_floor(0, top: 475), :floors_overlap),
     (with_second_floor(1600), with_second_floor(1605), :bed_adrift),
     (with_second_floor(1400, top: 800), with_second_floor(1400, top: 805), :bad_height),
-    (with_more([:pivot(0, 200)]), with_more([:pivot(0, 195)]), :bad_height),
-    (with_more([:pivot(2000, 200)]), with_more([:pivot(2005, 200)]), :off_site),
-    (with_more([:pivot(5, 200)]), with_more([:pivot(6, 200)]), :off_grid),
-    (with_more([:prop(0, 50, 200)]), with_more([:prop(0, 45, 200)]), :too_narrow),
-    (with_more([:wall(1950, 700, 900)]), with_more([:wall(1955, 700, 900)]), :off_site),
-    (with_more([:wall(0, 700, 900)]), with_more([:wall(0, 700, 905)]), :bad_height),
-    (with_more([:wall(0, 200, 400)]), with_more([:wall(0, 200, 395)]), :too_short),
-    (with_more([:hoist(0, 300, 300, 300)]), with_more([:hoist(0, 305, 300, 300)]), :beyond_travel),
+    (new_site_with([:pivot(0, 200)]), new_site_with([:pivot(0, 195)]), :bad_height),
+    (new_site_with([:pivot(2000, 200)]), new_site_with([:pivot(2005, 200)]), :off_site),
+    (new_site_with([:pivot(5, 200)]), new_site_with([:pivot(6, 200)]), :off_grid),
+    (new_site_with([:prop(0, 50, 200)]), new_site_with([:prop(0, 45, 200)]), :too_narrow),
+    (new_site_with([:wall(1950, 700, 900)]), new_site_with([:wall(1955, 700, 900)]), :off_site),
+    (new_site_with([:wall(0, 700, 900)]), new_site_with([:wall(0, 700, 905)]), :bad_height),
+    (new_site_with([:wall(0, 200, 400)]), new_site_with([:wall(0, 200, 395)]), :too_short),
+    (
+      new_site_with([:hoist(0, 300, 300, 300)]),
+      new_site_with([:hoist(0, 305, 300, 300)]),
+      :beyond_travel,
+    ),
     (
       Blueprint { ..starting_blueprint(), bed: Stand { floor: 0, x: 400 } },
       Blueprint { ..starting_blueprint(), bed: Stand { floor: 0, x: 395 } },
@@ -53,7 +54,7 @@ test "each limit allows its very edge, and gives its own reason just past it" {
 
 test "any numbers at all get an answer, and never a panic" (blueprint: Blueprint, more: Piece) {
   _ = blueprint.flaw()
-  _ = with_more([more]).flaw()
+  _ = new_site_with([more]).flaw()
 }
 
 test "a title is counted in characters" {

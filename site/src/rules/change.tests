@@ -1,5 +1,6 @@
 import ./building { Landmark, Supplies, deck, pivot }
 import ./plan { Hole, Refusal }
+import ./samples { hang, hole }
 import ./vector { xy }
 
 // The gap is from 4 to 16, and the pivots are level with the decks.
@@ -11,12 +12,8 @@ const site = Site {
   bed: Landmark { deck: 1, x: 18.0 },
 }
 
-fn hang(girder: Size, hanger: Size, notch: Size) -> Change {
-  :hang(girder, Mount { hanger, notch })
-}
-
-fn hook(girder: Size, notch: Size) -> Hook { Hook { hole: Hole { girder, notch } } }
-fn tie(from: Size, to: Size) -> Tie { Tie { from: hook(from, 1).hole, to: hook(to, 2).hole } }
+fn hook(girder: Size, notch: Size) -> Hook { Hook { hole: hole(girder, notch) } }
+fn tie(from: Size, to: Size) -> Tie { Tie { from: hole(from, 1), to: hole(to, 2) } }
 
 fn rigged() -> Plan {
   build(site, [

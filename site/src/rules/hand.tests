@@ -3,13 +3,12 @@ import ./blueprint { Delivery, Piece, starting_blueprint }
 import ./change { build, changed, recipe }
 import ./choices { mounts_for }
 import ./levels { levels }
-import ./samples { Pick, any_plan, homemade_plan }
+import ./samples { Pick, any_plan, fullest_delivery, hang, hole, homemade_plan, new_site_with }
 
 // On this site, a 5 m girder runs from 3.75 to 8.75 at a height of 7.3, and a 3 m one from 11.75 to
 // 14.75 at 3.3. They're tied at 7.25 and 12.25, and a bucket with two bricks hangs at 14.25.
 fn rigged() -> Plan { levels[3].foremans_plan() }
 fn bare() -> Plan { Plan(levels[3].site) }
-fn hole(girder: Size, notch: Size) -> Hole { Hole { girder, notch } }
 
 test "the yard offers only what's left in it" {
   expect target_at(bare(), yard_buckets) == :part(:bucket(none))
@@ -220,16 +219,8 @@ test "a girder from the yard hangs just where it's held, for every way that it c
   }
 }
 
-// A new site with the largest delivery that there can be.
-fn fully_stocked(more: List<Piece>) -> Plan {
-  var blueprint = starting_blueprint()
-  blueprint.pieces += more
-  blueprint.delivery = Delivery { girders: [8, 8, 8, 8], buckets: 4, ropes: 3, bricks: 20 }
-  Plan(blueprint.site())
-}
-
 test "in the fullest yard, every part can be picked up wherever it's drawn" {
-  built = fully_stocked([])
+  built = Plan(new_site_with([], delivery: fullest_delivery).site())
   for girder in 0..4 {
     axis = girder_axis(built, girder)
     expect -1.45 < axis.from.y < -0.2
@@ -260,7 +251,8 @@ test "four buckets that crowd a low girder all stay out of the ground" (
   at: Pick,
 ) {
   x = 10 + 5 * (at % 237)
-  var built = changed(fully_stocked([:pivot(x, 200)]), :hang(0, Mount { hanger: 0, notch: 0 }))
+  var built =
+    build(new_site_with([:pivot(x, 200)], delivery: fullest_delivery).site(), [hang(0, 0, 0)])
   for pick in picks {
     column: Column? = if pick % 3 == 0 { 1 + x / 50 + pick / 3 % 3 } else { none }
     built = changed(built, :add_bucket(Hook { hole: hole(0, pick / 9 % 6), column })) catch _ {
@@ -280,11 +272,12 @@ test "on a player's site too, buckets keep apart" (seed: u32) {
 
 // Four pivots and hoists, so close that a girder often reaches across several. Some are taken.
 fn thicket(edit dice: random.Rng) -> Plan {
-  var built = fully_stocked(List.filled_by(4, _ => {
+  hangers = List.filled_by(4, _ => {
     (x, y) = (700 + 5 * dice.below(120), 600 + 5 * dice.below(20))
     if dice.below(2) == 0 { Piece.pivot(x, y) } else { :hoist(x, y, 200, 800) }
-  }))
+  })
 
+  var built = Plan(new_site_with(hangers, delivery: fullest_delivery).site())
   for girder in 0..4 {
     mounts = mounts_for(built, girder)
     if mounts.is_empty() or dice.below(2) == 0 { continue }
@@ -345,7 +338,8 @@ test "on a player's site, a girder can be dragged to hang in every way that the 
 }
 
 test "with no free hanger under it, a girder goes to the nearest, even to be refused there" {
-  empty = fully_stocked([:pivot(1000, 700), :hoist(1200, 600, 200, 800)])
+  hangers: List<Piece> = [:pivot(1000, 700), :hoist(1200, 600, 200, 800)]
+  empty = Plan(new_site_with(hangers, delivery: fullest_delivery).site())
   held = Held.girder(0, xy(4.0, 0.0))
   on_hoist = Drop.make(:hang(0, Mount { hanger: 1, notch: 12 }))
   expect drop_at(empty, held, xy(10.0, 7.31)) == on_hoist

@@ -3,19 +3,7 @@ import ./blueprint { blueprint_of }
 import ./change { build }
 import ./levels { levels }
 import ./plan { Hole, Hook, Mount }
-import ./samples { drawn_blueprint, drawn_rigging }
-
-fn copy_of(night: Size) -> Letter {
-  level = levels[night - 1]
-  Letter { title: level.title, blueprint: blueprint_of(level.site), plan: level.answer }
-}
-
-fn with_bricks(delivered: Int, in_bucket: Int) -> Letter {
-  var letter = copy_of(1)
-  letter.blueprint.delivery.bricks = delivered
-  letter.plan[2] = :fill(0, in_bucket)
-  letter
-}
+import ./samples { drawn_blueprint, drawn_rigging, letter_of_night, letter_with_bricks }
 
 test "a copy of any night can be shared once it's won, and arrives as it was sent" {
   level = levels[each(0..levels.size)]
@@ -29,25 +17,26 @@ test "a copy of any night can be shared once it's won, and arrives as it was sen
   expect levels.all(it => it.id != arrived.id)
 }
 
+fn opened(letter: Letter) -> Letter { read_letter(letter.fragment()) }
+
 test "a link that breaks a limit, can't be built or doesn't win is refused" {
-  expect read_letter(with_bricks(14, 13).fragment()) fails BadLink.losing
-  expect read_letter(with_bricks(21, 3).fragment()) fails BadLink.flawed(:bad_bricks)
-  expect read_letter(with_bricks(2, 3).fragment()) fails BadLink.unbuildable(:no_bricks)
-  expect read_letter(Letter { ..copy_of(1), title: "" }.fragment()) fails BadLink.flawed(:bad_title)
+  expect opened(letter_with_bricks(in_bucket: 13)) fails BadLink.losing
+  expect opened(letter_with_bricks(delivered: 21)) fails BadLink.flawed(:bad_bricks)
+  expect opened(letter_with_bricks(delivered: 2)) fails BadLink.unbuildable(:no_bricks)
+  expect opened(Letter { ..letter_of_night(1), title: "" }) fails BadLink.flawed(:bad_title)
 }
 
 test "a link that's cut off anywhere can't be read" {
-  whole = copy_of(1).fragment()
+  whole = letter_of_night(1).fragment()
   for size in 0..whole.size { expect read_letter(whole[..size]) fails BadLink.unreadable }
 }
 
 test "the site and the finished plan say which night it is, and the title doesn't" {
-  id = read_letter(copy_of(1).fragment()).id()
-  roundabout = Letter { ..with_bricks(14, 9), title: "Other" }
-  expect read_letter(
-    Letter { ..roundabout, plan: roundabout.plan + [Change.fill(0, 3)] }.fragment()
-  ).id() == id
-  expect read_letter(each(with_bricks(15, 3), with_bricks(14, 4)).fragment()).id() != id
+  id = opened(letter_of_night(1)).id()
+  roundabout = Letter { ..letter_with_bricks(in_bucket: 9), title: "Other" }
+  expect opened(Letter { ..roundabout, plan: roundabout.plan + [Change.fill(0, 3)] }).id() == id
+  other = each(letter_with_bricks(delivered: 15), letter_with_bricks(in_bucket: 4))
+  expect opened(other).id() != id
 }
 
 // People have this in their links and in their saved games, so neither may change.
@@ -60,9 +49,8 @@ test "a link from the first release still opens, as the same night" {
 }
 
 test "no plan in a link can cause a panic" (more: List<Change>) {
-  _ = read_letter(Letter { ..copy_of(9), plan: copy_of(9).plan + more }.fragment()) catch _ {
-    return
-  }
+  letter = letter_of_night(9)
+  _ = opened(Letter { ..letter, plan: letter.plan + more }) catch _ { return }
 }
 
 // Returns whether it opened.

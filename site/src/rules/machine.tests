@@ -3,6 +3,7 @@ import ./building { Landmark, Site, Supplies, deck, hoist, pivot, prop }
 import ./change { Change, build }
 import ./plan { Hole, Hook, Mount, Plan, Tie }
 import ./rig { Point, widest_swing }
+import ./samples { hang, hole }
 
 // The first pivot has a prop 2 m to its left and 1 m down. The next two are close enough for their
 // girders to meet.
@@ -14,11 +15,6 @@ const site = Site {
   bed: Landmark { deck: 0, x: 0.5 },
 }
 
-fn hang(girder: Size, hanger: Size, notch: Size) -> Change {
-  :hang(girder, Mount { hanger, notch })
-}
-
-fn hole(girder: Size, notch: Size) -> Hole { Hole { girder, notch } }
 fn load(offset: F64, kg: F64) -> Weight { Weight { point: Point { body: 0, offset }, kg } }
 
 fn after(seconds: Int, changes: [Change], loads: [Weight] = []) -> Machine {

@@ -5,7 +5,7 @@ import ./change { Change, build, recipe }
 import ./geometry { tops }
 import ./levels { levels }
 import ./plan { Hole, Hook, Mount, Tie }
-import ./samples { drawn_plan, homemade_plan }
+import ./samples { drawn_plan, homemade_plan, new_site_with }
 
 // A 4 m girder on this pivot makes a level bridge, if something holds its left end on the prop.
 fn site(more: List<Block> = []) -> Site {
@@ -289,10 +289,10 @@ test "he and the girders keep their rules on sites that a player could make" {
   expect_lawful_night(homemade_plan(u32(each(0..100))))
 }
 
-fn on_new_site(more: List<Piece>, changes: [Change]) -> Plan {
-  var blueprint = starting_blueprint()
-  blueprint.pieces += more
-  blueprint.delivery = Delivery { girders: [8], buckets: 1, ropes: 1, bricks: 20 }
+// Expects that a player could make this site, and that none of these changes is refused.
+fn allowed_plan(more: [Piece], changes: [Change]) -> Plan {
+  blueprint =
+    new_site_with(more, delivery: Delivery { girders: [8], buckets: 1, ropes: 1, bricks: 20 })
   expect blueprint.flaw() is none
   built = build(blueprint.site(), changes)
   expect recipe(built).size == changes.size
@@ -301,7 +301,7 @@ fn on_new_site(more: List<Piece>, changes: [Change]) -> Plan {
 
 test "a rope doesn't stretch as its hole sweeps right by the pulley" {
   expect_no_motor(
-    on_new_site(
+    allowed_plan(
       [:pivot(200, 800)],
       [
         :hang(0, Mount { hanger: 0, notch: 0 }),
@@ -313,7 +313,7 @@ test "a rope doesn't stretch as its hole sweeps right by the pulley" {
 }
 
 test "a girder whose pivot just touches a corner comes to rest on it, and isn't thrown back" {
-  built = on_new_site(
+  built = allowed_plan(
     [:prop(1950, 2000, 320), :pivot(1950, 330)],
     [
       :hang(0, Mount { hanger: 0, notch: 16 }),

@@ -3,6 +3,7 @@ import ./change { build }
 import ./levels { levels }
 import ./night { play_night }
 import ./plan { Hole, Hook, Mount, Plan }
+import ./samples { new_site_with }
 
 fn turns(night: Night) -> List<Int> {
   List
@@ -22,8 +23,7 @@ test "he's pacing from his second turn at one wall, and not from his first at an
 }
 
 test "one turn isn't pacing, even where two walls stand in one place" {
-  var blueprint = starting_blueprint()
-  blueprint.pieces += List.filled(2, Piece.wall(500, 500, 700))
+  blueprint = new_site_with(List.filled(2, Piece.wall(500, 500, 700)))
   night = play_night(Plan(blueprint.site()))
   expect turns(night).size == 1 and pacing_start(blueprint.site(), night) is none
 }

@@ -1,11 +1,10 @@
 import random
 import ./blueprint { blueprint_of }
 import ./levels { levels }
-import ./samples { drawn_blueprint }
+import ./samples { copy_of_night, drawn_blueprint }
 
 test "a new piece knocks none of the foreman's girders down" {
-  level = levels[each(0..levels.size)]
-  project = Project("Mine", blueprint_of(level.site)).planned(level.answer)
+  project = copy_of_night(each(1..=levels.size))
   for kind in Kind.all {
     expect project.revised(addition(project, kind)).plan.mounts == project.plan.mounts
   }

@@ -5,12 +5,11 @@ import ./geometry { clearances, hung_girders }
 import ./levels { levels }
 import ./night { play_night }
 import ./plan { Hole, Hook, Mount }
-import ./samples { drawn_blueprint, drawn_piece, drawn_rigging }
+import ./samples { copy_of_night, drawn_blueprint, drawn_piece, drawn_rigging }
 
 // A copy of a night, which has been won with the foreman's plan.
 fn won_copy(night: Size) -> Project {
-  level = levels[night - 1]
-  var project = Project(level.title, blueprint_of(level.site)).planned(level.answer)
+  var project = copy_of_night(night)
   project.note_win(copy project.plan)
   project
 }
@@ -19,7 +18,7 @@ fn hung(project: Project) -> List<Bool> { project.plan.mounts.map(it => it is no
 fn best_bricks(project: Project) -> Int? { project.best.map(it => it.bricks_used()) }
 
 test "the win with the fewest bricks is kept, and the earliest on a tie" {
-  var project = Project("Mine", blueprint_of(levels[0].site)).planned(levels[0].answer)
+  var project = copy_of_night(1)
   for (bricks, fewest) in [(5, 5), (3, 3), (4, 3)] {
     project.note_win(project.after(:fill(0, bricks)).plan)
     expect best_bricks(project) == fewest

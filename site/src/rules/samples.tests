@@ -1,11 +1,46 @@
-// Sites and plans for tests to draw at random.
+// Sites and plans that tests share: some to build by hand, and some to draw at random.
 import random
-import ./blueprint { Blueprint, Delivery, Piece, Stand, starting_blueprint }
+import ./blueprint { Blueprint, Delivery, Piece, Stand, blueprint_of, starting_blueprint }
 import ./building { prop, wall }
 import ./change { Change, build, changed }
 import ./choices { mounts_for }
+import ./letter { Letter }
 import ./levels { Level, levels }
-import ./plan { Column, Hook, Mount, Plan, Tie }
+import ./plan { Column, Hole, Hook, Mount, Plan, Tie }
+import ./project { Project }
+
+pub fn hang(girder: Size, hanger: Size, notch: Size) -> Change {
+  :hang(girder, Mount { hanger, notch })
+}
+
+pub fn hole(girder: Size, notch: Size) -> Hole { Hole { girder, notch } }
+
+pub const fullest_delivery = Delivery { girders: [8, 8, 8, 8], buckets: 4, ropes: 3, bricks: 20 }
+
+// The two bare floors, with these pieces as well.
+pub fn new_site_with(more: [Piece], take delivery: Delivery = Delivery {}) -> Blueprint {
+  bare = starting_blueprint()
+  Blueprint { ..bare, pieces: bare.pieces + more, delivery }
+}
+
+// A player's copy of one of the nine, with the foreman's plan on it. Nights count from 1.
+pub fn copy_of_night(night: Size) -> Project {
+  level = levels[night - 1]
+  Project(level.title, blueprint_of(level.site)).planned(level.answer)
+}
+
+pub fn letter_of_night(night: Size) -> Letter {
+  level = levels[night - 1]
+  Letter { title: "Sent", blueprint: blueprint_of(level.site), plan: level.answer }
+}
+
+// The first night, with other numbers of bricks.
+pub fn letter_with_bricks(delivered: Int = 14, in_bucket: Int = 3) -> Letter {
+  var letter = letter_of_night(1)
+  letter.blueprint.delivery.bricks = delivered
+  letter.plan[2] = :fill(0, in_bucket)
+  letter
+}
 
 pub type Pick = Int where 0 <= it <= 999
 
@@ -155,9 +190,8 @@ pub fn homemade_plan(seed: u32) -> Plan {
 // A girder of this length hangs by its left end beside a low floor, and leads down toward the
 // ground.
 pub fn low_plan(length: Int, pivot_height: Int = 200) -> Plan {
-  var blueprint = starting_blueprint()
+  var blueprint =
+    new_site_with([:pivot(615, pivot_height)], delivery: Delivery { girders: [length] })
   blueprint.pieces[0] = :floor(0, 600, pivot_height + 10)
-  blueprint.pieces.push(:pivot(615, pivot_height))
-  blueprint.delivery.girders = [length]
-  build(blueprint.site(), [:hang(0, Mount { hanger: 0, notch: 0 })])
+  build(blueprint.site(), [hang(0, 0, 0)])
 }
