@@ -164,6 +164,9 @@ pub fn outcome(tab: BrowserTab) -> Text {
   said
 }
 
+pub fn replay_clock(tab: BrowserTab) -> Text { tab.texts(css(".clock")).join("") }
+pub fn balance_figures(tab: BrowserTab) -> List<Text> { tab.texts(css(".balances span")) }
+
 pub fn seek_last_picture(tab: BrowserTab) { tab.type("Time", tab.attribute("Time", "max") else "") }
 
 // The address in the link that Share is showing.
@@ -176,6 +179,14 @@ pub fn build_first_night(tab: BrowserTab, bricks: Int) {
   tab.type("Where girder A hangs", "Pivot at 2.0 m")
   tab.click("Add a bucket")
   add_bricks(tab, bricks)
+}
+
+// The first night, with the foreman's three bricks and more. With 14, its girder barely stirs.
+pub fn open_overloaded(bricks: Int) -> BrowserTab {
+  tab = open_game()
+  use_foremans_plan(tab)
+  add_bricks(tab, bricks - 3)
+  tab
 }
 
 // Types in one of the site's fields.

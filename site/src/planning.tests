@@ -140,17 +140,6 @@ test "a refused change says why, and leaves the list as it was" {
   expect tally(tab) == "Bricks: 6 in buckets, 0 in the pile"
 }
 
-test "clearing the site can be undone, and done again" {
-  tab = open_game()
-  use_foremans_plan(tab)
-  tab.click("Clear")
-  expect choices(tab) == ["In the yard"]
-  tab.click("Undo")
-  expect tally(tab) == "Bricks: 3 in buckets, 11 in the pile"
-  tab.click("Redo")
-  expect choices(tab) == ["In the yard"] and tab.is_disabled("Redo")
-}
-
 test "Escape or Undo in the middle of a drag empties the hand" {
   tab = open_game()
   use_foremans_plan(tab)

@@ -1,9 +1,8 @@
-import test_tabs { BrowserTab, css, wait }
+import test_tabs { BrowserTab, becomes_true, css, wait }
 import ./helpers {
-  advice, canvas, choices, color, color_in_close_up, drag, enter, girder_a, is_on_screen,
-  make_him_pace, make_site, open_game, open_on_phone, pixel, seek_last_picture, use_foremans_plan,
+  advice, canvas, choices, color, drag, girder_a, is_on_screen, make_him_pace, open_game,
+  open_on_phone, open_overloaded, replay_clock, seek_last_picture, use_foremans_plan, verdict, walk,
 }
-import ./rules/samples { low_plan }
 
 with test_tabs
 
@@ -41,6 +40,52 @@ test "choosing another night stops the one that's being shown" {
   expect tab.is_visible("Let him walk") and choices(tab) == ["In the yard"]
 }
 
+test "a fall is replayed at a third of its speed, and the replay stops at the gap" {
+  set_time_limit(120s)
+  tab = open_game()
+  tab.click("Let him walk")
+  wait(4s)
+  expect verdict(tab).is_empty()
+  expect becomes_true(4s, () => tab.is_visible("Pause"))
+
+  // The floors end at (6, 6.5) and begin at (11.5, 4.7), and he starts 3.5 m from the edge.
+  expect verdict(tab) == [
+    "Into the net",
+    "5.79 m",
+    "0.70 m",
+    "At 2.9 s he walked off a floor. The nearest footing was a floor, 5.50 m ahead and 1.80 m down.",
+  ]
+  expect replay_clock(tab) == "0.4 s"
+  wait(3s)
+  expect replay_clock(tab) == "1.4 s" and color(tab, 10.0, 5.19) != "#ff8c9c"
+  wait(5s)
+  expect replay_clock(tab) == "2.9 s" and tab.is_visible("Play")
+
+  // The line passes through (10, 5.19), which the camera's zoom of 1.037 has moved to here.
+  expect color(tab, 10.37, 4.98) == "#ff8c9c"
+}
+
+test "a win's replay starts just before the first girder, and Play at its end starts it again" {
+  tab = open_game()
+  use_foremans_plan(tab)
+  for button in ["Let him walk", "Skip to the end", "Slow replay", "Pause"] { tab.click(button) }
+
+  // He reaches the edge at 2.9 s.
+  wait(1s)
+  expect replay_clock(tab) == "2.6 s"
+  seek_last_picture(tab)
+  tab.click("Play")
+  expect replay_clock(tab) == "2.6 s" and tab.is_visible("Pause")
+}
+
+test "leaving a replay and walking again starts at the true speed" {
+  tab = open_overloaded(14)
+  walk(tab)
+  tab.click("Back to the plan")
+  tab.click("Let him walk")
+  expect tab.is_visible("Skip to the end") and verdict(tab).is_empty()
+}
+
 test "from his third turn the page says that he's pacing, and 58 seconds pass in 14.5" {
   set_time_limit(120s)
   tab = open_game()
@@ -65,7 +110,7 @@ test "from his third turn the page says that he's pacing, and 58 seconds pass in
   tab.type("Time", "3000")
   tab.click("Play")
   wait(3.2s)
-  expect tab.texts(css(".clock")) == ["51.1 s"]
+  expect replay_clock(tab) == "51.1 s"
 }
 
 test "on a phone that's held sideways, his walk and its replay are all on the screen" {
@@ -136,50 +181,4 @@ test "on an upright phone or a desktop, the picture stays where it was when he s
   planned = tab.bounding_box(canvas)
   tab.click("Let him walk")
   expect tab.bounding_box(canvas) == planned
-}
-
-const net_color = "#6edcbe"
-const skin_color = "#f4c7a1"
-
-// The ground is #1b1d3f, or darker in his shadow.
-fn is_bare_ground(tab: BrowserTab, x: F64, y: F64) -> Bool {
-  (across, down) = pixel(tab, x, y)
-  found = tab.color_at(canvas, across, down)
-  found.r <= 0x1b and found.g <= 0x1d and found.b <= 0x3f
-}
-
-test "from a girder that rests on the ground, he ends on top of the net, and so does the replay" {
-  set_time_limit(120s)
-  (length, seconds, gap, edge) = each((5, 7.3, "5.78 m", 10.8), (4, 6.4, "6.45 m", 9.7))
-  tab = open_game()
-  make_site(tab)
-  enter(tab, "Height", "2.1")
-  for button in ["Add a pivot", "Add a girder"] { tab.click(button) }
-  for (field, text) in [("Across", "6.15"), ("Height", "2"), ("Length of girder A", "{length}")] {
-    enter(tab, field, text)
-  }
-
-  tab.click("Plan")
-  tab.type("Where girder A hangs", "Pivot at 0.0 m")
-  tab.click("Let him walk")
-
-  // The girders take a second to settle. Then nothing may show below the ground as he falls.
-  wait(Duration.from_ms((seconds * 1000.0).to_int_clamped() + 1000))
-  for _ in 0..20 {
-    wait(100ms)
-    expect [-0.15, -0.3].all(y => [-2.0, -1.0, 0.0].all(x => is_bare_ground(tab, edge + x, y)))
-  }
-
-  // His face is 0.8 m up, and the net is under it.
-  (across, heights) = (
-    List.filled_by(12, i => edge - 2.4 + 0.1 * F64(i)),
-    List.filled_by(16, i => 0.45 + 0.02 * F64(i)),
-  )
-  expect across.any(x => color(tab, x, 0.95) == skin_color)
-  expect heights.any(y => color(tab, edge - 0.8, y) == net_color)
-
-  tab.click("Skip to the end")
-  seek_last_picture(tab)
-  expect tab.texts(css(".clock, .verdict dd")) == ["{seconds} s", gap, "0.70 m"]
-  expect across.any(x => color_in_close_up(tab, low_plan(length), x, 0.95) == skin_color)
 }

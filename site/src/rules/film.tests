@@ -74,7 +74,7 @@ test "from any height, he ends lying on top of the net, and neither goes into th
   expect_caught(low_plan(each(2..=7), pivot_height: 200 + 15 * each(0..20)))
 }
 
-test "so he does on any site that a player could make" (seed: u32) {
+test "on a player's site, a fall ends on top of the net, and above the ground" (seed: u32) {
   set_time_limit(120s)
   expect_caught(homemade_plan(seed))
 }

@@ -90,7 +90,9 @@ test "any replay keeps him, the gap and every figure in the picture, and covers 
   expect_readable_replay(drawn_plan(seed))
 }
 
-test "so does a replay on a site that a player could make" (seed: u32) {
+test "on a player's site, a replay keeps everything in the picture, and covers no figure" (
+  seed: u32,
+) {
   set_time_limit(120s)
   expect_readable_replay(homemade_plan(seed))
 }

@@ -105,7 +105,8 @@ fn drawn_revision(edit dice: random.Rng, blueprint: Blueprint) -> Revision {
   }
 }
 
-// Worked out from the ticket's words: what each girder of the old plan should have become.
+// Works out what each girder, bucket and rope of the old plan should have become. It goes by
+// README.md's rules, and shares nothing with refit.stet.
 fn expect_carried_over(before: Project, revision: Revision, after: Plan) {
   var girders = List.filled_by(before.plan.mounts.size, it => it)
   if revision is :remove_girder(gone) { expect before.plan.mounts[girders.remove(gone)] is none }
