@@ -150,3 +150,28 @@ test "Escape or Undo in the middle of a drag empties the hand" {
   expect choices(tab).join("; ")
     == if key == "escape" { "Pivot at 2.0 m; A at 0.0 m" } else { "In the yard" }
 }
+
+test "the advice leads through the first night, a step at a time" {
+  tab = open_game()
+  expect advice(tab) == "Drag a girder up from the yard, and hang it on a pivot or a hoist."
+  click_at(tab, 4.2, -0.8)
+  expect advice(tab) == "Put the girder on a pivot or a hoist. Slide it to choose the hole."
+  click_at(tab, 9.0, 6.2)
+  expect advice(tab)
+    == "A dashed girder shows where it will come to rest. A bucket can change that."
+  tab.click("Add a bucket")
+  expect advice(tab) == "Press + beside a bucket to put a brick in it."
+  click_at(tab, 17.6, -0.7)
+  expect advice(tab) == "Drop the brick in a bucket."
+  click_at(tab, 6.25, 5.8)
+  expect advice(tab) == "When you're ready, let him walk. There's a net."
+}
+
+test "once the girders are hung, the advice suggests a rope if there is one" {
+  tab = open_game()
+  tab.click("Night 4: Give and Take")
+  tab.type("Where girder A hangs", "Hoist 1 at 2.5 m")
+  tab.type("Where girder B hangs", "Hoist 2 at 1.5 m")
+  expect advice(tab)
+    == "A dashed girder shows where it will come to rest. Try the rope from the yard."
+}

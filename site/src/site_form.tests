@@ -1,7 +1,7 @@
 import test_tabs { BrowserTab, css }
 import ./helpers {
   add_bricks, advice, choices, color, enter, listed, make_site, open_game, outcome, set_piece,
-  tally, title,
+  tally, title, verdict, walk,
 }
 
 with test_tabs
@@ -118,4 +118,39 @@ test "removing a pivot sends its girder and bucket to the yard, and leaves the r
   ]
   expect tally(tab) == "Bricks: 2 in buckets, 8 in the pile"
   expect color(tab, 15.75, 4.0) == "#62c0ff" and color(tab, 10.0, 3.3) == "#d59bff"
+}
+
+test "with the door on the last floor, nothing is ahead of him, and the verdict has no figures" {
+  tab = open_game()
+  make_site(tab)
+  for (fixture, floor) in [("Bed", "Floor 1"), ("Door", "Floor 2")] {
+    tab.type("Piece", fixture)
+    tab.type("Stands on", floor)
+  }
+
+  expect tab.value("Across") == "17"
+  walk(tab)
+  expect verdict(tab) == [
+    "Into the net",
+    "At 2.5 s he walked off a floor. There was nothing ahead of him to stand on.",
+  ]
+}
+
+test "a hoist starts within its travel and takes that along, and its girder can't be withdrawn" {
+  tab = open_game()
+  make_site(tab)
+  tab.click("Add a hoist")
+  for (field, text) in [("Lowest", "3"), ("Highest", "7"), ("Start", "7.05")] {
+    enter(tab, field, text)
+  }
+
+  expect advice(tab) == "A hoist has to start within its travel."
+  enter(tab, "Height", "6")
+  expect ["Lowest", "Start", "Highest"].map(field => tab.value(field)) == ["4", "6", "8"]
+
+  for button in ["Add a girder", "Plan"] { tab.click(button) }
+  tab.type("Where girder A hangs", "Hoist at 2.5 m")
+  for button in ["Site", "Remove girder A"] { tab.click(button) }
+  expect advice(tab) == "The plan is using that girder. Take it down first."
+  expect tab.value("Length of girder A") == "5"
 }

@@ -1,7 +1,7 @@
 import test_tabs { BrowserTab }
 import ./helpers {
-  canvas, choices, click_at, color, drag, enter, girder_a, make_site, open_game, pixel, point,
-  swipe, use_foremans_plan,
+  advice, canvas, choices, click_at, color, drag, enter, girder_a, make_site, open_game, pixel,
+  point, swipe, use_foremans_plan,
 }
 
 with test_tabs
@@ -20,6 +20,23 @@ test "one click picks a girder up, and another puts it down" {
   click_at(tab, 9.0, 6.2)
   point(tab, 15.0, 9.0)
   expect color(tab, 12.0, 6.4) == girder_a
+}
+
+test "a right click empties the hand" {
+  tab = open_game()
+  click_at(tab, 4.2, -0.8)
+  tab.right_click(canvas)
+  click_at(tab, 9.0, 6.2)
+  expect choices(tab) == ["In the yard"]
+}
+
+test "a girder that's dropped on a hoist that's taken stays in the yard, and the page says why" {
+  tab = open_game()
+  tab.click("Night 4: Give and Take")
+  tab.type("Where girder A hangs", "Hoist 1 at 2.5 m")
+  drag(tab, (2.7, -1.04), (6.25, 5.0))
+  expect advice(tab) == "Another girder is hanging there."
+  expect choices(tab) == ["Hoist 1 at 2.5 m", "In the yard"]
 }
 
 test "a girder that's picked up and put straight down stays on its own hanger" {

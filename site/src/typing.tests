@@ -1,7 +1,7 @@
 import test_tabs { BrowserTab, css, wait }
 import ./helpers {
-  advice, canvas, enter, link_address, listed, make_site, open_game, open_listed, open_on_phone,
-  pixel, point, press_pixel, tally, title, walk,
+  advice, canvas, drag, enter, link_address, listed, make_site, open_game, open_listed,
+  open_on_phone, pixel, point, press_pixel, tally, title, walk,
 }
 
 with test_tabs
@@ -327,4 +327,15 @@ test "if an entry leaves nothing to redo, a click on Redo says so" {
   player.press("Redo")
   expect tab.value("Bricks") == "5"
   expect player.can_read("What you typed was a new change, so there's nothing left to redo.")
+}
+
+test "an entry and the drag that takes it are a step each for Undo" {
+  tab = at_new_site(:desktop).tab
+  tab.type("Right end", "7")
+  drag(tab, (3.0, 4.85), (4.0, 5.85))
+  expect tab.value("Right end") == "8" and tab.value("Height") == "6"
+  for (key, right_end) in [("ctrl+z", "7"), ("ctrl+z", "6"), ("ctrl+shift+z", "7")] {
+    tab.press(key)
+    expect tab.value("Right end") == right_end and tab.value("Height") == "5"
+  }
 }

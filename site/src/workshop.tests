@@ -16,6 +16,24 @@ test "clearing the site can be undone, and done again" {
   expect choices(tab) == ["In the yard"] and tab.is_disabled("Redo")
 }
 
+test "Undo goes back 200 steps, and no further" {
+  set_time_limit(300s)
+  tab = open_game()
+  build_first_night(tab, 0)
+  for _ in 0..100 {
+    add_bricks(tab, 1)
+    add_bricks(tab, -1)
+  }
+
+  for _ in 0..200 {
+    expect tab.is_enabled("Undo")
+    tab.click("Undo")
+  }
+
+  expect tab.is_disabled("Undo") and choices(tab) == ["Pivot at 2.0 m", "A at 0.0 m"]
+  expect tally(tab) == "Bricks: 0 in buckets, 14 in the pile"
+}
+
 test "two tabs' changes to a night add up, and other nights aren't lost" {
   set_time_limit(120s)
   (first, second, third) = (open_game(), open_game(), open_game())
