@@ -1,12 +1,12 @@
 // The picture of a fall and of its replay, read back from the canvas.
 import test_tabs { BrowserTab, css, wait }
 import ../helpers {
-  advice, balance_figures, canvas, color, color_in_close_up, enter, floor_color, make_site,
-  open_game, open_overloaded, pixel, replay_clock, seek_last_picture, verdict, walk,
+  add_bricks, advice, balance_figures, canvas, color, color_in_close_up, enter, floor_color,
+  make_site, open_game, open_overloaded, pixel, replay_clock, seek_last_picture, verdict, walk,
 }
 import ../rules/change { build, changed }
 import ../rules/levels { levels }
-import ../rules/samples { low_plan }
+import ../rules/samples { held_low_plan, low_plan }
 
 with test_tabs
 
@@ -97,9 +97,8 @@ fn is_bare_ground(tab: BrowserTab, x: F64, y: F64) -> Bool {
   found.r <= 0x1b and found.g <= 0x1d and found.b <= 0x3f
 }
 
-test "from a girder that rests on the ground, he ends on top of the net, and so does the replay" {
-  set_time_limit(120s)
-  (length, seconds, gap, edge) = each((5, 7.3, "5.78 m", 10.8), (4, 6.4, "6.45 m", 9.7))
+// A girder of this length hangs by its left end beside a low floor.
+fn open_low_site(length: Int) -> BrowserTab {
   tab = open_game()
   make_site(tab)
   enter(tab, "Height", "2.1")
@@ -110,6 +109,13 @@ test "from a girder that rests on the ground, he ends on top of the net, and so 
 
   tab.click("Plan")
   tab.type("Where girder A hangs", "Pivot at 0.0 m")
+  tab
+}
+
+test "from a girder that rests on the ground, he ends on top of the net, and so does the replay" {
+  set_time_limit(120s)
+  (length, seconds, gap, edge) = each((5, 7.3, "5.78 m", 10.8), (4, 6.4, "6.45 m", 9.7))
+  tab = open_low_site(length)
   tab.click("Let him walk")
 
   // The girders take a second to settle. Then nothing may show below the ground as he falls.
@@ -131,4 +137,27 @@ test "from a girder that rests on the ground, he ends on top of the net, and so 
   seek_last_picture(tab)
   expect tab.texts(css(".clock, .verdict dd")) == ["{seconds} s", gap, "0.70 m"]
   expect across.any(x => color_in_close_up(tab, low_plan(length), x, 0.95) == skin_color)
+}
+
+test "from a girder that a counterweight holds low, the replay ends with him lying in the net" {
+  set_time_limit(120s)
+  (length, notch, bricks, time, gap) =
+    each((5, 9, 5, "7.5 s", "5.34 m"), (6, 10, 7, "8.4 s", "4.43 m"))
+  tab = open_low_site(length)
+  tab.click("Site")
+  for (field, count) in [("Buckets", "1"), ("Ropes", "1"), ("Bricks", "10")] {
+    enter(tab, field, count)
+  }
+
+  for button in ["Plan", "Add a counterweight"] { tab.click(button) }
+  tab.type("Hole for bucket 1", "A at {(F64(notch) / 2.0).to_fixed(1)} m")
+  add_bricks(tab, bricks)
+  walk(tab)
+  seek_last_picture(tab)
+  expect replay_clock(tab) == time and verdict(tab)[1] == gap
+
+  // His face is about 1.8 m behind the girder's end.
+  built = held_low_plan(length, notch, bricks)
+  across = List.filled_by(12, i => F64(length) + 3.7 + 0.1 * F64(i))
+  expect across.any(x => color_in_close_up(tab, built, x, 0.95) == skin_color)
 }

@@ -1,7 +1,7 @@
 import ./levels { levels }
-import ./night { play_night }
+import ./night { gap_in_centimeters, play_night }
 import ./plan { Plan }
-import ./samples { homemade_plan, low_plan }
+import ./samples { held_low_plan, homemade_plan, low_plan }
 
 test "the film opens on the plan, and shows the recorded pose at every tick" {
   night = play_night(levels[6].foremans_plan())
@@ -77,4 +77,19 @@ test "from any height, he ends lying on top of the net, and neither goes into th
 test "on a player's site, a fall ends on top of the net, and above the ground" (seed: u32) {
   set_time_limit(120s)
   expect_caught(homemade_plan(seed))
+}
+
+test "from 0.62 m or 1.02 m up he tips back into the net, which sinks by no more than 0.3 m" {
+  (built, height, time, gap) =
+    each((held_low_plan(5, 9, 5), 0.62, 7.5, 534), (held_low_plan(6, 10, 7), 1.02, 8.4, 443))
+  night = play_night(built)
+  last = F64(night.last_tick())
+  expect shot_at(night, last).figure.foot.y.is_near(height, 0.005)
+  expect (last / 60.0).is_near(time, 0.05)
+  expect night.ending is :in_net(misstep) and gap_in_centimeters(misstep) == gap
+  expect_caught(built)
+
+  // A drop would have him on his back within 7 ticks, and tipping takes 20.
+  expect shot_at(night, last + 10.0).figure.lean.is_near(pi / 4.0, 0.02)
+  for tick in 0..=150 { expect shot_at(night, last + F64(tick)).net_dip.y <= 0.3 }
 }
