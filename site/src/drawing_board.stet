@@ -35,8 +35,9 @@ pub fn choose(next: Choice) { @chosen = next }
 
 pub fn add(kind: Kind) {
   project = copy workshop.project else return
-  workshop.revise(addition(project, kind))
-  if workshop.refusal is none { @chosen = :piece(project.blueprint.pieces.size) }
+  if workshop.attempt(:site(addition(project, kind))) {
+    @chosen = :piece(project.blueprint.pieces.size)
+  }
 }
 
 // `of` is the site as it was when the drag began. If Undo or another tab changes that, the drag

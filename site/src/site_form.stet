@@ -8,6 +8,7 @@ import ./rules/blueprint {
 }
 import ./rules/grips { all_choices }
 import ./rules/project { Project }
+import ./rules/revision { Revision }
 import ./typing
 import ./words { girder_letter, piece_name }
 import ./workshop { revise }
@@ -15,13 +16,13 @@ import ./workshop { revise }
 // A girder that's added to the delivery is this long, until it's changed.
 const usual_length = 5
 
+// What's typed goes this way, and not by `revise`, so that its reason outlasts the next click.
+fn submit(revision: Revision) { typing.submit(:site(revision)) }
+
 pub view SiteForm(project: Project) {
   <label class="field">
     "Title"
-    <input
-      value={project.title}
-      on.change={typing.submit(() => workshop.retitle(unicode.trim(value)))}
-    />
+    <input value={project.title} on.change={typing.submit(:title(unicode.trim(value)))}/>
   </label>
   <div class="adders kinds">
     for kind in Kind.all {
@@ -68,14 +69,14 @@ view PieceFields(index: Size, piece: Piece) {
   </button>
   <div class="fields" role="group" aria-label="Move">
     <span>"Move"</span>
-    <Meters name="Across" length={x} on.enter={revise(:shift(index, value - x, 0))}/>
-    <Meters name="Height" length={y} on.enter={revise(:shift(index, 0, value - y))}/>
+    <Meters name="Across" length={x} on.enter={submit(:shift(index, value - x, 0))}/>
+    <Meters name="Height" length={y} on.enter={submit(:shift(index, 0, value - y))}/>
   </div>
   if not piece.edges().is_empty() {
     <div class="fields" role="group" aria-label="Resize">
       <span>"Resize"</span>
       for (edge, at) in piece.edges() key edge {
-        <Meters name={edge.title} length={at} on.enter={revise(:stretch(index, edge, value))}/>
+        <Meters name={edge.title} length={at} on.enter={submit(:stretch(index, edge, value))}/>
       }
     </div>
   }
@@ -99,7 +100,7 @@ view FixtureFields(fixture: Fixture, blueprint: Blueprint) {
     <Meters
       name="Across"
       length={stand.x}
-      on.enter={revise(:place(fixture, Stand { ..stand, x: value }))}
+      on.enter={submit(:place(fixture, Stand { ..stand, x: value }))}
     />
   </div>
 }
@@ -114,7 +115,7 @@ view Meters(name: Str, length: Int, on.enter: Int) {
       value="{to_meters(length)}"
       on.change={
         meters = value.to_float() else return typing.refuse("{name} has to be a number.")
-        typing.submit(() => on.enter(to_grid(meters)))
+        on.enter(to_grid(meters))
       }
     />
   </label>
@@ -128,7 +129,7 @@ view Count(name: Str, count: Int, on.enter: Int) {
     value="{count}"
     on.change={
       if value.to_float() is some(number) and number == number.floor() {
-        typing.submit(() => on.enter(number.to_int_clamped()))
+        on.enter(number.to_int_clamped())
       } else {
         typing.refuse("{name} has to be a whole number.")
       }
@@ -145,7 +146,7 @@ view DeliveryForm(blueprint: Blueprint) {
         <Count
           name="Length of {name}"
           count={length}
-          on.enter={revise(:resize_girder(number, value))}
+          on.enter={submit(:resize_girder(number, value))}
         />
         <button
           class="small icon"
@@ -169,7 +170,7 @@ view DeliveryForm(blueprint: Blueprint) {
         <Count
           name={stock.title}
           count={blueprint.stock(stock)}
-          on.enter={revise(:deliver(stock, value))}
+          on.enter={submit(:deliver(stock, value))}
         />
       </label>
     }

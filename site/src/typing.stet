@@ -2,6 +2,7 @@
 // still do its own work, and the reason for refusing the entry has to outlast it.
 import browser
 import ./projector
+import ./rules/work { Edit }
 import ./workshop
 
 // Times are the browser's stamps on its events. A field can be left before the page hears of the
@@ -17,11 +18,9 @@ pub fn refuse(reason: Str) {
   @refusals.push(Refusal { reason, given_at: Event("refusal").time_stamp })
 }
 
-// Makes the change that an entry asks for, and keeps the reason if the workshop refuses it.
-pub fn submit(change: fn()) {
-  change()
-  if workshop.refusal is some(reason) { refuse(reason) }
-  workshop.let_go()
+// Makes the edit that an entry asks for, or keeps the reason for refusing it.
+pub fn submit(wanted: Edit) {
+  workshop.apply(wanted) catch objection { refuse(objection.reason()) }
 }
 
 // The player has done something, so the reasons from before they began it have had their time.

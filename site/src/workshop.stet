@@ -12,7 +12,7 @@ import ./rules/plan { Plan }
 import ./rules/project { Project }
 import ./rules/revision { Revision }
 import ./rules/vector { Vector }
-import ./rules/work { Work }
+import ./rules/work { Edit, Work }
 
 // A pointer that moves less than this between press and release has clicked, and not dragged.
 const click_distance = 0.3
@@ -41,31 +41,24 @@ pub fn open(take next: Work) {
   progress.note_opened(@id)
 }
 
-pub fn make(change: Change) {
+// Makes the edit, or fails with an Objection.
+pub fn apply(wanted: Edit) {
   let_go()
-  adopt(@work.after(change) catch e {
-    @refusal = e.reason
-    return
-  })
+  adopt(@work.after(wanted))
 }
 
-pub fn revise(revision: Revision) {
-  :site(number, own) = copy @work else return
-  let_go()
-  adopt(:site(number, own.revised(revision) catch e {
-    @refusal = e.reason()
-    return
-  }))
+// The same, but it shows any objection, and returns whether the edit was made.
+pub fn attempt(wanted: Edit) -> Bool {
+  apply(wanted) catch objection {
+    @refusal = objection.reason()
+    return false
+  }
+
+  true
 }
 
-pub fn retitle(title: Str) {
-  :site(number, own) = copy @work else return
-  let_go()
-  adopt(:site(number, own.retitled(title) catch flaw {
-    @refusal = flaw.reason
-    return
-  }))
-}
+pub fn make(change: Change) { _ = attempt(:plan(change)) }
+pub fn revise(revision: Revision) { _ = attempt(:site(revision)) }
 
 // Replaces the work, as one step that can be undone.
 fn adopt(take next: Work) {

@@ -2,7 +2,7 @@
 import ./blueprint { Blueprint, Flaw, is_title }
 import ./bylaws { keeps_bylaws }
 import ./change { Change, build, changed }
-import ./plan { Plan }
+import ./plan { Plan, Refusal }
 import ./refit { InUse, refitted, removed_by }
 import ./revision { Revision, revised }
 
@@ -41,12 +41,14 @@ pub fn Project.retitled(self, title: Str) -> Project {
   Project { ..self, title }
 }
 
-pub type Objection = flaw(Flaw) | in_use(InUse)
+// Why a change to a site, its title or a plan was refused.
+pub type Objection = flaw(Flaw) | in_use(InUse) | unbuildable(Refusal)
 
 pub fn Objection.reason(self) -> Text {
   match self {
     :flaw(flaw) => flaw.reason
     :in_use(part) => part.reason
+    :unbuildable(refusal) => refusal.reason
   }
 }
 

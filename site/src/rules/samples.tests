@@ -200,5 +200,9 @@ pub fn low_plan(length: Int, pivot_height: Int = 200) -> Plan {
 pub fn held_low_plan(length: Int, notch: Size, bricks: Int) -> Plan {
   var site = low_plan(length).site
   (site.supplies.buckets, site.supplies.ropes, site.supplies.bricks) = (1, 1, 10)
-  build(site, [hang(0, 0, 0), :add_bucket(Hook { hole: hole(0, notch), column: 2 * length + 15 }), :fill(0, bricks)])
+  build(site, [
+    hang(0, 0, 0),
+    :add_bucket(Hook { hole: hole(0, notch), column: 2 * length + 15 }),
+    :fill(0, bricks),
+  ])
 }

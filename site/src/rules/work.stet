@@ -3,7 +3,8 @@ import ./change { Change }
 import ./design { Design }
 import ./levels { Level }
 import ./plan { Plan }
-import ./project { Project }
+import ./project { Objection, Project }
+import ./revision { Revision }
 
 pub type Work = puzzle(level: Level, design: Design) | site(number: Int, project: Project)
 
@@ -31,11 +32,20 @@ pub fn Work.plan(self) -> Plan {
   }
 }
 
-// Changes the plan, or fails with a Refusal.
-pub fn Work.after(self, change: Change) -> Work {
-  match self {
-    :puzzle(level, design) => :puzzle(level, design.after(change))
-    :site(number, project) => :site(number, project.after(change))
+// Anything that the player can ask for and be refused.
+pub type Edit = plan(Change) | site(Revision) | title(Text)
+
+// Only a site of the player's own can be revised or retitled, so that leaves a puzzle as it is.
+pub fn Work.after(self, wanted: Edit) -> Work fails Objection {
+  match (self, wanted) {
+    (:puzzle(level, design), :plan(change)) =>
+      :puzzle(level, design.after(change) catch e { fail Objection.unbuildable(e) })
+    (:puzzle(_, _), _) => self
+    (:site(number, project), :plan(change)) =>
+      :site(number, project.after(change) catch e { fail Objection.unbuildable(e) })
+    (:site(number, project), :site(revision)) => :site(number, project.revised(revision))
+    (:site(number, project), :title(title)) =>
+      :site(number, project.retitled(title) catch flaw { fail Objection.flaw(flaw) })
   }
 }
 
