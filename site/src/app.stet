@@ -7,12 +7,12 @@ import ./library
 import ./planning { PlanningBar, PlanningPanel }
 import ./progress
 import ./projector
+import ./refusals { RefusalNote }
 import ./rules/levels { levels }
 import ./sharing { LinkComplaint, Share }
 import ./site_list { SiteButtons }
 import ./sound
 import ./stage { Stage }
-import ./typing { RefusalNote }
 import ./viewfinder { ZoomButtons }
 import ./watching { WatchingBar, WatchingPanel }
 import ./workshop

@@ -1,10 +1,11 @@
 // Whether the player is working on their site or on its plan, and the piece that they've chosen
 // or are dragging.
 import ./paint/surveying { Outline }
+import ./refusals
 import ./rules/blueprint { Blueprint, Kind }
 import ./rules/grips { Choice, Grip, bounds_of, dragged, grip_at }
 import ./rules/placing { addition }
-import ./rules/project { Project }
+import ./rules/project { Objection, Project }
 import ./rules/revision { Revision, proposed }
 import ./rules/vector { Vector }
 import ./words { drag_caption }
@@ -48,7 +49,8 @@ var drag: Drag? = none
 // Puts down whatever is in the hand, be it a piece of the site or a part of the plan.
 pub fn let_go() {
   @drag = none
-  workshop.let_go()
+  workshop.put_back()
+  refusals.forget_change()
 }
 
 pub fn grip_under(point: Vector) -> Grip? { grip_at((try workshop.project).blueprint, point) }
@@ -77,7 +79,7 @@ live revision: Revision? = if @drag is some(it) and workshop.project?.blueprint 
 }
 
 // The project as it would be if the drag ended now, and why that would be refused, if it would.
-pub data Preview { project: Project, outline: Outline, refusal: Text? = none }
+pub data Preview { project: Project, outline: Outline, objection: Objection? = none }
 
 pub live preview: Preview? = if @is_drawing and workshop.project is some(project) {
   preview_of(project, @choice, @revision)
@@ -95,9 +97,9 @@ fn preview_of(project: Project, held: Choice, wanted: Revision?) -> Preview {
     outline = Outline { bounds: bounds_of(tried, held), caption: drag_caption(tried, change) }
   }
 
-  next = project.revised(change) catch e {
+  next = project.revised(change) catch objection {
     outline.is_refused = true
-    return Preview { project, outline, refusal: e.reason() }
+    return Preview { project, outline, objection }
   }
 
   Preview { project: next, outline }

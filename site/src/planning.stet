@@ -3,21 +3,18 @@ import icons { Icon }
 import widgets/tabs { Panel, Tabs }
 import ./drawing_board { Mode }
 import ./parts_list { PartsList }
+import ./refusals
 import ./rules/night { walker_kg }
 import ./rules/project { Project }
 import ./rules/rig { brick_kg }
 import ./site_form { SiteForm }
-import ./typing
 import ./words { aside_words, holding_advice, planning_advice, star_terms, stride_length }
 import ./workshop
 
 pub view PlanningBar() {
-  live reasons =
-    typing.reasons + [workshop.refusal, drawing_board.preview?.refusal].filter_map(it => it)
-
-  <p role="status" class.refused={not @reasons.is_empty()}>
-    if not @reasons.is_empty() {
-      {@reasons.join(" ")}
+  <p role="status" class.refused={refusals.in_advice is not none}>
+    if refusals.in_advice is some(reasons) {
+      {reasons}
     } else if drawing_board.is_drawing {
       "Drag a piece to move it, or a dot to resize it. Choose Plan to hang the girders."
     } else if workshop.held is some(held) {
@@ -50,7 +47,7 @@ pub view PlanningBar() {
 // The click may have just taken an entry from a field.
 fn redo() {
   if workshop.can_redo { return workshop.redo_change() }
-  typing.refuse("What you typed was a new change, so there's nothing left to redo.")
+  refusals.refuse_entry("What you typed was a new change, so there's nothing left to redo.")
 }
 
 pub view PlanningPanel() {

@@ -3,6 +3,7 @@ import icons { Icon }
 import unicode
 import ./drawing_board
 import ./parts_list { GirderBadge }
+import ./refusals
 import ./rules/blueprint {
   Blueprint, Fixture, Kind, Piece, Stand, Stock, floors_among, to_grid, to_meters,
 }
@@ -114,7 +115,7 @@ view Meters(name: Str, length: Int, on.enter: Int) {
       step="0.05"
       value="{to_meters(length)}"
       on.change={
-        meters = value.to_float() else return typing.refuse("{name} has to be a number.")
+        meters = value.to_float() else return refusals.refuse_entry("{name} has to be a number.")
         on.enter(to_grid(meters))
       }
     />
@@ -131,7 +132,7 @@ view Count(name: Str, count: Int, on.enter: Int) {
       if value.to_float() is some(number) and number == number.floor() {
         on.enter(number.to_int_clamped())
       } else {
-        typing.refuse("{name} has to be a whole number.")
+        refusals.refuse_entry("{name} has to be a whole number.")
       }
     }
   />

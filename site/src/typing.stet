@@ -1,30 +1,21 @@
 // What's typed in a field, and the click or key that comes next. That has to take the entry and
 // still do its own work, and the reason for refusing the entry has to outlast it.
 import browser
-import ./projector
+import ./refusals
 import ./rules/work { Edit }
 import ./workshop
 
-// Times are the browser's stamps on its events. A field can be left before the page hears of the
+// This is the browser's stamp on the last press. A field can be left before the page hears of the
 // press that left it, so the order of the handlers wouldn't do.
-data Refusal { reason: Text, given_at: F64 }
-var refusals = List<Refusal>()
 var pressed_at = 0.0
-
-pub live reasons = @refusals.map(it => it.reason)
-
-pub fn refuse(reason: Str) {
-  // A new event is stamped with the present, on the same clock as a press.
-  @refusals.push(Refusal { reason, given_at: Event("refusal").time_stamp })
-}
 
 // Makes the edit that an entry asks for, or keeps the reason for refusing it.
 pub fn submit(wanted: Edit) {
-  workshop.apply(wanted) catch objection { refuse(objection.reason()) }
+  workshop.apply(wanted) catch objection { refusals.refuse_entry(objection.reason()) }
 }
 
 // The player has done something, so the reasons from before they began it have had their time.
-fn move_on() { @refusals.retain(it => it.given_at >= @pressed_at) }
+fn move_on() { refusals.forget_entries_before(@pressed_at) }
 
 fn is_typing() -> Bool { document.active_element?.matches("aside input") else false }
 
@@ -77,24 +68,4 @@ fn press_key(event: KeyboardEvent) {
   @pressed_at = event.time_stamp
   if event.key is "Shift" | "Control" | "Alt" | "Meta" { return }
   if not is_typing() or event.key is "Enter" | "Escape" { move_on() }
-}
-
-// The reasons again, for when the line of advice is out of sight or has something else to say.
-pub view RefusalNote() {
-  live all = @reasons + [workshop.refusal].filter_map(it => it)
-
-  <div class="refusals">
-    if not @all.is_empty() {
-      <p
-        class="refused-here"
-        class.typed={not @reasons.is_empty()}
-        role="alert"
-        aria-hidden={projector.is_planning}
-        popover="manual"
-        on.mount={Window.show_above_modals(element)}
-      >
-        {@all.join(" ")}
-      </p>
-    }
-  </div>
 }

@@ -2,6 +2,7 @@
 import extra/undo
 import ./library
 import ./progress
+import ./refusals
 import ./rules/change { Change, changed }
 import ./rules/design { Design, borrowed_from_foreman }
 import ./rules/hand { Drop, Held, drop_at, target_at }
@@ -30,12 +31,16 @@ var history = undo.History<Work>.new(max_steps: 200)
 pub live can_undo = @history.can_undo()
 pub live can_redo = @history.can_redo()
 
-// This is why the last change was refused, if it was.
-pub var refusal: Text? = none
+// Whatever may change the work has to call this first. A part in the hand refers to the plan by
+// index, and the reason for refusing the last change is about the work as it was.
+fn start_step() {
+  put_back()
+  refusals.forget_change()
+}
 
 pub fn open(take next: Work) {
   if next.id() == @id { return }
-  let_go()
+  start_step()
   @work = next
   @history.clear()
   progress.note_opened(@id)
@@ -43,14 +48,14 @@ pub fn open(take next: Work) {
 
 // Makes the edit, or fails with an Objection.
 pub fn apply(wanted: Edit) {
-  let_go()
+  start_step()
   adopt(@work.after(wanted))
 }
 
 // The same, but it shows any objection, and returns whether the edit was made.
 pub fn attempt(wanted: Edit) -> Bool {
   apply(wanted) catch objection {
-    @refusal = objection.reason()
+    refusals.refuse_change(objection.reason())
     return false
   }
 
@@ -62,7 +67,7 @@ pub fn revise(revision: Revision) { _ = attempt(:site(revision)) }
 
 // Replaces the work, as one step that can be undone.
 fn adopt(take next: Work) {
-  let_go()
+  start_step()
   if next == @work { return }
   @history.record(replace(edit @work, library.save(next)))
 }
@@ -75,7 +80,7 @@ pub live saved_work = library.find(@id)
 pub fn catch_up() {
   saved = copy @saved_work else return open(library.puzzle(levels[0]))
   if not saved.is_same_step(@work) {
-    let_go()
+    start_step()
     @history.record(@work)
   }
 
@@ -108,12 +113,12 @@ pub fn note_win() {
 }
 
 pub fn undo_change() {
-  let_go()
+  start_step()
   if @history.undo(edit @work) { @work = library.save(@work) }
 }
 
 pub fn redo_change() {
-  let_go()
+  start_step()
   if @history.redo(edit @work) { @work = library.save(@work) }
 }
 
@@ -125,11 +130,9 @@ pub var pointer: Vector? = none
 data Press { at: Vector, has_picked: Bool }
 var press: Press? = none
 
-// What's held refers to the plan's parts by index, so whatever changes the plan has to call this.
-pub fn let_go() {
+pub fn put_back() {
   @held = none
   @press = none
-  @refusal = none
 }
 
 pub fn move_pointer(point: Vector?) { @pointer = point }
@@ -151,7 +154,7 @@ pub fn press_at(point: Vector) {
 
 fn hold(part: Held) {
   @held = part
-  @refusal = none
+  refusals.forget_change()
 }
 
 pub fn release_at(point: Vector) {
@@ -162,7 +165,7 @@ pub fn release_at(point: Vector) {
   match drop_at(@plan, part, point) {
     :make(change) => make(change)
     :keep_holding(next) => hold(next)
-    :put_back => let_go()
+    :put_back => put_back()
   }
 }
 
