@@ -2,7 +2,7 @@
 import icons { Icon }
 import widgets/dialog { ConfirmDialog }
 import widgets/shortcuts { Command }
-import ./drawing_board
+import ./handling
 import ./library
 import ./planning { PlanningBar, PlanningPanel }
 import ./progress
@@ -33,7 +33,7 @@ fn run(shortcut: Shortcut) {
   match shortcut {
     :undo => workshop.undo_change()
     :redo => workshop.redo_change()
-    :put_down => drawing_board.let_go()
+    :put_down => handling.let_go()
     :back => projector.stop()
   }
 }

@@ -1,6 +1,7 @@
 // What's around the canvas while a plan is being made.
 import icons { Icon }
 import widgets/tabs { Panel, Tabs }
+import ./carrying
 import ./drawing_board { Mode }
 import ./parts_list { PartsList }
 import ./refusals
@@ -17,7 +18,7 @@ pub view PlanningBar() {
       {reasons}
     } else if drawing_board.is_drawing {
       "Drag a piece to move it, or a dot to resize it. Choose Plan to hang the girders."
-    } else if workshop.held is some(held) {
+    } else if carrying.held is some(held) {
       {holding_advice(held)}
     } else {
       {planning_advice(workshop.plan)}

@@ -1,4 +1,5 @@
 // The night that's being shown, and how far it has got.
+import ./carrying
 import ./refusals
 import ./rules/cues { cues_between }
 import ./rules/film { end_time, prelude }
@@ -32,7 +33,7 @@ live pacing_from = if @night is some(it) { pacing_start(workshop.plan.site, it) 
 pub live is_pacing = @pacing_from is some(tick) and @time >= F64(tick)
 
 pub fn start() {
-  workshop.put_back()
+  carrying.put_back()
   refusals.forget_change()
   viewfinder.leave_plan()
   sound.wake()

@@ -1,6 +1,6 @@
 // Why things were refused: which reasons show, where, and for how long.
 import browser
-import ./drawing_board
+import ./dragging
 import ./projector
 
 // What was refused decides how long its reason lasts. Reasons show in this order.
@@ -17,14 +17,16 @@ type Cause =
 
 data Notice { cause: Cause, reason: Text }
 
-// A drag's reason follows the pointer, so it isn't kept here with the others.
+// A drag's reason follows the pointer, so it's worked out, and isn't kept with the others.
 var given = List<Notice>()
 
-live notices = @given.sorted_by(it => it.cause == :change)
-  + [drawing_board.preview?.objection].filter_map(it => Notice {
-    cause: :drag,
-    reason: (try it).reason(),
-  })
+live for_drag: List<Notice> = if dragging.preview?.objection is some(objection) {
+  [Notice { cause: :drag, reason: objection.reason() }]
+} else {
+  []
+}
+
+live notices = @given.sorted_by(it => it.cause == :change) + @for_drag
 
 pub fn refuse_entry(reason: Str) {
   // A new event is stamped with the present, on the same clock as a press.

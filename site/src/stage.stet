@@ -1,11 +1,12 @@
 // The canvas, and the pointer on it.
 import browser
 import extra/gestures
-import ./drawing_board
-import ./paint/scene { Draft, paint_draft, paint_night, paint_replay, paint_survey }
+import ./carrying
+import ./dragging
+import ./handling
+import ./paint/scene { paint_draft, paint_night, paint_replay, paint_survey }
 import ./projector
 import ./rules/framing { frame_replay }
-import ./rules/hand { target_at }
 import ./rules/night { settle }
 import ./rules/vector { Vector, xy }
 import ./viewfinder
@@ -14,15 +15,7 @@ import ./workshop
 var canvas: HTMLCanvasElement? = none
 var pixels = Vector {}
 
-live draft = Draft {
-  plan: workshop.plan,
-  shown: workshop.shown,
-  resting: workshop.resting,
-  held: workshop.held,
-  carried_at: if workshop.held is none { none } else { workshop.carried_at },
-}
-
-live surveyed_plan = drawing_board.preview?.project.plan
+live surveyed_plan = dragging.preview?.project.plan
 live surveyed_rest = @surveyed_plan.map(built => settle(built).0)
 
 live framing = projector.night.map(night => frame_replay(workshop.plan, night))
@@ -38,8 +31,8 @@ fn follow_size(element: HTMLCanvasElement) {
 task repaint {
   restart on @pixels,
     viewfinder.current,
-    @draft,
-    drawing_board.preview,
+    carrying.draft,
+    dragging.preview,
     projector.is_planning,
     projector.is_replay,
     projector.time
@@ -54,13 +47,12 @@ task repaint {
   }
 
   viewport = viewfinder.viewport(xy(F64(width), F64(height)))
-  if projector.is_planning
-      and (drawing_board.preview, @surveyed_rest) is (some(it), some(resting)) {
+  if projector.is_planning and (dragging.preview, @surveyed_rest) is (some(it), some(resting)) {
     return paint_survey(pen, viewport, it.project, resting, it.outline)
   }
 
   (some(night), some(layout)) =
-    (projector.night, @framing) else return paint_draft(pen, viewport, @draft)
+    (projector.night, @framing) else return paint_draft(pen, viewport, carrying.draft)
 
   if projector.is_replay {
     paint_replay(pen, viewport, workshop.plan, night, layout, projector.time)
@@ -79,55 +71,37 @@ var pointers = gestures.Pointers.new()
 var is_working = false
 
 fn press(event: PointerEvent) {
-  if event.button != 0 { return drawing_board.let_go() }
+  if event.button != 0 { return handling.let_go() }
   @pointers.press(event)
   if @pointers.count() > 1 {
     // A second finger makes it a pinch, so the first wasn't meant to take anything.
-    if @is_working { drawing_board.let_go() }
+    if @is_working { handling.let_go() }
     @is_working = false
     return
   }
 
-  @is_working = projector.is_planning and works_at_once(event)
-  if not @is_working { return }
-  point = point_of(event)
-  if drawing_board.is_drawing { drawing_board.press_at(point) } else { workshop.press_at(point) }
-}
-
-// A part that was picked up by a click can be carried across an enlarged site. A finger that lands
-// on a button may be about to slide or to pinch, so that waits until it lifts.
-fn works_at_once(event: PointerEvent) -> Bool {
-  if drawing_board.is_drawing { return drawing_board.grip_under(point_of(event)) is not none }
-  if workshop.held is not none { return not viewfinder.is_enlarged }
-  match target_at(workshop.plan, point_of(event)) {
-    some(:part(_)) => true
-    some(:button(_)) => not event.touch
-    none => false
-  }
+  @is_working = projector.is_planning and handling.press_at(point_of(event), event.touch)
 }
 
 fn move(event: PointerEvent) {
   if @pointers.move(event) is some(motion) {
-    if @is_working { drawing_board.drag_to(point_of(event)) } else { viewfinder.follow(motion) }
+    if @is_working { handling.drag_to(point_of(event)) } else { viewfinder.follow(motion) }
   }
 
-  workshop.move_pointer(point_of(event))
+  handling.point_at(point_of(event))
 }
 
 fn lift(event: PointerEvent) {
   is_click = @pointers.lift(event)
   was_working = replace(edit @is_working, false)
-  if not projector.is_planning { return drawing_board.let_go() }
-  if not was_working and not is_click { return }
-  if drawing_board.is_drawing { return drawing_board.release() }
-  if not was_working { workshop.press_at(point_of(event)) }
-  workshop.release_at(point_of(event))
+  if not projector.is_planning { return handling.let_go() }
+  if was_working or is_click { handling.release_at(point_of(event), was_working) }
 }
 
 fn cancel(event: PointerEvent) {
   @pointers.cancel(event)
   @is_working = false
-  drawing_board.let_go()
+  handling.let_go()
 }
 
 // Until the site is enlarged, the wheel and the arrow keys go on scrolling the page.
@@ -138,20 +112,6 @@ fn steer(motion: gestures.Motion?) -> Bool {
   true
 }
 
-type Cursor = plain | grab | press
-
-live cursor: Cursor = match workshop.pointer {
-  some(point) if drawing_board.is_drawing => {
-    if drawing_board.grip_under(point) is none { :plain } else { :grab }
-  }
-  some(point) => match target_at(workshop.plan, point) {
-    some(:part(_)) => :grab
-    some(:button(_)) => :press
-    none => :plain
-  }
-  none => :plain
-}
-
 pub view Stage() {
   <canvas
     role="img"
@@ -160,14 +120,14 @@ pub view Stage() {
     style.aspect-ratio="{1.6 / viewfinder.current.scale}"
     class.enlarged={viewfinder.is_enlarged}
     class.planning={projector.is_planning}
-    class.holding={workshop.held is not none}
-    class.over-part={@cursor == :grab}
-    class.over-button={@cursor == :press}
+    class.holding={carrying.held is not none}
+    class.over-part={handling.pointed_at is :piece(_) | :part}
+    class.over-button={handling.pointed_at == :button}
     on.mount={follow_size(element)}
     on.pointerdown={press(event)}
     on.pointermove={move(event)}
     on.pointerup={lift(event)}
-    on.pointerleave={workshop.move_pointer(none)}
+    on.pointerleave={handling.point_at(none)}
     on.pointercancel={cancel(event)}
     on.wheel={if steer(gestures.wheel(event)) { event.prevent_default() }}
     on.keydown={

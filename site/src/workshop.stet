@@ -1,22 +1,15 @@
-// The night or site that's open, the plan for it, and the part that's in the player's hand.
+// The night or site that's open, and the steps that change it, here or in another tab.
 import extra/undo
+import ./carrying
 import ./library
 import ./progress
 import ./refusals
-import ./rules/change { Change, changed }
+import ./rules/change { Change }
 import ./rules/design { Design, borrowed_from_foreman }
-import ./rules/hand { Drop, Held, drop_at, target_at }
-import ./rules/layout { is_in_yard }
 import ./rules/levels { levels }
-import ./rules/night { settle }
-import ./rules/plan { Plan }
 import ./rules/project { Project }
 import ./rules/revision { Revision }
-import ./rules/vector { Vector }
 import ./rules/work { Edit, Work }
-
-// A pointer that moves less than this between press and release has clicked, and not dragged.
-const click_distance = 0.3
 
 pub var work = library.find(progress.last_opened()) else library.puzzle(levels[0])
 pub live id = @work.id()
@@ -34,7 +27,7 @@ pub live can_redo = @history.can_redo()
 // Whatever may change the work has to call this first. A part in the hand refers to the plan by
 // index, and the reason for refusing the last change is about the work as it was.
 fn start_step() {
-  put_back()
+  carrying.put_back()
   refusals.forget_change()
 }
 
@@ -120,74 +113,4 @@ pub fn undo_change() {
 pub fn redo_change() {
   start_step()
   if @history.redo(edit @work) { @work = library.save(@work) }
-}
-
-// A part can be dragged, or picked up by one click and put down by another.
-pub var held: Held? = none
-pub var pointer: Vector? = none
-
-// `press` says where the pointer went down, and whether that picked something up.
-data Press { at: Vector, has_picked: Bool }
-var press: Press? = none
-
-pub fn put_back() {
-  @held = none
-  @press = none
-}
-
-pub fn move_pointer(point: Vector?) { @pointer = point }
-
-pub fn press_at(point: Vector) {
-  @pointer = point
-  before = copy @held
-  match @held {
-    none => match target_at(@plan, point) {
-      some(:part(part)) => hold(part)
-      some(:button(change)) => return make(change)
-      none => return
-    }
-    some(part) => if drop_at(@plan, part, point) is :keep_holding(next) { hold(next) }
-  }
-
-  @press = Press { at: point, has_picked: @held != before }
-}
-
-fn hold(part: Held) {
-  @held = part
-  refusals.forget_change()
-}
-
-pub fn release_at(point: Vector) {
-  began = @press.take() else return
-  part = @held else return
-  if began.has_picked and began.at.distance(point) < click_distance { return }
-
-  match drop_at(@plan, part, point) {
-    :make(change) => make(change)
-    :keep_holding(next) => hold(next)
-    :put_back => put_back()
-  }
-}
-
-live drop: Drop = if @held is some(part) and @pointer is some(point) {
-  drop_at(@plan, part, point)
-} else {
-  :put_back
-}
-
-live preview = try_drop(@plan, @drop)
-
-fn try_drop(built: Plan, outcome: Drop) -> Plan? {
-  :make(change) = outcome else return none
-  changed(built, change) catch _ { return none }
-}
-
-// The canvas shows the plan as it would be if the part in the hand were let go now.
-pub live shown = @preview else @plan
-pub live resting = settle(@shown).0
-
-pub live carried_at = if @pointer is some(point) and (@preview is none or is_in_yard(point)) {
-  some(point)
-} else {
-  none
 }
