@@ -4,12 +4,13 @@ import widgets/tabs { Panel, Tabs }
 import ./carrying
 import ./drawing_board { Mode }
 import ./parts_list { PartsList }
+import ./put_aside { PutAside }
 import ./refusals
 import ./rules/night { walker_kg }
 import ./rules/project { Project }
 import ./rules/rig { brick_kg }
 import ./site_form { SiteForm }
-import ./words { aside_words, holding_advice, planning_advice, star_terms, stride_length }
+import ./words { holding_advice, planning_advice, star_terms, stride_length }
 import ./workshop
 
 pub view PlanningBar() {
@@ -77,6 +78,7 @@ view OwnSitePanel(project: Project) {
 view PlanPanel() {
   if workshop.work is :puzzle(level, _) {
     <p>{level.brief}</p>
+    // This goes above the list of parts, so that it stays put when a plan comes back.
     <PutAside/>
   }
   <PartsList/>
@@ -94,15 +96,4 @@ view PlanPanel() {
   <p class="facts">
     "He weighs {walker_kg} kg, and a brick weighs {brick_kg} kg. His stride is {stride_length()}. Holes are measured from a girder's left end."
   </p>
-}
-
-// This goes above the list of parts, so that it stays put when a plan comes back.
-view PutAside() {
-  <div class="put-aside">
-    <button disabled={workshop.plan.holes().is_empty()} on.click={workshop.put_aside()}>
-      "Put aside"
-    </button>
-    <button disabled={workshop.kept is none} on.click={workshop.bring_back()}>"Bring back"</button>
-    <p role="status">{aside_words(workshop.kept?.plan)}</p>
-  </div>
 }

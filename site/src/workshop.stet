@@ -5,7 +5,7 @@ import ./library
 import ./progress
 import ./refusals
 import ./rules/change { Change }
-import ./rules/design { Design, borrowed_from_foreman }
+import ./rules/design { borrowed_from_foreman }
 import ./rules/levels { levels }
 import ./rules/project { Project }
 import ./rules/revision { Revision }
@@ -59,7 +59,7 @@ pub fn make(change: Change) { _ = attempt(:plan(change)) }
 pub fn revise(revision: Revision) { _ = attempt(:site(revision)) }
 
 // Replaces the work, as one step that can be undone.
-fn adopt(take next: Work) {
+pub fn adopt(take next: Work) {
   start_step()
   if next == @work { return }
   @history.record(replace(edit @work, library.save(next)))
@@ -85,19 +85,6 @@ pub fn clear() { adopt(@work.cleared()) }
 pub fn borrow() {
   :puzzle(level, _) = copy @work else return
   adopt(:puzzle(level, borrowed_from_foreman(level)))
-}
-
-// The copy that's been put aside on this night. The player's own sites have none.
-pub live kept: Design? = if @work is :puzzle(level, _) { progress.copy_for(level) } else { none }
-
-pub fn put_aside() {
-  :puzzle(level, design) = @work else return
-  progress.put_aside(level, design)
-}
-
-pub fn bring_back() {
-  :puzzle(level, _) = copy @work else return
-  adopt(:puzzle(level, @kept else return))
 }
 
 pub fn note_win() {
