@@ -6,7 +6,7 @@ import ./helpers {
 
 with test_tabs
 
-test "his weight tips the girder down to the far deck, and he reaches his bed" {
+test "his weight tips the girder down to the far floor, and he reaches his bed" {
   set_time_limit(120s)
   tab = open_game()
   use_foremans_plan(tab)

@@ -148,13 +148,13 @@ fn toppling(site: Site, night: Night) -> Text {
   " {why} toppled off the front, past {passed.keys().join(" and ")}."
 }
 
-// The decks are the first surfaces, and the girders follow them.
+// The floors are the first surfaces, and the girders follow them.
 fn surface_name(site: Site, night: Night, surface: Size, floor: Str = "a floor") -> Text {
-  decks = site.blocks_of(:deck).size
-  if surface < decks {
+  floors = site.blocks_of(:floor).size
+  if surface < floors {
     floor
   } else {
-    "girder {girder_letter(night.rig.girders[surface - decks].number)}"
+    "girder {girder_letter(night.rig.girders[surface - floors].number)}"
   }
 }
 

@@ -1,5 +1,5 @@
 import ./rules/blueprint { starting_blueprint }
-import ./rules/building { deck, wall }
+import ./rules/building { floor, wall }
 import ./rules/change { build, changed }
 import ./rules/film { shot_at }
 import ./rules/geometry { tops }
@@ -28,7 +28,7 @@ test "a girder is named by its letter, even if those before it are in the yard" 
 test "a gap that he meets on his way back from a wall is still said to be ahead of him" {
   site = Site {
     ..levels[0].site,
-    blocks: [deck(2.0, 6.0, 6.5), deck(0.0, 1.0, 6.0), wall(4.0, 6.5, 8.5)],
+    blocks: [floor(2.0, 6.0, 6.5), floor(0.0, 1.0, 6.0), wall(4.0, 6.5, 8.5)],
   }
 
   expect explain(Plan(site))
@@ -75,7 +75,7 @@ test "a star is for matching the foreman or beating him" {
 fn expect_no_fall_through(built: Plan) -> Int {
   night = play_night(built)
   :in_net(misstep) = night.ending else return 0
-  (words, decks) = (explanation(built.site, night), built.site.blocks_of(:deck).size)
+  (words, floors) = (explanation(built.site, night), built.site.blocks_of(:floor).size)
   figures = List.filled_by(100, tick => shot_at(night, F64(night.last_tick() + tick)).figure)
   var passed = 0, is_near_any = false
   for surface, top in tops(built, night.frames[night.last_tick()].pose) {
@@ -94,10 +94,10 @@ fn expect_no_fall_through(built: Plan) -> Int {
       if not (top.from.x + 0.03 < after.x < top.to.x - 0.03) { continue }
 
       passed += 1
-      name = if surface < decks {
+      name = if surface < floors {
         "the floor"
       } else {
-        "girder {girder_letter(night.rig.girders[surface - decks].number)}"
+        "girder {girder_letter(night.rig.girders[surface - floors].number)}"
       }
 
       expect (words.cut_text("toppled off the front, past ").1 else "").contains(name)

@@ -11,33 +11,33 @@ const scaffold_color = "#464b80"
 const steel = "#9aa3cf"
 
 pub fn draw_site(pen: Pen, site: Site) {
-  for deck in site.blocks_of(:deck) { draw_columns(pen, deck) }
+  for floor in site.blocks_of(:floor) { draw_columns(pen, floor) }
   for wall in site.blocks_of(:wall) {
     draw_tower(pen, (wall.left + wall.right) / 2.0, wall.bottom, 0.2)
   }
 
   for hanger in site.hangers { draw_hanger(pen, hanger) }
   for prop in site.blocks_of(:prop) { draw_prop(pen, prop) }
-  for deck in site.blocks_of(:deck) { draw_deck(pen, deck) }
+  for floor in site.blocks_of(:floor) { draw_floor(pen, floor) }
   for wall in site.blocks_of(:wall) { draw_wall(pen, wall) }
   draw_door(pen, site.place_of(site.door))
 }
 
-fn draw_columns(pen: Pen, deck: Rectangle) {
-  span = deck.right - deck.left - 0.9
+fn draw_columns(pen: Pen, floor: Rectangle) {
+  span = floor.right - floor.left - 0.9
   bays = (span / 3.2).ceil().to_int_clamped(1, 8)
   for bay in 0..=bays {
-    // A narrow deck's columns come together under its middle.
-    x = deck.left + 0.3 + if span < 0.4 { span / 2.0 } else { span * F64(bay) / F64(bays) }
-    box(pen, xy(x, 0.0), xy(0.3, deck.bottom), "#3b3f72")
-    box(pen, xy(x + 0.22, 0.0), xy(0.08, deck.bottom), "#4b5087")
+    // A narrow floor's columns come together under its middle.
+    x = floor.left + 0.3 + if span < 0.4 { span / 2.0 } else { span * F64(bay) / F64(bays) }
+    box(pen, xy(x, 0.0), xy(0.3, floor.bottom), "#3b3f72")
+    box(pen, xy(x + 0.22, 0.0), xy(0.08, floor.bottom), "#4b5087")
   }
 }
 
-fn draw_deck(pen: Pen, deck: Rectangle) {
-  block(pen, deck, "#8c90b8")
-  block(pen, Rectangle { ..deck, bottom: deck.top - 0.07 }, "#cfd2ea")
-  block(pen, Rectangle { ..deck, top: deck.bottom + 0.05 }, "#666a99")
+fn draw_floor(pen: Pen, floor: Rectangle) {
+  block(pen, floor, "#8c90b8")
+  block(pen, Rectangle { ..floor, bottom: floor.top - 0.07 }, "#cfd2ea")
+  block(pen, Rectangle { ..floor, top: floor.bottom + 0.05 }, "#666a99")
 }
 
 // A prop has hazard stripes, and stands on a pole.

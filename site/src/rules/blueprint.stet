@@ -2,7 +2,7 @@
 // centimeters, so that the limits on them are exact.
 import json { Json }
 import ./building {
-  Block, Hanger, Landmark, Length, Site, Supplies, deck, hoist, pivot, prop, wall,
+  Block, Hanger, Landmark, Length, Site, Supplies, floor, hoist, pivot, prop, wall,
 }
 import ./bylaws { are_all_apart, are_apart, is_lawful, keeps_bylaws }
 import ./vector { Rectangle }

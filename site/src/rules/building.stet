@@ -11,8 +11,8 @@ pub const net_height = 0.9
 pub const hole_spacing = 0.5
 pub const girder_radius = 0.1
 
-// A girder bumps into every kind of block. He walks on a deck, and turns around at a wall.
-pub type Material = deck | wall | prop
+// A girder bumps into every kind of block. He walks on a floor, and turns around at a wall.
+pub type Material = floor | wall | prop
 pub data Block { material: Material, bounds: Rectangle }
 
 // A girder turns on a pivot. On a hoist, it stays level and slides between two heights.
@@ -23,8 +23,8 @@ pub data Hanger { at: Vector, travel: Travel }
 pub type Length = Int where 1 <= it <= 12
 pub data Supplies { girders: List<Length>, buckets: Size = 0, ropes: Size = 0, bricks: Size = 0 }
 
-// `deck` counts only the blocks that are decks.
-pub data Landmark { deck: Size, x: F64 }
+// `nth_floor` counts from 0, and only among the blocks that are floors.
+pub data Landmark { nth_floor: Size, x: F64 }
 
 pub data Site {
   blocks: List<Block>,
@@ -39,14 +39,14 @@ pub fn Site.blocks_of(self, material: Material) -> List<Rectangle> {
 }
 
 pub fn Site.place_of(self, landmark: Landmark) -> Vector {
-  Vector { x: landmark.x, y: @blocks_of(:deck)[landmark.deck].top }
+  Vector { x: landmark.x, y: @blocks_of(:floor)[landmark.nth_floor].top }
 }
 
 // Holes are counted from 0, at a girder's left end.
 pub fn last_notch(length: Length) -> Int { 2 * length }
 
-pub fn deck(left: F64, right: F64, top: F64) -> Block {
-  Block { material: :deck, bounds: Rectangle { left, right, bottom: top - 0.3, top } }
+pub fn floor(left: F64, right: F64, top: F64) -> Block {
+  Block { material: :floor, bounds: Rectangle { left, right, bottom: top - 0.3, top } }
 }
 
 pub fn wall(left: F64, bottom: F64, top: F64) -> Block {

@@ -1,15 +1,15 @@
-import ./building { Landmark, Supplies, deck, pivot }
+import ./building { Landmark, Supplies, floor, pivot }
 import ./plan { Hole, Refusal }
 import ./samples { hang, hole }
 import ./vector { xy }
 
-// The gap is from 4 to 16, and the pivots are level with the decks.
+// The gap is from 4 to 16, and the pivots are level with the floors.
 const site = Site {
-  blocks: [deck(0.0, 4.0, 5.0), deck(16.0, 20.0, 5.0)],
+  blocks: [floor(0.0, 4.0, 5.0), floor(16.0, 20.0, 5.0)],
   hangers: [pivot(7.0, 4.9), pivot(12.0, 4.9)],
   supplies: Supplies { girders: [4, 5], buckets: 2, ropes: 1, bricks: 10 },
-  door: Landmark { deck: 0, x: 1.0 },
-  bed: Landmark { deck: 1, x: 18.0 },
+  door: Landmark { nth_floor: 0, x: 1.0 },
+  bed: Landmark { nth_floor: 1, x: 18.0 },
 }
 
 fn hook(girder: Size, notch: Size) -> Hook { Hook { hole: hole(girder, notch) } }
@@ -28,7 +28,7 @@ test "a hole is placed by its distance from the one that the girder hangs by" {
   expect Plan(site).place_of(Hole { girder: 0, notch: 0 }) is none
 }
 
-test "a girder can't go through a deck or a girder, or share a pivot" {
+test "a girder can't go through a floor or a girder, or share a pivot" {
   expect changed(rigged(), hang(0, 0, 6)) fails Refusal.no_room
   expect changed(rigged(), hang(0, 0, 2)) fails Refusal.no_room
   expect changed(rigged(), hang(0, 1, 4)) fails Refusal.hanger_taken

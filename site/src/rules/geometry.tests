@@ -34,10 +34,10 @@ pub fn girder_line(built: Plan, pose: [F64], girder: Size, above: F64 = 0.0) -> 
   }
 }
 
-// The tops of the decks, and then of the girders.
+// The tops of the floors, and then of the girders.
 pub fn tops(built: Plan, pose: [F64]) -> List<Segment> {
-  decks = built.site.blocks.filter(block => block.material == :deck).map(block => block.bounds)
-  decks.map(it => Segment { from: xy(it.left, it.top), to: xy(it.right, it.top) })
+  floors = built.site.blocks.filter(block => block.material == :floor).map(block => block.bounds)
+  floors.map(it => Segment { from: xy(it.left, it.top), to: xy(it.right, it.top) })
     + hung_girders(built).map(girder => girder_line(built, pose, girder, above: 0.1))
 }
 

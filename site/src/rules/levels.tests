@@ -65,12 +65,12 @@ test "the balances that a night opens with are at rest, and have no jolt from se
   expect drawbridge.net().abs() < 0.01
 }
 
-// How far a point is from the nearest deck or girder, as they're drawn.
+// How far a point is from the nearest floor or girder, as they're drawn.
 fn distance_to_footing(site: Site, night: Night, tick: Int, point: Vector) -> F64 {
-  var tops =
-    site.blocks_of(:deck).map(it => Segment { from: xy(it.left, it.top), to: xy(it.right, it.top) })
+  var tops = site.blocks_of(:floor)
+    .map(it => Segment { from: xy(it.left, it.top), to: xy(it.right, it.top) })
   for body in 0..night.rig.girders.size { tops.push(night.rig.top(night.frames[tick].pose, body)) }
-  tops.map(top => top.nearest_to(point).distance(point)).min_by(it => it) else panic("no decks")
+  tops.map(top => top.nearest_to(point).distance(point)).min_by(it => it) else panic("no floors")
 }
 
 fn expect_fair_night(built: Plan) {

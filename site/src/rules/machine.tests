@@ -1,5 +1,5 @@
 import ./audit { Audit }
-import ./building { Landmark, Site, Supplies, deck, hoist, pivot, prop }
+import ./building { Landmark, Site, Supplies, floor, hoist, pivot, prop }
 import ./change { Change, build }
 import ./plan { Hole, Hook, Mount, Plan, Tie }
 import ./rig { Point, widest_swing }
@@ -8,11 +8,11 @@ import ./samples { hang, hole }
 // The first pivot has a prop 2 m to its left and 1 m down. The next two are close enough for their
 // girders to meet.
 const site = Site {
-  blocks: [deck(0.0, 1.0, 5.0), prop(2.0, 4.0, 4.0)],
+  blocks: [floor(0.0, 1.0, 5.0), prop(2.0, 4.0, 4.0)],
   hangers: [pivot(5.0, 5.0), pivot(10.0, 5.0), pivot(13.0, 5.5), hoist(17.5, 5.0, 3.0, 6.0)],
   supplies: Supplies { girders: [4, 4, 4], buckets: 3, ropes: 2, bricks: 30 },
-  door: Landmark { deck: 0, x: 0.5 },
-  bed: Landmark { deck: 0, x: 0.5 },
+  door: Landmark { nth_floor: 0, x: 0.5 },
+  bed: Landmark { nth_floor: 0, x: 0.5 },
 }
 
 fn load(offset: F64, kg: F64) -> Weight { Weight { point: Point { body: 0, offset }, kg } }

@@ -71,7 +71,7 @@ fn shown_surfaces(site: Site, rig: Rig, pose: [F64]) -> List<Surface>? {
   surfaces_of(site, rig, pose)
 }
 
-// The frame has him on his feet, on the site's decks and the girders as it shows them.
+// The frame has him on his feet, on the site's floors and the girders as it shows them.
 spec fn is_standing(site: Site, rig: Rig, frame: Frame) -> Bool {
   opaque
 
@@ -91,13 +91,13 @@ spec fn follows(site: Site, rig: Rig, frame: Frame, next: Walker) -> Bool {
 }
 
 spec fn is_at_door(site: Site, walker: Walker) -> Bool {
-  walker.footing == :on(site.door.deck)
+  walker.footing == :on(site.door.nth_floor)
     and walker.x == millimeters(site.door.x)
     and walker.facing == :right
 }
 
 spec fn is_at_bed(site: Site, walker: Walker) -> Bool {
-  walker.footing == :on(site.bed.deck) and -20 <= walker.x - millimeters(site.bed.x) <= 20
+  walker.footing == :on(site.bed.nth_floor) and -20 <= walker.x - millimeters(site.bed.x) <= 20
 }
 
 // He sets out from his door, keeps his rules in every tick, and never passes his bed.
@@ -162,9 +162,9 @@ pub fn walls_of(site: Site) -> List<Wall> {
   })
 }
 
-// The decks are the first surfaces, and the girders follow them.
+// The floors are the first surfaces, and the girders follow them.
 pub fn surfaces_of(site: Site, rig: Rig, pose: [F64]) -> List<Surface> {
-  var surfaces = site.blocks_of(:deck)
+  var surfaces = site.blocks_of(:floor)
     .map(it => surface_along(Segment { from: xy(it.left, it.top), to: xy(it.right, it.top) }))
   for body in 0..rig.girders.size { surfaces.push(surface_along(rig.top(pose, body))) }
   surfaces
@@ -188,7 +188,7 @@ fn Walk.new(take site: Site, take machine: Machine) -> Walk {
   claim is_at_door(site, result.walker)
 
   Walk {
-    walker: Walker(millimeters(site.door.x), :right, site.door.deck),
+    walker: Walker(millimeters(site.door.x), :right, site.door.nth_floor),
     surfaces: surfaces_of(site, machine.rig, machine.pose),
     walls: walls_of(site),
     site,
@@ -207,7 +207,7 @@ fn Walk.advance(edit self) -> Ending? {
     }
   }
 
-  if @walker.footing == :on(@site.bed.deck)
+  if @walker.footing == :on(@site.bed.nth_floor)
       and (@walker.x - millimeters(@site.bed.x)).abs() <= pace {
     return :in_bed
   }

@@ -1,6 +1,6 @@
 import ./audit { Audit, Rider }
 import ./blueprint { Delivery, Piece, starting_blueprint }
-import ./building { Block, Landmark, Supplies, deck, hoist, pivot, prop, wall }
+import ./building { Block, Landmark, Supplies, floor, hoist, pivot, prop, wall }
 import ./change { Change, build, recipe }
 import ./geometry { tops }
 import ./levels { levels }
@@ -10,11 +10,11 @@ import ./samples { drawn_plan, homemade_plan, new_site_with }
 // A 4 m girder on this pivot makes a level bridge, if something holds its left end on the prop.
 fn site(more: List<Block> = []) -> Site {
   Site {
-    blocks: [deck(0.0, 5.0, 5.0), deck(9.5, 14.0, 5.0), prop(4.8, 5.5, 4.8)] + more,
+    blocks: [floor(0.0, 5.0, 5.0), floor(9.5, 14.0, 5.0), prop(4.8, 5.5, 4.8)] + more,
     hangers: [pivot(7.25, 4.9)],
     supplies: Supplies { girders: [4], buckets: 1, bricks: 10 },
-    door: Landmark { deck: 0, x: 2.0 },
-    bed: Landmark { deck: 1, x: 12.0 },
+    door: Landmark { nth_floor: 0, x: 2.0 },
+    bed: Landmark { nth_floor: 1, x: 12.0 },
   }
 }
 
@@ -48,7 +48,7 @@ test "the balance follows his weight along the girder" {
   expect bridge(7).frames[156].balances[0].forward.is_near(150.0 + 0.48 * 140.0, 0.01)
 }
 
-test "without enough bricks, his own weight tips the bridge away from the far deck" {
+test "without enough bricks, his own weight tips the bridge away from the far floor" {
   night = bridge(0)
   :in_net(misstep) = night.ending else panic("he didn't fall")
   last = night.frames[night.last_tick()]
@@ -59,7 +59,7 @@ test "without enough bricks, his own weight tips the bridge away from the far de
 test "he doesn't set out until even a slow girder has come to rest" {
   // An empty bucket beside the pivot takes most of a minute to tip the girder to its stop.
   night = play_night(
-    build(Site { ..site(), blocks: [deck(0.0, 3.0, 5.0), deck(11.0, 14.0, 5.0)] }, [
+    build(Site { ..site(), blocks: [floor(0.0, 3.0, 5.0), floor(11.0, 14.0, 5.0)] }, [
       :hang(0, Mount { hanger: 0, notch: 4 }),
       :add_bucket(Hook { hole: Hole { girder: 0, notch: 3 } }),
     ])
@@ -82,8 +82,8 @@ test "between two walls he paces until the alarm clock rings" {
   expect night.ending == :alarm_clock and night.last_tick() == 5400
 }
 
-test "he walks past a prop or a deck that's at the height of his hands" {
-  block = each(prop(3.5, 4.0, 6.3), deck(3.5, 4.0, 6.3))
+test "he walks past a prop or a floor that's at the height of his hands" {
+  block = each(prop(3.5, 4.0, 6.3), floor(3.5, 4.0, 6.3))
   expect play_night(Plan(site(more: [block]))).last_tick() == 150
 }
 
@@ -127,7 +127,7 @@ test "the drawn plans do have him turn, each way" {
   expect turns.count(it => it.0 > 0) >= 4 and turns.count(it => it.1 > 0) >= 2
 }
 
-test "what he can stand on is just the tops of the decks and girders" (seed: u32, tilts: [i8; 3]) {
+test "what he can stand on is just the tops of the floors and girders" (seed: u32, tilts: [i8; 3]) {
   built = drawn_plan(seed)
   pose = tilts.map(tilt => F64(tilt) / 200.0)
   surfaces = surfaces_of(built.site, Rig(built), pose)
@@ -149,11 +149,11 @@ fn riders(built: Plan, pose: [F64], walker: Walker) -> List<Rider> {
     :fallen(_) => []
   }
 
-  decks = built.site.blocks.count(block => block.material == :deck)
-  shares.filter(share => share.0 >= decks).map(((surface, percent)) => {
+  floors = built.site.blocks.count(block => block.material == :floor)
+  shares.filter(share => share.0 >= floors).map(((surface, percent)) => {
     top = tops(built, pose)[surface]
     x = (F64(walker.x) / 1000.0).clamp(top.from.x, top.to.x)
-    Rider { body: surface - decks, x, kg: 0.7 * F64(percent) }
+    Rider { body: surface - floors, x, kg: 0.7 * F64(percent) }
   })
 }
 
@@ -228,7 +228,7 @@ test "a rope doesn't stretch while the girders coast uphill" {
 test "two tied hoists move just as his weight drives them, even as he steps between them" {
   lifts = Site {
     ..site(),
-    blocks: [deck(0.0, 5.0, 8.0), deck(18.0, 20.0, 1.0)],
+    blocks: [floor(0.0, 5.0, 8.0), floor(18.0, 20.0, 1.0)],
     hangers: [hoist(7.25, 7.9, 1.0, 8.5), hoist(11.5, 1.7, 1.0, 8.5)],
     supplies: Supplies { girders: [4, 4], ropes: 1 },
   }

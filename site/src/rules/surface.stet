@@ -8,7 +8,7 @@ pub fn Spot.distance_squared(self, other: Spot) -> Int {
   (other.x - @x) * (other.x - @x) + (other.y - @y) * (other.y - @y)
 }
 
-// The top of a deck or of a girder.
+// The top of a floor or of a girder.
 pub data Surface { left: Spot, right: Spot } where left.x < right.x
 
 // His slippers hold on a slope of up to 3 in 5, which is about 31 degrees.

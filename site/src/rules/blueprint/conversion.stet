@@ -19,7 +19,7 @@ pub fn Blueprint.site(self) -> Site {
 
 pub fn Piece.block(self) -> Block? {
   match self {
-    :floor(left, right, top) => deck(to_meters(left), to_meters(right), to_meters(top))
+    :floor(left, right, top) => floor(to_meters(left), to_meters(right), to_meters(top))
     :prop(left, right, top) => prop(to_meters(left), to_meters(right), to_meters(top))
     :wall(left, bottom, top) => wall(to_meters(left), to_meters(bottom), to_meters(top))
     else => none
@@ -35,8 +35,8 @@ pub fn Piece.hanger(self) -> Hanger? {
 }
 
 fn Blueprint.landmark(self, stand: Stand) -> Landmark {
-  deck = @pieces[..stand.floor].count(it => it is :floor(_, _, _))
-  Landmark { deck, x: to_meters(stand.x) }
+  nth_floor = @pieces[..stand.floor].count(it => it is :floor(_, _, _))
+  Landmark { nth_floor, x: to_meters(stand.x) }
 }
 
 // A copy of a night's site and delivery.
@@ -44,8 +44,8 @@ pub fn blueprint_of(site: Site) -> Blueprint {
   pieces = site.blocks.map(it => block_piece(it)) + site.hangers.map(it => hanger_piece(it))
   (floors, supplies) = (floors_among(pieces), site.supplies)
   Blueprint {
-    door: Stand { floor: floors[site.door.deck], x: to_grid(site.door.x) },
-    bed: Stand { floor: floors[site.bed.deck], x: to_grid(site.bed.x) },
+    door: Stand { floor: floors[site.door.nth_floor], x: to_grid(site.door.x) },
+    bed: Stand { floor: floors[site.bed.nth_floor], x: to_grid(site.bed.x) },
     delivery: Delivery {
       girders: supplies.girders.map(it => Int(it)),
       buckets: supplies.buckets,
@@ -59,7 +59,7 @@ pub fn blueprint_of(site: Site) -> Blueprint {
 fn block_piece(block: Block) -> Piece {
   it = block.bounds
   match block.material {
-    :deck => :floor(to_grid(it.left), to_grid(it.right), to_grid(it.top))
+    :floor => :floor(to_grid(it.left), to_grid(it.right), to_grid(it.top))
     :prop => :prop(to_grid(it.left), to_grid(it.right), to_grid(it.top))
     :wall => :wall(to_grid(it.left), to_grid(it.bottom), to_grid(it.top))
   }
