@@ -62,7 +62,7 @@ It's only tested that he steps up onto a girder that lies over his path.
 - A girder that's clear of fixed things moves just as its balance drives it, apart from taking up a hair of stretch.
 - Each rope pulls just hard enough to stay taut. That isn't checked in a tick when something is on the move within 5 mm of a fixed thing, or while two girders are joined twice and could jam.
 
-The push of a floor, a prop or a stop isn't shown, and only its direction and the limit on energy are checked. Thirty-nine plans are held to the moment and the gap that they've always ended with. The gate draws only a few hundred plans, so after a change to machine.stet or limits.stet, run `stet test site/src/rules --for 10m`.
+The push of a floor, a prop or a stop isn't shown, and only its direction and the limit on energy are checked. Thirty-nine plans are held to the moment and the gap that they've always ended with. The gate draws only a few hundred plans, so after a change to machine.stet or constraints.stet, run `stet test site/src/rules --for 10m`.
 
 The gate also audits 100 drawn sites of the kind that a player can make, and 24,000 passed when this was written. On those, a girder's movement may be up to 2 mm from what its figures say in a tick when a body is caught between two things, since the game stops short of the exact forces there.
 

@@ -1,5 +1,5 @@
 // Where things are on a site, worked out from the plan alone. It shares nothing with rig.stet or
-// limits.stet, so that tests can hold them to it.
+// constraints.stet, so that tests can hold them to it.
 import ./plan { Bucket, Hole, Plan }
 import ./vector { Rectangle, Segment, Vector, xy }
 

@@ -1,5 +1,5 @@
 import ./change { recipe }
-import ./limits { find_limits }
+import ./constraints { find_constraints }
 import ./night { Night, gap_in_centimeters, place_of, play_night }
 import ./replay { gap_ends }
 import ./samples { Pick, any_plan, drawn_plan }
@@ -77,7 +77,7 @@ fn expect_fair_night(built: Plan) {
   night = play_night(built)
   for tick, frame in night.frames {
     expect distance_to_footing(built.site, night, tick, place_of(frame.foot)) <= 0.7
-    expect find_limits(night.rig, frame.pose).all(limit => limit.gap > -0.005)
+    expect find_constraints(night.rig, frame.pose).all(it => it.gap > -0.005)
     for body in 0..night.rig.girders.size {
       axis = night.rig.axis(frame.pose, body)
       expect min(axis.from.y, axis.to.y) > 0.0

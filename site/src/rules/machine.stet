@@ -1,6 +1,6 @@
 // A rig in motion. Only `Machine.step` can move a body, and all that it's told is where the
 // sleepwalker's weight rests. So there's nowhere for a motor to go.
-import ./limits { Limit, find_limits }
+import ./constraints { Constraint, find_constraints }
 import ./rig { Rig, Weight }
 import ./vector { xy }
 import ./walker { ticks_per_second }
@@ -8,7 +8,7 @@ import ./walker { ticks_per_second }
 pub const gravity = 9.81
 const tick = 1.0 / F64(ticks_per_second)
 
-// The limits are solved in turn, over and over, until a pass changes no impulse by this much.
+// The constraints are solved in turn, over and over, until a pass changes no impulse by this much.
 // That takes a few passes, or hundreds where ropes and contacts are wedged against each other.
 const settled_impulse = 0.00001
 const most_passes = 600
@@ -65,10 +65,10 @@ pub fn Machine.step(edit self, loads: [Weight]) {
   weighed = copy @balances
 
   // What's left of an overrun is never paid back as speed, which would be energy from nowhere.
-  var limits = find_limits(@rig, @pose)
-  for edit limit in limits { limit.gap = max(limit.gap, 0.0) }
-  impulses = enforce(limits, inertias, edit @speeds)
-  @note_pulls(limits, impulses)
+  var constraints = find_constraints(@rig, @pose)
+  for edit constraint in constraints { constraint.gap = max(constraint.gap, 0.0) }
+  impulses = enforce(constraints, inertias, edit @speeds)
+  @note_pulls(constraints, impulses)
   @move(copy @speeds)
   @undo_overruns(inertias, weighed, old_speeds)
 }
@@ -83,9 +83,9 @@ fn Machine.move(edit self, speeds: [F64]) {
 fn Machine.undo_overruns(edit self, inertias: [F64], weighed: [Balance], old_speeds: [F64]) {
   var spare = max(power(weighed, @speeds) + @slowing(inertias, old_speeds), 0.0)
   for round in 0..most_nudges {
-    limits = find_limits(@rig, @pose).filter(limit => not limit.is_grazing())
-    is_deep = limits.any(limit => limit.gap < -deepest_overrun)
-    if round == 0 or is_deep { spare = @nudge(limits, inertias, weighed, spare) }
+    constraints = find_constraints(@rig, @pose).filter(constraint => not constraint.is_grazing())
+    is_deep = constraints.any(constraint => constraint.gap < -deepest_overrun)
+    if round == 0 or is_deep { spare = @nudge(constraints, inertias, weighed, spare) }
     if not is_deep { break }
   }
 }
@@ -93,13 +93,13 @@ fn Machine.undo_overruns(edit self, inertias: [F64], weighed: [Balance], old_spe
 // Returns what's left of `spare`.
 fn Machine.nudge(
   edit self,
-  limits: [Limit],
+  constraints: [Constraint],
   inertias: [F64],
   weighed: [Balance],
   spare: F64,
 ) -> F64 {
   var nudges = List.filled(@pose.size, 0.0)
-  _ = enforce(limits, inertias, edit nudges)
+  _ = enforce(constraints, inertias, edit nudges)
   lift = -power(weighed, nudges)
   if lift > spare {
     for edit nudge in nudges { nudge *= spare / lift }
@@ -157,16 +157,17 @@ fn Machine.pull_down(edit self, weights: [Weight]) -> List<F64> {
 // A rope can't push, and a contact can't pull.
 type Impulse = F64 where it >= 0.0
 
-// Slows the bodies just enough that no gap closes past zero, and returns the impulse of each limit.
-fn enforce(limits: [Limit], inertias: [F64], edit speeds: List<F64>) -> List<Impulse> {
-  var impulses = List<Impulse>.filled(limits.size, 0.0)
+// Slows the bodies just enough that no gap closes past zero, and returns the impulse of each
+// constraint.
+fn enforce(constraints: [Constraint], inertias: [F64], edit speeds: List<F64>) -> List<Impulse> {
+  var impulses = List<Impulse>.filled(constraints.size, 0.0)
   for _ in 0..most_passes {
     var largest_change = 0.0
-    for index, limit in limits {
-      impulse = needed_impulse(limit, impulses[index], inertias, speeds)
+    for index, constraint in constraints {
+      impulse = needed_impulse(constraint, impulses[index], inertias, speeds)
       change = impulse - impulses[index]
-      for grip in limit.grips {
-        speeds[grip.body] += change * grip.leverage / inertias[grip.body]
+      for lever in constraint.levers {
+        speeds[lever.body] += change * lever.leverage / inertias[lever.body]
       }
 
       impulses[index] = impulse
@@ -179,24 +180,24 @@ fn enforce(limits: [Limit], inertias: [F64], edit speeds: List<F64>) -> List<Imp
   impulses
 }
 
-fn needed_impulse(limit: Limit, so_far: F64, inertias: [F64], speeds: [F64]) -> F64 {
+fn needed_impulse(constraint: Constraint, so_far: F64, inertias: [F64], speeds: [F64]) -> F64 {
   claim result >= 0.0
 
   // A rope that's tied at a pivot has no leverage, and can do nothing.
-  give = limit.grips.sum(grip => grip.leverage * grip.leverage / inertias[grip.body])
+  give = constraint.levers.sum(lever => lever.leverage * lever.leverage / inertias[lever.body])
   if give < 1e-9 { return 0.0 }
 
-  opening = limit.grips.sum(grip => grip.leverage * speeds[grip.body])
-  impulse = so_far - (opening + limit.gap / tick) / give
+  opening = constraint.levers.sum(lever => lever.leverage * speeds[lever.body])
+  impulse = so_far - (opening + constraint.gap / tick) / give
   if impulse > 0.0 { impulse } else { 0.0 }
 }
 
 // Adds what the bodies do to each other to their balances.
-fn Machine.note_pulls(edit self, limits: [Limit], impulses: [Impulse]) {
-  for index, limit in limits {
+fn Machine.note_pulls(edit self, constraints: [Constraint], impulses: [Impulse]) {
+  for index, constraint in constraints {
     kg = impulses[index] / tick / gravity
     if index < @tensions.size { @tensions[index] = kg }
-    if limit.grips.size < 2 { continue }
-    for grip in limit.grips { @balances[grip.body].add(kg * grip.leverage) }
+    if constraint.levers.size < 2 { continue }
+    for lever in constraint.levers { @balances[lever.body].add(kg * lever.leverage) }
   }
 }

@@ -171,7 +171,7 @@ fn expect_no_cheating(built: Plan) {
     lowest = min(lowest, energy(machine))
 
     // Two ropes that fight each other pull with most of a ton, and stretch by a few millimeters.
-    expect find_limits(machine.rig, machine.pose).all(limit => limit.gap > -0.005)
+    expect find_constraints(machine.rig, machine.pose).all(it => it.gap > -0.005)
   }
 }
 

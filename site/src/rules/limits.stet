@@ -1,88 +1,0 @@
-// Everything but gravity that can act on a body: a rope, a contact, or the end of its travel. Each
-// is a gap that mustn't close past zero, and each can act in only one direction.
-import ./building { girder_radius }
-import ./rig { Rig, Rope }
-import ./vector { Vector }
-
-// Nothing moves this far in a tick, so a wider gap needs no watching.
-const watched_gap = 0.3
-
-// `leverage` is how fast the gap opens as the body's position grows.
-pub data Grip { body: Size, leverage: F64 }
-pub data Limit { gap: F64, grips: List<Grip> }
-
-// A corner that touches a girder right at its pivot has next to no leverage. To back out of it by a
-// hair would throw the far end by centimeters.
-pub fn Limit.is_grazing(self) -> Bool {
-  @gap > -0.001 and @gap < 0.0 and @grips.all(it => it.leverage.abs() < 0.01)
-}
-
-// The first limits are the ropes, in order.
-pub fn find_limits(rig: Rig, pose: [F64]) -> List<Limit> {
-  var limits = rig.ropes.map(rope => rope_limit(rig, pose, rope))
-  for body in 0..rig.bodies.size { add_end_stops(edit limits, rig, pose, body) }
-  for body in 0..rig.girders.size {
-    add_block_contacts(edit limits, rig, pose, body)
-    for other in 0..rig.girders.size {
-      if other != body { add_girder_contacts(edit limits, rig, pose, body, other) }
-    }
-  }
-
-  limits
-}
-
-fn rope_limit(rig: Rig, pose: [F64], rope: Rope) -> Limit {
-  grips = rope.ends.map(end => {
-    place = rig.place(pose, end.point)
-    grip(rig, end.point.body, place, (end.pulley - place).unit())
-  })
-
-  Limit { gap: rig.slack(pose, rope), grips }
-}
-
-fn grip(rig: Rig, body: Size, place: Vector, direction: Vector) -> Grip {
-  Grip { body, leverage: rig.bodies[body].leverage(place, direction) }
-}
-
-fn add_end_stops(edit limits: List<Limit>, rig: Rig, pose: [F64], body: Size) {
-  (below, above) = (pose[body] - rig.bodies[body].low, rig.bodies[body].high - pose[body])
-  for (gap, leverage) in [(below, 1.0), (above, -1.0)] {
-    if gap < watched_gap { limits.push(Limit { gap, grips: [Grip { body, leverage }] }) }
-  }
-}
-
-// A girder can meet a block with one of its round ends, or lie across one of the block's corners.
-fn add_block_contacts(edit limits: List<Limit>, rig: Rig, pose: [F64], body: Size) {
-  axis = rig.axis(pose, body)
-  for block in rig.blocks {
-    for end in [axis.from, axis.to] {
-      add_contact(edit limits, rig, body, end, block.nearest_to(end))
-    }
-
-    for corner in block.corners() {
-      add_contact(edit limits, rig, body, axis.nearest_to(corner), corner)
-    }
-  }
-}
-
-fn add_contact(edit limits: List<Limit>, rig: Rig, body: Size, own: Vector, fixed: Vector) {
-  gap = own.distance(fixed) - girder_radius
-  if gap < watched_gap {
-    limits.push(Limit { gap, grips: [grip(rig, body, own, (own - fixed).unit())] })
-  }
-}
-
-// These are the contacts of one girder's ends with any part of the other.
-fn add_girder_contacts(edit limits: List<Limit>, rig: Rig, pose: [F64], body: Size, other: Size) {
-  (axis, other_axis) = (rig.axis(pose, body), rig.axis(pose, other))
-  for end in [axis.from, axis.to] {
-    facing = other_axis.nearest_to(end)
-    gap = end.distance(facing) - 2.0 * girder_radius
-    if gap >= watched_gap { continue }
-    apart = (end - facing).unit()
-    limits.push(Limit {
-      gap,
-      grips: [grip(rig, body, end, apart), grip(rig, other, facing, -apart)],
-    })
-  }
-}
