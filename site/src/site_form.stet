@@ -5,11 +5,12 @@ import ./drawing_board
 import ./parts_list { GirderBadge }
 import ./refusals
 import ./rules/blueprint {
-  Blueprint, Fixture, Kind, Piece, Stand, Stock, floors_among, to_grid, to_meters,
+  Blueprint, Fixture, Kind, Piece, Stand, Stock, floors_among, meters_to_grid,
 }
 import ./rules/grips { all_choices }
 import ./rules/project { Project }
 import ./rules/revision { Revision }
+import ./rules/units { cm_to_meters }
 import ./typing
 import ./words { girder_letter, piece_name }
 import ./workshop { revise }
@@ -113,10 +114,10 @@ view Meters(name: Str, length: Int, on.enter: Int) {
     <input
       type="number"
       step="0.05"
-      value="{to_meters(length)}"
+      value="{cm_to_meters(length)}"
       on.change={
         meters = value.to_float() else return refusals.refuse_entry("{name} has to be a number.")
-        on.enter(to_grid(meters))
+        on.enter(meters_to_grid(meters))
       }
     />
   </label>

@@ -5,7 +5,7 @@ import ./library
 import ./projector
 import ./rules/levels { levels }
 import ./rules/night { Night, gap_in_centimeters }
-import ./words { against_par, clock, explanation, headline, in_meters, stride_length }
+import ./words { against_par, clock, cm_to_text, explanation, headline, stride_length }
 import ./workshop
 
 pub view WatchingBar(night: Frozen<Night>) {
@@ -65,7 +65,7 @@ view Verdict(night: Frozen<Night>) {
     <h3>{headline(night.ending)}</h3>
     if night.ending is :in_net(misstep) and gap_in_centimeters(misstep) is some(gap) {
       <dl>
-        <div><dt>"The gap"</dt><dd>{in_meters(gap)}</dd></div>
+        <div><dt>"The gap"</dt><dd>{cm_to_text(gap)}</dd></div>
         <div><dt>"His stride"</dt><dd>{stride_length()}</dd></div>
       </dl>
     }

@@ -1,5 +1,5 @@
 // The names, figures and advice that the page shows.
-import ./rules/blueprint { Blueprint, to_meters }
+import ./rules/blueprint { Blueprint }
 import ./rules/building { Site, hole_spacing }
 import ./rules/film { seconds }
 import ./rules/hand { Held }
@@ -9,15 +9,17 @@ import ./rules/night { Ending, Night }
 import ./rules/plan { Hole, Mount, Plan }
 import ./rules/replay { near_misses }
 import ./rules/revision { Revision }
+import ./rules/units { cm_to_meters }
 import ./rules/walker { Misstep, stride }
 
 pub fn girder_letter(number: Size) -> Text { "{Char(u8('A' + number))}" }
 
-pub fn in_meters(centimeters: Int) -> Text {
+// Such as "1.64 m".
+pub fn cm_to_text(centimeters: Int) -> Text {
   "{centimeters / 100}.{(centimeters % 100).zero_pad(2)} m"
 }
 
-pub fn stride_length() -> Text { in_meters(stride / 10) }
+pub fn stride_length() -> Text { cm_to_text(stride / 10) }
 pub fn clock(tick: Int) -> Text { "{seconds(F64(tick)).to_fixed(1)} s" }
 
 pub fn balance_words(balance: Balance, turns: Bool) -> (Text, Text) {
@@ -50,10 +52,10 @@ pub fn drag_caption(after: Blueprint, revision: Revision) -> Text {
   match revision {
     :shift(index, _, _) => {
       (x, y) = after.pieces[index].position()
-      "{to_meters(x).to_fixed(2)} m across, {to_meters(y).to_fixed(2)} m up"
+      "{cm_to_meters(x).to_fixed(2)} m across, {cm_to_meters(y).to_fixed(2)} m up"
     }
-    :stretch(_, edge, to) => "{edge.title} {to_meters(to).to_fixed(2)} m"
-    :place(_, stand) => "{to_meters(stand.x).to_fixed(2)} m across"
+    :stretch(_, edge, to) => "{edge.title} {cm_to_meters(to).to_fixed(2)} m"
+    :place(_, stand) => "{cm_to_meters(stand.x).to_fixed(2)} m across"
     else => ""
   }
 }
@@ -128,10 +130,10 @@ fn nearest_footing(site: Site, night: Night, misstep: Misstep) -> Text {
   level = if height == 0 {
     ""
   } else {
-    " and {in_meters(height)} {if rise > 0 { "up" } else { "down" }}"
+    " and {cm_to_text(height)} {if rise > 0 { "up" } else { "down" }}"
   }
 
-  "The nearest footing was {surface_name(site, night, nearest.surface)}, {in_meters(ahead)} ahead{level}."
+  "The nearest footing was {surface_name(site, night, nearest.surface)}, {cm_to_text(ahead)} ahead{level}."
 }
 
 // Says how he came to miss whatever was under him, if anything was.

@@ -11,7 +11,7 @@ import ./rules/samples { drawn_plan }
 fn explain(built: Plan) -> Text { explanation(built.site, play_night(built)) }
 
 test "a length keeps both of its decimals" {
-  expect [in_meters(5), in_meters(70), in_meters(1206)] == ["0.05 m", "0.70 m", "12.06 m"]
+  expect [cm_to_text(5), cm_to_text(70), cm_to_text(1206)] == ["0.05 m", "0.70 m", "12.06 m"]
 }
 
 test "a girder whose near end is in the air is named as the nearest footing" {

@@ -6,12 +6,13 @@ import ./parts { girder_color, rope_color }
 import ../rules/film { Shot }
 import ../rules/framing { Framing }
 import ../rules/machine { Balance }
-import ../rules/night { Frame, gap_in_centimeters, meters }
+import ../rules/night { Frame, gap_in_centimeters }
 import ../rules/replay { gap_ends }
 import ../rules/rig { Rig }
+import ../rules/units { mm_to_meters }
 import ../rules/vector { Vector, xy }
 import ../rules/walker { Misstep, stride }
-import ../words { in_meters, stride_length }
+import ../words { cm_to_text, stride_length }
 
 const forward_color = "#6edcbe"
 const backward_color = "#ff8c9c"
@@ -69,7 +70,7 @@ pub fn draw_stride(pen: Pen, shot: Shot) {
   pen.arc(
     foot.x,
     foot.y,
-    meters(stride),
+    mm_to_meters(stride),
     -facing * pi / 2.0,
     facing * pi / 2.0,
     counterclockwise: facing < 0.0,
@@ -94,6 +95,6 @@ pub fn draw_gap_labels(pen: Pen, framing: Framing, misstep: Misstep) {
   (from, to) = gap_ends(misstep)
   for end in [from, to] { disc(pen, end, 0.075, chalk) }
   if framing.gap is some(panel) {
-    tag_within(pen, "gap {in_meters(gap)}", panel.bounds, backward_color)
+    tag_within(pen, "gap {cm_to_text(gap)}", panel.bounds, backward_color)
   }
 }

@@ -5,6 +5,7 @@ import ./building {
   Block, Hanger, Landmark, Length, Site, Supplies, floor, hoist, pivot, prop, wall,
 }
 import ./bylaws { are_all_apart, are_apart, is_lawful, keeps_bylaws }
+import ./units { cm_to_meters }
 import ./vector { Rectangle }
 
 part blueprint/bounds, blueprint/conversion, blueprint/flaws
@@ -157,9 +158,7 @@ pub fn floors_among(pieces: [Piece]) -> List<Size> {
   List.filled_by(pieces.size, index => Size(index)).filter(it => pieces[it] is :floor(_, _, _))
 }
 
-pub fn to_meters(length: Int) -> F64 { F64(length) / 100.0 }
-
-// The nearest length on the grid. One that's far too large for any site stays so.
-pub fn to_grid(meters: F64) -> Int {
+// The nearest length on the grid, in centimeters. One that's far too large for any site stays so.
+pub fn meters_to_grid(meters: F64) -> Int {
   (meters * 100.0 / F64(grid)).round().to_int_clamped(-100_000, 100_000) * grid
 }

@@ -4,7 +4,8 @@ import math { pi }
 import ./building { net_height, site_width }
 import ./figure { Figure }
 import ./machine { gravity }
-import ./night { Frame, Night, meters }
+import ./night { Frame, Night }
+import ./units { mm_to_meters }
 import ./vector { Vector, xy }
 import ./walker { pace, ticks_per_second }
 
@@ -92,8 +93,8 @@ fn eased_foot(night: Night, tick: Int) -> Vector {
   reach = min(5, min(tick, night.last_tick() - tick))
   nearby = night.frames[tick - reach..tick + reach + 1]
   xy(
-    meters(night.frames[tick].foot.x),
-    nearby.sum(frame => meters(frame.foot.y)) / F64(nearby.size),
+    mm_to_meters(night.frames[tick].foot.x),
+    nearby.sum(frame => mm_to_meters(frame.foot.y)) / F64(nearby.size),
   )
 }
 
@@ -121,7 +122,7 @@ fn fall_seconds(height: F64) -> F64 {
 // A girder has led him down so far that he can't drop into the net.
 fn is_low_fall(night: Night) -> Bool {
   night.ending is :in_net(_)
-    and meters(night.frames[night.last_tick()].foot.y) < resting_height + least_drop
+    and mm_to_meters(night.frames[night.last_tick()].foot.y) < resting_height + least_drop
 }
 
 // A replay stops at the misstep, which after a low fall would leave him standing under the net. So
@@ -132,7 +133,7 @@ pub fn low_landing(night: Night) -> Shot? {
 
 // How long he's in the air, on a night that ends in the net.
 pub fn fall_ticks(night: Night) -> Int {
-  height = meters(night.frames[night.last_tick()].foot.y)
+  height = mm_to_meters(night.frames[night.last_tick()].foot.y)
   (fall_seconds(height) * F64(ticks_per_second)).ceil().to_int_clamped()
 }
 
@@ -151,7 +152,7 @@ fn falling(walking: Figure, elapsed: F64) -> Figure {
   airborne = min(elapsed, fall_time)
   landed = elapsed - airborne
   sag = sinking(landed) + 0.55 * (-3.0 * landed).exp() * (10.0 * landed).sin()
-  ahead = walking.facing * meters(pace * ticks_per_second) * airborne
+  ahead = walking.facing * mm_to_meters(pace * ticks_per_second) * airborne
   height = walking.foot.y - gravity * airborne * airborne / 2.0 - sag
   foot = xy((walking.foot.x + ahead).clamp(0.0, site_width), height)
   done = ease(airborne / fall_time)

@@ -1,9 +1,10 @@
 // What the pointer takes hold of while a site is being laid out, and what dragging that does.
 import ./blueprint {
-  Blueprint, Edge, Fixture, Piece, Stand, floors_among, site_span, to_grid, to_meters,
+  Blueprint, Edge, Fixture, Piece, Stand, floors_among, meters_to_grid, site_span,
 }
 import ./layout { is_in_yard }
 import ./revision { Revision }
+import ./units { cm_to_meters }
 import ./vector { Rectangle, Vector, centered, xy }
 
 pub type Choice = piece(Size) | fixture(Fixture)
@@ -21,12 +22,12 @@ pub fn handle_place(piece: Piece, edge: Edge) -> Vector {
     :bottom | :lowest => xy(middle.x, bounds.bottom + inset / 2.0)
     :top | :highest => xy(middle.x, bounds.top - inset / 2.0)
     :start =>
-      xy(middle.x + if middle.x < 19.0 { 0.45 } else { -0.45 }, to_meters(piece.position().1))
+      xy(middle.x + if middle.x < 19.0 { 0.45 } else { -0.45 }, cm_to_meters(piece.position().1))
   }
 }
 
 fn sill(blueprint: Blueprint, stand: Stand) -> Vector {
-  xy(to_meters(stand.x), blueprint.pieces[stand.floor].bounds().top)
+  xy(cm_to_meters(stand.x), blueprint.pieces[stand.floor].bounds().top)
 }
 
 pub fn bounds_of(blueprint: Blueprint, choice: Choice) -> Rectangle {
@@ -70,7 +71,7 @@ pub fn grip_at(blueprint: Blueprint, point: Vector) -> Grip? {
 
 // A piece stops at the site's sides, or one that's against them could hardly be dragged upward.
 pub fn dragged(blueprint: Blueprint, grip: Grip, from: Vector, to: Vector) -> Revision {
-  (right, up) = (to_grid(to.x - from.x), to_grid(to.y - from.y))
+  (right, up) = (meters_to_grid(to.x - from.x), meters_to_grid(to.y - from.y))
   index = match grip.choice {
     :piece(it) => it
     :fixture(fixture) =>
@@ -89,7 +90,7 @@ pub fn dragged(blueprint: Blueprint, grip: Grip, from: Vector, to: Vector) -> Re
 
   if is_in_yard(to) { return :remove(index) }
   left_end = piece.position().0
-  right_end = if piece.is_hanger() { left_end } else { to_grid(piece.bounds().right) }
+  right_end = if piece.is_hanger() { left_end } else { meters_to_grid(piece.bounds().right) }
   :shift(index, right.clamp(-left_end, site_span - right_end), up)
 }
 
@@ -98,5 +99,5 @@ fn moved(blueprint: Blueprint, stand: Stand, shift: Vector) -> Stand {
   foot = sill(blueprint, stand) + shift
   floor = floors_among(blueprint.pieces)
     .min_by(it => blueprint.pieces[it].bounds().nearest_to(foot).distance(foot))
-  Stand { floor: floor else panic("it stands on one"), x: stand.x + to_grid(shift.x) }
+  Stand { floor: floor else panic("it stands on one"), x: stand.x + meters_to_grid(shift.x) }
 }

@@ -6,6 +6,7 @@ import ./machine { Balance, Machine }
 import ./plan { Plan }
 import ./rig { Point, Rig, Weight }
 import ./surface { Spot, Surface, Wall }
+import ./units { meters_to_mm, mm_to_meters }
 import ./vector { Segment, Vector, xy }
 import ./walker { Facing, Misstep, Walker, pace, stride, ticks_per_second }
 
@@ -92,12 +93,12 @@ spec fn follows(site: Site, rig: Rig, frame: Frame, next: Walker) -> Bool {
 
 spec fn is_at_door(site: Site, walker: Walker) -> Bool {
   walker.footing == :on(site.door.nth_floor)
-    and walker.x == millimeters(site.door.x)
+    and walker.x == meters_to_mm(site.door.x)
     and walker.facing == :right
 }
 
 spec fn is_at_bed(site: Site, walker: Walker) -> Bool {
-  walker.footing == :on(site.bed.nth_floor) and -20 <= walker.x - millimeters(site.bed.x) <= 20
+  walker.footing == :on(site.bed.nth_floor) and -20 <= walker.x - meters_to_mm(site.bed.x) <= 20
 }
 
 // He sets out from his door, keeps his rules in every tick, and never passes his bed.
@@ -155,10 +156,10 @@ pub fn play_night(built: Plan) -> Night {
 
 pub fn walls_of(site: Site) -> List<Wall> {
   site.blocks_of(:wall).map(it => Wall {
-    left: millimeters(it.left),
-    right: millimeters(it.right),
-    bottom: millimeters(it.bottom),
-    top: millimeters(it.top),
+    left: meters_to_mm(it.left),
+    right: meters_to_mm(it.right),
+    bottom: meters_to_mm(it.bottom),
+    top: meters_to_mm(it.top),
   })
 }
 
@@ -188,7 +189,7 @@ fn Walk.new(take site: Site, take machine: Machine) -> Walk {
   claim is_at_door(site, result.walker)
 
   Walk {
-    walker: Walker(millimeters(site.door.x), :right, site.door.nth_floor),
+    walker: Walker(meters_to_mm(site.door.x), :right, site.door.nth_floor),
     surfaces: surfaces_of(site, machine.rig, machine.pose),
     walls: walls_of(site),
     site,
@@ -208,7 +209,7 @@ fn Walk.advance(edit self) -> Ending? {
   }
 
   if @walker.footing == :on(@site.bed.nth_floor)
-      and (@walker.x - millimeters(@site.bed.x)).abs() <= pace {
+      and (@walker.x - meters_to_mm(@site.bed.x)).abs() <= pace {
     return :in_bed
   }
 
@@ -243,7 +244,7 @@ fn Walk.loads(self) -> List<Weight> {
 fn Walk.load_on(self, surface: Size, kg: F64) -> Weight? {
   body = surface - (@surfaces.size - @machine.rig.girders.size)
   if body < 0 { return none }
-  x = meters(@walker.x.clamp(@surfaces[surface].left.x, @surfaces[surface].right.x))
+  x = mm_to_meters(@walker.x.clamp(@surfaces[surface].left.x, @surfaces[surface].right.x))
   hung = @machine.rig.bodies[body]
   slant = if hung.turns { @machine.pose[body].cos() } else { 1.0 }
   Weight { point: Point { body, offset: (x - hung.origin.x) / slant }, kg }
@@ -273,14 +274,11 @@ fn surface_along(top: Segment) -> Surface {
   Surface { left: spot_of(top.from), right: spot_of(top.to) }
 }
 
-pub fn spot_of(place: Vector) -> Spot { Spot { x: millimeters(place.x), y: millimeters(place.y) } }
-
-fn millimeters(length: F64) -> Int {
-  (length * 1000.0).round().to_int() else panic("not a length")
+pub fn spot_of(place: Vector) -> Spot {
+  Spot { x: meters_to_mm(place.x), y: meters_to_mm(place.y) }
 }
 
-pub fn meters(length: Int) -> F64 { F64(length) / 1000.0 }
-pub fn place_of(spot: Spot) -> Vector { xy(meters(spot.x), meters(spot.y)) }
+pub fn place_of(spot: Spot) -> Vector { xy(mm_to_meters(spot.x), mm_to_meters(spot.y)) }
 
 // The gap at a misstep, or none if there was nothing ahead at all. It's rounded up, so that it
 // never reads as if he could have made it.

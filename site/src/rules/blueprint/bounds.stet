@@ -10,9 +10,9 @@ pub fn Piece.bounds(self) -> Rectangle {
   }
 
   Rectangle {
-    left: to_meters(x - 30),
-    right: to_meters(x + 30),
-    bottom: to_meters(bottom),
-    top: to_meters(top),
+    left: cm_to_meters(x - 30),
+    right: cm_to_meters(x + 30),
+    bottom: cm_to_meters(bottom),
+    top: cm_to_meters(top),
   }
 }
