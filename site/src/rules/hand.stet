@@ -8,6 +8,26 @@ import ./layout {
 import ./plan { Column, Hole, Hook, Mount, Plan, Tie }
 import ./vector { Segment, Vector, centered, xy }
 
+// How near the pointer has to be to take hold of each thing, in meters.
+const grab_girder = 0.45
+const grab_knot = 0.22
+const grab_bucket = 0.42
+const grab_button = 0.3
+
+// The same in the yard, for a row of buckets or ropes, for one in the row, and for the pile.
+const grab_row = 1.0
+const grab_spare = 0.5
+const grab_pile = 1.2
+
+// How near a thing has to be let go, in meters, to go to its place.
+const rope_to_hole = 0.6
+const bucket_to_hole = 0.8
+const brick_to_bucket = 0.7
+const girder_to_hanger = 1.2
+
+// A girder that doesn't fit where it's let go can slide by this many holes, to where it does.
+const longest_slide = 3.5
+
 // `grip` goes from a girder's left end to the pointer. An index is none for a part from the yard.
 pub type Held =
   | girder(number: Size, grip: Vector)
@@ -34,7 +54,7 @@ pub fn target_at(built: Plan, point: Vector) -> Target? {
     .filled_by(built.mounts.size, i => i)
     .min_by(i => { girder_axis(built, i).nearest_to(point).distance(point) })
   axis = girder_axis(built, number)
-  if axis.nearest_to(point).distance(point) > 0.45 { return none }
+  if axis.nearest_to(point).distance(point) > grab_girder { return none }
   :part(:girder(number, point - axis.from))
 }
 
@@ -42,31 +62,33 @@ data Handle { place: Vector, radius: F64, target: Target }
 
 fn small_targets(built: Plan) -> List<Handle> {
   var handles = List<Handle>()
-  if built.spare_buckets() > 0 { handles.push(part_at(yard_buckets, 1.0, :bucket(none))) }
-  if built.spare_ropes() > 0 { handles.push(part_at(yard_ropes, 1.0, :coil)) }
-  if built.pile > 0 { handles.push(part_at(yard_bricks, 1.2, :brick)) }
+  if built.spare_buckets() > 0 { handles.push(part_at(yard_buckets, grab_row, :bucket(none))) }
+  if built.spare_ropes() > 0 { handles.push(part_at(yard_ropes, grab_row, :coil)) }
+  if built.pile > 0 { handles.push(part_at(yard_bricks, grab_pile, :brick)) }
 
   // A long row reaches past its middle's handle.
   for place in side_by_side(yard_buckets, built.spare_buckets()) {
-    handles.push(part_at(place, 0.5, :bucket(none)))
+    handles.push(part_at(place, grab_spare, :bucket(none)))
   }
 
   for place in side_by_side(yard_ropes, built.spare_ropes()) {
-    handles.push(part_at(place, 0.5, :coil))
+    handles.push(part_at(place, grab_spare, :coil))
   }
 
   for index, tie in built.ties {
-    handles.push(part_at(hole_place(built, tie.from), 0.22, :rope_end(tie.to, index)))
-    handles.push(part_at(hole_place(built, tie.to), 0.22, :rope_end(tie.from, index)))
+    handles.push(part_at(hole_place(built, tie.from), grab_knot, :rope_end(tie.to, index)))
+    handles.push(part_at(hole_place(built, tie.to), grab_knot, :rope_end(tie.from, index)))
   }
 
   for index, bucket in built.buckets {
     middle = bucket_middle(built, bucket.hook)
-    handles.push(part_at(middle, 0.42, :bucket(index)))
+    handles.push(part_at(middle, grab_bucket, :bucket(index)))
     handles.push(button_at(middle - button_offset, :fill(index, bucket.bricks - 1)))
     handles.push(button_at(middle + button_offset, :fill(index, bucket.bricks + 1)))
     if bucket.hook.column is not none {
-      handles.push(part_at(hole_place(built, bucket.hook.hole), 0.22, :counterweight_knot(index)))
+      handles.push(
+        part_at(hole_place(built, bucket.hook.hole), grab_knot, :counterweight_knot(index))
+      )
     }
   }
 
@@ -80,7 +102,7 @@ fn part_at(place: Vector, radius: F64, held: Held) -> Handle {
 }
 
 fn button_at(place: Vector, change: Change) -> Handle {
-  Handle { place, radius: 0.3, target: :button(change) }
+  Handle { place, radius: grab_button, target: :button(change) }
 }
 
 // A rope has two ends, so tying the first leaves the other in the hand.
@@ -141,7 +163,7 @@ fn moved_hook(built: Plan, index: Size, point: Vector) -> Hook? {
 
 pub fn column_at(point: Vector) -> Column { (point.x / hole_spacing).round().to_int_clamped(1, 39) }
 
-fn hole_near(built: Plan, point: Vector, reach: F64 = 0.6) -> Hole? {
+fn hole_near(built: Plan, point: Vector, reach: F64 = rope_to_hole) -> Hole? {
   hole = try built.holes().min_by(it => hole_place(built, it).distance(point))
   if hole_place(built, hole).distance(point) <= reach { hole } else { none }
 }
@@ -149,24 +171,25 @@ fn hole_near(built: Plan, point: Vector, reach: F64 = 0.6) -> Hole? {
 fn bucket_near(built: Plan, point: Vector) -> Size? {
   distances = built.buckets.map(it => bucket_middle(built, it.hook).distance(point))
   index = try List.filled_by(distances.size, i => i).min_by(i => distances[i])
-  if distances[index] < 0.7 { index } else { none }
+  if distances[index] < brick_to_bucket { index } else { none }
 }
 
 // People aim either at the hole or at where the bucket will hang, so this looks between the two.
 fn hole_for_bucket(built: Plan, point: Vector) -> Hole? {
-  hole_near(built, point - bucket_drop / 2.0, reach: 0.8)
+  hole_near(built, point - bucket_drop / 2.0, reach: bucket_to_hole)
 }
 
-// Finds how to hang a girder whose left end is being held at `left`. It slides by up to a meter and
-// a half to a hole that fits, and otherwise gives the nearest hole, for the plan to refuse.
+// Finds how to hang a girder whose left end is being held at `left`. It slides to a hole that fits,
+// and otherwise gives the nearest hole, for the plan to refuse.
 fn mount_near(built: Plan, number: Size, left: Vector, pointer: Vector) -> Mount? {
   length = built.site.supplies.girders[number]
-  hanger = hanger_under(built, number, left, pointer) else try hanger_near(built, number, left)
+  hanger = first_choice_hanger(built, number, left, pointer)
+    else try second_choice_hanger(built, number, left)
   aimed = (built.site.hangers[hanger].at.x - left.x) / hole_spacing
   var mounts = List.filled_by(last_notch(length) + 1, notch => Mount { hanger, notch })
   mounts.sort_by(it => (F64(it.notch) - aimed).abs())
   fitting = mounts.first_where(
-    it => (F64(it.notch) - aimed).abs() <= 3.5 and built.obstacle(number, it) is none
+    it => (F64(it.notch) - aimed).abs() <= longest_slide and built.obstacle(number, it) is none
   )
   fitting else mounts[0]
 }
@@ -177,7 +200,7 @@ const girder_reach = Vector { x: girder_radius + 0.001, y: 0.301 }
 
 // Of the hangers that a girder reaches across, this is its own, or else the free one that's nearest
 // the pointer. A hoist counts only where it starts.
-fn hanger_under(built: Plan, number: Size, left: Vector, pointer: Vector) -> Size? {
+fn first_choice_hanger(built: Plan, number: Size, left: Vector, pointer: Vector) -> Size? {
   (hangers, span) = (built.site.hangers, xy(F64(built.site.supplies.girders[number]), 0.0))
   reached = centered(left + span / 2.0, span).grown(girder_reach)
   if built.mounts[number] is some(own) and reached.has(hangers[own.hanger].at) { return own.hanger }
@@ -187,13 +210,13 @@ fn hanger_under(built: Plan, number: Size, left: Vector, pointer: Vector) -> Siz
     .min_by(i => hangers[i].at.distance(pointer))
 }
 
-// The hanger that's nearest any of a girder's holes, even if it's taken.
-fn hanger_near(built: Plan, number: Size, left: Vector) -> Size? {
+// If there's no first choice, it's the hanger that's nearest any of the holes, even if it's taken.
+fn second_choice_hanger(built: Plan, number: Size, left: Vector) -> Size? {
   length = built.site.supplies.girders[number]
   holes = List.filled_by(last_notch(length) + 1, notch => left + xy(F64(notch) * hole_spacing, 0.0))
   hangers = built.site.hangers
   hanger = try List.filled_by(hangers.size, i => i).min_by(i => distance_to(hangers[i], holes))
-  if distance_to(hangers[hanger], holes) > 1.2 { none } else { hanger }
+  if distance_to(hangers[hanger], holes) > girder_to_hanger { none } else { hanger }
 }
 
 // How far a hanger is from the nearest of a girder's holes. Anywhere along a hoist's track will do.
