@@ -6,19 +6,20 @@ import ./drafting { draw_brick_buttons, draw_carried, draw_first_move, draw_ghos
 import ./measures { draw_gap_labels, draw_gap_line, draw_gauges, draw_stride }
 import ./rigging { draw_buckets, draw_rigging }
 import ./scenery { draw_hanger_names, draw_net, draw_site }
-import ./sleeper { draw_bed, draw_blanket, draw_sleeper }
+import ./sleeper { draw_bed, draw_blanket, draw_faint_sleeper, draw_sleeper }
 import ./surveying { Outline, draw_grid, draw_handles, draw_outline, draw_ruler }
 import ./toppling { draw_drop_note, draw_fall_arrow }
 import ./yard { draw_yard }
 import ../rules/building { site_width }
 import ../rules/figure { waiting_figure }
-import ../rules/film { Shot, frame_at, low_landing, shot_at }
+import ../rules/film { Shot, frame_at, shot_at }
 import ../rules/framing { Framing, whole_picture }
 import ../rules/hand { Held }
 import ../rules/machine { Machine }
 import ../rules/night { Night }
 import ../rules/plan { Plan }
 import ../rules/project { Project }
+import ../rules/replay { last_picture }
 import ../rules/vector { Rectangle, Vector, xy }
 
 pub fn pixels_high(pixels_wide: F64) -> F64 { pixels_wide * whole_picture.size().y / site_width }
@@ -114,27 +115,28 @@ pub fn paint_replay(
   time: F64,
 ) {
   shot = shot_at(night, time)
-  is_last = time >= F64(night.last_tick())
   start_picture(pen, viewport, camera: framing.camera(built, night, time))
   draw_setting(pen, built, night, shot)
-  if is_last { draw_fall_arrow(pen, framing.arrow) }
-  if is_last and low_landing(night) is some(landed) {
-    pen.global_alpha = 0.3
-    draw_sleeper(pen, shot.figure)
-    pen.global_alpha = 1.0
-    draw_him(pen, built, night, landed)
+  if time >= F64(night.last_tick()) and last_picture(night) is some(picture) {
+    draw_fall_arrow(pen, framing.arrow)
+    if picture.faint is some(figure) { draw_faint_sleeper(pen, figure) }
+    draw_him(pen, built, night, picture.him)
+    draw_stride(pen, shot)
+    draw_gap_line(pen, picture.misstep)
+    draw_readings(pen, built, night, framing, shot, time)
+    draw_gap_labels(pen, framing, picture.misstep)
+    if framing.drop is some(note) { draw_drop_note(pen, note.bounds) }
   } else {
     draw_him(pen, built, night, shot)
+    draw_stride(pen, shot)
+    draw_readings(pen, built, night, framing, shot, time)
   }
+}
 
-  draw_stride(pen, shot)
-  if is_last and night.ending is :in_net(misstep) { draw_gap_line(pen, misstep) }
-
-  // Whatever has a figure on it goes over him and the marks.
+// Whatever has a number on it goes over him and the marks.
+fn draw_readings(pen: Pen, built: Plan, night: Night, framing: Framing, shot: Shot, time: F64) {
   draw_buckets(pen, built, night.rig, shot.pose)
   draw_gauges(pen, framing, night.rig, shot.pose, frame_at(night, time))
-  if is_last and night.ending is :in_net(misstep) { draw_gap_labels(pen, framing, misstep) }
-  if is_last and framing.drop is some(note) { draw_drop_note(pen, note.bounds) }
 }
 
 fn draw_setting(pen: Pen, built: Plan, night: Night, shot: Shot) {

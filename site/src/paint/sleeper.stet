@@ -39,6 +39,12 @@ pub fn draw_sleeper(pen: Pen, figure: Figure) {
   draw_snores(pen, figure)
 }
 
+pub fn draw_faint_sleeper(pen: Pen, figure: Figure) {
+  pen.global_alpha = 0.3
+  draw_sleeper(pen, figure)
+  pen.global_alpha = 1.0
+}
+
 // Narrower and narrower strokes on one path make stripes that run along it.
 fn draw_striped(pen: Pen, points: [Vector], width: F64, cloth: Str) {
   line(pen, points, cloth, width)

@@ -1,5 +1,5 @@
 // Finds what there is to hear in a stretch of a night.
-import ./film { fall_ticks, pose_at, ticks_per_gait }
+import ./film { plain_drop, pose_at, ticks_per_gait }
 import ./night { Night }
 
 // Footfalls are counted from 0.
@@ -33,7 +33,7 @@ fn walker_cue(night: Night, tick: Int) -> Cue? {
   since = tick - night.last_tick()
   match night.ending {
     :in_bed if since == 20 => :goodnight
-    :in_net(_) if since == fall_ticks(night) => :bounce
+    :in_net(_) if since == plain_drop(night).ticks() => :bounce
     :alarm_clock if since == 1 => :alarm
     else => none
   }

@@ -1,11 +1,12 @@
 // Where the slow replay's gauges and labels go, and how much of the site its camera takes in.
 import ./building { site_width }
+import ./easing { ease }
 import ./figure { Figure }
-import ./film { ease, fall_path, low_landing, shot_at }
+import ./film { plain_drop, shot_at }
 import ./layout { bucket_tops }
 import ./night { Night }
 import ./plan { Plan }
-import ./replay { gap_ends, near_misses }
+import ./replay { gap_ends, last_picture, near_misses }
 import ./rig { Point, Rig }
 import ./vector { Rectangle, Vector, centered, enclosing, xy }
 
@@ -68,7 +69,7 @@ pub fn frame_replay(built: Plan, night: Night) -> Framing {
   }
 
   missed = near_misses(built.site, night).first_where(it => it.is_walkable) else return framing
-  path = fall_path(night)
+  path = plain_drop(night).path()
   framing.arrow = path[..min(missed.tick + 14, path.size)]
 
   // The note goes under what he missed, and beside the arrow.
@@ -140,21 +141,20 @@ fn Framing.figures(self, built: Plan, rig: Rig, pose: [F64]) -> List<Rectangle> 
     + @panels().map(panel => panel.place(rig, pose))
 }
 
+// In a replay he's either on his feet or lying in the net, where he's nearer and so looks larger.
 fn sleeper_bounds(figure: Figure) -> Rectangle {
-  centered(figure.foot + xy(0.12 * figure.facing, 0.85), xy(1.16, 1.9))
+  if figure.lean == 0.0 {
+    centered(figure.foot + xy(0.12 * figure.facing, 0.85), xy(1.16, 1.9))
+  } else {
+    centered(figure.foot + xy(-1.35 * figure.facing, 0.1), xy(2.8, 1.6))
+  }
 }
 
-// He's nearer when he's in the net, and so looks larger.
-fn lying_bounds(figure: Figure) -> Rectangle {
-  centered(figure.foot + xy(-1.35 * figure.facing, 0.1), xy(2.8, 1.6))
-}
-
-// Him as he falls, the far end of the gap, and where he lands if the replay shows that.
+// Him, wherever the last picture has him, and the far end of the gap.
 fn misstep_bounds(night: Night) -> List<Rectangle> {
-  :in_net(misstep) = night.ending else return []
-  figure = shot_at(night, F64(night.last_tick())).figure
-  [sleeper_bounds(figure), centered(gap_ends(misstep).1, xy(0.15, 0.15))]
-    + [low_landing(night)].filter_map(it => lying_bounds((try it).figure))
+  picture = last_picture(night) else return []
+  picture.figures().map(it => sleeper_bounds(it))
+    + [centered(gap_ends(picture.misstep).1, xy(0.15, 0.15))]
 }
 
 // The figure goes past his reach and ahead of the line, where it hides neither end.

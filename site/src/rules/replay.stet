@@ -1,6 +1,8 @@
-// What the slow replay shows: where it starts, the gap, and each girder's history.
+// What the slow replay shows: where it starts and stops, the gap, and each girder's history.
 import ./building { Site }
-import ./film { fall_path }
+import ./fall { Fall }
+import ./figure { Figure }
+import ./film { Shot, end_time, plain_drop, shot_at }
 import ./machine { Balance }
 import ./night { Night, place_of, spot_of, surfaces_of }
 import ./vector { Vector }
@@ -24,6 +26,29 @@ fn differs(balances: [Balance], others: [Balance]) -> Bool {
   false
 }
 
+// The picture that the replay of a fall stops on. It has him at the misstep, unless he would then
+// be standing under the net. In that case it has him as he ends up, and `faint` is where he stepped
+// off.
+pub data LastPicture { misstep: Misstep, him: Shot, faint: Figure? = none }
+
+pub fn LastPicture.figures(self) -> List<Figure> {
+  [@faint, some(@him.figure)].filter_map(it => it)
+}
+
+// It's none unless he fell.
+pub fn last_picture(night: Night) -> LastPicture? {
+  :in_net(misstep) = night.ending else return none
+  stepping = shot_at(night, F64(night.last_tick()))
+  match Fall(stepping.figure).manner {
+    :drop => LastPicture { misstep, him: stepping }
+    :tip_back => LastPicture {
+      misstep,
+      him: shot_at(night, end_time(night)),
+      faint: stepping.figure,
+    }
+  }
+}
+
 // If there was nothing ahead of him, both ends are at his foot.
 pub fn gap_ends(misstep: Misstep) -> (Vector, Vector) {
   (place_of(misstep.from.spot), place_of(misstep.nearest?.spot else misstep.from.spot))
@@ -36,7 +61,7 @@ pub data NearMiss { surface: Size, is_walkable: Bool, tick: Size }
 pub fn near_misses(site: Site, night: Night) -> List<NearMiss> {
   :in_net(misstep) = night.ending else return []
   surfaces = surfaces_of(site, night.rig, night.frames[night.last_tick()].pose)
-  path = fall_path(night).map(foot => spot_of(foot))
+  path = plain_drop(night).path().map(foot => spot_of(foot))
   var misses = List<NearMiss>()
   for tick in 1..path.size {
     (before, after) = (path[tick - 1], path[tick])
