@@ -1,7 +1,27 @@
 import test_tabs { css, open_tab }
-import ./helpers { canvas, enter, make_site, open_game, use_foremans_plan }
+import ./helpers {
+  add_bricks, awards, build_first_night, canvas, choices, enter, make_site, open_game, title,
+  use_foremans_plan, verdict, walk,
+}
 
 with test_tabs
+
+test "README.md's first game goes as it's told" {
+  set_time_limit(120s)
+  tab = open_game()
+  expect choices(tab) == ["In the yard"]
+  build_first_night(tab, 13)
+  expect choices(tab) == ["Pivot at 2.0 m", "A at 0.0 m"]
+  walk(tab)
+  expect verdict(tab)[..3] == ["Into the net", "1.64 m", "0.70 m"] and awards(tab).is_empty()
+
+  tab.click("Back to the plan")
+  add_bricks(tab, -10)
+  walk(tab)
+  expect verdict(tab)[1] == "He crossed in 11.2 s, and will never know." and awards(tab) == ["★"]
+  tab.click("Next night")
+  expect tab.is_visible("Ask the foreman") and title(tab) == "Going Down"
+}
 
 test "each night has its own title and site" {
   tab = open_tab("/")
