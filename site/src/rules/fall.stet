@@ -55,24 +55,26 @@ fn Fall.ahead(self, distance: F64) -> F64 {
   (@from.foot.x + @from.facing * distance).clamp(0.0, site_width)
 }
 
-// How far he has sunk since he met the net. It's negative while he bounces clear of it.
-fn Fall.sag(self, elapsed: F64) -> F64 {
-  landed = max(elapsed - @landing_time(), 0.0)
+// How far he has sunk, this long after he met the net. It's negative while he bounces clear of it.
+fn Fall.sag(self, landed: F64) -> F64 {
+  if landed == 0.0 { return 0.0 }
   0.3 * (1.0 - (-8.0 * landed).exp())
     + @manner.bounce * (-3.0 * landed).exp() * (10.0 * landed).sin()
 }
 
-pub fn Fall.figure_at(self, elapsed: F64) -> Figure {
-  airborne = min(elapsed, @landing_time())
-  foot = @foot_in_air(airborne) - xy(0.0, @sag(elapsed))
-  done = ease(airborne / @landing_time())
-  out_front = ease(elapsed / topple_seconds)
-  Figure { ..@from, foot, lean: done * pi / 2.0, swing: 1.0 - done, out_front }
-}
+// `net_dip` is where his back presses into the net, and how deeply.
+pub data Tumble { figure: Figure, net_dip: Vector }
 
-// Where his back presses into the net, and how deeply.
-pub fn Fall.net_dip(self, elapsed: F64) -> Vector {
-  xy(@figure_at(elapsed).foot.x - @from.facing * 1.1, max(@sag(elapsed), 0.0))
+pub fn Fall.at(self, elapsed: F64) -> Tumble {
+  landing = @landing_time()
+  airborne = min(elapsed, landing)
+  sag = @sag(elapsed - airborne)
+  foot = @foot_in_air(airborne) - xy(0.0, sag)
+  (done, out_front) = (ease(airborne / landing), ease(elapsed / topple_seconds))
+  Tumble {
+    figure: Figure { ..@from, foot, lean: done * pi / 2.0, swing: 1.0 - done, out_front },
+    net_dip: xy(foot.x - @from.facing * 1.1, max(sag, 0.0)),
+  }
 }
 
 // How long he's in the air.
@@ -82,5 +84,5 @@ pub fn Fall.ticks(self) -> Int {
 
 // Where his foot is in each tick from the misstep to the net.
 pub fn Fall.path(self) -> List<Vector> {
-  List.filled_by(@ticks() + 1, tick => @figure_at(F64(tick) / F64(ticks_per_second)).foot)
+  List.filled_by(@ticks() + 1, tick => @at(F64(tick) / F64(ticks_per_second)).figure.foot)
 }

@@ -39,8 +39,8 @@ pub fn shot_at(night: Night, time: F64) -> Shot {
   match night.ending {
     :in_bed => Shot { pose, figure: lying_down(walking, overtime), is_tucked_in: overtime > 0.6 }
     :in_net(_) => {
-      fall = Fall(walking)
-      Shot { pose, figure: fall.figure_at(overtime), net_dip: fall.net_dip(overtime) }
+      tumble = Fall(walking).at(overtime)
+      Shot { pose, figure: tumble.figure, net_dip: tumble.net_dip }
     }
     :alarm_clock => Shot { pose, figure: Figure { ..walking, swing: 0.0 } }
   }

@@ -153,8 +153,12 @@ fn sleeper_bounds(figure: Figure) -> Rectangle {
 // Him, wherever the last picture has him, and the far end of the gap.
 fn misstep_bounds(night: Night) -> List<Rectangle> {
   picture = last_picture(night) else return []
-  picture.figures().map(it => sleeper_bounds(it))
-    + [centered(gap_ends(picture.misstep).1, xy(0.15, 0.15))]
+  var bounds: List<Rectangle> = [
+    sleeper_bounds(picture.him.figure),
+    centered(gap_ends(picture.misstep).1, xy(0.15, 0.15)),
+  ]
+  if picture.faint is some(figure) { bounds.push(sleeper_bounds(figure)) }
+  bounds
 }
 
 // The figure goes past his reach and ahead of the line, where it hides neither end.

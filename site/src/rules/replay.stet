@@ -31,10 +31,6 @@ fn differs(balances: [Balance], others: [Balance]) -> Bool {
 // off.
 pub data LastPicture { misstep: Misstep, him: Shot, faint: Figure? = none }
 
-pub fn LastPicture.figures(self) -> List<Figure> {
-  [@faint, some(@him.figure)].filter_map(it => it)
-}
-
 // It's none unless he fell.
 pub fn last_picture(night: Night) -> LastPicture? {
   :in_net(misstep) = night.ending else return none
