@@ -96,6 +96,8 @@ pub fn color_in_close_up(tab: BrowserTab, built: Plan, x: F64, y: F64) -> Text {
 pub const girder_a = "#ff8a4c"
 pub const floor_color = "#8c90b8"
 
+pub const bad_bricks = "A delivery has 0 to 20 bricks."
+
 pub fn advice(tab: BrowserTab) -> Text { tab.texts(css(".bar [role=status]")).join("") }
 pub fn tally(tab: BrowserTab) -> Text { tab.texts(css(".tally")).join("") }
 

@@ -1,12 +1,11 @@
 // Which reasons show together, and what ends each. typing.tests has more on those for an entry.
 import test_tabs { BrowserTab, css, wait }
 import ./helpers {
-  add_bricks, advice, build_first_night, canvas, click_at, enter, make_site, open_game, start_drag,
+  add_bricks, advice, bad_bricks, build_first_night, canvas, click_at, enter, make_site, open_game,
+  start_drag,
 }
 
 with test_tabs
-
-const bad_bricks = "A delivery has 0 to 20 bricks."
 
 const drawing_advice =
   "Drag a piece to move it, or a dot to resize it. Choose Plan to hang the girders."

@@ -1,12 +1,11 @@
 import test_tabs { BrowserTab, css, wait }
 import ./helpers {
-  advice, canvas, drag, enter, link_address, listed, make_site, open_game, open_listed,
+  advice, bad_bricks, canvas, drag, enter, link_address, listed, make_site, open_game, open_listed,
   open_on_phone, pixel, point, press_pixel, tally, title, walk,
 }
 
 with test_tabs
 
-const bad_bricks = "A delivery has 0 to 20 bricks."
 const bad_title = "A title has 1 to 40 characters."
 
 // A desktop has a mouse, and a phone has only fingers.
